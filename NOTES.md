@@ -1,0 +1,15 @@
+# Notes
+
+## Open questions about the spec
+- **Is an alcove matted?** The spec lays mats "around hearths and alcoves", so an alcove is taken to be boarded, and gets no mats. A recess that should be matted is written as more floor.
+- **Does a hearth's corner count as one of four?** Only the corners of mats are counted, so three mats may meet at the corner of a hearth or an alcove.
+- **Where is the old C module?** None was given, so legacy/ holds one that's written from the spec's description. If the real one turns up, it goes behind src/old_module.c.
+- **Do the rooms share the existing mats?** They do: any existing mat may go in any room. A full mat is never cut into halves.
+
+## Rules that must always hold
+1. Every square of my floor is covered by exactly one mat.
+2. No mat covers a hearth or an alcove, or sticks out of the room.
+3. No layout that I'm told to lay has a point where four mats' corners meet.
+4. None of my existing mats is counted on twice, and I never buy a mat while one of its size is left over.
+5. I never pay more than I would for the old layout, if that layout is valid.
+6. Every room gets a layout, however odd its shape.
