@@ -1,0 +1,166 @@
+// A room's floor, the mats on it, and the rules that a layout has to follow.
+//
+// Everything is measured in squares the size of a half mat. x runs east and y runs south.
+
+// The top left corner of the square at (x, y) has the same coordinates as the square.
+pub data Point { x: Int, y: Int }
+
+pub type Square = outside | floor | hearth | alcove
+
+// A number of squares. The old module counts them in a C int.
+pub type Measure = Int where 0 <= it <= 2_147_483_647
+
+// The squares are listed row by row.
+pub data Grid { width: Measure, depth: Measure, squares: List<Square> }
+  where squares.size == width * depth
+
+pub fn Grid.at(self, x: Int, y: Int) -> Square {
+  if 0 <= x < @width and 0 <= y < @depth { @squares[y * @width + x] } else { :outside }
+}
+
+pub fn Grid.is_floor(self, x: Int, y: Int) -> Bool { @at(x, y) == :floor }
+
+pub type MatSize = full | half
+
+// How a mat lies, starting from its top left square.
+pub table Shape | width: Measure | depth: Measure | size: MatSize {
+  across        | 2              | 1              | :full
+  down          | 1              | 2              | :full
+  half          | 1              | 1              | :half
+}
+
+pub data Mat { x: Measure, y: Measure, shape: Shape }
+
+pub fn Mat.squares(self) -> List<Point> {
+  first = Point { x: @x, y: @y }
+  match @shape {
+    :across => [first, Point { x: @x + 1, y: @y }]
+    :down => [first, Point { x: @x, y: @y + 1 }]
+    :half => [first]
+  }
+}
+
+fn Mat.corners(self) -> List<Point> {
+  right = @x + @shape.width
+  bottom = @y + @shape.depth
+  [
+    Point { x: @x, y: @y },
+    Point { x: right, y: @y },
+    Point { x: @x, y: bottom },
+    Point { x: right, y: bottom },
+  ]
+}
+
+spec fn covers(mat: Mat, square: Point) -> Bool {
+  mat.x <= square.x < mat.x + mat.shape.width and mat.y <= square.y < mat.y + mat.shape.depth
+}
+
+spec fn has_corner(mat: Mat, point: Point) -> Bool {
+  (point.x == mat.x or point.x == mat.x + mat.shape.width)
+    and (point.y == mat.y or point.y == mat.y + mat.shape.depth)
+}
+
+// Each floor square is under one mat, and no other square is under any.
+pub spec fn is_exact_cover(grid: Grid, mats: [Mat]) -> Bool {
+  every square: Point {
+    mats.count(mat => covers(mat, square)) == if grid.is_floor(square.x, square.y) { 1 } else { 0 }
+  }
+}
+
+pub spec fn has_no_four_corners(mats: [Mat]) -> Bool {
+  every point: Point { mats.count(mat => has_corner(mat, point)) < 4 }
+}
+
+pub spec fn follows_rules(grid: Grid, mats: [Mat]) -> Bool {
+  is_exact_cover(grid, mats) and has_no_four_corners(mats)
+}
+
+pub fn covers_floor(grid: Grid, mats: [Mat]) -> Bool {
+  claim result == is_exact_cover(grid, mats)
+
+  var layers = Map<Point, Int>()
+  for at, mat in mats {
+    invariant every square: Point {
+      (layers.get(square) else 0) == mats[..at].count(each => covers(each, square))
+    }
+
+    invariant every _, count in layers { count > 0 }
+
+    for square in mat.squares() { layers.increment(square) }
+  }
+
+  if not layers.all((square, count) => count == 1 and grid.is_floor(square.x, square.y)) {
+    return false
+  }
+
+  prove every square: Point {
+    if layers.has(square) {
+      layers.get(square) == 1 and grid.is_floor(square.x, square.y)
+    }
+  }
+
+  for y in 0..grid.depth {
+    invariant every square: Point {
+      if square.y < y and grid.is_floor(square.x, square.y) { layers.has(square) }
+    }
+
+    for x in 0..grid.width {
+      invariant every square: Point {
+        if square.y == y and square.x < x and grid.is_floor(square.x, square.y) {
+          layers.has(square)
+        }
+      }
+
+      if grid.is_floor(x, y) and not layers.has(Point { x, y }) { return false }
+    }
+  }
+
+  prove every square: Point {
+    if grid.is_floor(square.x, square.y) { layers.has(square) }
+  }
+
+  prove every square: Point {
+    (layers.get(square) else 0) == if grid.is_floor(square.x, square.y) { 1 } else { 0 }
+  }
+
+  prove every square: Point {
+    (layers.get(square) else 0) == mats.count(mat => covers(mat, square))
+  }
+
+  true
+}
+
+// Returns the points where the corners of four mats meet.
+pub fn four_corner_points(mats: [Mat]) -> List<Point> {
+  claim every point: Point {
+    result.has(point) == (mats.count(mat => has_corner(mat, point)) >= 4)
+  }
+
+  var corners = Map<Point, Int>()
+  for at, mat in mats {
+    invariant every point: Point {
+      (corners.get(point) else 0) == mats[..at].count(each => has_corner(each, point))
+    }
+
+    for point in mat.corners() { corners.increment(point) }
+  }
+
+  var points = List<Point>()
+  for point, count in corners {
+    if count >= 4 { points.push(point) }
+  }
+
+  points
+}
+
+pub fn is_valid(grid: Grid, mats: [Mat]) -> Bool {
+  claim result == follows_rules(grid, mats)
+
+  covers_floor(grid, mats) and four_corner_points(mats).is_empty()
+}
+
+// The harm that the rules are there to prevent: straw over a fire.
+pub proof fn hearths_stay_bare(grid: Grid, mats: [Mat], square: Point) {
+  require follows_rules(grid, mats) and grid.at(square.x, square.y) == :hearth
+  claim every mat in mats { not mat.squares().has(square) }
+}
