@@ -7,8 +7,9 @@ pub data Point { x: Int, y: Int }
 
 pub type Square = outside | floor | hearth | alcove
 
-// A number of squares. The old module counts them in a C int.
-pub type Measure = Int where 0 <= it <= 2_147_483_647
+pub const max_measure = 2_147_483_647  // The old module counts squares in a C int.
+
+pub type Measure = Int where 0 <= it <= max_measure
 
 // The squares are listed row by row.
 pub data Grid { width: Measure, depth: Measure, squares: List<Square> }

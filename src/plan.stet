@@ -1,0 +1,139 @@
+// Reads the owner's plan: what new mats cost, which mats there are already, and the rooms.
+import unicode
+import ./layout { MatSize, Measure }
+
+pub type Yen = u32
+
+// One value for each size of mat.
+pub data BySize<T> { full: T, half: T }
+
+pub fn BySize.of(self, size: MatSize) -> edit T {
+  match size {
+    :full => @full
+    :half => @half
+  }
+}
+
+pub type Prices = BySize<Yen>
+
+// The names of the existing mats.
+pub type Stock = BySize<List<Text>>
+
+pub type Side = Measure where it > 0
+pub data Rectangle { x: Measure, y: Measure, width: Side, depth: Side }
+
+// The floor rectangles may overlap. Alcoves and hearths are cut out of them.
+pub data Room {
+  name: Text,
+  floors: List<Rectangle> = [],
+  alcoves: List<Rectangle> = [],
+  hearths: List<Rectangle> = [],
+}
+
+pub data Plan { prices: Prices, stock: Stock, rooms: List<Room> }
+
+pub data Mistake { message: Text }
+
+// The part of a plan that's been read so far.
+type Draft {
+  prices: BySize<Yen?> = BySize { full: none, half: none },
+  stock: Stock = BySize { full: [], half: [] },
+  rooms: List<Room> = [],
+  mat_names: Set<Text> = Set(),
+  room_names: Set<Text> = Set(),
+}
+
+fn mistake(take message: Text) -> Mistake { Mistake { message } }
+
+fn parse_size(word: Str) -> MatSize {
+  MatSize.from_name(word) else fail mistake("a mat is full or half, and not {word}")
+}
+
+fn parse_number(word: Str, low: Int, high: Int) -> Int {
+  claim if succeeds { low <= result <= high }
+
+  if word.to_int() is some(number) and low <= number <= high { return number }
+  fail mistake("expected a whole number from {low} to {high.with_commas()}, and not {word}")
+}
+
+fn parse_rectangle(words: [Str]) -> Rectangle {
+  [x, y, width, depth] = words else fail mistake("expected four numbers: X Y WIDTH DEPTH")
+  Rectangle {
+    x: parse_number(x, 0, layout.max_measure),
+    y: parse_number(y, 0, layout.max_measure),
+    width: parse_number(width, 1, layout.max_measure),
+    depth: parse_number(depth, 1, layout.max_measure),
+  }
+}
+
+fn Draft.set_price(edit self, words: [Str]) {
+  [size, amount] = words else fail mistake("expected a size and a price, as in: price full 12000")
+  edit price = @prices.of(parse_size(size))
+  if price is not none { fail mistake("a {size} mat already has a price") }
+  price = u32(parse_number(amount, 0, u32.max_value()))
+}
+
+// A mat that was listed twice could be reused twice, so each needs a name of its own.
+fn Draft.add_stock(edit self, words: [Str]) {
+  if words.size < 2 {
+    fail mistake("expected a size and names, as in: stock full A1 A2")
+  }
+
+  size = parse_size(words[0])
+  for name in words[1..] {
+    if not @mat_names.add(unicode.name_key(name)) { fail mistake("mat {name} is listed twice") }
+    @stock.of(size).push(name)
+  }
+}
+
+fn Draft.add_room(edit self, words: [Str]) {
+  if words.is_empty() { fail mistake("a room needs a name") }
+  name = words.join(" ")
+  if not @room_names.add(unicode.name_key(name)) { fail mistake("room {name} is listed twice") }
+  @rooms.push(Room { name })
+}
+
+fn Draft.add_line(edit self, line: Str) {
+  words = unicode.words(line.cut('#').0)
+  keyword = words.first() else return
+  if words.any(word => word.chars.any(c => c.is_unsafe_to_print())) {
+    fail mistake("the line has a control character")
+  }
+
+  match keyword {
+    "price" => @set_price(words[1..])
+    "stock" => @add_stock(words[1..])
+    "room" => @add_room(words[1..])
+    "floor" | "alcove" | "hearth" => {
+      edit room = @rooms.last() else fail mistake("a room has to come before its {keyword}")
+      edit rectangles = match keyword {
+        "floor" => room.floors
+        "alcove" => room.alcoves
+        else => room.hearths
+      }
+
+      rectangles.push(parse_rectangle(words[1..]))
+    }
+    else => fail mistake("expected price, stock, room, floor, alcove or hearth, and not {keyword}")
+  }
+}
+
+fn Draft.finish(take self) -> Plan {
+  full = @prices.full else fail mistake("there's no price for a full mat")
+  half = @prices.half else fail mistake("there's no price for a half mat")
+  if @rooms.is_empty() { fail mistake("there are no rooms") }
+  if @rooms.first_where(room => room.floors.is_empty()) is some(room) {
+    fail mistake("room {room.name} has no floor")
+  }
+
+  Plan { prices: BySize { full, half }, stock: @stock, rooms: @rooms }
+}
+
+pub fn parse(text: Str) -> Plan {
+  var draft = Draft {}
+  for index, line in text.trim_prefix("\u{feff}").lines() {
+    draft.add_line(line) catch e { fail mistake("line {index + 1}: {e.message}") }
+  }
+
+  draft.finish()
+}

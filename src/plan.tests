@@ -1,0 +1,84 @@
+const prices = "price full 12000\nprice half 7000\n"
+
+fn complaint(text: Str) -> Text {
+  _ = parse(text) catch e { return e.message }
+  "accepted"
+}
+
+test "every kind of line is read" {
+  plan = parse("""
+    # The east wing
+    price half 7000
+    price full 12000
+    stock full A1 A2  # nearly new
+    stock half h1
+    stock full A3
+
+    room Tea room
+      floor 0 0 3 3
+      alcove 3 0 1 2
+      hearth 1 1 1 1
+    """)
+  expect plan.prices == BySize { full: 12000, half: 7000 }
+  expect plan.stock == BySize { full: ["A1", "A2", "A3"], half: ["h1"] }
+  expect plan.rooms == [
+    Room {
+      name: "Tea room",
+      floors: [Rectangle { x: 0, y: 0, width: 3, depth: 3 }],
+      alcoves: [Rectangle { x: 3, y: 0, width: 1, depth: 2 }],
+      hearths: [Rectangle { x: 1, y: 1, width: 1, depth: 1 }],
+    },
+  ]
+}
+
+test "a byte-order mark, CR LF, tabs and Japanese spaces are understood" {
+  plan = parse("\u{feff}price full 1\r\nprice\thalf 1\r\nroom\u{3000}松の間\r\nfloor 0 0 1 1\r\n")
+  expect plan.rooms[0].name == "松の間"
+}
+
+test "a mat can't be listed twice" {
+  expect complaint("stock full A1 A1") == "line 1: mat A1 is listed twice"
+  expect complaint("stock full A1\nstock half a1") == "line 2: mat a1 is listed twice"
+}
+
+test "a wrong line is refused with its number" {
+  expect complaint("\nharth 1 1 1 1")
+    == "line 2: expected price, stock, room, floor, alcove or hearth, and not harth"
+  expect complaint("price 5") == "line 1: expected a size and a price, as in: price full 12000"
+  expect complaint("price big 5") == "line 1: a mat is full or half, and not big"
+  expect complaint("price full -1")
+    == "line 1: expected a whole number from 0 to 4,294,967,295, and not -1"
+  expect complaint(prices + "price full 1") == "line 3: a full mat already has a price"
+  expect complaint("stock full") == "line 1: expected a size and names, as in: stock full A1 A2"
+  expect complaint("room") == "line 1: a room needs a name"
+  expect complaint("room A\nroom A") == "line 2: room A is listed twice"
+  expect complaint("room \u{1b}[2J") == "line 1: the line has a control character"
+  expect complaint("floor 0 0 1 1") == "line 1: a room has to come before its floor"
+  expect complaint("room A\nfloor 3 3") == "line 2: expected four numbers: X Y WIDTH DEPTH"
+  expect complaint("room A\nfloor 0 0 0 3")
+    == "line 2: expected a whole number from 1 to 2,147,483,647, and not 0"
+}
+
+test "a plan needs both prices, a room, and a floor in each room" {
+  expect complaint("") == "there's no price for a full mat"
+  expect complaint("price full 1") == "there's no price for a half mat"
+  expect complaint(prices) == "there are no rooms"
+  expect complaint(prices + "room A\nhearth 0 0 1 1") == "room A has no floor"
+}
+
+table Word | text: Str {
+  price    | "price"
+  stock    | "stock"
+  room     | "room"
+  floor    | "floor"
+  hearth   | "hearth"
+  full     | "full"
+  one      | "1"
+  huge     | "99999999999999999999"
+  comment  | "#"
+  newline  | "\n"
+}
+
+test "any jumble of words is read or refused, without a panic" (words: List<Word>) {
+  _ = complaint(words.map(word => word.text).join(" "))
+}
