@@ -35,3 +35,13 @@ pub fn mats_of(sketch: Str) -> List<Mat> {
 
   mats
 }
+
+// A room of up to 6 by 6 squares, for generated tests.
+type Span = Int where 1 <= it <= 6
+pub data SmallRoom { width: Span, depth: Span, holes: List<(u8, Square)> }
+
+pub fn SmallRoom.grid(self) -> Grid {
+  var squares = List.filled(@width * @depth, Square.floor)
+  for (place, square) in @holes { squares[Int(place) % squares.size] = square }
+  Grid { width: @width, depth: @depth, squares }
+}
