@@ -21,6 +21,18 @@ pub fn Grid.at(self, x: Int, y: Int) -> Square {
 
 pub fn Grid.is_floor(self, x: Int, y: Int) -> Bool { @at(x, y) == :floor }
 
+// Row by row.
+pub fn Grid.floor_squares(self) -> List<Point> {
+  var squares = List<Point>()
+  for y in 0..@depth {
+    for x in 0..@width {
+      if @is_floor(x, y) { squares.push(Point { x, y }) }
+    }
+  }
+
+  squares
+}
+
 pub type MatSize = full | half
 
 // How a mat lies, starting from its top left square.

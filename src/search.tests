@@ -1,0 +1,65 @@
+import ./layout { Square }
+import ./model
+import ./sketches { SmallRoom, grid_of, mats_of }
+
+const plenty = 10_000_000
+
+fn rectangle(width: Int, depth: Int) -> Grid {
+  Grid { width, depth, squares: List.filled(width * depth, Square.floor) }
+}
+
+fn find_in(take grid: Grid, halves: Size) -> Outcome {
+  var search = Search(grid)
+  search.find(halves, plenty)
+}
+
+fn expect_same_as_model(grid: Grid) {
+  possible = model.half_counts(grid)
+  var search = Search(grid)
+  for halves in 0..=grid.squares.size {
+    outcome = search.find(halves, plenty)
+    if possible.has(halves) {
+      expect outcome is :found(mats)
+        and layout.is_valid(grid, mats)
+        and mats.count(mat => mat.shape == :half) == halves
+    } else {
+      expect outcome == :impossible
+    }
+  }
+}
+
+test "mats wind around a hearth" {
+  expect find_in(grid_of(".../.H./..."), 0) == :found(mats_of("<>^/^Hv/v<>"))
+}
+
+// Dean Hickerson showed that 7 by 10 is the smallest even room that full mats alone can't fill.
+test "a room of 7 by 10 needs half mats, and its neighbors don't" {
+  expect find_in(rectangle(7, 10), 0) == :impossible
+  expect find_in(rectangle(7, 10), 2) is :found(_)
+  expect find_in(rectangle(7, each(8, 12)), 0) is :found(_)
+}
+
+// Erickson, Ruskey, Schurch and Woodcock showed this in "Auspicious tatami mat arrangements".
+test "a square room takes at most as many halves as its side is long" {
+  side = each(2..10)
+  expect find_in(rectangle(side, side), side) is :found(_)
+  expect find_in(rectangle(side, side), side + 2) == :impossible
+}
+
+test "a room with no floor has the empty layout" { expect find_in(grid_of("HA"), 0) == :found([]) }
+
+test "a search that ran out of steps can go on" {
+  var search = Search(rectangle(8, 8))
+  expect search.find(0, 10) == :out_of_steps
+  expect search.steps_taken == 10
+  expect search.find(0, plenty) is :found(_)
+}
+
+test "every room within 4 by 3 matches the model" {
+  for holes in 0..1 << 12 {
+    squares = List.filled_by(12, i => if ((holes >> i) & 1) == 1 { Square.hearth } else { :floor })
+    expect_same_as_model(Grid { width: 4, depth: 3, squares })
+  }
+}
+
+test "generated rooms match the model" (room: SmallRoom) { expect_same_as_model(room.grid()) }
