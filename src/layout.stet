@@ -21,6 +21,8 @@ pub fn Grid.at(self, x: Int, y: Int) -> Square {
 
 pub fn Grid.is_floor(self, x: Int, y: Int) -> Bool { @at(x, y) == :floor }
 
+pub fn Grid.floor_area(self) -> Size { @squares.count(square => square == :floor) }
+
 // Row by row.
 pub fn Grid.floor_squares(self) -> List<Point> {
   var squares = List<Point>()

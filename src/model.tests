@@ -8,7 +8,7 @@ fn has_four_mats(owners: Map<Point, Int>, x: Int, y: Int) -> Bool {
 }
 
 // `owners` gives the number of the mat on each square that's covered.
-fn fill(grid: Grid, at: Int, edit owners: Map<Point, Int>, halves: Int, edit counts: Set<Int>) {
+fn fill(grid: Grid, at: Int, edit owners: Map<Point, Int>, halves: Size, edit counts: Set<Size>) {
   if at > 0 and has_four_mats(owners, (at - 1) % grid.width, (at - 1) / grid.width) { return }
   if at == grid.squares.size {
     counts.add(halves)
@@ -34,8 +34,8 @@ fn fill(grid: Grid, at: Int, edit owners: Map<Point, Int>, halves: Int, edit cou
 }
 
 // Returns every number of half mats that a valid layout of the room can have.
-pub fn half_counts(grid: Grid) -> Set<Int> {
-  var owners = Map<Point, Int>(), counts = Set<Int>()
+pub fn half_counts(grid: Grid) -> Set<Size> {
+  var owners = Map<Point, Int>(), counts = Set<Size>()
   fill(grid, 0, edit owners, 0, edit counts)
   counts
 }

@@ -1,0 +1,67 @@
+// Collects the layouts of one room that are worth choosing from.
+//
+// Two layouts with as many half mats cost the same, so one of each is enough. The whole inn is
+// cheapest with some `ideal` number of halves, and never gets cheaper by going further past it. So
+// a room's menu ends at its first layout with that many or more.
+import ./layout { Grid, Mat, Shape }
+import ./search { Search }
+
+pub data Menu {
+  by_halves: Map<Size, List<Mat>>,
+  is_complete: Bool,  // False if the search ran out of steps, and so may have missed a layout.
+}
+
+// Lays full mats like bricks in a wall, and a half mat wherever an edge cuts one. That puts a joint
+// against the side of a mat everywhere, so it's valid on any floor, and needs no search.
+fn bricks(grid: Grid, shape: Shape, offset: Int) -> List<Mat> {
+  (dx, dy) = (shape.width - 1, shape.depth - 1)
+  var mats = List<Mat>()
+  for square in grid.floor_squares() {
+    (x, y) = (square.x, square.y)
+    if (x + y) % 2 == offset {
+      mats.push(Mat { x, y, shape: if grid.is_floor(x + dx, y + dy) { shape } else { :half } })
+    } else if not grid.is_floor(x - dx, y - dy) {
+      mats.push(Mat { x, y, shape: :half })
+    }
+  }
+
+  mats
+}
+
+// Each point with floor all around it needs a full mat to pass it, and a mat passes only two. So at
+// least as many squares as there are such points are under full mats.
+fn most_halves(grid: Grid) -> Int {
+  grid.floor_squares().count(square => {
+    (x, y) = (square.x, square.y)
+    not (grid.is_floor(x + 1, y) and grid.is_floor(x, y + 1) and grid.is_floor(x + 1, y + 1))
+  })
+}
+
+pub fn menu_for(grid: Grid, ideal: Int, max_steps: Size) -> Menu {
+  var menu = Menu { by_halves: Map(), is_complete: true }
+  for shape in [Shape.across, Shape.down] {
+    for offset in 0..2 {
+      mats = bricks(grid, shape, offset)
+      menu.by_halves[mats.count(mat => mat.shape == :half)] = mats
+    }
+  }
+
+  var search = Search(grid)
+  for halves in grid.floor_area() % 2..=most_halves(grid) by 2 {
+    if not menu.by_halves.has(halves) {
+      // Keep some steps back, since a hard number is often followed by an easy one.
+      match search.find(halves, (max_steps - search.steps_taken).ceil_div(2)) {
+        :found(mats) => menu.by_halves[halves] = mats
+        :impossible => {}
+        :out_of_steps => menu.is_complete = false
+      }
+    }
+
+    if halves >= ideal and menu.by_halves.has(halves) {
+      menu.by_halves.retain((count, _) => count <= halves)
+      break
+    }
+  }
+
+  menu
+}

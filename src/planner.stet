@@ -1,0 +1,125 @@
+// Chooses a layout for every room, so that the inn as a whole buys as little as it can.
+import ./layout { Grid, Mat, follows_rules }
+import ./menu { Menu }
+import ./plan { Prices, Stock }
+import ./purchases { Order, price_of }
+
+// A layout for each room, and one order that has all of their mats, room after room.
+pub data Proposal { layouts: List<List<Mat>>, order: Order }
+
+pub data Comparison {
+  by_rows: Proposal,  // What the old module would lay.
+  is_old_valid: Bool,
+  accepted: Proposal,
+  is_cheapest: Bool,  // False if the search was cut short, and a cheaper layout may exist.
+}
+
+fn all_mats(layouts: [List<Mat>]) -> List<Mat> { layouts.flat_map(mats => mats) }
+
+fn propose(take layouts: List<List<Mat>>, stock: Stock, prices: Prices) -> Proposal {
+  order = purchases.order(all_mats(layouts), stock, prices)
+  Proposal { layouts, order }
+}
+
+spec fn all_follow_rules(grids: [Grid], layouts: [List<Mat>]) -> Bool {
+  layouts.size == grids.size and every i in 0..grids.size { follows_rules(grids[i], layouts[i]) }
+}
+
+fn are_all_valid(grids: [Grid], layouts: [List<Mat>]) -> Bool {
+  claim result == all_follow_rules(grids, layouts)
+
+  if layouts.size != grids.size { return false }
+  for i, grid in grids {
+    if not layout.is_valid(grid, layouts[i]) { return false }
+  }
+
+  true
+}
+
+// What it costs to cover `area` squares, if `halves` of them are under half mats.
+fn cost_with(halves: Int, area: Int, stock: Stock, prices: Prices) -> Int {
+  fulls = (area - halves) / 2
+  max(fulls - stock.full.size, 0) * prices.full + max(halves - stock.half.size, 0) * prices.half
+}
+
+// The fewest halves that give the lowest cost, if the rooms' shapes were no obstacle.
+fn ideal_halves(area: Size, stock: Stock, prices: Prices) -> Int {
+  var halves = area % 2
+  while halves < area
+      and cost_with(halves + 2, area, stock, prices) < cost_with(halves, area, stock, prices) {
+    halves += 2
+  }
+
+  halves
+}
+
+// For each number of rooms, maps the totals of halves that those first rooms can reach to the last
+// room's share. As in a menu, only the first total at or past the ideal is worth keeping.
+fn reachable_totals(menus: [Menu], ideal: Int) -> List<Map<Int, Size>> {
+  var reachable: List<Map<Int, Size>> = [Map.of_pairs([(0, 0)])]
+  for i, menu in menus {
+    var totals = Map<Int, Size>()
+    for before, _ in reachable[i] {
+      for halves, _ in menu.by_halves { totals[before + halves] = halves }
+    }
+
+    if totals.keys().filter(total => total >= ideal).min() is some(last) {
+      totals.retain((total, _) => total <= last)
+    }
+
+    reachable.push(totals)
+  }
+
+  reachable
+}
+
+data Found { layouts: List<List<Mat>>, is_cheapest: Bool }
+
+// The rooms share the stock, so one room's best layout depends on the others'.
+fn search_inn(grids: [Grid], stock: Stock, prices: Prices, max_steps: Size) -> Found {
+  area = grids.sum(grid => grid.floor_area())
+  ideal = ideal_halves(area, stock, prices)
+  menus = grids.map(grid => menu.menu_for(grid, ideal, max_steps))
+  reachable = reachable_totals(menus, ideal)
+  best = reachable[menus.size].keys()
+      .min_by(total => (cost_with(total, area, stock, prices), total))
+    else panic("every menu has a layout")
+
+  var layouts = List<List<Mat>>(), halves_left = best
+  for i in reverse 0..menus.size {
+    halves = reachable[i + 1][halves_left]
+    layouts.push(menus[i].by_halves[halves])
+    halves_left -= halves
+  }
+
+  layouts.reverse()
+  is_ideal = cost_with(best, area, stock, prices) == cost_with(ideal, area, stock, prices)
+  Found { layouts, is_cheapest: is_ideal or menus.all(each => each.is_complete) }
+}
+
+// `max_steps` limits the search in each room.
+pub fn compare(
+  grids: [Grid],
+  old_layouts: [List<Mat>],
+  stock: Stock,
+  prices: Prices,
+  max_steps: Size,
+) -> Comparison {
+  claim all_follow_rules(grids, result.accepted.layouts)
+  claim result.accepted.order.cost == price_of(all_mats(result.accepted.layouts), stock, prices)
+  claim result.by_rows.layouts == old_layouts
+  claim result.by_rows.order.cost == price_of(all_mats(old_layouts), stock, prices)
+  claim result.is_old_valid == all_follow_rules(grids, old_layouts)
+  claim if result.is_old_valid { result.accepted.order.cost <= result.by_rows.order.cost }
+
+  by_rows = propose(copy old_layouts, stock, prices)
+  is_old_valid = are_all_valid(grids, old_layouts)
+  found = search_inn(grids, stock, prices, max_steps)
+  if not are_all_valid(grids, found.layouts) { panic("the search only finds valid layouts") }
+  searched = propose(found.layouts, stock, prices)
+
+  // The old layout can only be the cheaper one if the search was cut short.
+  keeps_old = is_old_valid and by_rows.order.cost < searched.order.cost
+  accepted = if keeps_old { by_rows } else { searched }
+  Comparison { by_rows, is_old_valid, accepted, is_cheapest: found.is_cheapest }
+}
