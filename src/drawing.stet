@@ -1,0 +1,94 @@
+// Draws layouts with box-drawing characters.
+//
+// A picture is a table of pieces. The square at (x, y) is piece (2x + 1, 2y + 1), and the pieces
+// around it are its edges and corners.
+import unicode
+import ./layout { Grid, Mat, Point, Square }
+
+pub data Labeled { mat: Mat, label: Text }
+
+pub const hearth_mark = "▓"
+pub const alcove_mark = "░"
+pub const four_corners_mark = "X"
+
+const min_square_columns = 5
+const page_columns = 100
+const gap = "    "
+
+// A line is drawn wherever two different surfaces touch.
+type Surface = mat(Size) | bare(Square)
+
+table fill(surface: Surface) -> Str {
+  :bare(:hearth) => hearth_mark
+  :bare(:alcove) => alcove_mark
+  else           => " "
+}
+
+// Indexed by the lines that meet: 1 for up, 2 for right, 4 for down and 8 for left.
+const junctions: List<Text> = [
+  " ", "╵", "╶", "└", "╷", "│", "┌", "├", "╴", "┘", "─", "┴", "┐", "┤", "┬", "┼",
+]
+
+type Floor { grid: Grid, mat_on: Map<Point, Size> }
+
+fn Floor.surface(self, x: Int, y: Int) -> Surface {
+  if @mat_on.get(Point { x, y }) is some(index) { :mat(index) } else { :bare(@grid.at(x, y)) }
+}
+
+// A piece touches up to four squares. Inside a square, all four are the same one.
+fn Floor.piece(self, column: Int, row: Int) -> Str {
+  (left, right) = ((column - 1).floor_div(2), column / 2)
+  (top, bottom) = ((row - 1).floor_div(2), row / 2)
+  clockwise = [
+    @surface(left, top),
+    @surface(right, top),
+    @surface(right, bottom),
+    @surface(left, bottom),
+  ]
+
+  var lines = 0
+  for i in 0..4 {
+    if clockwise[i] != clockwise[(i + 1) % 4] { lines += 1 << i }
+  }
+
+  if lines == 0 { fill(clockwise[0]) } else { junctions[lines] }
+}
+
+// Returns the picture's lines. Squares are widened until every label fits in one.
+pub fn draw(grid: Grid, mats: [Labeled]) -> List<Text> {
+  var floor = Floor { grid, mat_on: Map() }, square_columns = min_square_columns
+  for index, each in mats {
+    for square in each.mat.squares() { floor.mat_on[square] = index }
+    square_columns = max(square_columns, unicode.display_width(each.label))
+  }
+
+  var pieces = List.filled_by(2 * grid.depth + 1, row => {
+    List.filled_by(2 * grid.width + 1, column => {
+      floor.piece(column, row).repeat(if column % 2 == 1 { square_columns } else { 1 })
+    })
+  })
+
+  for each in mats {
+    mat = each.mat
+    edit row = pieces[2 * mat.y + mat.shape.depth]
+    for column in 2 * mat.x + 1..2 * (mat.x + mat.shape.width) { row[column] = "" }
+    row[2 * mat.x + 1] = unicode.center(each.label, (square_columns + 1) * mat.shape.width - 1)
+  }
+
+  for point in layout.four_corner_points(mats.map(each => each.mat)) {
+    pieces[2 * point.y][2 * point.x] = four_corners_mark
+  }
+
+  pieces.map(row => "{row.join("").trim_end()}")
+}
+
+fn columns_of(lines: [Text]) -> Int { lines.map(line => unicode.display_width(line)).max() else 0 }
+
+// Puts two pictures of a room side by side, or one above the other if they're too wide for that.
+pub fn pair_up(first: [Text], second: [Text]) -> List<Text> {
+  require first.size == second.size
+
+  columns = columns_of(first)
+  if columns + gap.size + columns_of(second) > page_columns { return first + second }
+  List.filled_by(first.size, i => unicode.pad_end(first[i], columns) + gap + second[i])
+}
