@@ -19,6 +19,9 @@ pub type Prices = BySize<Yen>
 // The names of the existing mats.
 pub type Stock = BySize<List<Text>>
 
+// Stands in place of a name on a mat that has to be bought.
+pub const new_mat = "new"
+
 pub type Side = Measure where it > 0
 pub data Rectangle { x: Measure, y: Measure, width: Side, depth: Side }
 
@@ -81,6 +84,7 @@ fn Draft.add_stock(edit self, words: [Str]) {
 
   size = parse_size(words[0])
   for name in words[1..] {
+    if name == new_mat { fail mistake("an existing mat can't be named {new_mat}") }
     if not @mat_names.add(unicode.name_key(name)) { fail mistake("mat {name} is listed twice") }
     @stock.of(size).push(name)
   }

@@ -50,6 +50,7 @@ test "a wrong line is refused with its number" {
     == "line 1: expected a whole number from 0 to 4,294,967,295, and not -1"
   expect complaint(prices + "price full 1") == "line 3: a full mat already has a price"
   expect complaint("stock full") == "line 1: expected a size and names, as in: stock full A1 A2"
+  expect complaint("stock full new") == "line 1: an existing mat can't be named new"
   expect complaint("room") == "line 1: a room needs a name"
   expect complaint("room A\nroom A") == "line 2: room A is listed twice"
   expect complaint("room \u{1b}[2J") == "line 1: the line has a control character"

@@ -1,0 +1,106 @@
+// Writes what the owner reads: both layouts of each room, and then the mats to be bought.
+import unicode
+import ./drawing { Labeled }
+import ./layout { Grid, MatSize }
+import ./plan { Plan, Stock }
+import ./planner { Comparison, Proposal }
+import ./purchases { Order, Supplied }
+
+fn yen(amount: Int) -> Text { "¥{amount.with_commas()}" }
+
+fn label(supplied: Supplied, stock: Stock) -> Labeled {
+  names = stock.of(supplied.mat.shape.size)
+  Labeled {
+    mat: supplied.mat,
+    label: if supplied.reused is some(at) { names[at] } else { plan.new_mat },
+  }
+}
+
+// Returns a picture of each room, under a heading.
+fn pictures(heading: Str, proposal: Proposal, grids: [Grid], stock: Stock) -> List<List<Text>> {
+  var result = List<List<Text>>(), first = 0
+  for i, mats in proposal.layouts {
+    supplied = proposal.order.mats[first..first + mats.size]
+    first += mats.size
+    title: Text = if layout.is_valid(grids[i], mats) { heading } else { "{heading} (not valid)" }
+    result.push([title] + drawing.draw(grids[i], supplied.map(each => label(each, stock))))
+  }
+
+  result
+}
+
+fn room_heading(name: Str, grid: Grid) -> Text {
+  area = grid.floor_area()
+  "{name}: {area / 2}{if area % 2 == 1 { ".5" } else { "" }}-mat floor"
+}
+
+fn legend() -> Text {
+  "{drawing.hearth_mark} hearth   {drawing.alcove_mark} alcove   "
+    + "{drawing.four_corners_mark} four corners meet   {plan.new_mat}: a mat to buy"
+}
+
+fn count_reused(order: Order, size: MatSize) -> Size {
+  order.mats.count(each => each.mat.shape.size == size and each.reused is not none)
+}
+
+fn purchase_table(by_rows: Order, accepted: Order) -> Text {
+  rows: List<List<Text>> = [
+    ["", "Old layout", "New layout"],
+    ["Full mats reused", "{count_reused(by_rows, :full)}", "{count_reused(accepted, :full)}"],
+    ["Half mats reused", "{count_reused(by_rows, :half)}", "{count_reused(accepted, :half)}"],
+    ["Full mats to buy", "{by_rows.bought.full}", "{accepted.bought.full}"],
+    ["Half mats to buy", "{by_rows.bought.half}", "{accepted.bought.half}"],
+    ["Cost", yen(by_rows.cost), yen(accepted.cost)],
+  ]
+
+  unicode.format_table(rows, [:left, :right, :right])
+}
+
+fn left_over(order: Order, stock: Stock) -> List<Text> {
+  used = Set.of(order.mats.map(each => label(each, stock).label))
+  (stock.full + stock.half).filter(name => not used.has(name))
+}
+
+fn verdict(comparison: Comparison) -> List<Text> {
+  saving = comparison.by_rows.order.cost - comparison.accepted.order.cost
+  var lines = List<Text>()
+  if not comparison.is_old_valid {
+    lines.push("The old layout isn't valid, so it can't be laid.")
+  }
+
+  lines.push(match saving.sign() {
+    1 => "The new layout saves {yen(saving)}."
+    0 => "The new layout costs the same."
+    else => "The new layout costs {yen(-saving)} more."
+  })
+
+  lines.push(
+    if comparison.is_cheapest {
+      "No valid layout is cheaper."
+    } else {
+      "The search was cut short, so a cheaper layout may exist. Try a larger --steps."
+    }
+  )
+
+  lines
+}
+
+pub fn write(inn: Plan, grids: [Grid], comparison: Comparison) -> Text {
+  old_pictures = pictures("Old layout", comparison.by_rows, grids, inn.stock)
+  new_pictures = pictures("New layout", comparison.accepted, grids, inn.stock)
+  var lines = List<Text>()
+  for i, room in inn.rooms {
+    lines.push(room_heading(room.name, grids[i]))
+    lines.append(drawing.pair_up(old_pictures[i], new_pictures[i]))
+    lines.push("")
+  }
+
+  lines += [legend(), "", purchase_table(comparison.by_rows.order, comparison.accepted.order)]
+  spare = left_over(comparison.accepted.order, inn.stock)
+  if not spare.is_empty() {
+    lines.push("Left over from the new layout: {spare.join(" ")}")
+  }
+
+  lines.append(verdict(comparison))
+  lines.join("\n") + "\n"
+}
