@@ -1,5 +1,5 @@
 // Chooses a layout for every room, so that the inn as a whole buys as little as it can.
-import ./layout { Grid, Mat, follows_rules }
+import ./layout { Grid, Mat, MatSize, follows_rules }
 import ./menu { Menu }
 import ./plan { Prices, Stock }
 import ./purchases { Order, price_of }
@@ -14,7 +14,19 @@ pub data Comparison {
   is_cheapest: Bool,  // False if the search was cut short, and a cheaper layout may exist.
 }
 
-fn all_mats(layouts: [List<Mat>]) -> List<Mat> { layouts.flat_map(mats => mats) }
+fn all_mats(layouts: [List<Mat>]) -> List<Mat> {
+  // No room's mats are left off the bill, or put on it twice.
+  claim every size: MatSize {
+    result.count(mat => mat.shape.size == size)
+      == layouts.sum(mats => mats.count(mat => mat.shape.size == size))
+  }
+
+  layouts.flat_map(mats => mats)
+}
+
+spec fn orders_its_mats(proposal: Proposal) -> Bool {
+  proposal.order.mats.map(each => each.mat) == all_mats(proposal.layouts)
+}
 
 fn propose(take layouts: List<List<Mat>>, stock: Stock, prices: Prices) -> Proposal {
   order = purchases.order(all_mats(layouts), stock, prices)
@@ -107,6 +119,7 @@ pub fn compare(
 ) -> Comparison {
   claim all_follow_rules(grids, result.accepted.layouts)
   claim result.accepted.order.cost == price_of(all_mats(result.accepted.layouts), stock, prices)
+  claim orders_its_mats(result.accepted) and orders_its_mats(result.by_rows)
   claim result.by_rows.layouts == old_layouts
   claim result.by_rows.order.cost == price_of(all_mats(old_layouts), stock, prices)
   claim result.is_old_valid == all_follow_rules(grids, old_layouts)
