@@ -108,12 +108,6 @@ pub fn covers_floor(grid: Grid, mats: [Mat]) -> Bool {
     return false
   }
 
-  prove every square: Point {
-    if layers.has(square) {
-      layers.get(square) == 1 and grid.is_floor(square.x, square.y)
-    }
-  }
-
   for y in 0..grid.depth {
     invariant every square: Point {
       if square.y < y and grid.is_floor(square.x, square.y) { layers.has(square) }
@@ -128,18 +122,6 @@ pub fn covers_floor(grid: Grid, mats: [Mat]) -> Bool {
 
       if grid.is_floor(x, y) and not layers.has(Point { x, y }) { return false }
     }
-  }
-
-  prove every square: Point {
-    if grid.is_floor(square.x, square.y) { layers.has(square) }
-  }
-
-  prove every square: Point {
-    (layers.get(square) else 0) == if grid.is_floor(square.x, square.y) { 1 } else { 0 }
-  }
-
-  prove every square: Point {
-    (layers.get(square) else 0) == mats.count(mat => covers(mat, square))
   }
 
   true

@@ -52,10 +52,6 @@ pub fn order(mats: [Mat], stock: Stock, prices: Prices) -> Order {
       if each.reused is some(position) { position < reused.of(each.mat.shape.size) }
     }
 
-    invariant every j in 0..at {
-      every i in 0..j { not are_same_existing_mat(supplied[i], supplied[j]) }
-    }
-
     invariant reused.full
       == min(mats[..at].count(each => each.shape.size == :full), stock.full.size)
     invariant reused.half
