@@ -13,3 +13,13 @@
 4. None of my existing mats is counted on twice, and I never buy a mat while one of its size is left over.
 5. I never pay more than I would for the old layout, if that layout is valid.
 6. Every room gets a layout, however odd its shape.
+
+## Other rules
+- Of the layouts that cost the least, one with the fewest half mats is chosen, even if that leaves existing halves unused.
+- If an old layout isn't valid, it's still drawn and priced, but the new one may cost more.
+- Existing mats are handed out in the order that they're listed, room by room, in reading order.
+- Names of mats, and of rooms, have to differ by more than case. No existing mat may be named `new`.
+- Prices are whole yen, from 0 to 4,294,967,295.
+- The old module counts in a C int, so a room whose bounding rectangle has more than 2,147,483,647 squares is refused.
+- A room that's all hearth and alcove is allowed, and gets no mats.
+- A room's two drawings are side by side if they fit in 100 columns, and otherwise the old one is above the new.
