@@ -1,6 +1,7 @@
 # Notes
 
 ## Open questions about the spec
+- **How large may a plan be?** The spec sets no limit, but memory does. Ten million squares (five million mats) fit in 8 GB, so a larger plan is refused with a message.
 - **Is an alcove matted?** The spec lays mats "around hearths and alcoves", so an alcove is taken to be boarded, and gets no mats. A recess that should be matted is written as more floor.
 - **Does a hearth's corner count as one of four?** Only the corners of mats are counted, so three mats may meet at the corner of a hearth or an alcove.
 - **Where is the old C module?** None was given, so legacy/ holds one that's written from the spec's description. If the real one turns up, it goes behind src/old_module.c.
@@ -20,6 +21,6 @@
 - Existing mats are handed out in the order that they're listed, room by room, in reading order.
 - Names of mats, and of rooms, have to differ by more than case. No existing mat may be named `new`.
 - Prices are whole yen, from 0 to 4,294,967,295.
-- The old module counts in a C int, so a room whose bounding rectangle has more than 2,147,483,647 squares is refused.
+- A plan is refused if its rooms' bounding rectangles have more than 10,000,000 squares in all. If a mat's name is wider than 5 columns, the limit falls in proportion, since every square is drawn that wide.
 - A room that's all hearth and alcove is allowed, and gets no mats.
 - A room's two drawings are side by side if they fit in 100 columns, and otherwise the old one is above the new.

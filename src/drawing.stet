@@ -11,7 +11,7 @@ pub const hearth_mark = "▓"
 pub const alcove_mark = "░"
 pub const four_corners_mark = "X"
 
-const min_square_columns = 5
+pub const min_square_columns = 5
 const page_columns = 100
 const gap = "    "
 
@@ -54,17 +54,20 @@ fn Floor.piece(self, column: Int, row: Int) -> Str {
   if lines == 0 { fill(clockwise[0]) } else { junctions[lines] }
 }
 
-// Returns the picture's lines. Squares are widened until every label fits in one.
+// Squares are widened until every label fits in one.
+pub fn square_columns(labels: [Text]) -> Int { max(columns_of(labels), min_square_columns) }
+
+// Returns the picture's lines.
 pub fn draw(grid: Grid, mats: [Labeled]) -> List<Text> {
-  var floor = Floor { grid, mat_on: Map() }, square_columns = min_square_columns
+  var floor = Floor { grid, mat_on: Map() }
   for index, each in mats {
     for square in each.mat.squares() { floor.mat_on[square] = index }
-    square_columns = max(square_columns, unicode.display_width(each.label))
   }
 
+  columns = square_columns(mats.map(each => each.label))
   var pieces = List.filled_by(2 * grid.depth + 1, row => {
     List.filled_by(2 * grid.width + 1, column => {
-      floor.piece(column, row).repeat(if column % 2 == 1 { square_columns } else { 1 })
+      floor.piece(column, row).repeat(if column % 2 == 1 { columns } else { 1 })
     })
   })
 
@@ -72,7 +75,7 @@ pub fn draw(grid: Grid, mats: [Labeled]) -> List<Text> {
     mat = each.mat
     edit row = pieces[2 * mat.y + mat.shape.depth]
     for column in 2 * mat.x + 1..2 * (mat.x + mat.shape.width) { row[column] = "" }
-    row[2 * mat.x + 1] = unicode.center(each.label, (square_columns + 1) * mat.shape.width - 1)
+    row[2 * mat.x + 1] = unicode.center(each.label, (columns + 1) * mat.shape.width - 1)
   }
 
   for point in layout.four_corner_points(mats.map(each => each.mat)) {

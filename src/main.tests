@@ -28,18 +28,28 @@ test "--steps cuts the search short" with scenarios {
 }
 
 test "each failure has its message and exit code" with scenarios {
+  side = each(46_340, 99_999)
   with_tool(() => {
     expect run_command("", input: "price full")
       == refusal(1, "line 1: expected a size and a price, as in: price full 12000")
     expect run_command("", input: prices + "room A\nfloor 0 0 2 2\nhearth 2 2 1 1")
       == refusal(1, "room A has a hearth that isn't all on its floor")
-    expect run_command("", input: prices + "room A\nfloor 0 0 99999 99999")
-      == refusal(1, "room A is too large for the old module to grid")
+    expect run_command("", input: prices + "room A\nfloor 0 0 {side} {side}") == refusal(
+      1,
+      "room A takes the plan past 10,000,000 squares, which is the most that can be drawn",
+    )
     expect run_command("x") == refusal(2, "\"x\": no such file or folder")
     expect run_command("inn.plan --steps -1").exit_code == 2
   })
 
   expect relay([0xff], 0) fails Mistake { message: "the plan isn't UTF-8 text" }
+}
+
+test "a room that the old module can't grid is refused" {
+  OldModule.grid.answer_next(old_module.GridError.too_large)
+  expect relay(prices + "room A\nfloor 0 0 1 1", 0) fails Mistake {
+    message: "room A is too large for the old module to grid",
+  }
 }
 
 test "a reader that goes away ends the tool with 141" with scenarios {
