@@ -21,6 +21,7 @@
 - Existing mats are handed out in the order that they're listed, room by room, in reading order.
 - Names of mats, and of rooms, have to differ by more than case. No existing mat may be named `new`.
 - Prices are whole yen, from 0 to 4,294,967,295.
-- A plan is refused if its rooms' bounding rectangles have more than 10,000,000 squares in all. If a mat's name is wider than 5 columns, the limit falls in proportion, since every square is drawn that wide.
+- The rooms' bounding rectangles may have 10,000,000 squares in all. If they have more, each empty strip that crosses a whole room is narrowed to one square, and that room's heading says that it isn't to scale. A plan that's still too large is refused.
+- If a mat's name is wider than 5 columns, that limit falls in proportion, since every square is drawn that wide.
 - A room that's all hearth and alcove is allowed, and gets no mats.
 - A room's two drawings are side by side if they fit in 100 columns, and otherwise the old one is above the new.

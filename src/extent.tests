@@ -1,7 +1,10 @@
+import ./layout { Grid, Square }
+import ./old_module { OldModule }
+
 fn plan_of(lines: Str) -> Plan { plan.parse("price full 1\nprice half 1\n{lines}") }
 
 fn complaint(lines: Str) -> Text {
-  check(plan_of(lines)) catch e { return e.message }
+  _ = fit(plan_of(lines)) catch e { return e.message }
   "accepted"
 }
 
@@ -38,4 +41,63 @@ test "a long name lowers the limit" {
   expect complaint(stock + "room A\nfloor 0 0 2000 2501")
     == "room A takes the plan past 5,000,000 squares, "
       + "which is the most that can be drawn with mats' names that long"
+}
+
+test "rooms are closed up only if the plan wouldn't fit otherwise" {
+  near = plan_of("room A\nfloor 0 0 2 2\nalcove 3999 2499 1 1")
+  expect fit(near) == near.rooms
+
+  far = fit(plan_of("room A\nfloor 0 0 2 2\nalcove 2147483647 40000 1 1\nroom B\nfloor 9 9 2 2"))
+  expect far[0].alcoves == [Rectangle { x: 3, y: 3, width: 1, depth: 1 }]
+  expect far.map(room => room.is_to_scale) == [false, true]
+}
+
+test "a hearth that's far from the floor is still a stray one" {
+  room = fit(plan_of("room A\nfloor 0 0 2 2\nhearth 40000 40000 1 1"))[0]
+  expect OldModule.grid(room.floors, room.alcoves, room.hearths) fails :stray_hearth
+}
+
+type Place = Int where 0 <= it <= 24
+type Length = Int where 1 <= it <= 6
+data Part { x: Place, y: Place, width: Length, depth: Length }
+
+fn Part.rectangle(self) -> Rectangle { Rectangle { x: @x, y: @y, width: @width, depth: @depth } }
+
+fn grid_for(room: Room) -> Grid { OldModule.grid(room.floors, room.alcoves, room.hearths) }
+
+// Leaves out each empty row that follows another.
+fn without_gaps(rows: [List<Square>]) -> List<List<Square>> {
+  var kept = List<List<Square>>()
+  for row in rows {
+    if row.any(square => square != :outside) or kept.last() != row { kept.push(row) }
+  }
+
+  kept
+}
+
+fn rows_of(grid: Grid) -> List<List<Square>> {
+  List.filled_by(grid.depth, y => List.filled_by(grid.width, x => grid.at(x, y)))
+}
+
+fn transposed(rows: [List<Square>]) -> List<List<Square>> {
+  List.filled_by(rows[0].size, x => rows.map(row => row[x]))
+}
+
+test "closing up removes only empty rows and columns, and joins nothing" (
+  hearth: Part,
+  floors: List<Part>,
+  alcoves: List<Part>,
+) {
+  room = Room {
+    name: "A",
+    floors: ([hearth] + floors.first_items(3)).map(part => part.rectangle()),
+    alcoves: alcoves.first_items(2).map(part => Rectangle { ..part.rectangle(), x: part.x + 30 }),
+    hearths: [Rectangle { ..hearth.rectangle(), width: 1, depth: 1 }],
+  }
+
+  rows = rows_of(grid_for(room))
+  closed = close_up(room)
+  closed_rows = rows_of(grid_for(closed))
+  expect transposed(closed_rows) == without_gaps(transposed(without_gaps(rows)))
+  expect closed.is_to_scale == (closed_rows == rows)
 }

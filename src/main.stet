@@ -32,8 +32,8 @@ fn grid_room(room: Room) -> Grid {
 }
 
 fn relay(input: [u8], max_steps: Size) -> Text {
-  inn = plan.parse(input.utf8() else fail Mistake { message: "the plan isn't UTF-8 text" })
-  extent.check(inn)
+  var inn = plan.parse(input.utf8() else fail Mistake { message: "the plan isn't UTF-8 text" })
+  inn.rooms = extent.fit(inn)
   grids = inn.rooms.map(room => grid_room(room))
   old_layouts = grids.map(grid => OldModule.fill_rows(grid))
   report.write(inn, grids, planner.compare(grids, old_layouts, inn.stock, inn.prices, max_steps))

@@ -45,6 +45,12 @@ test "each failure has its message and exit code" with scenarios {
   expect relay([0xff], 0) fails Mistake { message: "the plan isn't UTF-8 text" }
 }
 
+test "a room whose parts are far apart gets a layout" {
+  text = relay(prices + "room A\nfloor 0 0 2 2\nalcove 40000 40000 1 1", 1_000)
+  expect text.starts_with("A: 2-mat floor (the gaps between its parts aren't to scale)\n")
+  expect text.contains("¥200") and text.ends_with("No valid layout is cheaper.\n")
+}
+
 test "a room that the old module can't grid is refused" {
   OldModule.grid.answer_next(old_module.GridError.too_large)
   expect relay(prices + "room A\nfloor 0 0 1 1", 0) fails Mistake {

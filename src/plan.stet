@@ -31,6 +31,7 @@ pub data Room {
   floors: List<Rectangle> = [],
   alcoves: List<Rectangle> = [],
   hearths: List<Rectangle> = [],
+  is_to_scale: Bool = true,  // False once the empty space between its parts has been narrowed.
 }
 
 pub data Plan { prices: Prices, stock: Stock, rooms: List<Room> }

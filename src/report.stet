@@ -2,7 +2,7 @@
 import unicode
 import ./drawing { Labeled }
 import ./layout { Grid, MatSize }
-import ./plan { Plan, Stock }
+import ./plan { Plan, Room, Stock }
 import ./planner { Comparison, Proposal }
 import ./purchases { Order, Supplied }
 
@@ -29,9 +29,10 @@ fn pictures(heading: Str, proposal: Proposal, grids: [Grid], stock: Stock) -> Li
   result
 }
 
-fn room_heading(name: Str, grid: Grid) -> Text {
+fn room_heading(room: Room, grid: Grid) -> Text {
   area = grid.floor_area()
-  "{name}: {area / 2}{if area % 2 == 1 { ".5" } else { "" }}-mat floor"
+  scale = if room.is_to_scale { "" } else { " (the gaps between its parts aren't to scale)" }
+  "{room.name}: {area / 2}{if area % 2 == 1 { ".5" } else { "" }}-mat floor{scale}"
 }
 
 fn legend() -> Text {
@@ -90,7 +91,7 @@ pub fn write(inn: Plan, grids: [Grid], comparison: Comparison) -> Text {
   new_pictures = pictures("New layout", comparison.accepted, grids, inn.stock)
   var lines = List<Text>()
   for i, room in inn.rooms {
-    lines.push(room_heading(room.name, grids[i]))
+    lines.push(room_heading(room, grids[i]))
     lines.append(drawing.pair_up(old_pictures[i], new_pictures[i]))
     lines.push("")
   }
