@@ -1,5 +1,8 @@
 // These tests run the real main, and the real C module, on a simulated machine.
 import server/scenarios { CommandResult, run_command, start_command }
+import ./inns { OddInn }
+import ./layout { Mat, MatSize, Point, Square }
+import ./reader { Picture }
 
 const example: [u8] = embed "../examples/inn.plan"
 const example_report: [u8] = embed "../examples/inn.report"
@@ -64,4 +67,101 @@ test "a reader that goes away ends the tool with 141" with scenarios {
     process.close_output()
     expect process.wait_for_exit(1m) == 141
   })
+}
+
+fn squares_of(grid: Grid, kind: Square) -> List<Point> {
+  List
+    .filled_by(grid.squares.size, i => Point { x: i % grid.width, y: i / grid.width })
+    .filter(square => grid.at(square.x, square.y) == kind)
+}
+
+fn expect_shows(picture: Picture, title: Str, grid: Grid, mats: [Mat]) {
+  expect picture.mats.map(((mat, _)) => mat) == mats
+  expect picture.hearths == squares_of(grid, :hearth)
+  expect picture.alcoves == squares_of(grid, :alcove)
+  expect Set.of(picture.crosses) == Set.of(layout.four_corner_points(mats))
+  expect picture.title
+    == if layout.is_valid(grid, mats) { "{title}" } else { "{title} (not valid)" }
+}
+
+data Bill { cost: Int = 0, spare: List<Text> = [] }
+
+// Checks the pictures' labels against the stock, and against one column of the table in `summary`.
+fn bill_for(pictures: [Picture], inn: OddInn, summary: [Str], column: Size) -> Bill {
+  var bill = Bill {}
+  for (size, word) in [(MatSize.full, "Full"), (MatSize.half, "Half")] {
+    labels = pictures
+      .flat_map(picture => picture.mats)
+      .filter_map(((mat, label)) => if mat.shape.size == size { label } else { none })
+
+    // The names come once each and in order, and only then does a mat have to be bought.
+    names = inn.names(size)
+    expect labels == List.filled_by(labels.size, i => names.get(i) else "new")
+
+    bought = labels.count(label => label == "new")
+    expect reader.read_row(summary, "{word} mats reused")[column] == labels.size - bought
+    expect reader.read_row(summary, "{word} mats to buy")[column] == bought
+    bill.cost += bought * inn.price(size)
+    bill.spare.append(names.filter(name => not labels.has(name)))
+  }
+
+  expect reader.read_row(summary, "Cost")[column] == bill.cost
+  bill
+}
+
+fn expect_report_reads_back(inn: OddInn, steps: Size) {
+  grids = inn.rooms().map(room => room.grid())
+  old_layouts = grids.map(grid => OldModule.fill_rows(grid))
+  chosen = planner.compare(
+    grids,
+    old_layouts,
+    plan.BySize { full: inn.names(:full), half: inn.names(:half) },
+    plan.BySize { full: inn.full_price, half: inn.half_price },
+    steps,
+  )
+
+  text = relay(inn.text(), steps)
+  lines = text.lines()
+  var at = 0, old_pictures = List<Picture>(), new_pictures = List<Picture>()
+  for i, grid in grids {
+    (room, size) = reader.read_room(lines[at..], grid.width, grid.depth)
+    expect room.heading == "R{i}: {F64(squares_of(grid, :floor).size) / 2.0}-mat floor"
+    expect_shows(room.by_rows, "Old layout", grid, old_layouts[i])
+    expect_shows(room.accepted, "New layout", grid, chosen.accepted.layouts[i])
+    expect room.accepted.title == "New layout"
+    old_pictures.push(room.by_rows)
+    new_pictures.push(room.accepted)
+    at += size
+  }
+
+  summary = lines[at..]
+  expect summary[0] == "▓ hearth   ░ alcove   X four corners meet   new: a mat to buy"
+  old_bill = bill_for(old_pictures, inn, summary, 0)
+  new_bill = bill_for(new_pictures, inn, summary, 1)
+  is_old_valid = old_pictures.all(picture => picture.title == "Old layout")
+  saving = old_bill.cost - new_bill.cost
+  if is_old_valid { expect saving >= 0 }
+
+  var ending = List<Text>()
+  if not new_bill.spare.is_empty() {
+    ending.push("Left over from the new layout: {new_bill.spare.join(" ")}")
+  }
+
+  if not is_old_valid {
+    ending.push("The old layout isn't valid, so it can't be laid.")
+  }
+
+  if saving > 0 { ending.push("The new layout saves ¥{saving.with_commas()}.") }
+  if saving == 0 { ending.push("The new layout costs the same.") }
+  if saving < 0 {
+    ending.push("The new layout costs ¥{saving.abs().with_commas()} more.")
+  }
+
+  expect summary[9..summary.size - 1].join("\n") == ending.join("\n")
+  expect (summary.last() == "No valid layout is cheaper.") == chosen.is_cheapest
+}
+
+test "a report, read back, shows the accepted mats, each name once, and their bill" (inn: OddInn) {
+  set_time_limit(120s)
+  expect_report_reads_back(inn, each(0, 20_000))
 }
