@@ -29,6 +29,12 @@ const junctions: List<Text> = [
   " ", "╵", "╶", "└", "╷", "│", "┌", "├", "╴", "┘", "─", "┴", "┐", "┤", "┬", "┼",
 ]
 
+// Whether the character would be read as the edge of a mat, a hearth or an alcove.
+pub fn is_part_of_room(c: Char) -> Bool {
+  mark = "{c}"
+  mark == hearth_mark or mark == alcove_mark or junctions[1..].has(mark)
+}
+
 type Floor { grid: Grid, mat_on: Map<Point, Size> }
 
 fn Floor.surface(self, x: Int, y: Int) -> Surface {

@@ -1,5 +1,6 @@
 // Reads the owner's plan: what new mats cost, which mats there are already, and the rooms.
 import unicode
+import ./drawing
 import ./layout { MatSize, Measure }
 
 pub type Yen = u32
@@ -77,6 +78,30 @@ fn Draft.set_price(edit self, words: [Str]) {
   price = u32(parse_number(amount, 0, u32.max_value()))
 }
 
+// Leaves out the characters that don't print, such as a zero-width space that was pasted in.
+fn as_seen(name: Str) -> Text {
+  var seen = ""
+  for c in name.chars {
+    if not unicode.is_default_ignorable(c) { seen.push_char(c) }
+  }
+
+  seen
+}
+
+fn mat_key(name: Str) -> Text { unicode.name_key(as_seen(name)) }
+
+// The floor is laid from the drawing, so a name mustn't look like anything else there.
+fn check_mat_name(name: Str) {
+  if name == new_mat or as_seen(name) == new_mat {
+    fail mistake("an existing mat can't be named {new_mat}")
+  }
+
+  if unicode.display_width(as_seen(name)) == 0 { fail mistake("a mat's name has to be visible") }
+  if name.chars.any(c => drawing.is_part_of_room(c)) {
+    fail mistake("mat {name} has a character that rooms are drawn with")
+  }
+}
+
 // A mat that was listed twice could be reused twice, so each needs a name of its own.
 fn Draft.add_stock(edit self, words: [Str]) {
   if words.size < 2 {
@@ -85,8 +110,8 @@ fn Draft.add_stock(edit self, words: [Str]) {
 
   size = parse_size(words[0])
   for name in words[1..] {
-    if name == new_mat { fail mistake("an existing mat can't be named {new_mat}") }
-    if not @mat_names.add(unicode.name_key(name)) { fail mistake("mat {name} is listed twice") }
+    check_mat_name(name)
+    if not @mat_names.add(mat_key(name)) { fail mistake("mat {name} is listed twice") }
     @stock.of(size).push(name)
   }
 }

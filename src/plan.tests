@@ -41,6 +41,22 @@ test "a mat can't be listed twice" {
   expect complaint("stock full A1\nstock half a1") == "line 2: mat a1 is listed twice"
 }
 
+test "a mat's name can't look like another, or like part of the drawing" {
+  expect complaint("stock full A1 A1\u{200b}") == "line 1: mat A1\u{200b} is listed twice"
+  expect complaint("stock full ne\u{ad}w") == "line 1: an existing mat can't be named new"
+  expect complaint("stock half {each("\u{200b}", "\u{301}", "\u{3164}")}")
+    == "line 1: a mat's name has to be visible"
+
+  name = each("a│b", "─", "▓▓▓▓▓", "░")
+  expect complaint("stock full {name}")
+    == "line 1: mat {name} has a character that rooms are drawn with"
+}
+
+test "names that can be told apart are kept as they're written" {
+  inn = parse(prices + "stock full e e\u{301} X new2 a|b ルー一\nroom A\nfloor 0 0 1 1")
+  expect inn.stock.full == ["e", "e\u{301}", "X", "new2", "a|b", "ルー一"]
+}
+
 test "a wrong line is refused with its number" {
   expect complaint("\nharth 1 1 1 1")
     == "line 2: expected price, stock, room, floor, alcove or hearth, and not harth"
