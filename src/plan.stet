@@ -23,6 +23,13 @@ pub type Stock = BySize<List<Text>>
 // Stands in place of a name on a mat that has to be bought.
 pub const new_mat = "new"
 
+// No name is listed twice, even under different sizes, and none is the word for a new mat.
+pub spec fn has_distinct_names(stock: Stock) -> Bool {
+  not stock.full.has(new_mat)
+    and not stock.half.has(new_mat)
+    and every name: Text { stock.full.count_of(name) + stock.half.count_of(name) <= 1 }
+}
+
 pub type Side = Measure where it > 0
 pub data Rectangle { x: Measure, y: Measure, width: Side, depth: Side }
 
@@ -47,6 +54,8 @@ type Draft {
   mat_names: Set<Text> = Set(),
   room_names: Set<Text> = Set(),
 }
+  claim has_distinct_names(@stock)
+  claim every name in @stock.full + @stock.half { @mat_names.has(mat_key(name)) }
 
 fn mistake(take message: Text) -> Mistake { Mistake { message } }
 
@@ -103,17 +112,20 @@ fn check_mat_name(name: Str) {
 }
 
 // A mat that was listed twice could be reused twice, so each needs a name of its own.
+fn Draft.add_mat(edit self, size: MatSize, name: Str) {
+  check_mat_name(name)
+  if not @mat_names.add(mat_key(name)) { fail mistake("mat {name} is listed twice") }
+  prove not @stock.full.has(name) and not @stock.half.has(name)
+  @stock.of(size).push(name)
+}
+
 fn Draft.add_stock(edit self, words: [Str]) {
   if words.size < 2 {
     fail mistake("expected a size and names, as in: stock full A1 A2")
   }
 
   size = parse_size(words[0])
-  for name in words[1..] {
-    check_mat_name(name)
-    if not @mat_names.add(mat_key(name)) { fail mistake("mat {name} is listed twice") }
-    @stock.of(size).push(name)
-  }
+  for name in words[1..] { @add_mat(size, name) }
 }
 
 fn Draft.add_room(edit self, words: [Str]) {
@@ -160,6 +172,8 @@ fn Draft.finish(take self) -> Plan {
 }
 
 pub fn parse(text: Str) -> Plan {
+  claim if succeeds { has_distinct_names(result.stock) }
+
   var draft = Draft {}
   for index, line in text.trim_prefix("\u{feff}").lines() {
     draft.add_line(line) catch e { fail mistake("line {index + 1}: {e.message}") }

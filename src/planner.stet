@@ -24,8 +24,9 @@ fn all_mats(layouts: [List<Mat>]) -> List<Mat> {
   layouts.flat_map(mats => mats)
 }
 
-spec fn orders_its_mats(proposal: Proposal) -> Bool {
-  proposal.order.mats.map(each => each.mat) == all_mats(proposal.layouts)
+pub spec fn orders_its_mats(proposal: Proposal, stock: Stock) -> Bool {
+  proposal.order.mats.map(each => each.mat) == proposal.layouts.flat_map(mats => mats)
+    and purchases.is_from(proposal.order, stock)
 }
 
 fn propose(take layouts: List<List<Mat>>, stock: Stock, prices: Prices) -> Proposal {
@@ -119,7 +120,7 @@ pub fn compare(
 ) -> Comparison {
   claim all_follow_rules(grids, result.accepted.layouts)
   claim result.accepted.order.cost == price_of(all_mats(result.accepted.layouts), stock, prices)
-  claim orders_its_mats(result.accepted) and orders_its_mats(result.by_rows)
+  claim orders_its_mats(result.accepted, stock) and orders_its_mats(result.by_rows, stock)
   claim result.by_rows.layouts == old_layouts
   claim result.by_rows.order.cost == price_of(all_mats(old_layouts), stock, prices)
   claim result.is_old_valid == all_follow_rules(grids, old_layouts)

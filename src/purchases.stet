@@ -15,8 +15,17 @@ pub type Order {
     every i in 0..j { not are_same_existing_mat(@mats[i], @mats[j]) }
   }
 
+  claim every size: MatSize { @bought.of(size) == count_bought(@mats, size) }
+
 spec fn are_same_existing_mat(a: Supplied, b: Supplied) -> Bool {
   a.reused is not none and a.reused == b.reused and a.mat.shape.size == b.mat.shape.size
+}
+
+// Each mat that's reused is one that the stock has.
+pub spec fn is_from(order: Order, stock: Stock) -> Bool {
+  every each in order.mats {
+    if each.reused is some(position) { position < stock.of(each.mat.shape.size).size }
+  }
 }
 
 spec fn count_bought(mats: [Supplied], size: MatSize) -> Int {
@@ -35,11 +44,7 @@ pub spec fn price_of(mats: [Mat], stock: Stock, prices: Prices) -> Int {
 // Hands out the existing mats in the order they're listed, and buys the rest.
 pub fn order(mats: [Mat], stock: Stock, prices: Prices) -> Order {
   claim result.mats.size == mats.size and every i, mat in mats { result.mats[i].mat == mat }
-  claim every each in result.mats {
-    if each.reused is some(position) { position < stock.of(each.mat.shape.size).size }
-  }
-
-  claim every size: MatSize { result.bought.of(size) == count_bought(result.mats, size) }
+  claim is_from(result, stock)
   claim every size: MatSize { result.bought.of(size) == shortfall(mats, stock, size) }
   claim result.cost == result.bought.full * prices.full + result.bought.half * prices.half
   claim result.cost == price_of(mats, stock, prices)

@@ -1,29 +1,23 @@
 // Writes what the owner reads: both layouts of each room, and then the mats to be bought.
 import unicode
-import ./drawing { Labeled }
+import ./drawing
+import ./labels
 import ./layout { Grid, MatSize }
-import ./plan { Plan, Room, Stock }
-import ./planner { Comparison, Proposal }
-import ./purchases { Order, Supplied }
+import ./plan { Plan, Room, Stock, has_distinct_names }
+import ./planner { Comparison, Proposal, orders_its_mats }
+import ./purchases { Order }
 
 fn yen(amount: Int) -> Text { "¥{amount.with_commas()}" }
 
-fn label(supplied: Supplied, stock: Stock) -> Labeled {
-  names = stock.of(supplied.mat.shape.size)
-  Labeled {
-    mat: supplied.mat,
-    label: if supplied.reused is some(at) { names[at] } else { plan.new_mat },
-  }
-}
-
 // Returns a picture of each room, under a heading.
 fn pictures(heading: Str, proposal: Proposal, grids: [Grid], stock: Stock) -> List<List<Text>> {
-  var result = List<List<Text>>(), first = 0
-  for i, mats in proposal.layouts {
-    supplied = proposal.order.mats[first..first + mats.size]
-    first += mats.size
-    title: Text = if layout.is_valid(grids[i], mats) { heading } else { "{heading} (not valid)" }
-    result.push([title] + drawing.draw(grids[i], supplied.map(each => label(each, stock))))
+  proved require has_distinct_names(stock) and orders_its_mats(proposal, stock)
+
+  var result = List<List<Text>>()
+  for i, labeled in labels.by_room(proposal, stock) {
+    is_valid = layout.is_valid(grids[i], proposal.layouts[i])
+    title: Text = if is_valid { heading } else { "{heading} (not valid)" }
+    result.push([title] + drawing.draw(grids[i], labeled))
   }
 
   result
@@ -58,7 +52,9 @@ fn purchase_table(by_rows: Order, accepted: Order) -> Text {
 }
 
 fn left_over(order: Order, stock: Stock) -> List<Text> {
-  used = Set.of(order.mats.map(each => label(each, stock).label))
+  proved require has_distinct_names(stock) and purchases.is_from(order, stock)
+
+  used = Set.of(labels.for_order(order, stock).map(each => each.label))
   (stock.full + stock.half).filter(name => not used.has(name))
 }
 
@@ -87,6 +83,10 @@ fn verdict(comparison: Comparison) -> List<Text> {
 }
 
 pub fn write(inn: Plan, grids: [Grid], comparison: Comparison) -> Text {
+  proved require has_distinct_names(inn.stock)
+  proved require orders_its_mats(comparison.by_rows, inn.stock)
+  proved require orders_its_mats(comparison.accepted, inn.stock)
+
   old_pictures = pictures("Old layout", comparison.by_rows, grids, inn.stock)
   new_pictures = pictures("New layout", comparison.accepted, grids, inn.stock)
   var lines = List<Text>()
