@@ -1,5 +1,6 @@
 import ./model
-import ./sketches { SmallRoom, grid_of, mats_of }
+import ./row_model
+import ./sketches { LargeRoom, SmallRoom, grid_of, mats_of, rectangle, turned }
 
 test "bricks are staggered" {
   expect bricks(grid_of("..../..../.H.."), :across, 0) == mats_of("<><>/o<>o/oH<>")
@@ -28,4 +29,23 @@ test "any room has a valid layout, however few the steps" (room: SmallRoom, idea
 test "with a high ideal, a menu has all that the model finds" (room: SmallRoom) {
   menu = menu_for(room.grid(), 100, 10_000_000)
   expect menu.is_complete and Set.of(menu.by_halves.keys()) == model.half_counts(room.grid())
+}
+
+// The steps are the command's default.
+fn expect_whole_menu(grid: Grid, possible: Set<Size>) {
+  menu = menu_for(grid, grid.squares.size, 100_000_000)
+  expect menu.is_complete and Set.of(menu.by_halves.keys()) == possible
+}
+
+test "rooms of up to 100 mats have all the layouts that the row model finds" (room: LargeRoom) {
+  set_time_limit(120s)
+  grid = room.grid()
+  possible = row_model.half_counts(grid)
+  expect_whole_menu(grid, possible)
+  expect_whole_menu(turned(grid), possible)
+}
+
+test "so does a square room of 98 mats" {
+  set_time_limit(120s)
+  expect_whole_menu(rectangle(14, 14), row_model.half_counts(rectangle(14, 14)))
 }

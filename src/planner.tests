@@ -1,7 +1,8 @@
 import ./model
 import ./old_module { OldModule }
 import ./plan { BySize }
-import ./sketches { SmallRoom, grid_of, mats_of }
+import ./row_model
+import ./sketches { LargeRoom, SmallRoom, grid_of, mats_of, rectangle, turned }
 
 const plenty = 10_000_000
 const usual: Prices = BySize { full: 100, half: 70 }
@@ -45,19 +46,25 @@ type Few = Int where 0 <= it <= 15
 data Market { fulls: Few, halves: Few, full_price: Few, half_price: Few }
 
 // Tries every combination of the rooms' layouts, and returns the least (cost, halves).
-fn best_by_model(grids: [Grid], market: Market) -> (Int, Int) {
+fn best_by_model(
+  grids: [Grid],
+  stock: Stock,
+  prices: Prices,
+  half_counts: fn(Grid) -> Set<Size>,
+) -> (Int, Int) {
   var totals: List<(Int, Int)> = [(0, 0)]
   for grid in grids {
     area = grid.squares.count(square => square == :floor)
-    counts = model.half_counts(grid).keys()
+    counts = half_counts(grid).keys()
     totals =
       totals.flat_map(((fulls, halves)) => counts.map(n => (fulls + (area - n) / 2, halves + n)))
+    totals = Set.of(totals).keys()
   }
 
   totals
       .map(((fulls, halves)) => {
-        for_fulls = max(fulls - market.fulls, 0) * market.full_price
-        (for_fulls + max(halves - market.halves, 0) * market.half_price, halves)
+        for_fulls = max(fulls - stock.full.size, 0) * prices.full
+        (for_fulls + max(halves - stock.half.size, 0) * prices.half, halves)
       })
       .min()
     else panic("every room has a layout")
@@ -71,11 +78,60 @@ test "the accepted layout is the model's cheapest, unless it says that it may no
   grids = rooms.first_items(3).map(room => room.grid())
   prices: Prices = BySize { full: u32(market.full_price), half: u32(market.half_price) }
   steps = if few_steps is some(few) { Int(few) } else { plenty }
-  result = compare_with_c(grids, stock_of(market.fulls, market.halves), prices, steps)
-  (cost, halves) = best_by_model(grids, market)
+  stock = stock_of(market.fulls, market.halves)
+  result = compare_with_c(grids, stock, prices, steps)
+  (cost, halves) = best_by_model(grids, stock, prices, grid => model.half_counts(grid))
   if result.is_cheapest { expect result.accepted.order.cost == cost }
   if few_steps is none {
     expect result.is_cheapest
     expect result.accepted.order.mats.count(each => each.mat.shape == :half) == halves
+  }
+}
+
+const default_steps = 100_000_000
+
+fn expect_cheapest(result: Comparison, best: (Int, Int)) {
+  halves = result.accepted.order.mats.count(each => each.mat.shape == :half)
+  expect result.is_cheapest and (result.accepted.order.cost, halves) == best
+}
+
+// The stock only sways the choice if it nearly covers the floor, so `market.fulls` is how many full
+// mats it's short by.
+fn expect_same_as_row_model(grids: [Grid], market: Market) {
+  area = grids.sum(grid => grid.floor_area())
+  stock = stock_of(max(area / 2 - market.fulls, 0), 2 * market.halves)
+  prices: Prices = BySize { full: u32(market.full_price), half: u32(market.half_price) }
+  best = best_by_model(grids, stock, prices, grid => row_model.half_counts(grid))
+  expect_cheapest(compare_with_c(grids, stock, prices, default_steps), best)
+
+  hurried = compare_with_c(grids, stock, prices, 5_000)
+  if hurried.is_cheapest { expect hurried.accepted.order.cost == best.0 }
+}
+
+test "rooms of up to 100 mats get the row model's cheapest" (
+  first: LargeRoom,
+  second: LargeRoom?,
+  market: Market,
+) {
+  set_time_limit(120s)
+  var grids: List<Grid> = [first.grid()]
+  if second is some(room) { grids.push(room.grid()) }
+  expect_same_as_row_model(grids, market)
+}
+
+test "so does an inn of up to 30 rooms" (rooms: List<SmallRoom>, market: Market) {
+  expect_same_as_row_model(rooms.first_items(30).map(room => room.grid()), market)
+}
+
+test "so does a hall of 200 mats, either way round, when few halves are wanted" {
+  set_time_limit(120s)
+  hall = each(rectangle(10, 40), rectangle(13, 31), rectangle(16, 25))
+  possible = row_model.half_counts(hall)
+  for halves in [0, 3, 8] {
+    stock = stock_of(150, halves)
+    best = best_by_model([hall], stock, usual, _ => possible)
+    for grid in [hall, turned(hall)] {
+      expect_cheapest(compare_with_c([grid], stock, usual, default_steps), best)
+    }
   }
 }

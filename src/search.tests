@@ -1,12 +1,9 @@
 import ./layout { Square }
 import ./model
-import ./sketches { SmallRoom, grid_of, mats_of }
+import ./row_model
+import ./sketches { SmallRoom, grid_of, mats_of, rectangle }
 
 const plenty = 10_000_000
-
-fn rectangle(width: Int, depth: Int) -> Grid {
-  Grid { width, depth, squares: List.filled(width * depth, Square.floor) }
-}
 
 fn find_in(take grid: Grid, halves: Size) -> Outcome {
   var search = Search(grid)
@@ -15,6 +12,7 @@ fn find_in(take grid: Grid, halves: Size) -> Outcome {
 
 fn expect_same_as_model(grid: Grid) {
   possible = model.half_counts(grid)
+  expect row_model.half_counts(grid) == possible
   var search = Search(grid)
   for halves in 0..=grid.squares.size {
     outcome = search.find(halves, plenty)
@@ -37,6 +35,23 @@ test "a room of 7 by 10 needs half mats, and its neighbors don't" {
   expect find_in(rectangle(7, 10), 0) == :impossible
   expect find_in(rectangle(7, 10), 2) is :found(_)
   expect find_in(rectangle(7, each(8, 12)), 0) is :found(_)
+}
+
+// He also showed just which rooms those are.
+test "every even room of up to 200 mats needs halves just where Hickerson says" {
+  short = each(2..=20)
+  for long in short..=400 / short {
+    if short * long % 2 == 1 { continue }
+    var needs_halves = false
+    for k in 1..long {
+      if (short + 1) * k + 2 <= long <= (short - 1) * (k + 1) - 2 { needs_halves = true }
+    }
+
+    for grid in [rectangle(short, long), rectangle(long, short)] {
+      outcome = find_in(grid, 0)
+      expect if needs_halves { outcome == :impossible } else { outcome is :found(_) }
+    }
+  }
 }
 
 // Erickson, Ruskey, Schurch and Woodcock showed this in "Auspicious tatami mat arrangements".

@@ -45,3 +45,38 @@ pub fn SmallRoom.grid(self) -> Grid {
   for (place, square) in @holes { squares[Int(place) % squares.size] = square }
   Grid { width: @width, depth: @depth, squares }
 }
+
+pub fn rectangle(width: Int, depth: Int) -> Grid {
+  Grid { width, depth, squares: List.filled(width * depth, Square.floor) }
+}
+
+// Swaps x and y.
+pub fn turned(grid: Grid) -> Grid {
+  squares = List.filled_by(grid.squares.size, i => grid.at(i / grid.depth, i % grid.depth))
+  Grid { width: grid.depth, depth: grid.width, squares }
+}
+
+// A room of about 20 to 100 mats, with a few hearths and alcoves. It's narrow enough for row_model.
+type Breadth = Int where 0 <= it <= 4
+type Length = Int where 0 <= it <= 13
+type CutSide = Int where 1 <= it <= 3
+data Cut { place: u16, width: CutSide, depth: CutSide, is_hearth: Bool }
+
+// Generated numbers lean toward 0, so these count down from 10 by 20.
+pub data LargeRoom { narrower_by: Breadth, shorter_by: Length, cuts: List<Cut> }
+
+pub fn LargeRoom.grid(self) -> Grid {
+  (width, depth) = (10 - @narrower_by, 20 - @shorter_by)
+  var squares = List.filled(width * depth, Square.floor)
+  for cut in @cuts.first_items(4) {
+    place = Int(cut.place) * 37 % squares.size
+    (left, top) = (place % width, place / width)
+    for y in top..min(top + cut.depth, depth) {
+      for x in left..min(left + cut.width, width) {
+        squares[y * width + x] = if cut.is_hearth { :hearth } else { :alcove }
+      }
+    }
+  }
+
+  Grid { width, depth, squares }
+}
