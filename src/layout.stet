@@ -69,11 +69,11 @@ fn Mat.corners(self) -> List<Point> {
   ]
 }
 
-spec fn covers(mat: Mat, square: Point) -> Bool {
+pub spec fn covers(mat: Mat, square: Point) -> Bool {
   mat.x <= square.x < mat.x + mat.shape.width and mat.y <= square.y < mat.y + mat.shape.depth
 }
 
-spec fn has_corner(mat: Mat, point: Point) -> Bool {
+pub spec fn has_corner(mat: Mat, point: Point) -> Bool {
   (point.x == mat.x or point.x == mat.x + mat.shape.width)
     and (point.y == mat.y or point.y == mat.y + mat.shape.depth)
 }

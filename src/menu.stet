@@ -3,7 +3,8 @@
 // Two layouts with as many half mats cost the same, so one of each is enough. The whole inn is
 // cheapest with some `ideal` number of halves, and never gets cheaper by going further past it. So
 // a room's menu ends at its first layout with that many or more.
-import ./layout { Grid, Mat, Shape }
+import ./layout { Grid, Mat, Measure, Shape, follows_rules }
+import ./pattern
 import ./search { Search }
 
 pub data Menu {
@@ -11,21 +12,25 @@ pub data Menu {
   is_complete: Bool,  // False if the search ran out of steps, and so may have missed a layout.
 }
 
+type FullShape = Shape where it != :half
+type Offset = Int where 0 <= it <= 1
+
+fn brick_at(grid: Grid, shape: FullShape, offset: Offset, x: Measure, y: Measure) -> Shape? {
+  (dx, dy) = (shape.width - 1, shape.depth - 1)
+  if (x + y) % 2 == offset {
+    if grid.is_floor(x + dx, y + dy) { shape } else { :half }
+  } else {
+    if grid.is_floor(x - dx, y - dy) { none } else { :half }
+  }
+}
+
 // Lays full mats like bricks in a wall, and a half mat wherever an edge cuts one. That puts a joint
 // against the side of a mat everywhere, so it's valid on any floor, and needs no search.
-fn bricks(grid: Grid, shape: Shape, offset: Int) -> List<Mat> {
-  (dx, dy) = (shape.width - 1, shape.depth - 1)
-  var mats = List<Mat>()
-  for square in grid.floor_squares() {
-    (x, y) = (square.x, square.y)
-    if (x + y) % 2 == offset {
-      mats.push(Mat { x, y, shape: if grid.is_floor(x + dx, y + dy) { shape } else { :half } })
-    } else if not grid.is_floor(x - dx, y - dy) {
-      mats.push(Mat { x, y, shape: :half })
-    }
-  }
+fn bricks(grid: Grid, shape: FullShape, offset: Offset) -> List<Mat> {
+  claim never panics
+  claim follows_rules(grid, result) and result.size <= grid.squares.size
 
-  mats
+  pattern.mats_of(grid, (x, y) => brick_at(grid, shape, offset, x, y))
 }
 
 // Each point with floor all around it needs a full mat to pass it, and a mat passes only two. So at
