@@ -26,11 +26,37 @@ pub fn Grid.is_floor(self, x: Int, y: Int) -> Bool { @at(x, y) == :floor }
 
 pub fn Grid.floor_area(self) -> Size { @squares.count(square => square == :floor) }
 
+pub spec fn is_read_before(a: Point, b: Point) -> Bool { a.y < b.y or (a.y == b.y and a.x < b.x) }
+
 // Row by row.
 pub fn Grid.floor_squares(self) -> List<Point> {
+  claim every square: Point { result.has(square) == @is_floor(square.x, square.y) }
+  claim every j in 0..result.size {
+    every i in 0..j { is_read_before(result[i], result[j]) }
+  }
+
   var squares = List<Point>()
   for y in 0..@depth {
+    invariant squares.size <= y * @width
+    invariant every square: Point {
+      squares.has(square) == (square.y < y and @is_floor(square.x, square.y))
+    }
+
+    invariant every j in 0..squares.size {
+      every i in 0..j { is_read_before(squares[i], squares[j]) }
+    }
+
     for x in 0..@width {
+      invariant squares.size <= y * @width + x
+      invariant every square: Point {
+        squares.has(square)
+          == (is_read_before(square, Point { x, y }) and @is_floor(square.x, square.y))
+      }
+
+      invariant every j in 0..squares.size {
+        every i in 0..j { is_read_before(squares[i], squares[j]) }
+      }
+
       if @is_floor(x, y) { squares.push(Point { x, y }) }
     }
   }

@@ -4,7 +4,7 @@
 // its neighbors, which is all that the bricks and the search have to meet.
 import ./layout { Grid, Mat, Measure, Point, Shape, follows_rules }
 
-spec fn is_floor(grid: Grid, x: Int, y: Int) -> Bool {
+pub spec fn is_floor(grid: Grid, x: Int, y: Int) -> Bool {
   0 <= x < grid.width and 0 <= y < grid.depth and grid.is_floor(x, y)
 }
 

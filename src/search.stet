@@ -3,7 +3,8 @@
 // Squares are visited by diagonals, from the top left. One mat tends to force a diagonal line of
 // others, so in this order a bad choice shows sooner than it would row by row. Also, the rest of
 // the floor depends only on the last diagonal, which makes dead ends cheap to remember.
-import ./layout { Grid, Mat, Point, Shape }
+import ./layout { Grid, Mat, Point, Shape, follows_rules }
+import ./pattern
 
 pub type Outcome = found(List<Mat>) | impossible | out_of_steps
 
@@ -19,7 +20,7 @@ table Choice      | shape: Shape? | next: Choice? {
 data Frontier { at: Size, halves_left: Int, last_diagonal: List<u8> }
 
 pub type Search {
-  grid: Grid,
+  pub readonly grid: Grid,
   squares: List<Point>,        // The floor, in the order that it's visited.
   choices: List<Choice> = [],  // One for each square that's been visited.
   shapes: List<Shape?>,        // For each square of the grid, the mat that starts there.
@@ -27,12 +28,68 @@ pub type Search {
   dead_ends: Set<Frontier> = Set(),  // These hold for every number of halves, so they're kept.
   pub readonly steps_taken: Int = 0,
 }
+  claim @shapes.size == @grid.squares.size and @choices.size <= @squares.size
+  claim is_route(@grid, @squares)
+  claim 0 <= @halves_left and @halves_left + @choices.count_of(:half) <= 1 << 56
+
+  // What's been laid so far follows the rules.
+  claim every i in 0..@choices.size { is_settled(@grid, @shapes, @squares[i]) }
+
+spec fn comes_before(a: Point, b: Point) -> Bool {
+  a.x + a.y < b.x + b.y or (a.x + a.y == b.x + b.y and a.y < b.y)
+}
+
+// Lists the whole floor by diagonals, and each of those from the top.
+spec fn is_route(grid: Grid, squares: [Point]) -> Bool {
+  (every square: Point { squares.has(square) == grid.is_floor(square.x, square.y) })
+    and every j in 0..squares.size {
+      every i in 0..j { comes_before(squares[i], squares[j]) }
+    }
+}
+
+spec fn start(grid: Grid, shapes: [Shape?], x: Int, y: Int) -> Shape? {
+  if pattern.is_floor(grid, x, y) { shapes.get(y * grid.width + x) else none } else { none }
+}
+
+spec fn may_start(grid: Grid, shapes: [Shape?], square: Point, shape: Shape?) -> Bool {
+  (x, y) = (square.x, square.y)
+  pattern.fits(
+    grid,
+    x,
+    y,
+    shape,
+    start(grid, shapes, x - 1, y),
+    start(grid, shapes, x, y - 1),
+    start(grid, shapes, x + 1, y - 1),
+  )
+}
+
+spec fn is_settled(grid: Grid, shapes: [Shape?], square: Point) -> Bool {
+  may_start(grid, shapes, square, start(grid, shapes, square.x, square.y))
+}
+
+// A square's mat has no bearing on whether the squares before it are settled.
+proof fn keeps_settled(grid: Grid, shapes: [Shape?], square: Point, shape: Shape?, earlier: Point) {
+  require shapes.size == grid.squares.size and grid.is_floor(square.x, square.y)
+  require comes_before(earlier, square) and is_settled(grid, shapes, earlier)
+  claim is_settled(grid, shapes.with_item_at(square.y * grid.width + square.x, shape), earlier)
+}
 
 fn diagonal(square: Point) -> Int { square.x + square.y }
 
-pub fn Search.new(take grid: Grid) -> Search {
+fn route(grid: Grid) -> List<Point> {
+  claim never panics
+  claim is_route(grid, result)
+
   var squares = grid.floor_squares()
   squares.sort_by_int(diagonal)
+  squares
+}
+
+pub fn Search.new(take grid: Grid) -> Search {
+  claim never panics
+
+  squares = route(grid)
   shapes = List<Shape?>.filled(grid.squares.size, none)
   Search { grid, squares, shapes }
 }
@@ -51,13 +108,25 @@ fn Search.must_lie_across(self, x: Int, y: Int) -> Bool {
     and @shape_at(x + 1, y - 1) != :down
 }
 
+spec fn Search.may_lay(self, choice: Choice) -> Bool {
+  @choices.size < @squares.size
+    and may_start(@grid, @shapes, @squares[@choices.size], choice.shape)
+    and (choice != :half or @halves_left > 0)
+}
+
 // Returns the first choice that fits the next square, starting from `first`.
 fn Search.first_fit(self, first: Choice?) -> Choice? {
+  proved require @choices.size < @squares.size
+  claim never panics
+  claim if result is some(choice) { @may_lay(choice) }
+
   Point { x, y } = @squares[@choices.size]
   is_covered = @shape_at(x - 1, y) == :across or @shape_at(x, y - 1) == :down
   must_lie_across = @must_lie_across(x, y)
   var candidate = first
   while candidate is some(choice) {
+    decreases if candidate is some(each) { 4 - Int(each) } else { 0 }
+
     fits = match choice {
       :already_covered => true
       :across => @grid.is_floor(x + 1, y) and @shape_at(x + 1, y - 1) != :down
@@ -78,15 +147,36 @@ fn Search.first_fit(self, first: Choice?) -> Choice? {
 }
 
 fn Search.lay(edit self, choice: Choice) {
+  proved require @may_lay(choice)
+  claim never panics
+
   square = @squares[@choices.size]
+  prove every i in 0..@choices.size {
+    is_settled(
+      @grid,
+      @shapes.with_item_at(square.y * @grid.width + square.x, choice.shape),
+      @squares[i],
+    )
+  } by {
+    keeps_settled(@grid, @shapes, square, choice.shape, @squares[i])
+  }
+
   @shapes[square.y * @grid.width + square.x] = choice.shape
   @choices.push(choice)
   if choice == :half { @halves_left -= 1 }
 }
 
 fn Search.take_up(edit self) -> Choice? {
+  claim never panics
+
   choice = try @choices.pop()
   square = @squares[@choices.size]
+  prove every i in 0..@choices.size {
+    is_settled(@grid, @shapes.with_item_at(square.y * @grid.width + square.x, none), @squares[i])
+  } by {
+    keeps_settled(@grid, @shapes, square, none, @squares[i])
+  }
+
   @shapes[square.y * @grid.width + square.x] = none
   if choice == :half { @halves_left += 1 }
   choice
@@ -111,11 +201,11 @@ fn Search.frontier(self) -> Frontier? {
 }
 
 fn Search.mats(self) -> List<Mat> {
-  @grid.floor_squares().filter_map(square => Mat {
-    x: square.x,
-    y: square.y,
-    shape: try @shape_at(square.x, square.y),
-  })
+  proved require @choices.size == @squares.size
+  claim never panics
+  claim follows_rules(@grid, result) and result.size <= @grid.squares.size
+
+  pattern.mats_of(@grid, (x, y) => @shape_at(x, y))
 }
 
 // Settles the next square with a choice from `untried` on. Returns false at a dead end.
@@ -135,11 +225,23 @@ fn Search.advance(edit self, untried: Choice?) -> Bool {
 
 // Gives up after `max_steps`, each of which settles a square or goes back by one.
 pub fn Search.find(edit self, halves: Size, max_steps: Int) -> Outcome {
-  while @take_up() is not none {}
+  require max_steps <= Int.max_value() - @steps_taken and @steps_taken >= 0
+  claim never panics
+  claim terminates
+  claim if result is :found(mats) {
+    follows_rules(@grid, mats) and mats.size <= @grid.squares.size
+  }
+
+  claim @grid == old @grid
+    and old @steps_taken <= @steps_taken <= old @steps_taken + max(max_steps, 0)
+
+  while @take_up() is not none { decreases @choices.size }
   @halves_left = halves
 
   var untried: Choice? = :already_covered
-  for _ in 0..max_steps {
+  for step in 0..max_steps {
+    invariant @grid == old @grid and @steps_taken == old @steps_taken + step
+
     @steps_taken += 1
     if @choices.size == @squares.size and @halves_left == 0 { return :found(@mats()) }
     if @advance(untried) {
