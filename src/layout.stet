@@ -30,6 +30,7 @@ pub spec fn is_read_before(a: Point, b: Point) -> Bool { a.y < b.y or (a.y == b.
 
 // Row by row.
 pub fn Grid.floor_squares(self) -> List<Point> {
+  claim result.size <= @squares.size
   claim every square: Point { result.has(square) == @is_floor(square.x, square.y) }
   claim every j in 0..result.size {
     every i in 0..j { is_read_before(result[i], result[j]) }

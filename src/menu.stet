@@ -12,6 +12,17 @@ pub data Menu {
   is_complete: Bool,  // False if the search ran out of steps, and so may have missed a layout.
 }
 
+// There's something to choose, and every choice is a valid layout of this room.
+pub spec fn is_menu_for(menu: Menu, grid: Grid) -> Bool {
+  not menu.by_halves.is_empty() and has_valid_layouts(menu, grid)
+}
+
+spec fn has_valid_layouts(menu: Menu, grid: Grid) -> Bool {
+  every halves, mats in menu.by_halves {
+    follows_rules(grid, mats) and halves <= grid.squares.size and mats.size <= grid.squares.size
+  }
+}
+
 type FullShape = Shape where it != :half
 type Offset = Int where 0 <= it <= 1
 
@@ -36,6 +47,8 @@ fn bricks(grid: Grid, shape: FullShape, offset: Offset) -> List<Mat> {
 // Each point with floor all around it needs a full mat to pass it, and a mat passes only two. So at
 // least as many squares as there are such points are under full mats.
 fn most_halves(grid: Grid) -> Int {
+  claim result <= grid.squares.size
+
   grid.floor_squares().count(square => {
     (x, y) = (square.x, square.y)
     not (grid.is_floor(x + 1, y) and grid.is_floor(x, y + 1) and grid.is_floor(x + 1, y + 1))
@@ -43,6 +56,10 @@ fn most_halves(grid: Grid) -> Int {
 }
 
 pub fn menu_for(grid: Grid, ideal: Int, max_steps: Size) -> Menu {
+  claim never panics
+  claim terminates
+  claim is_menu_for(result, grid)
+
   var menu = Menu { by_halves: Map(), is_complete: true }
   for shape in [Shape.across, Shape.down] {
     for offset in 0..2 {
@@ -53,6 +70,9 @@ pub fn menu_for(grid: Grid, ideal: Int, max_steps: Size) -> Menu {
 
   var search = Search(grid)
   for halves in grid.floor_area() % 2..=most_halves(grid) by 2 {
+    invariant is_menu_for(menu, grid)
+    invariant search.grid == grid and 0 <= search.steps_taken <= max_steps
+
     if not menu.by_halves.has(halves) {
       // Keep some steps back, since a hard number is often followed by an easy one.
       match search.find(halves, (max_steps - search.steps_taken).ceil_div(2)) {

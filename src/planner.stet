@@ -1,6 +1,6 @@
 // Chooses a layout for every room, so that the inn as a whole buys as little as it can.
-import ./layout { Grid, Mat, MatSize, follows_rules }
-import ./menu { Menu }
+import ./layout { Grid, Mat, MatSize, follows_rules, max_squares }
+import ./menu { Menu, is_menu_for }
 import ./plan { Prices, Stock }
 import ./purchases { Order, price_of }
 
@@ -15,6 +15,8 @@ pub data Comparison {
 }
 
 fn all_mats(layouts: [List<Mat>]) -> List<Mat> {
+  claim result.size == layouts.sum(mats => mats.size)
+
   // No room's mats are left off the bill, or put on it twice.
   claim every size: MatSize {
     result.count(mat => mat.shape.size == size)
@@ -57,6 +59,10 @@ fn cost_with(halves: Int, area: Int, stock: Stock, prices: Prices) -> Int {
 
 // The fewest halves that give the lowest cost, if the rooms' shapes were no obstacle.
 fn ideal_halves(area: Size, stock: Stock, prices: Prices) -> Int {
+  proved require area <= max_squares
+  claim never panics
+  claim 0 <= result <= area + 1
+
   var halves = area % 2
   while halves < area
       and cost_with(halves + 2, area, stock, prices) < cost_with(halves, area, stock, prices) {
@@ -66,21 +72,64 @@ fn ideal_halves(area: Size, stock: Stock, prices: Prices) -> Int {
   halves
 }
 
+spec fn squares_in(grids: [Grid]) -> Int { grids.sum(grid => grid.squares.size) }
+
+spec fn are_menus_for(menus: [Menu], grids: [Grid]) -> Bool {
+  menus.size == grids.size and every i in 0..grids.size { is_menu_for(menus[i], grids[i]) }
+}
+
+// Each total is an earlier one plus a choice from the menu.
+spec fn extends(totals: Map<Int, Size>, earlier: Map<Int, Size>, menu: Menu) -> Bool {
+  every total, halves in totals {
+    total >= halves and earlier.has(total - halves) and menu.by_halves.has(halves)
+  }
+}
+
+fn add_room(earlier: Map<Int, Size>, menu: Menu, ideal: Int) -> Map<Int, Size> {
+  proved require not earlier.is_empty() and not menu.by_halves.is_empty()
+  proved require every total, _ in earlier { 0 <= total <= max_squares }
+  claim never panics
+  claim not result.is_empty() and extends(result, earlier, menu)
+
+  var totals = Map<Int, Size>()
+  for before, _ in earlier {
+    invariant extends(totals, earlier, menu)
+
+    for halves, _ in menu.by_halves {
+      invariant extends(totals, earlier, menu)
+
+      totals[before + halves] = halves
+    }
+  }
+
+  if totals.keys().filter(total => total >= ideal).min() is some(last) {
+    totals.retain((total, _) => total <= last)
+  }
+
+  totals
+}
+
 // For each number of rooms, maps the totals of halves that those first rooms can reach to the last
 // room's share. As in a menu, only the first total at or past the ideal is worth keeping.
-fn reachable_totals(menus: [Menu], ideal: Int) -> List<Map<Int, Size>> {
+fn reachable_totals(
+  menus: [Menu],
+  ideal: Int,
+  grids: ProofOnly<List<Grid>>,
+) -> List<Map<Int, Size>> {
+  proved require are_menus_for(menus, grids) and squares_in(grids) <= max_squares
+  claim never panics
+  claim result.size == menus.size + 1 and not result[menus.size].is_empty()
+  claim every i in 0..menus.size { extends(result[i + 1], result[i], menus[i]) }
+  claim every total, _ in result[menus.size] { 0 <= total <= max_squares }
+
   var reachable: List<Map<Int, Size>> = [Map.of_pairs([(0, 0)])]
   for i, menu in menus {
-    var totals = Map<Int, Size>()
-    for before, _ in reachable[i] {
-      for halves, _ in menu.by_halves { totals[before + halves] = halves }
-    }
+    invariant reachable.size == i + 1 and not reachable[i].is_empty()
+    invariant every k in 0..i { extends(reachable[k + 1], reachable[k], menus[k]) }
+    invariant every total, _ in reachable[i] { 0 <= total <= squares_in(grids[..i]) }
 
-    if totals.keys().filter(total => total >= ideal).min() is some(last) {
-      totals.retain((total, _) => total <= last)
-    }
-
-    reachable.push(totals)
+    prove squares_in(grids[..i]) <= squares_in(grids)
+    reachable.push(add_room(reachable[i], menu, ideal))
   }
 
   reachable
@@ -90,16 +139,25 @@ data Found { layouts: List<List<Mat>>, is_cheapest: Bool }
 
 // The rooms share the stock, so one room's best layout depends on the others'.
 fn search_inn(grids: [Grid], stock: Stock, prices: Prices, max_steps: Size) -> Found {
+  proved require squares_in(grids) <= max_squares
+  claim never panics
+  claim all_follow_rules(grids, result.layouts)
+  claim result.layouts.sum(mats => mats.size) <= max_squares
+
   area = grids.sum(grid => grid.floor_area())
   ideal = ideal_halves(area, stock, prices)
   menus = grids.map(grid => menu.menu_for(grid, ideal, max_steps))
-  reachable = reachable_totals(menus, ideal)
+  reachable = reachable_totals(menus, ideal, proof_only(copy grids))
   best = reachable[menus.size].keys()
       .min_by(total => (cost_with(total, area, stock, prices), total))
     else panic("every menu has a layout")
 
   var layouts = List<List<Mat>>(), halves_left = best
   for i in reverse 0..menus.size {
+    invariant reachable[i].has(halves_left) and layouts.size == menus.size - i
+    invariant every k, mats in layouts { follows_rules(grids[menus.size - 1 - k], mats) }
+    invariant layouts.sum(mats => mats.size) <= squares_in(grids[i..])
+
     halves = reachable[i + 1][halves_left]
     layouts.push(menus[i].by_halves[halves])
     halves_left -= halves
@@ -118,6 +176,12 @@ pub fn compare(
   prices: Prices,
   max_steps: Size,
 ) -> Comparison {
+  require grids.sum(grid => grid.squares.size) <= max_squares
+  require old_layouts.sum(mats => mats.size) <= max_squares
+
+  // Every room gets a layout.
+  claim never panics
+  claim terminates
   claim all_follow_rules(grids, result.accepted.layouts)
   claim result.accepted.order.cost == price_of(all_mats(result.accepted.layouts), stock, prices)
   claim orders_its_mats(result.accepted, stock) and orders_its_mats(result.by_rows, stock)

@@ -43,6 +43,8 @@ pub spec fn price_of(mats: [Mat], stock: Stock, prices: Prices) -> Int {
 
 // Hands out the existing mats in the order they're listed, and buys the rest.
 pub fn order(mats: [Mat], stock: Stock, prices: Prices) -> Order {
+  require mats.size <= layout.max_squares
+  claim never panics
   claim result.mats.size == mats.size and every i, mat in mats { result.mats[i].mat == mat }
   claim is_from(result, stock)
   claim every size: MatSize { result.bought.of(size) == shortfall(mats, stock, size) }
