@@ -38,24 +38,10 @@ pub fn Grid.floor_squares(self) -> List<Point> {
 
   var squares = List<Point>()
   for y in 0..@depth {
-    invariant squares.size <= y * @width
-    invariant every square: Point {
-      squares.has(square) == (square.y < y and @is_floor(square.x, square.y))
-    }
-
-    invariant every j in 0..squares.size {
-      every i in 0..j { is_read_before(squares[i], squares[j]) }
-    }
-
     for x in 0..@width {
-      invariant squares.size <= y * @width + x
       invariant every square: Point {
         squares.has(square)
           == (is_read_before(square, Point { x, y }) and @is_floor(square.x, square.y))
-      }
-
-      invariant every j in 0..squares.size {
-        every i in 0..j { is_read_before(squares[i], squares[j]) }
       }
 
       if @is_floor(x, y) { squares.push(Point { x, y }) }

@@ -95,11 +95,7 @@ fn add_room(earlier: Map<Int, Size>, menu: Menu, ideal: Int) -> Map<Int, Size> {
   for before, _ in earlier {
     invariant extends(totals, earlier, menu)
 
-    for halves, _ in menu.by_halves {
-      invariant extends(totals, earlier, menu)
-
-      totals[before + halves] = halves
-    }
+    for halves, _ in menu.by_halves { totals[before + halves] = halves }
   }
 
   if totals.keys().filter(total => total >= ideal).min() is some(last) {
@@ -125,7 +121,6 @@ fn reachable_totals(
   var reachable: List<Map<Int, Size>> = [Map.of_pairs([(0, 0)])]
   for i, menu in menus {
     invariant reachable.size == i + 1 and not reachable[i].is_empty()
-    invariant every k in 0..i { extends(reachable[k + 1], reachable[k], menus[k]) }
     invariant every total, _ in reachable[i] { 0 <= total <= squares_in(grids[..i]) }
 
     prove squares_in(grids[..i]) <= squares_in(grids)

@@ -158,6 +158,7 @@ fn Search.lay(edit self, choice: Choice) {
       @squares[i],
     )
   } by {
+    // The squares that are settled only look back along the route.
     keeps_settled(@grid, @shapes, square, choice.shape, @squares[i])
   }
 
