@@ -63,33 +63,40 @@ fn Floor.piece(self, column: Int, row: Int) -> Str {
 // Squares are widened until every label fits in one.
 pub fn square_columns(labels: [Text]) -> Int { max(columns_of(labels), min_square_columns) }
 
-// Returns the picture's lines.
+// Returns the picture's lines. Each is finished before the next is begun, since a table of all the
+// pieces would take several times the memory.
 pub fn draw(grid: Grid, mats: [Labeled]) -> List<Text> {
+  crosses = Set.of(layout.four_corner_points(mats.map(each => each.mat)))
+  columns = square_columns(mats.map(each => each.label))
   var floor = Floor { grid, mat_on: Map() }
   for index, each in mats {
     for square in each.mat.squares() { floor.mat_on[square] = index }
   }
 
-  columns = square_columns(mats.map(each => each.label))
-  var pieces = List.filled_by(2 * grid.depth + 1, row => {
-    List.filled_by(2 * grid.width + 1, column => {
-      floor.piece(column, row).repeat(if column % 2 == 1 { columns } else { 1 })
-    })
+  List.filled_by(2 * grid.depth + 1, row => {
+    var line = "", column = 0
+    while column <= 2 * grid.width {
+      square = Point { x: column / 2, y: row / 2 }
+      if column % 2 == 0 {
+        is_cross = row % 2 == 0 and crosses.has(square)
+        line.add(if is_cross { four_corners_mark } else { floor.piece(column, row) })
+      } else if floor.mat_on.get(square) is some(index) and label_row(mats[index].mat) == row {
+        width = mats[index].mat.shape.width
+        line.add(unicode.center(mats[index].label, (columns + 1) * width - 1))
+        column += 2 * (width - 1)
+      } else {
+        line.add(floor.piece(column, row).repeat(columns))
+      }
+
+      column += 1
+    }
+
+    "{line.trim_end()}"
   })
-
-  for each in mats {
-    mat = each.mat
-    edit row = pieces[2 * mat.y + mat.shape.depth]
-    for column in 2 * mat.x + 1..2 * (mat.x + mat.shape.width) { row[column] = "" }
-    row[2 * mat.x + 1] = unicode.center(each.label, (columns + 1) * mat.shape.width - 1)
-  }
-
-  for point in layout.four_corner_points(mats.map(each => each.mat)) {
-    pieces[2 * point.y][2 * point.x] = four_corners_mark
-  }
-
-  pieces.map(row => "{row.join("").trim_end()}")
 }
+
+// A label goes halfway down its mat.
+fn label_row(mat: Mat) -> Int { 2 * mat.y + mat.shape.depth }
 
 fn columns_of(lines: [Text]) -> Int { lines.map(line => unicode.display_width(line)).max() else 0 }
 

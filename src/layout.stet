@@ -9,7 +9,7 @@ pub type Square = outside | floor | hearth | alcove
 
 pub const max_measure = 2_147_483_647  // The old module counts squares in a C int.
 
-// The most squares in all of a plan's grids. A square takes up to 600 bytes to check and draw.
+// The most squares in all of a plan's grids. A square takes up to 450 bytes to check and draw.
 pub const max_squares = 10_000_000
 
 pub type Measure = Int where 0 <= it <= max_measure
