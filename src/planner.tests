@@ -119,8 +119,17 @@ test "rooms of up to 100 mats get the row model's cheapest" (
   expect_same_as_row_model(grids, market)
 }
 
-test "so does an inn of up to 30 rooms" (rooms: List<SmallRoom>, market: Market) {
+test "so does an inn of several small rooms" (rooms: List<SmallRoom>, market: Market) {
   expect_same_as_row_model(rooms.first_items(30).map(room => room.grid()), market)
+}
+
+// Generated inns seldom want this many.
+test "so does an inn of 30 rooms that wants dozens of halves, or all that it can take" {
+  grids = List.filled_by(30, i => rectangle(2 + i % 5, 3 + i % 7))
+  stock = stock_of(each(0, 250), each(0, 47, 100, 1_000))
+  prices: Prices = BySize { full: 100, half: each(10, 50, 70) }
+  best = best_by_model(grids, stock, prices, grid => row_model.half_counts(grid))
+  expect_cheapest(compare_with_c(grids, stock, prices, default_steps), best)
 }
 
 test "so does a hall of 200 mats, either way round, when few halves are wanted" {
