@@ -1,7 +1,7 @@
 # Notes
 
 ## Open questions about the spec
-- **How large may a plan be?** The spec sets no limit, but memory does. Ten million squares (five million mats) fit in 8 GB, so a larger plan is refused with a message.
+- **How large may a plan be?** The spec sets no limit, but memory does. A room of ten million squares (five million mats) fits in 8 GB, so that's the limit for a plan, and a larger one is refused with a message.
 - **Is an alcove matted?** The spec lays mats "around hearths and alcoves", so an alcove is taken to be boarded, and gets no mats. A recess that should be matted is written as more floor.
 - **Does a hearth's corner count as one of four?** Only the corners of mats are counted, so three mats may meet at the corner of a hearth or an alcove.
 - **Where is the old C module?** None was given, so legacy/ holds one that's written from the spec's description. If the real one turns up, it goes behind src/old_module.c.

@@ -52,26 +52,38 @@ Lengths are in squares the size of a half mat, with X to the right and Y downwar
 | `alcove X Y WIDTH DEPTH` | Gets no mats. It may be cut out of the floor, or stand beside it. |
 | `hearth X Y WIDTH DEPTH` | Gets no mats. It has to be on the floor. |
 
-The exit code is 1 for a mistake in the plan, 2 for a wrong option or a file that can't be read, and 3 if output was lost.
+The exit code is 1 for a mistake in the plan or one that's too large, 2 for a wrong option or a file that can't be read, and 3 if output was lost.
 
 ## How far it searches
 The search takes at most 100 million steps in each room, which is about two seconds, and `--steps N` changes that. That has been enough to find the cheapest layout for rooms of 100 mats, and of 200 when few halves are wanted. A larger room still gets a valid layout, and the last line says if a cheaper one may exist.
 
+## How large a plan can be
+The rooms' bounding rectangles may have ten million squares in all, or fewer if a mat's name is wider than five columns. Past that, the empty space between a room's parts is closed up, and a plan that's still too large is refused. One room of that size takes 15 to 45 seconds and 2 to 5 GB.
+
+That limit doesn't bound what the search keeps when very many half mats are wanted, as when a half costs less than half of a full mat. Then 5,000 small rooms take 1.2 GB, which grows with the square of their number, and each corridor of 10,000 squares adds hundreds of megabytes, or less with a lower `--steps`. If memory runs out, the exit code is 102 and nothing is printed.
+
 ## How sure it is
 **Proved:**
+- Once the rooms are gridded, each gets a valid layout, whatever its shape and however few the steps. Choosing the layouts always ends and can't panic, unless memory runs out.
 - The check of a layout is exact. It passes if and only if each floor square is under one mat, no other square (such as a hearth) is under any, and four mats' corners never meet.
 - No existing mat is reused twice, and a mat is bought only when the existing ones of its size have run out. The cost is the price of those that are bought.
+- The labels that are made for a room's drawing are on just that room's mats. Each is `new` or the name of an existing mat of that size, no name is on two mats of the inn's layout, and as many say `new` as the bill has.
 - If the old layout is valid in every room, the new one never costs more.
 
-**Checked on every run:** each new layout passes that check before it's accepted. If one didn't, the program would panic and print no layout.
+The proofs start from the C module's grid, and take its word for where the floor and hearths are. They end at the labeled mats, before any text is drawn. They compare names byte for byte, and assume that the standard library does as it says.
+
+**Checked on every run:** that the grids, and the old module's mats, are within the limit of ten million. Only a fault in measuring the plan or in the C module could break that, and the program would panic.
 
 **Only tested:**
-- That a valid layout is always found, and that it's the cheapest when the report says so. Small rooms are compared with an exhaustive model.
-- Reading the plan, which includes refusing a mat that's listed twice.
-- The C module's grid, and looking up a square in it. The proofs take the grid's word for where the floor and hearths are.
-- The drawings and the wording of the report.
+- That the layout is the cheapest when the report says so. Rooms of up to 6 by 6 are compared with a model that lists every layout. A second model covers odd rooms of up to 100 mats, three plain halls of about 200, and an inn of 30 rooms. Which plain rooms of up to 200 mats need no halves is compared with a published rule.
+- The drawings and the wording of the report. Generated reports are read back, to see that each picture has the accepted mats and the plan's hearths, that each name comes once, and that the table and the verdict agree with the pictures.
+- Reading the plan, which includes refusing names that differ only in case or in characters that don't print.
+- The C module's grid, and looking up a square in it.
+- Measuring a plan, and closing up a room. A script runs the largest plan, and its memory was measured by hand.
 
 ## Where things are
 - legacy/ is the old C module, which still grids the rooms. src/old_module.stet calls it, in a sandbox.
-- src/layout.stet has the rules, and src/purchases.stet shares out the existing mats.
+- src/extent.stet keeps a plan within the limit on its size.
+- src/layout.stet has the rules, and src/pattern.stet reduces them to a condition on each square.
+- src/purchases.stet shares out the existing mats, and src/labels.stet puts their names on them.
 - src/search.stet backtracks over one floor, src/menu.stet collects a room's candidates, and src/planner.stet chooses among them for the whole inn.
