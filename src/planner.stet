@@ -120,6 +120,7 @@ fn reachable_totals(
 
   var reachable: List<Map<Int, Size>> = [Map.of_pairs([(0, 0)])]
   for i, menu in menus {
+    // The rooms so far can always reach some total, so there is always a best one.
     invariant reachable.size == i + 1 and not reachable[i].is_empty()
     invariant every total, _ in reachable[i] { 0 <= total <= squares_in(grids[..i]) }
 
