@@ -16,6 +16,11 @@ fn refusal(exit_code: u8, message: Str) -> CommandResult {
   CommandResult { exit_code, stderr: "relay: {message}\n" }
 }
 
+// Returns what the old layout costs, and the new one.
+fn costs_of(rooms: Str) -> List<Int> {
+  reader.read_row(relay(prices + rooms, 10_000).lines(), "Cost")
+}
+
 test "the example, from a file or standard input" with scenarios {
   expected = CommandResult { stdout: example_report.utf8_lossy() }
   with_tool(() => {
@@ -52,6 +57,14 @@ test "a room whose parts are far apart gets a layout" {
   text = relay(prices + "room A\nfloor 0 0 2 2\nalcove 40000 40000 1 1", 1_000)
   expect text.starts_with("A: 2-mat floor (the gaps between its parts aren't to scale)\n")
   expect text.contains("¥200") and text.ends_with("No valid layout is cheaper.\n")
+}
+
+// The hall is too large to search, and its old layout is valid. The annex's isn't.
+test "a room's valid old layout counts, even if another room's isn't valid" {
+  hall = "room Hall\nfloor 0 0 35 31\nalcove 2 0 4 2\n"
+  annex = "room Annex\nfloor 2 0 4 1\nfloor 0 1 6 2\n"
+  expect costs_of(hall) == [54_470, 54_470] and costs_of(annex) == [880, 800]
+  expect costs_of(hall + annex) == [54_470 + 880, 54_470 + 800]
 }
 
 test "a room that the old module can't grid is refused" {
