@@ -12,7 +12,7 @@
 2. No mat covers a hearth or an alcove, or sticks out of the room.
 3. No layout that I'm told to lay has a point where four mats' corners meet.
 4. None of my existing mats is counted on twice, and I never buy a mat while one of its size is left over.
-5. I never pay more than I would for the old layout, if that layout is valid.
+5. I never pay more than I would by keeping the old layout, in any or all of the rooms where it's valid.
 6. Every room gets a layout, however odd its shape.
 
 ## Other rules

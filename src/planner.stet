@@ -164,6 +164,18 @@ fn search_inn(grids: [Grid], stock: Stock, prices: Prices, max_steps: Size) -> F
   Found { layouts, is_cheapest: is_ideal or menus.all(each => each.is_complete) }
 }
 
+// Each room has its accepted layout, or has gone back to its old one, which is valid.
+spec fn is_mix(
+  layouts: [List<Mat>],
+  grids: [Grid],
+  accepted: [List<Mat>],
+  old_layouts: [List<Mat>],
+) -> Bool {
+  layouts.size == grids.size and every i, mats in layouts {
+    mats == accepted[i] or (old_layouts.get(i) == mats and follows_rules(grids[i], mats))
+  }
+}
+
 // `max_steps` limits the search in each room.
 pub fn compare(
   grids: [Grid],
@@ -185,6 +197,13 @@ pub fn compare(
   claim result.by_rows.order.cost == price_of(all_mats(old_layouts), stock, prices)
   claim result.is_old_valid == all_follow_rules(grids, old_layouts)
   claim if result.is_old_valid { result.accepted.order.cost <= result.by_rows.order.cost }
+
+  // Keeping the valid old layouts of some of the rooms wouldn't save anything either.
+  claim every mix: List<List<Mat>> {
+    if is_mix(mix, grids, result.accepted.layouts, old_layouts) {
+      result.accepted.order.cost <= price_of(mix.flat_map(mats => mats), stock, prices)
+    }
+  }
 
   by_rows = propose(copy old_layouts, stock, prices)
   is_old_valid = are_all_valid(grids, old_layouts)
