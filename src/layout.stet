@@ -30,7 +30,7 @@ pub spec fn is_read_before(a: Point, b: Point) -> Bool { a.y < b.y or (a.y == b.
 
 // Row by row.
 pub fn Grid.floor_squares(self) -> List<Point> {
-  claim result.size <= @squares.size
+  claim result.size == @floor_area()
   claim every square: Point { result.has(square) == @is_floor(square.x, square.y) }
   claim every j in 0..result.size {
     every i in 0..j { is_read_before(result[i], result[j]) }
@@ -38,7 +38,10 @@ pub fn Grid.floor_squares(self) -> List<Point> {
 
   var squares = List<Point>()
   for y in 0..@depth {
+    invariant squares.size == @squares[..y * @width].count(square => square == :floor)
+
     for x in 0..@width {
+      invariant squares.size == @squares[..y * @width + x].count(square => square == :floor)
       invariant every square: Point {
         squares.has(square)
           == (is_read_before(square, Point { x, y }) and @is_floor(square.x, square.y))
@@ -69,6 +72,14 @@ pub fn Mat.squares(self) -> List<Point> {
     :down => [first, Point { x: @x, y: @y + 1 }]
     :half => [first]
   }
+}
+
+pub spec fn halves_in(mats: [Mat]) -> Int { mats.count(mat => mat.shape.size == :half) }
+
+pub fn count_halves(mats: [Mat]) -> Size {
+  claim result == halves_in(mats)
+
+  mats.count(mat => mat.shape.size == :half)
 }
 
 fn Mat.corners(self) -> List<Point> {
@@ -176,4 +187,45 @@ pub fn is_valid(grid: Grid, mats: [Mat]) -> Bool {
 pub proof fn hearths_stay_bare(grid: Grid, mats: [Mat], square: Point) {
   require follows_rules(grid, mats) and grid.at(square.x, square.y) == :hearth
   claim every mat in mats { not mat.squares().has(square) }
+}
+
+proof fn count_squares_under(mat: Mat, squares: [Point]) {
+  claim squares.count(square => covers(mat, square))
+    == squares.count_of(Point { x: mat.x, y: mat.y })
+      + (if mat.shape == :across { squares.count_of(Point { x: mat.x + 1, y: mat.y }) } else { 0 })
+      + (if mat.shape == :down { squares.count_of(Point { x: mat.x, y: mat.y + 1 }) } else { 0 })
+}
+
+// So the number of halves in a room settles its number of full mats, and with that its cost.
+pub proof fn mats_fill_area(grid: Grid, mats: [Mat]) {
+  require is_exact_cover(grid, mats)
+  claim 2 * mats.count(mat => mat.shape.size == :full) + halves_in(mats) == grid.floor_area()
+  claim mats.size <= grid.squares.size
+
+  squares = grid.floor_squares()
+  prove every square: Point {
+    squares.count_of(square) == Int(grid.is_floor(square.x, square.y))
+  }
+
+  prove every mat in mats {
+    squares.count(square => covers(mat, square)) == if mat.shape == :half { 1 } else { 2 }
+  } by {
+    count_squares_under(mat, squares)
+    prove mats.count(each => covers(each, Point { x: mat.x, y: mat.y })) > 0
+    prove if mat.shape == :across {
+      mats.count(each => covers(each, Point { x: mat.x + 1, y: mat.y })) > 0
+    }
+
+    prove if mat.shape == :down {
+      mats.count(each => covers(each, Point { x: mat.x, y: mat.y + 1 })) > 0
+    }
+  }
+
+  sum_by_rows_or_columns(
+    mats,
+    squares,
+    (mat, square) => Int(covers(mat, square)),
+    mat => if mat.shape == :half { 1 } else { 2 },
+    _ => 1,
+  )
 }

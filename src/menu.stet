@@ -3,7 +3,7 @@
 // Two layouts with as many half mats cost the same, so one of each is enough. The whole inn is
 // cheapest with some `ideal` number of halves, and never gets cheaper by going further past it. So
 // a room's menu ends at its first layout with that many or more.
-import ./layout { Grid, Mat, Measure, Shape, follows_rules }
+import ./layout { Grid, Mat, Measure, Shape, count_halves, follows_rules, halves_in }
 import ./pattern
 import ./search { Search }
 
@@ -19,7 +19,7 @@ pub spec fn is_menu_for(menu: Menu, grid: Grid) -> Bool {
 
 spec fn has_valid_layouts(menu: Menu, grid: Grid) -> Bool {
   every halves, mats in menu.by_halves {
-    follows_rules(grid, mats) and halves <= grid.squares.size and mats.size <= grid.squares.size
+    follows_rules(grid, mats) and halves == halves_in(mats) and mats.size <= grid.squares.size
   }
 }
 
@@ -64,7 +64,7 @@ pub fn menu_for(grid: Grid, ideal: Int, max_steps: Size) -> Menu {
   for shape in [Shape.across, Shape.down] {
     for offset in 0..2 {
       mats = bricks(grid, shape, offset)
-      menu.by_halves[mats.count(mat => mat.shape == :half)] = mats
+      menu.by_halves[count_halves(mats)] = mats
     }
   }
 
@@ -76,7 +76,7 @@ pub fn menu_for(grid: Grid, ideal: Int, max_steps: Size) -> Menu {
     if not menu.by_halves.has(halves) {
       // Keep some steps back, since a hard number is often followed by an easy one.
       match search.find(halves, (max_steps - search.steps_taken).ceil_div(2)) {
-        :found(mats) => menu.by_halves[halves] = mats
+        :found(mats) => menu.by_halves[count_halves(mats)] = mats
         :impossible => {}
         :out_of_steps => menu.is_complete = false
       }
@@ -89,4 +89,21 @@ pub fn menu_for(grid: Grid, ideal: Int, max_steps: Size) -> Menu {
   }
 
   menu
+}
+
+// A search that's cut short can miss a layout as good as the old one, so that's offered too.
+pub fn with_old_layout(take menu: Menu, grid: Grid, old_mats: [Mat]) -> Menu {
+  proved require is_menu_for(menu, grid)
+  claim never panics
+  claim is_menu_for(result, grid)
+  claim if follows_rules(grid, old_mats) { result.by_halves.has(halves_in(old_mats)) }
+
+  var offered = menu
+  halves = count_halves(old_mats)
+  if not offered.by_halves.has(halves) and layout.is_valid(grid, old_mats) {
+    proof layout.mats_fill_area(grid, old_mats)
+    offered.by_halves[halves] = copy old_mats
+  }
+
+  offered
 }

@@ -1,5 +1,7 @@
 // Chooses a layout for every room, so that the inn as a whole buys as little as it can.
-import ./layout { Grid, Mat, MatSize, follows_rules, max_squares }
+part proofs/planner
+
+import ./layout { Grid, Mat, MatSize, follows_rules, halves_in, max_squares }
 import ./menu { Menu, is_menu_for }
 import ./plan { Prices, Stock }
 import ./purchases { Order, price_of }
@@ -53,8 +55,16 @@ fn are_all_valid(grids: [Grid], layouts: [List<Mat>]) -> Bool {
 
 // What it costs to cover `area` squares, if `halves` of them are under half mats.
 fn cost_with(halves: Int, area: Int, stock: Stock, prices: Prices) -> Int {
+  claim result == exact_cost(halves, area, stock, prices)
+
   fulls = (area - halves) / 2
   max(fulls - stock.full.size, 0) * prices.full + max(halves - stock.half.size, 0) * prices.half
+}
+
+spec fn is_ideal(ideal: Int, area: Int, stock: Stock, prices: Prices) -> Bool {
+  (area - ideal) % 2 == 0
+    and (ideal >= area
+      or exact_cost(ideal + 2, area, stock, prices) >= exact_cost(ideal, area, stock, prices))
 }
 
 // The fewest halves that give the lowest cost, if the rooms' shapes were no obstacle.
@@ -62,6 +72,7 @@ fn ideal_halves(area: Size, stock: Stock, prices: Prices) -> Int {
   proved require area <= max_squares
   claim never panics
   claim 0 <= result <= area + 1
+  claim is_ideal(result, area, stock, prices)
 
   var halves = area % 2
   while halves < area
@@ -85,11 +96,28 @@ spec fn extends(totals: Map<Int, Size>, earlier: Map<Int, Size>, menu: Menu) -> 
   }
 }
 
+// Whether the wanted total is there, or was only left out for a lower one that reaches the ideal.
+spec fn stands_for(totals: Map<Int, Size>, wanted: Int, ideal: Int) -> Bool {
+  totals.has(wanted) or any total, _ in totals { ideal <= total <= wanted }
+}
+
+spec fn misses_nothing(
+  totals: Map<Int, Size>,
+  earlier: Map<Int, Size>,
+  menu: Menu,
+  ideal: Int,
+) -> Bool {
+  every before, _ in earlier {
+    every halves, _ in menu.by_halves { stands_for(totals, before + halves, ideal) }
+  }
+}
+
 fn add_room(earlier: Map<Int, Size>, menu: Menu, ideal: Int) -> Map<Int, Size> {
   proved require not earlier.is_empty() and not menu.by_halves.is_empty()
   proved require every total, _ in earlier { 0 <= total <= max_squares }
   claim never panics
   claim not result.is_empty() and extends(result, earlier, menu)
+  claim misses_nothing(result, earlier, menu, ideal)
 
   var totals = Map<Int, Size>()
   for before, _ in earlier {
@@ -98,11 +126,23 @@ fn add_room(earlier: Map<Int, Size>, menu: Menu, ideal: Int) -> Map<Int, Size> {
     for halves, _ in menu.by_halves { totals[before + halves] = halves }
   }
 
+  prove every before, _ in earlier {
+    every halves, _ in menu.by_halves { totals.has(before + halves) }
+  }
+
   if totals.keys().filter(total => total >= ideal).min() is some(last) {
     totals.retain((total, _) => total <= last)
+    prove totals.has(last) and last >= ideal
   }
 
   totals
+}
+
+spec fn are_totals_for(reachable: [Map<Int, Size>], menus: [Menu]) -> Bool {
+  reachable.size == menus.size + 1
+    and reachable[0].has(0)
+    and (every total, _ in reachable[0] { total == 0 })
+    and every i in 0..menus.size { extends(reachable[i + 1], reachable[i], menus[i]) }
 }
 
 // For each number of rooms, maps the totals of halves that those first rooms can reach to the last
@@ -114,9 +154,9 @@ fn reachable_totals(
 ) -> List<Map<Int, Size>> {
   proved require are_menus_for(menus, grids) and squares_in(grids) <= max_squares
   claim never panics
-  claim result.size == menus.size + 1 and not result[menus.size].is_empty()
-  claim every i in 0..menus.size { extends(result[i + 1], result[i], menus[i]) }
+  claim are_totals_for(result, menus) and not result[menus.size].is_empty()
   claim every total, _ in result[menus.size] { 0 <= total <= max_squares }
+  claim every i in 0..menus.size { misses_nothing(result[i + 1], result[i], menus[i], ideal) }
 
   var reachable: List<Map<Int, Size>> = [Map.of_pairs([(0, 0)])]
   for i, menu in menus {
@@ -131,28 +171,40 @@ fn reachable_totals(
   reachable
 }
 
-data Found { layouts: List<List<Mat>>, is_cheapest: Bool }
+// Each room's layout is valid, and has as many halves as one on its menu.
+spec fn is_on_menus(layouts: [List<Mat>], menus: [Menu], grids: [Grid]) -> Bool {
+  all_follow_rules(grids, layouts)
+    and every i, menu in menus { menu.by_halves.has(halves_in(layouts[i])) }
+}
 
-// The rooms share the stock, so one room's best layout depends on the others'.
-fn search_inn(grids: [Grid], stock: Stock, prices: Prices, max_steps: Size) -> Found {
-  proved require squares_in(grids) <= max_squares
+spec fn area_of(grids: [Grid]) -> Int { grids.sum(grid => grid.floor_area()) }
+
+spec fn total_halves(layouts: [List<Mat>]) -> Int { layouts.sum(mats => halves_in(mats)) }
+
+spec fn bill(layouts: [List<Mat>], stock: Stock, prices: Prices) -> Int {
+  price_of(layouts.flat_map(mats => mats), stock, prices)
+}
+
+// Returns a layout from each menu, so that they have this total of halves.
+fn layouts_with(
+  total: Int,
+  reachable: [Map<Int, Size>],
+  menus: [Menu],
+  grids: ProofOnly<List<Grid>>,
+) -> List<List<Mat>> {
+  proved require are_menus_for(menus, grids) and are_totals_for(reachable, menus)
+  proved require reachable[menus.size].has(total)
   claim never panics
-  claim all_follow_rules(grids, result.layouts)
-  claim result.layouts.sum(mats => mats.size) <= max_squares
+  claim is_on_menus(result, menus, grids) and total_halves(result) == total
+  claim result.sum(mats => mats.size) <= squares_in(grids)
 
-  area = grids.sum(grid => grid.floor_area())
-  ideal = ideal_halves(area, stock, prices)
-  menus = grids.map(grid => menu.menu_for(grid, ideal, max_steps))
-  reachable = reachable_totals(menus, ideal, proof_only(copy grids))
-  best = reachable[menus.size].keys()
-      .min_by(total => (cost_with(total, area, stock, prices), total))
-    else panic("every menu has a layout")
-
-  var layouts = List<List<Mat>>(), halves_left = best
+  var layouts = List<List<Mat>>(), halves_left = total
   for i in reverse 0..menus.size {
     invariant reachable[i].has(halves_left) and layouts.size == menus.size - i
     invariant every k, mats in layouts { follows_rules(grids[menus.size - 1 - k], mats) }
+    invariant every k, mats in layouts { menus[menus.size - 1 - k].by_halves.has(halves_in(mats)) }
     invariant layouts.sum(mats => mats.size) <= squares_in(grids[i..])
+    invariant total_halves(layouts) + halves_left == total
 
     halves = reachable[i + 1][halves_left]
     layouts.push(menus[i].by_halves[halves])
@@ -160,8 +212,57 @@ fn search_inn(grids: [Grid], stock: Stock, prices: Prices, max_steps: Size) -> F
   }
 
   layouts.reverse()
-  is_ideal = cost_with(best, area, stock, prices) == cost_with(ideal, area, stock, prices)
-  Found { layouts, is_cheapest: is_ideal or menus.all(each => each.is_complete) }
+  layouts
+}
+
+data Found { layouts: List<List<Mat>>, is_cheapest: Bool }
+
+// The rooms share the stock, so one room's best layout depends on the others'.
+fn search_inn(
+  grids: [Grid],
+  old_layouts: [List<Mat>],
+  stock: Stock,
+  prices: Prices,
+  max_steps: Size,
+) -> Found {
+  proved require squares_in(grids) <= max_squares and old_layouts.size == grids.size
+  claim never panics
+  claim all_follow_rules(grids, result.layouts)
+  claim result.layouts.sum(mats => mats.size) <= max_squares
+  claim every mix: List<List<Mat>> {
+    if is_mix(mix, grids, result.layouts, old_layouts) {
+      bill(result.layouts, stock, prices) <= bill(mix, stock, prices)
+    }
+  }
+
+  area = grids.sum(grid => grid.floor_area())
+  ideal = ideal_halves(area, stock, prices)
+  menus = List.filled_by(
+    grids.size,
+    i => menu.with_old_layout(menu.menu_for(grids[i], ideal, max_steps), grids[i], old_layouts[i]),
+  )
+  reachable = reachable_totals(menus, ideal, proof_only(copy grids))
+  best = reachable[menus.size].keys()
+      .min_by(total => (cost_with(total, area, stock, prices), total))
+    else panic("every menu has a layout")
+
+  layouts = layouts_with(best, reachable, menus, proof_only(copy grids))
+  prove every total, _ in reachable[menus.size] {
+    exact_cost(best, area, stock, prices) <= exact_cost(total, area, stock, prices)
+  }
+
+  proof halves_settle_bill(grids, layouts, stock, prices)
+  prove every mix: List<List<Mat>> {
+    if is_mix(mix, grids, layouts, old_layouts) {
+      exact_cost(best, area, stock, prices) <= bill(mix, stock, prices)
+    }
+  } by {
+    prove is_on_menus(mix, menus, grids)
+    no_choice_is_cheaper(mix, best, reachable, menus, grids, ideal, stock, prices)
+  }
+
+  is_at_ideal = cost_with(best, area, stock, prices) == cost_with(ideal, area, stock, prices)
+  Found { layouts, is_cheapest: is_at_ideal or menus.all(each => each.is_complete) }
 }
 
 // Each room has its accepted layout, or has gone back to its old one, which is valid.
@@ -185,7 +286,7 @@ pub fn compare(
   max_steps: Size,
 ) -> Comparison {
   require grids.sum(grid => grid.squares.size) <= max_squares
-  require old_layouts.sum(mats => mats.size) <= max_squares
+  require old_layouts.size == grids.size and old_layouts.sum(mats => mats.size) <= max_squares
 
   // Every room gets a layout.
   claim never panics
@@ -207,12 +308,9 @@ pub fn compare(
 
   by_rows = propose(copy old_layouts, stock, prices)
   is_old_valid = are_all_valid(grids, old_layouts)
-  found = search_inn(grids, stock, prices, max_steps)
+  found = search_inn(grids, old_layouts, stock, prices, max_steps)
   if not are_all_valid(grids, found.layouts) { panic("the search only finds valid layouts") }
-  searched = propose(found.layouts, stock, prices)
-
-  // The old layout can only be the cheaper one if the search was cut short.
-  keeps_old = is_old_valid and by_rows.order.cost < searched.order.cost
-  accepted = if keeps_old { by_rows } else { searched }
+  prove if is_old_valid { is_mix(old_layouts, grids, found.layouts, old_layouts) }
+  accepted = propose(found.layouts, stock, prices)
   Comparison { by_rows, is_old_valid, accepted, is_cheapest: found.is_cheapest }
 }

@@ -35,7 +35,11 @@ test "of two layouts that cost the same, the one with fewer halves wins" {
 test "a cheaper old layout stands if the search is cut short, but only if it's valid" {
   pinwheel = mats_of("<>^/^Hv/v<>")
   kept = compare([grid_of(".../.H./...")], [pinwheel], stock_of(0, 0), usual, 0)
-  expect kept.accepted.layouts == [pinwheel] and not kept.is_cheapest
+  expect kept.accepted.layouts == [pinwheel] and kept.is_cheapest  // It has no halves to save.
+
+  // With a half in stock, a layout that the search hasn't seen might be cheaper.
+  unsure = compare([grid_of(".../.H./...")], [pinwheel], stock_of(0, 1), usual, 0)
+  expect unsure.accepted.layouts == [pinwheel] and not unsure.is_cheapest
 
   crossed = compare([grid_of("../..")], [mats_of("oo/oo")], stock_of(0, 4), usual, plenty)
   expect crossed.by_rows.order.cost == 0 and not crossed.is_old_valid
