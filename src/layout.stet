@@ -38,8 +38,6 @@ pub fn Grid.floor_squares(self) -> List<Point> {
 
   var squares = List<Point>()
   for y in 0..@depth {
-    invariant squares.size == @squares[..y * @width].count(square => square == :floor)
-
     for x in 0..@width {
       invariant squares.size == @squares[..y * @width + x].count(square => square == :floor)
       invariant every square: Point {

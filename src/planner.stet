@@ -121,8 +121,6 @@ fn add_room(earlier: Map<Int, Size>, menu: Menu, ideal: Int) -> Map<Int, Size> {
 
   var totals = Map<Int, Size>()
   for before, _ in earlier {
-    invariant extends(totals, earlier, menu)
-
     for halves, _ in menu.by_halves { totals[before + halves] = halves }
   }
 

@@ -48,10 +48,7 @@ proof fn dearer_past_ideal(
   require (area - low) % 2 == 0 and (area - high) % 2 == 0
   claim exact_cost(low, area, stock, prices) <= exact_cost(high, area, stock, prices)
 
-  if low < high {
-    dearer_past_ideal(low, high - 2, ideal, area, stock, prices)
-    prove exact_cost(high - 2, area, stock, prices) <= exact_cost(high, area, stock, prices)
-  }
+  if low < high { dearer_past_ideal(low, high - 2, ideal, area, stock, prices) }
 }
 
 proof fn totals_keep_parity(
@@ -67,7 +64,6 @@ proof fn totals_keep_parity(
 
   if rooms > 0 {
     halves = reachable[rooms][total]
-    prove extends(reachable[rooms], reachable[rooms - 1], menus[rooms - 1])
     totals_keep_parity(reachable, menus, grids, rooms - 1, total - halves)
     layout.mats_fill_area(grids[rooms - 1], menus[rooms - 1].by_halves[halves])
   }
@@ -94,10 +90,6 @@ proof fn choice_is_reached(
     last = rooms - 1
     choice_is_reached(layouts, reachable, menus, ideal, last)
     prove misses_nothing(reachable[rooms], reachable[last], menus[last], ideal)
-    prove total_halves(layouts[..rooms]) == total_halves(layouts[..last]) + halves_in(layouts[last])
-    prove every before, _ in reachable[last] {
-      stands_for(reachable[rooms], before + halves_in(layouts[last]), ideal)
-    }
   }
 }
 
