@@ -68,7 +68,7 @@ That limit doesn't bound what the search keeps when very many half mats are want
 - The check of a layout is exact. It passes if and only if each floor square is under one mat, no other square (such as a hearth) is under any, and four mats' corners never meet.
 - No existing mat is reused twice, and a mat is bought only when the existing ones of its size have run out. The cost is the price of those that are bought.
 - The labels that are made for a room's drawing are on just that room's mats. Each is `new` or the name of an existing mat of that size, no name is on two mats of the inn's layout, and as many say `new` as the bill has.
-- If the old layout is valid in every room, the new one never costs more.
+- The new layout never costs more than keeping the old one would, in any or all of the rooms where the old one is valid.
 
 The proofs start from the C module's grid, and take its word for where the floor and hearths are. They end at the labeled mats, before any text is drawn. They compare names byte for byte, and assume that the standard library does as it says.
 
@@ -86,4 +86,4 @@ The proofs start from the C module's grid, and take its word for where the floor
 - src/extent.stet keeps a plan within the limit on its size.
 - src/layout.stet has the rules, and src/pattern.stet reduces them to a condition on each square.
 - src/purchases.stet shares out the existing mats, and src/labels.stet puts their names on them.
-- src/search.stet backtracks over one floor, src/menu.stet collects a room's candidates, and src/planner.stet chooses among them for the whole inn.
+- src/search.stet backtracks over one floor, src/menu.stet collects a room's candidates, and src/planner.stet chooses among them for the whole inn. src/proofs/ has the lemmas about that choice.

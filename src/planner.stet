@@ -61,18 +61,12 @@ fn cost_with(halves: Int, area: Int, stock: Stock, prices: Prices) -> Int {
   max(fulls - stock.full.size, 0) * prices.full + max(halves - stock.half.size, 0) * prices.half
 }
 
-spec fn is_ideal(ideal: Int, area: Int, stock: Stock, prices: Prices) -> Bool {
-  (area - ideal) % 2 == 0
-    and (ideal >= area
-      or exact_cost(ideal + 2, area, stock, prices) >= exact_cost(ideal, area, stock, prices))
-}
-
 // The fewest halves that give the lowest cost, if the rooms' shapes were no obstacle.
 fn ideal_halves(area: Size, stock: Stock, prices: Prices) -> Int {
   proved require area <= max_squares
   claim never panics
   claim 0 <= result <= area + 1
-  claim is_ideal(result, area, stock, prices)
+  claim is_turning_point(result, area, stock, prices)
 
   var halves = area % 2
   while halves < area
@@ -93,22 +87,6 @@ spec fn are_menus_for(menus: [Menu], grids: [Grid]) -> Bool {
 spec fn extends(totals: Map<Int, Size>, earlier: Map<Int, Size>, menu: Menu) -> Bool {
   every total, halves in totals {
     total >= halves and earlier.has(total - halves) and menu.by_halves.has(halves)
-  }
-}
-
-// Whether the wanted total is there, or was only left out for a lower one that reaches the ideal.
-spec fn stands_for(totals: Map<Int, Size>, wanted: Int, ideal: Int) -> Bool {
-  totals.has(wanted) or any total, _ in totals { ideal <= total <= wanted }
-}
-
-spec fn misses_nothing(
-  totals: Map<Int, Size>,
-  earlier: Map<Int, Size>,
-  menu: Menu,
-  ideal: Int,
-) -> Bool {
-  every before, _ in earlier {
-    every halves, _ in menu.by_halves { stands_for(totals, before + halves, ideal) }
   }
 }
 
@@ -167,20 +145,6 @@ fn reachable_totals(
   }
 
   reachable
-}
-
-// Each room's layout is valid, and has as many halves as one on its menu.
-spec fn is_on_menus(layouts: [List<Mat>], menus: [Menu], grids: [Grid]) -> Bool {
-  all_follow_rules(grids, layouts)
-    and every i, menu in menus { menu.by_halves.has(halves_in(layouts[i])) }
-}
-
-spec fn area_of(grids: [Grid]) -> Int { grids.sum(grid => grid.floor_area()) }
-
-spec fn total_halves(layouts: [List<Mat>]) -> Int { layouts.sum(mats => halves_in(mats)) }
-
-spec fn bill(layouts: [List<Mat>], stock: Stock, prices: Prices) -> Int {
-  price_of(layouts.flat_map(mats => mats), stock, prices)
 }
 
 // Returns a layout from each menu, so that they have this total of halves.
@@ -259,8 +223,8 @@ fn search_inn(
     no_choice_is_cheaper(mix, best, reachable, menus, grids, ideal, stock, prices)
   }
 
-  is_at_ideal = cost_with(best, area, stock, prices) == cost_with(ideal, area, stock, prices)
-  Found { layouts, is_cheapest: is_at_ideal or menus.all(each => each.is_complete) }
+  is_ideal = cost_with(best, area, stock, prices) == cost_with(ideal, area, stock, prices)
+  Found { layouts, is_cheapest: is_ideal or menus.all(each => each.is_complete) }
 }
 
 // Each room has its accepted layout, or has gone back to its old one, which is valid.

@@ -1,9 +1,47 @@
 // Why the best total of halves is the cheapest choice from the menus.
 part of planner
 
+// Like cost_with, but for the lemmas, whose numbers have no limit.
 spec fn exact_cost(halves: Int, area: Int, stock: Stock, prices: Prices) -> Int {
   max((area - halves) / 2 - stock.full.size, 0) * prices.full
     + max(halves - stock.half.size, 0) * prices.half
+}
+
+spec fn area_of(grids: [Grid]) -> Int { grids.sum(grid => grid.floor_area()) }
+
+spec fn total_halves(layouts: [List<Mat>]) -> Int { layouts.sum(mats => halves_in(mats)) }
+
+spec fn bill(layouts: [List<Mat>], stock: Stock, prices: Prices) -> Int {
+  price_of(layouts.flat_map(mats => mats), stock, prices)
+}
+
+// Two more halves wouldn't be any cheaper.
+spec fn is_turning_point(ideal: Int, area: Int, stock: Stock, prices: Prices) -> Bool {
+  (area - ideal) % 2 == 0
+    and (ideal >= area
+      or exact_cost(ideal + 2, area, stock, prices) >= exact_cost(ideal, area, stock, prices))
+}
+
+// Whether the wanted total is there, or was only left out for a lower one that reaches the ideal.
+spec fn stands_for(totals: Map<Int, Size>, wanted: Int, ideal: Int) -> Bool {
+  totals.has(wanted) or any total, _ in totals { ideal <= total <= wanted }
+}
+
+spec fn misses_nothing(
+  totals: Map<Int, Size>,
+  earlier: Map<Int, Size>,
+  menu: Menu,
+  ideal: Int,
+) -> Bool {
+  every before, _ in earlier {
+    every halves, _ in menu.by_halves { stands_for(totals, before + halves, ideal) }
+  }
+}
+
+// Each room's layout is valid, and has as many halves as one on its menu.
+spec fn is_on_menus(layouts: [List<Mat>], menus: [Menu], grids: [Grid]) -> Bool {
+  all_follow_rules(grids, layouts)
+    and every i, menu in menus { menu.by_halves.has(halves_in(layouts[i])) }
 }
 
 proof fn inn_fills_area(grids: [Grid], layouts: [List<Mat>]) {
@@ -44,7 +82,7 @@ proof fn dearer_past_ideal(
   stock: Stock,
   prices: Prices,
 ) {
-  require is_ideal(ideal, area, stock, prices) and 0 <= ideal <= low <= high <= area
+  require is_turning_point(ideal, area, stock, prices) and 0 <= ideal <= low <= high <= area
   require (area - low) % 2 == 0 and (area - high) % 2 == 0
   claim exact_cost(low, area, stock, prices) <= exact_cost(high, area, stock, prices)
 
@@ -110,7 +148,7 @@ proof fn no_choice_is_cheaper(
     misses_nothing(reachable[i + 1], reachable[i], menus[i], ideal)
   }
 
-  require ideal >= 0 and is_ideal(ideal, area_of(grids), stock, prices)
+  require ideal >= 0 and is_turning_point(ideal, area_of(grids), stock, prices)
   require every total, _ in reachable[menus.size] {
     exact_cost(best, area_of(grids), stock, prices)
       <= exact_cost(total, area_of(grids), stock, prices)
