@@ -99,3 +99,11 @@ table Word | text: Str {
 test "any jumble of words is read or refused, without a panic" (words: List<Word>) {
   _ = complaint(words.map(word => word.text).join(" "))
 }
+
+test "a line break that isn't LF can't hide a hearth, or turn words into mats" {
+  problem = "has a line break in it that isn't LF or CR LF"
+  expect complaint(prices + "room A\nfloor 0 0 3 3  # by the fire\rhearth 1 1 1 1")
+    == "line 4: the line {problem}"
+  expect complaint(prices + "stock full A1\u{2028}stock half h1\nroom A\nfloor 0 0 3 3")
+    == "line 3: the line {problem}"
+}
