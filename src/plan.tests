@@ -107,3 +107,35 @@ test "a line break that isn't LF can't hide a hearth, or turn words into mats" {
   expect complaint(prices + "stock full A1\u{2028}stock half h1\nroom A\nfloor 0 0 3 3")
     == "line 3: the line {problem}"
 }
+
+// All that Unicode says has to end a line.
+table Break | text: Str {
+  lf        | "\n"
+  cr_lf     | "\r\n"
+  cr        | "\r"
+  vertical  | "\u{b}"
+  form_feed | "\u{c}"
+  next_line | "\u{85}"
+  line      | "\u{2028}"
+  paragraph | "\u{2029}"
+}
+
+// A line of a plan, and what comes after it.
+data Written { which: u8, has_comment: Bool, stray: Break?, end: Break }
+
+test "a plan means what its lines look like, or is refused" (lines: List<Written>) {
+  var written = prices + "room A\nfloor 0 0 9 9\n"
+  var as_it_looks = copy written
+  for i, line in lines {
+    kinds: List<Text> = ["stock full F{i}", "hearth 1 1 1 1", "room R{i}\nfloor 0 0 2 2", ""]
+    words = kinds[line.which % 4] + if line.has_comment { " # note" } else { "" }
+    written.add("{words}{line.stray?.text else ""}{line.end.text}")
+    as_it_looks.add("{words}\n")
+  }
+
+  if complaint(written) == "accepted" {
+    expect parse(written) == parse(as_it_looks)
+  } else {
+    expect lines.any(line => line.end is not :lf | :cr_lf)
+  }
+}
