@@ -135,7 +135,14 @@ fn Draft.add_room(edit self, words: [Str]) {
   @rooms.push(Room { name })
 }
 
+fn is_line_break(c: Char) -> Bool { c is '\n'..='\r' | '\u{85}' | '\u{2028}' | '\u{2029}' }
+
 fn Draft.add_line(edit self, line: Str) {
+  // Editors disagree on whether these end a line, so what follows one may or may not be a comment.
+  if unicode.trim(line).chars.any(c => is_line_break(c)) {
+    fail mistake("the line has a line break in it that isn't LF or CR LF")
+  }
+
   words = unicode.words(line.cut('#').0)
   keyword = words.first() else return
   if words.any(word => word.chars.any(c => c.is_unsafe_to_print())) {
