@@ -52,6 +52,15 @@ test "a mat's name can't look like another, or like part of the drawing" {
     == "line 1: mat {name} has a character that rooms are drawn with"
 }
 
+test "one name can't be counted twice by typing it another way" {
+  expect complaint("stock full A1 Ａ１") == "line 1: mat Ａ１ is listed twice"
+  expect complaint("stock full A1 A1\u{2800}") == "line 1: mat A1\u{2800} is listed twice"
+  expect complaint("stock full \u{2800}") == "line 1: a mat's name has to be visible"
+  expect complaint("stock full {each("New", "ｎｅｗ")}")
+    == "line 1: an existing mat can't be named new"
+  expect complaint("room A\nroom A\u{200b}") == "line 2: room A\u{200b} is listed twice"
+}
+
 test "names that can be told apart are kept as they're written" {
   inn = parse(prices + "stock full e e\u{301} X new2 a|b ルー一\nroom A\nfloor 0 0 1 1")
   expect inn.stock.full == ["e", "e\u{301}", "X", "new2", "a|b", "ルー一"]
