@@ -61,6 +61,56 @@ test "one name can't be counted twice by typing it another way" {
   expect complaint("room A\nroom A\u{200b}") == "line 2: room A\u{200b} is listed twice"
 }
 
+// Each row has the ways to type one character, and no two rows could be mistaken for each other.
+const spellings: List<List<Text>> = [
+  ["n", "N", "ｎ", "Ｎ"],
+  ["e", "E", "ｅ", "Ｅ"],
+  ["w", "W", "ｗ", "Ｗ"],
+  ["é", "É", "e\u{301}", "Ｅ\u{301}"],
+  ["1", "１"],
+  ["①"],
+  ["-", "－"],
+  ["カ", "ｶ"],
+  ["ガ", "カ\u{3099}", "ｶﾞ"],
+  ["葛", "葛\u{e0100}"],
+]
+
+const blanks: List<Text> = [
+  "",
+  "\u{200b}",
+  "\u{ad}",
+  "\u{feff}",
+  "\u{3164}",
+  "\u{ffa0}",
+  "\u{2800}",
+]
+
+data Keystroke { spelling: u8, blank: u8 }
+data Typing { keys: [Keystroke; 3] }
+
+// `rows` are positions in spellings.
+fn Typing.of(self, rows: [Int]) -> Text {
+  var name = ""
+  for i, row in rows {
+    name.add(spellings[row][Int(@keys[i].spelling) % spellings[row].size])
+    name.add(blanks[Int(@keys[i].blank) % blanks.size])
+  }
+
+  name
+}
+
+test "names clash just when they have the same characters" (first: Typing, second: Typing) {
+  (last, other_last) = (each(0..spellings.size), each(0..spellings.size))
+  (name, other) = (first.of([1, last]), second.of([1, other_last]))
+  for lines in ["stock full {name}\nstock half {other}", "room {name}\nroom {other}"] {
+    expect complaint(lines).ends_with("is listed twice") == (last == other_last)
+  }
+
+  expect (complaint("stock full {first.of([0, 1, last])}")
+      == "line 1: an existing mat can't be named new")
+    == (last == 2)
+}
+
 test "names that can be told apart are kept as they're written" {
   inn = parse(prices + "stock full e e\u{301} X new2 a|b ルー一\nroom A\nfloor 0 0 1 1")
   expect inn.stock.full == ["e", "e\u{301}", "X", "new2", "a|b", "ルー一"]
