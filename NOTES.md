@@ -19,8 +19,8 @@
 - Of the layouts that cost the least, one with the fewest half mats is chosen, even if that leaves existing halves unused.
 - If an old layout isn't valid, it's still drawn and priced, but the new one may cost more.
 - Existing mats are handed out in the order that they're listed, room by room, in reading order.
-- Names of mats, and of rooms, have to differ by more than case. No existing mat may be named `new`.
-- Characters that don't print, such as a zero-width space, don't make a mat's name different. A name has to be visible, and can't have the lines or the shading that rooms are drawn with.
+- Names of mats, and of rooms, have to differ by more than case, width (`A1` and `Ａ１`) or characters that don't print, such as a zero-width space. No existing mat may be named `new`, in any of those spellings.
+- A mat's name has to be visible, and can't have the lines or the shading that rooms are drawn with.
 - Lines end with LF or CR LF. Any other line break in the middle of a line is refused, even in a comment.
 - Prices are whole yen, from 0 to 4,294,967,295.
 - The rooms' bounding rectangles may have 10,000,000 squares in all. If they have more, each empty strip that crosses a whole room is narrowed to one square, and that room's heading says that it isn't to scale. A plan that's still too large is refused.

@@ -77,7 +77,7 @@ The proofs start from the C module's grid, and take its word for where the floor
 **Only tested:**
 - That the layout is the cheapest when the report says so. Rooms of up to 6 by 6 are compared with a model that lists every layout. A second model covers odd rooms of up to 100 mats, three plain halls of about 200, and an inn of 30 rooms. Which plain rooms of up to 200 mats need no halves is compared with a published rule.
 - The drawings and the wording of the report. Generated reports are read back, to see that each picture has the accepted mats and the plan's hearths, that each name comes once, and that the table and the verdict agree with the pictures.
-- Reading the plan, which includes refusing names that differ only in case or in characters that don't print.
+- Reading the plan, which includes refusing names that differ only in case, in width or in characters that don't print.
 - The C module's grid, and looking up a square in it.
 - Measuring a plan, and closing up a room. A script runs the largest plan, and its memory was measured by hand.
 

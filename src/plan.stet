@@ -55,7 +55,7 @@ type Draft {
   room_names: Set<Text> = Set(),
 }
   claim has_distinct_names(@stock)
-  claim every name in @stock.full + @stock.half { @mat_names.has(mat_key(name)) }
+  claim every name in @stock.full + @stock.half { @mat_names.has(key_of(name)) }
 
 fn mistake(take message: Text) -> Mistake { Mistake { message } }
 
@@ -87,21 +87,32 @@ fn Draft.set_price(edit self, words: [Str]) {
   price = u32(parse_number(amount, 0, u32.max_value()))
 }
 
+const blank_braille = '\u{2800}'
+
 // Leaves out the characters that don't print, such as a zero-width space that was pasted in.
 fn as_seen(name: Str) -> Text {
   var seen = ""
   for c in name.chars {
-    if not unicode.is_default_ignorable(c) { seen.push_char(c) }
+    if not unicode.is_default_ignorable(c) and c != blank_braille { seen.push_char(c) }
   }
 
   seen
 }
 
-fn mat_key(name: Str) -> Text { unicode.name_key(as_seen(name)) }
+// Is the same for all the ways to type a name. A Japanese keyboard has two widths of each letter.
+// Only those are normalized, since the rest of NFKC would also make ① the same as 1.
+fn key_of(name: Str) -> Text {
+  var plain = ""
+  for c in as_seen(name).chars {
+    if c is '\u{ff01}'..='\u{ffee}' { plain.add(unicode.nfkc("{c}")) } else { plain.push_char(c) }
+  }
+
+  unicode.name_key(plain)
+}
 
 // The floor is laid from the drawing, so a name mustn't look like anything else there.
 fn check_mat_name(name: Str) {
-  if name == new_mat or as_seen(name) == new_mat {
+  if name == new_mat or key_of(name) == new_mat {
     fail mistake("an existing mat can't be named {new_mat}")
   }
 
@@ -114,7 +125,7 @@ fn check_mat_name(name: Str) {
 // A mat that was listed twice could be reused twice, so each needs a name of its own.
 fn Draft.add_mat(edit self, size: MatSize, name: Str) {
   check_mat_name(name)
-  if not @mat_names.add(mat_key(name)) { fail mistake("mat {name} is listed twice") }
+  if not @mat_names.add(key_of(name)) { fail mistake("mat {name} is listed twice") }
   prove not @stock.full.has(name) and not @stock.half.has(name)
   @stock.of(size).push(name)
 }
@@ -131,7 +142,7 @@ fn Draft.add_stock(edit self, words: [Str]) {
 fn Draft.add_room(edit self, words: [Str]) {
   if words.is_empty() { fail mistake("a room needs a name") }
   name = words.join(" ")
-  if not @room_names.add(unicode.name_key(name)) { fail mistake("room {name} is listed twice") }
+  if not @room_names.add(key_of(name)) { fail mistake("room {name} is listed twice") }
   @rooms.push(Room { name })
 }
 
