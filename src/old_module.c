@@ -1,6 +1,8 @@
 // Converts between the types of old_module.stet and those of the old module.
+// An overflow stops the program, as it does in Stet, so that the tests notice one.
 // files: legacy
 // cc: -Ilegacy legacy/rowfill.c
+// cc: -fsanitize=signed-integer-overflow -fsanitize-undefined-trap-on-error
 #include <limits.h>
 #include <stdlib.h>
 #include "rowfill.h"

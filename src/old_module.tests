@@ -11,6 +11,10 @@ test "a room is gridded from its top left corner, wherever that is" {
   expect OldModule.grid([part(max_measure, max_measure, 2, 1)], [], []) == grid_of("..")
 }
 
+test "a room of several rows can stand at the largest x" {
+  expect OldModule.grid([part(max_measure, 0, 2, 2)], [], []) == grid_of("../..")
+}
+
 test "a hearth has to be on the floor" {
   floors = [part(0, 0, 3, 3)]
   expect OldModule.grid(floors, [], [part(2, 2, 2, 1)]) fails :stray_hearth
