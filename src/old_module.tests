@@ -34,6 +34,10 @@ fn rectangles(parts: [SmallPart]) -> List<Rectangle> {
   parts.map(each => part(each.x, each.y, each.width, each.depth))
 }
 
+fn moved(parts: [Rectangle], dx: Int, dy: Int) -> List<Rectangle> {
+  parts.map(each => Rectangle { ..each, x: each.x + dx, y: each.y + dy })
+}
+
 fn is_in(parts: [Rectangle], x: Int, y: Int) -> Bool {
   parts.any(each => each.x <= x < each.x + each.width and each.y <= y < each.y + each.depth)
 }
@@ -69,6 +73,17 @@ test "each square of the grid is what the plan says" (
 
   grid = OldModule.grid(floors, alcoves, hearths)
   for (point, square) in expected { expect grid.at(point.x, point.y) == square }
+}
+
+test "a room has the same grid wherever it stands" (
+  floor_parts: List<SmallPart>,
+  alcove: SmallPart,
+) {
+  (dx, dy) = (each(0, max_measure - 4), each(0, max_measure - 4))
+  floors = rectangles(floor_parts) + [part(0, 0, 4, 4)]
+  (alcoves, hearths) = (rectangles([alcove]), [part(0, 3, 1, 1)])
+  expect OldModule.grid(moved(floors, dx, dy), moved(alcoves, dx, dy), moved(hearths, dx, dy))
+    == OldModule.grid(floors, alcoves, hearths)
 }
 
 test "rows are staggered with half mats" {
