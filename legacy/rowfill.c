@@ -5,9 +5,10 @@
 
 /* Returns 0 if the part is a hearth that isn't all on the floor. */
 static int paint(struct rf_grid *grid, const struct rf_part *part, int left, int top) {
-  for (int y = 0; y < part->depth; y++) {
-    for (int x = 0; x < part->width; x++) {
-      unsigned char *square = &grid->squares[(part->y - top + y) * grid->width + part->x - left + x];
+  int first_x = part->x - left, first_y = part->y - top;
+  for (int y = first_y; y < first_y + part->depth; y++) {
+    for (int x = first_x; x < first_x + part->width; x++) {
+      unsigned char *square = &grid->squares[y * grid->width + x];
       if (part->kind == RF_HEARTH && *square != RF_FLOOR && *square != RF_HEARTH) return 0;
       *square = part->kind;
     }
