@@ -41,26 +41,26 @@ and it prints:
     No valid layout is cheaper.
 
 ## The plan
-Lengths are in squares the size of a half mat, with X to the right and Y downward. `#` starts a comment. With no file, the plan is read from standard input.
+Lengths are in squares the size of a half mat, with X to the right and Y downward. `#` starts a comment, even in the middle of a word. With no file, the plan is read from standard input.
 
 | Line | Meaning |
 |-|-|
 | `price full YEN`, `price half YEN` | What a new mat costs. Both are needed. |
-| `stock full NAME...`, `stock half NAME...` | Existing mats, which may go in any room. |
+| `stock full NAME...`, `stock half NAME...` | Existing mats, which may go in any room. Each word is one mat's name. |
 | `room NAME` | Starts a room. |
 | `floor X Y WIDTH DEPTH` | A rectangle of the room. Several make an irregular one, and they may overlap. |
 | `alcove X Y WIDTH DEPTH` | Gets no mats. It may be cut out of the floor, or stand beside it. |
 | `hearth X Y WIDTH DEPTH` | Gets no mats. It has to be on the floor. |
 
-The exit code is 1 for a mistake in the plan or one that's too large, 2 for a wrong option or a file that can't be read, and 3 if output was lost.
+The exit code is 1 for a mistake in the plan or one that's too large, 2 for a wrong option or a file that can't be read, and 3 if output was lost, or 141 if that was because a pipe closed.
 
 ## How far it searches
-The search takes at most 100 million steps in each room, which is about two seconds, and `--steps N` changes that. That has been enough to find the cheapest layout for rooms of 100 mats, and of 200 when few halves are wanted. A larger room still gets a valid layout, and the last line says if a cheaper one may exist.
+The search takes at most 100 million steps in each room, which is about two seconds, and `--steps N` changes that. That's enough to find the cheapest layout for most rooms of 100 mats, and of 200 when few halves are wanted. An odd shape can need more: about one in twenty at 100 mats when many halves are wanted, and a staircase of only 42 mats that climbs to the right. Such a room, or a larger one, still gets a valid layout, and the last line says if a cheaper one may exist. More steps take more memory, up to about 200 MB for each 100 million in the halls that were tried.
 
 ## How large a plan can be
 The rooms' bounding rectangles may have ten million squares in all, or fewer if a mat's name is wider than five columns. Past that, the empty space between a room's parts is closed up, and a plan that's still too large is refused. One room of that size takes 15 to 45 seconds and 2 to 5 GB.
 
-That limit doesn't bound what the search keeps when very many half mats are wanted, as when a half costs less than half of a full mat. Then 5,000 small rooms take 1.2 GB, which grows with the square of their number, and each corridor of 10,000 squares adds hundreds of megabytes, or less with a lower `--steps`. If memory runs out, the exit code is 102 and nothing is printed.
+That limit doesn't bound what the search keeps when very many half mats are wanted, as when a half costs less than half of a full mat. Then 5,000 small rooms take 1 to 2 GB and 10,000 take 6 GB, and each corridor of 10,000 squares adds hundreds of megabytes, or less with a lower `--steps`. If memory runs out, the exit code is 102 and nothing is printed.
 
 ## How sure it is
 **Proved:**
@@ -72,12 +72,12 @@ That limit doesn't bound what the search keeps when very many half mats are want
 
 The proofs start from the C module's grid, and take its word for where the floor and hearths are. They end at the labeled mats, before any text is drawn. They compare names byte for byte, and assume that the standard library does as it says.
 
-**Checked on every run:** that the grids, and the old module's mats, are within the limit of ten million. Only a fault in measuring the plan or in the C module could break that, and the program would panic.
+**Checked on every run:** that the grids, and the old module's mats, are within the limit of ten million, and that no int overflows in the C module. Only a fault in measuring the plan or in the C module could break that, and the program would panic.
 
 **Only tested:**
 - That the layout is the cheapest when the report says so. Rooms of up to 6 by 6 are compared with a model that lists every layout. A second model covers odd rooms of up to 100 mats, three plain halls of about 200, and an inn of 30 rooms. Which plain rooms of up to 200 mats need no halves is compared with a published rule.
 - The drawings and the wording of the report. Generated reports are read back, to see that each picture has the accepted mats and the plan's hearths, that each name comes once, and that the table and the verdict agree with the pictures.
-- Reading the plan, which includes refusing names that differ only in case, in width or in characters that don't print.
+- Reading the plan, which includes refusing stray line breaks, and names that differ only in case, in width or in characters that don't print.
 - The C module's grid, and looking up a square in it.
 - Measuring a plan, and closing up a room. A script runs the largest plan, and its memory was measured by hand.
 
