@@ -1,13 +1,7 @@
 # Notes
 
 ## Open questions about the spec
-- **How large may a plan be?** The spec sets no limit, but memory does. A room of ten million squares (five million mats) fits in 8 GB, so that's the limit for a plan, and a larger one is refused with a message.
-- **Does it have to cope with thousands of rooms that want many half mats?** It's taken not to. When a half costs less than half of a full mat, 1,000 rooms take half a second, but 10,000 take 6 GB, and six corridors of 10,000 squares take 3.3 GB. A few times more would run out of memory, with exit code 102. The alternatives are to refuse such plans, or to keep fewer layouts and search for the chosen ones again.
-- **Should a stock line be read more warily?** Each word before a `#` is one mat's name. So `Tea#1 Tea#2` is one mat named `Tea`, `12` is one mat and not twelve, `A1,` and `A1` are two, and so are lookalikes from different alphabets. A note after a full-width `＃` is counted as mats too. Each of those changes the bill with no warning. They could be refused, along with any real names that are written that way.
-- **Is an alcove matted?** The spec lays mats "around hearths and alcoves", so an alcove is taken to be boarded, and gets no mats. A recess that should be matted is written as more floor.
-- **Does a hearth's corner count as one of four?** Only the corners of mats are counted, so three mats may meet at the corner of a hearth or an alcove.
-- **Where is the old C module?** None was given, so legacy/ holds one that's written from the spec's description. If the real one turns up, it goes behind src/old_module.c.
-- **Do the rooms share the existing mats?** They do: any existing mat may go in any room. A full mat is never cut into halves.
+None.
 
 ## Rules that must always hold
 1. Every square of my floor is covered by exactly one mat.
@@ -16,8 +10,13 @@
 4. None of my existing mats is counted on twice, and I never buy a mat while one of its size is left over.
 5. I never pay more than I would by keeping the old layout, in any or all of the rooms where it's valid.
 6. Every room gets a layout, however odd its shape.
+7. If my plan is accepted, its existing mats are exactly those that I listed, each once, in my order.
+8. Nothing in a comment ever becomes a mat, whichever width of mark I typed.
 
 ## Other rules
+- Only mats' corners count toward the four, so three mats may meet at the corner of a hearth or an alcove.
+- A recess that should be matted is written as more floor, since an alcove gets no mats.
+- A full mat is never cut into halves.
 - Of the cheapest layouts that are found, one with the fewest half mats is chosen, even if that leaves existing halves unused.
 - If an old layout isn't valid, it's still drawn and priced, but the new one may cost more. The other rooms' valid old layouts are still among the choices.
 - Existing mats are handed out in the order that they're listed, room by room, in reading order.
