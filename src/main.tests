@@ -178,3 +178,22 @@ test "a report, read back, shows the accepted mats, each name once, and their bi
   set_time_limit(120s)
   expect_report_reads_back(inn, each(0, 20_000))
 }
+
+// The prices in the owner's own plans.
+const inn_prices = "price full 12000\nprice half 8000\n"
+
+test "a long stock line fills a passage, with nothing to buy" {
+  count = each(42, 500)
+  names = List.filled_by(count, i => "A{i + 1}")
+  text =
+    relay(inn_prices + "stock full {names.join(" ")}\nroom Passage\nfloor 0 0 {2 * count} 1", 0)
+  lines = text.lines()
+  (room, _) = reader.read_room(lines, 2 * count, 1)
+  for picture in [room.by_rows, room.accepted] {
+    expect picture.mats.map(((_, label)) => label) == names
+  }
+
+  expect reader.read_row(lines, "Full mats reused") == [count, count]
+  expect reader.read_row(lines, "Cost") == [0, 0]
+  expect not text.contains("Left over")
+}
