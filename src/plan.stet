@@ -30,6 +30,26 @@ pub spec fn has_distinct_names(stock: Stock) -> Bool {
     and every name: Text { stock.full.count_of(name) + stock.half.count_of(name) <= 1 }
 }
 
+// The mats of one size that a line of a plan lists, in the order that they're written.
+spec fn listed_on(line: Str, size: MatSize) -> [Text] {
+  opaque
+  if line.size > Size.max_items() { return [] }  // Only a proof can have a text that long.
+  words = unicode.words(before_comment(line))
+  if words.size < 2 or words[0] != "stock" or words[1] != size.name { return [] }
+  words[2..]
+}
+
+spec fn listed_in(lines: [Str], size: MatSize) -> [Text] {
+  lines.flat_map(line => listed_on(line, size))
+}
+
+// `after` has the mats of `before`, then `names` at the end of one size's, and no others.
+spec fn gains(before: Stock, after: Stock, size: MatSize, names: [Text]) -> Bool {
+  every each: MatSize {
+    after.of(each) == before.of(each) + if each == size { names } else { [] }
+  }
+}
+
 pub type Side = Measure where it > 0
 pub data Rectangle { x: Measure, y: Measure, width: Side, depth: Side }
 
@@ -124,6 +144,8 @@ fn check_mat_name(name: Str) {
 
 // A mat that was listed twice could be reused twice, so each needs a name of its own.
 fn Draft.add_mat(edit self, size: MatSize, name: Str) {
+  claim if succeeds { gains(old @stock, @stock, size, [name]) }
+
   check_mat_name(name)
   if not @mat_names.add(key_of(name)) { fail mistake("mat {name} is listed twice") }
   prove not @stock.full.has(name) and not @stock.half.has(name)
@@ -131,12 +153,22 @@ fn Draft.add_mat(edit self, size: MatSize, name: Str) {
 }
 
 fn Draft.add_stock(edit self, words: [Str]) {
+  claim if succeeds {
+    words.size >= 2
+      and MatSize.from_name(words[0]) is some(size)
+      and gains(old @stock, @stock, size, words[1..])
+  }
+
   if words.size < 2 {
     fail mistake("expected a size and names, as in: stock full A1 A2")
   }
 
   size = parse_size(words[0])
-  for name in words[1..] { @add_mat(size, name) }
+  for at, name in words[1..] {
+    invariant gains(old @stock, @stock, size, words[1..][..at])
+
+    @add_mat(size, name)
+  }
 }
 
 fn Draft.add_room(edit self, words: [Str]) {
@@ -148,13 +180,27 @@ fn Draft.add_room(edit self, words: [Str]) {
 
 fn is_line_break(c: Char) -> Bool { c is '\n'..='\r' | '\u{85}' | '\u{2028}' | '\u{2029}' }
 
+fn before_comment(line: Str) -> Str {
+  claim never panics
+  claim not result.contains("#")
+  claim result == line or line.starts_with(result + "#")
+
+  line.cut('#').0
+}
+
 fn Draft.add_line(edit self, line: Str) {
+  claim if succeeds {
+    every size: MatSize {
+      @stock.of(size) == (old @stock).of(size) + listed_on(line, size)
+    }
+  }
+
   // Editors disagree on whether these end a line, so what follows one may or may not be a comment.
   if unicode.trim(line).chars.any(c => is_line_break(c)) {
     fail mistake("the line has a line break in it that isn't LF or CR LF")
   }
 
-  words = unicode.words(line.cut('#').0)
+  words = unicode.words(before_comment(line))
   keyword = words.first() else return
   if words.any(word => word.chars.any(c => c.is_unsafe_to_print())) {
     fail mistake("the line has a control character")
@@ -192,8 +238,18 @@ fn Draft.finish(take self) -> Plan {
 pub fn parse(text: Str) -> Plan {
   claim if succeeds { has_distinct_names(result.stock) }
 
+  // The existing mats are just those that were listed, in the order that they were.
+  claim if succeeds {
+    every size: MatSize {
+      result.stock.of(size) == listed_in(text.trim_prefix("\u{feff}").lines(), size)
+    }
+  }
+
   var draft = Draft {}
-  for index, line in text.trim_prefix("\u{feff}").lines() {
+  lines = text.trim_prefix("\u{feff}").lines()
+  for index, line in lines {
+    invariant every size: MatSize { draft.stock.of(size) == listed_in(lines[..index], size) }
+
     draft.add_line(line) catch e { fail mistake("line {index + 1}: {e.message}") }
   }
 

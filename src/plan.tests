@@ -198,3 +198,75 @@ test "a plan means what its lines look like, or is refused" (lines: List<Written
     expect lines.any(line => line.end is not :lf | :cr_lf)
   }
 }
+
+const one_room = "room A\nfloor 0 0 1 1\n"
+
+// What the owner may type between two names.
+table Gap  | text: Str {
+  space    | " "
+  spaces   | "   "
+  tab      | "\t"
+  wide     | "\u{3000}"
+  no_break | "\u{a0}"
+}
+
+// What the owner may type after the last name.
+table Note  | text: Str {
+  nothing   | ""
+  blank     | " "
+  empty     | " #"
+  words     | " # from the shed"
+  like_line | "\t#\u{3000}stock half Z1 Z2"
+  marked    | " # row#2 # Z3"
+}
+
+// Each makes a name when a number is put after it.
+table Stem | text: Str {
+  letter   | "A"
+  range    | "A1-A"
+  joined   | "A1;A"
+  counted  | "12枚"
+  keyword  | "stock"
+  long     | "from-the-annex-behind-the-outdoor-bath-on-the-north-side-second-floor-"
+}
+
+type Many = Int where 1 <= it <= 600
+
+// A stock line. Its gaps are used in turn.
+data Listing { size: MatSize, count: Many, stem: Stem, gaps: [Gap; 3], note: Note }
+
+// Types out the lines, and expects to read back just the names that went into them.
+fn expect_read_as_listed(listings: [Listing]) {
+  var text = copy prices
+  var listed: Stock = BySize { full: [], half: [] }
+  for listing in listings {
+    text.add("stock {listing.size.name} ")
+    for i in 0..listing.count {
+      // The numbers count down, so that sorting the names would show.
+      name = "{listing.stem.text}{9_999 - listed.full.size - listed.half.size}"
+      listed.of(listing.size).push(name)
+      if i > 0 { text.add(listing.gaps[i % 3].text) }
+      text.add(name)
+    }
+
+    text.add("{listing.note.text}\n")
+  }
+
+  expect parse(text + one_room).stock == listed
+}
+
+test "a plan's mats are just those that were listed, in order" (listings: List<Listing>) {
+  expect_read_as_listed(listings.first_items(6))
+}
+
+test "no mat is lost or invented on the longest lines, or among many lines" {
+  (lines, count) = each((2, 600), (600, 2))
+  (gap, stem) = (each(Gap.all), each(Stem.letter, Stem.long))
+  expect_read_as_listed(List.filled_by(lines, i => Listing {
+    size: MatSize.all[i % 2],
+    count,
+    stem,
+    gaps: [gap; 3],
+    note: Note.all[i % Note.all.size],
+  }))
+}
