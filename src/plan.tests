@@ -270,3 +270,9 @@ test "no mat is lost or invented on the longest lines, or among many lines" {
     note: Note.all[i % Note.all.size],
   }))
 }
+
+fn full_mats(lines: Str) -> List<Text> { parse(prices + one_room + lines).stock.full }
+
+test "a note after a wide ＃ isn't counted as mats" {
+  expect full_mats("stock full A1 ＃ from the shed") == ["A1"]
+}
