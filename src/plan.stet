@@ -182,8 +182,8 @@ fn is_line_break(c: Char) -> Bool { c is '\n'..='\r' | '\u{85}' | '\u{2028}' | '
 
 fn before_comment(line: Str) -> Str {
   claim never panics
-  claim not result.contains("#")
-  claim result == line or line.starts_with(result + "#")
+  claim not result.contains("#") and not result.contains("＃")
+  claim result == line or line.starts_with(result + "#") or line.starts_with(result + "＃")
 
   line.cut('#').0
 }

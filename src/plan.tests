@@ -217,7 +217,10 @@ table Note  | text: Str {
   empty     | " #"
   words     | " # from the shed"
   like_line | "\t#\u{3000}stock half Z1 Z2"
-  marked    | " # row#2 # Z3"
+  marked    | " # row#2 ＃ Z3"
+  wide      | "\u{3000}＃\u{3000}物置 から"
+  wide_only | " ＃"
+  wide_then | " ＃ row＃2 # Z3"
 }
 
 // Each makes a name when a number is put after it.
@@ -275,4 +278,17 @@ fn full_mats(lines: Str) -> List<Text> { parse(prices + one_room + lines).stock.
 
 test "a note after a wide ＃ isn't counted as mats" {
   expect full_mats("stock full A1 ＃ from the shed") == ["A1"]
+}
+
+test "a comment on any line changes nothing, whichever its mark" (note: Text) {
+  lines =
+    (prices + "\nstock full A1\nroom A\nfloor 0 0 3 3\nalcove 0 0 1 1\nhearth 1 1 1 1").lines()
+  (at, mark) = (each(0..lines.size), each("#", "＃"))
+  free_text = unicode.words(note).join(" ")
+  var noted = ""
+  for i, line in lines {
+    noted.add(if i == at { "{line} {mark} {free_text}\n" } else { "{line}\n" })
+  }
+
+  expect parse(noted) == parse(lines.join("\n"))
 }
