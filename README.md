@@ -41,7 +41,7 @@ and it prints:
     No valid layout is cheaper.
 
 ## The plan
-Lengths are in squares the size of a half mat, with X to the right and Y downward. `#` starts a comment, even in the middle of a word. With no file, the plan is read from standard input.
+Lengths are in squares the size of a half mat, with X to the right and Y downward. `#` or `＃` starts a comment, even in the middle of a word. With no file, the plan is read from standard input.
 
 | Line | Meaning |
 |-|-|

@@ -180,12 +180,13 @@ fn Draft.add_room(edit self, words: [Str]) {
 
 fn is_line_break(c: Char) -> Bool { c is '\n'..='\r' | '\u{85}' | '\u{2028}' | '\u{2029}' }
 
+// A Japanese keyboard types the wide mark.
 fn before_comment(line: Str) -> Str {
   claim never panics
   claim not result.contains("#") and not result.contains("＃")
   claim result == line or line.starts_with(result + "#") or line.starts_with(result + "＃")
 
-  line.cut('#').0
+  line.cut('#').0.cut_text("＃").0
 }
 
 fn Draft.add_line(edit self, line: Str) {
