@@ -292,3 +292,8 @@ test "a comment on any line changes nothing, whichever its mark" (note: Text) {
 
   expect parse(noted) == parse(lines.join("\n"))
 }
+
+test "a comma neither joins mats nor hides one that's listed twice" {
+  expect complaint("stock full A1, A2\nstock full A1") == "line 2: mat A1 is listed twice"
+  expect full_mats(each("stock full A1,A2,A3", "stock full A1、A2、A3")) == ["A1", "A2", "A3"]
+}
