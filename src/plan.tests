@@ -201,13 +201,19 @@ test "a plan means what its lines look like, or is refused" (lines: List<Written
 
 const one_room = "room A\nfloor 0 0 1 1\n"
 
-// What the owner may type between two names.
-table Gap  | text: Str {
-  space    | " "
-  spaces   | "   "
-  tab      | "\t"
-  wide     | "\u{3000}"
-  no_break | "\u{a0}"
+// What the owner may type between two names, or at either end of them.
+table Gap         | text: Str {
+  space           | " "
+  spaces          | "   "
+  tab             | "\t"
+  wide            | "\u{3000}"
+  no_break        | "\u{a0}"
+  comma           | ","
+  wide_comma      | "，"
+  japanese        | "、"
+  narrow_japanese | "､"
+  comma_first     | ", "
+  several         | " ,，\u{3000}、､ "
 }
 
 // What the owner may type after the last name.
@@ -236,14 +242,21 @@ table Stem | text: Str {
 type Many = Int where 1 <= it <= 600
 
 // A stock line. Its gaps are used in turn.
-data Listing { size: MatSize, count: Many, stem: Stem, gaps: [Gap; 3], note: Note }
+data Listing {
+  size: MatSize,
+  count: Many,
+  stem: Stem,
+  gaps: [Gap; 3],
+  ends: (Gap?, Gap?),
+  note: Note,
+}
 
 // Types out the lines, and expects to read back just the names that went into them.
 fn expect_read_as_listed(listings: [Listing]) {
   var text = copy prices
   var listed: Stock = BySize { full: [], half: [] }
   for listing in listings {
-    text.add("stock {listing.size.name} ")
+    text.add("stock {listing.size.name} {listing.ends.0?.text else ""}")
     for i in 0..listing.count {
       // The numbers count down, so that sorting the names would show.
       name = "{listing.stem.text}{9_999 - listed.full.size - listed.half.size}"
@@ -252,7 +265,7 @@ fn expect_read_as_listed(listings: [Listing]) {
       text.add(name)
     }
 
-    text.add("{listing.note.text}\n")
+    text.add("{listing.ends.1?.text else ""}{listing.note.text}\n")
   }
 
   expect parse(text + one_room).stock == listed
@@ -270,6 +283,7 @@ test "no mat is lost or invented on the longest lines, or among many lines" {
     count,
     stem,
     gaps: [gap; 3],
+    ends: (none, none),
     note: Note.all[i % Note.all.size],
   }))
 }
@@ -296,4 +310,30 @@ test "a comment on any line changes nothing, whichever its mark" (note: Text) {
 test "a comma neither joins mats nor hides one that's listed twice" {
   expect complaint("stock full A1, A2\nstock full A1") == "line 2: mat A1 is listed twice"
   expect full_mats(each("stock full A1,A2,A3", "stock full A1、A2、A3")) == ["A1", "A2", "A3"]
+}
+
+// Up to here are the scripts in everyday use, and the wide and narrow forms.
+const last_code = 0xffff
+
+test "only blanks and commas separate names, and any other word is one as written" {
+  for code in 0..=last_code {
+    c = Char.of(u32(code)) else continue
+    if c is '#' | '＃' or c.is_unsafe_to_print() or drawing.is_part_of_room(c) { continue }
+    separates = c.is_space() or ",，、､".chars.has(c)
+    expected: List<Text> = if separates { ["A", "B"] } else { ["A{c}B"] }
+    expect full_mats("stock full A{c}B") == expected
+  }
+}
+
+test "commas are no mats, and separate nothing but a stock line's names" {
+  comma = each(",", "，", "、", "､")
+  expect complaint("stock full {comma} {comma}{comma}")
+    == "line 1: expected a size and names, as in: stock full A1 A2"
+  expect complaint("stock full{comma} A1") == "line 1: a mat is full or half, and not full{comma}"
+  expect complaint("price full 12{comma}000")
+    == "line 1: expected a whole number from 0 to 4,294,967,295, and not 12{comma}000"
+  expect complaint("room A\nfloor 0{comma}0 1 1")
+    == "line 2: expected four numbers: X Y WIDTH DEPTH"
+  expect parse(prices + "room Passage{comma} east\nfloor 0 0 1 1").rooms[0].name
+    == "Passage{comma} east"
 }
