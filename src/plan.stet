@@ -36,7 +36,7 @@ spec fn listed_on(line: Str, size: MatSize) -> [Text] {
   if line.size > Size.max_items() { return [] }  // Only a proof can have a text that long.
   words = unicode.words(before_comment(line))
   if words.size < 2 or words[0] != "stock" or words[1] != size.name { return [] }
-  words[2..]
+  words[2..].flat_map(word => names_in(word))
 }
 
 spec fn listed_in(lines: [Str], size: MatSize) -> [Text] {
@@ -152,20 +152,28 @@ fn Draft.add_mat(edit self, size: MatSize, name: Str) {
   @stock.of(size).push(name)
 }
 
+// Commas separate names as blanks do, so a word may hold several, or none.
+fn names_in(word: Str) -> List<Str> {
+  claim never panics
+
+  unicode.split_where(word, c => c is ',' | '，' | '、' | '､').filter(name => not name.is_empty())
+}
+
 fn Draft.add_stock(edit self, words: [Str]) {
   claim if succeeds {
     words.size >= 2
       and MatSize.from_name(words[0]) is some(size)
-      and gains(old @stock, @stock, size, words[1..])
+      and gains(old @stock, @stock, size, words[1..].flat_map(word => names_in(word)))
   }
 
-  if words.size < 2 {
+  names: List<Str> = if words.is_empty() { [] } else { words[1..].flat_map(word => names_in(word)) }
+  if names.is_empty() {
     fail mistake("expected a size and names, as in: stock full A1 A2")
   }
 
   size = parse_size(words[0])
-  for at, name in words[1..] {
-    invariant gains(old @stock, @stock, size, words[1..][..at])
+  for at, name in names {
+    invariant gains(old @stock, @stock, size, names[..at])
 
     @add_mat(size, name)
   }
