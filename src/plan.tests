@@ -337,3 +337,10 @@ test "commas are no mats, and separate nothing but a stock line's names" {
   expect parse(prices + "room Passage{comma} east\nfloor 0 0 1 1").rooms[0].name
     == "Passage{comma} east"
 }
+
+const touching = "a comment's mark needs a blank on each side, and can't be part of a name"
+
+test "a mark inside a name doesn't cut it short" {
+  expect complaint("stock full Tea#1 Tea#2 Tea#3") == "line 1: {touching}"
+  expect complaint("room Room #3") == "line 1: {touching}"
+}
