@@ -344,3 +344,43 @@ test "a mark inside a name doesn't cut it short" {
   expect complaint("stock full Tea#1 Tea#2 Tea#3") == "line 1: {touching}"
   expect complaint("room Room #3") == "line 1: {touching}"
 }
+
+test "on a line with names, the comment's mark has to stand alone, and elsewhere it needn't" {
+  set_apart: List<Text> = [" ", "\t", "\u{3000}", "\u{a0}"]
+  line = each(
+    "stock full A1 A2",
+    "  room 松の間",
+    "price half 1",
+    "floor 0 0 2 2",
+    "alcove 0 0 1 1",
+    "hearth 0 0 1 1",
+    "",
+  )
+  has_names = line.starts_with("stock") or line.starts_with("  room")
+  (start, end) = (
+    "price full 1\n{one_room}",
+    "\nfloor 0 0 1 1" + if line.starts_with("price") { "" } else { "\nprice half 1" },
+  )
+  for mark in ["#", "＃"] {
+    for before in set_apart + [""] {
+      for after in set_apart + ["", "3", "#", "＃", ",", "、", "\u{200b}"] {
+        // A later mark is free text, so it neither spoils the first nor makes up for it.
+        for rest in ["", " x#y", " # y"] {
+          text = "{start}{line}{before}{mark}{after}{rest}{end}"
+          stands_alone = set_apart.has(before) and (after == "" or set_apart.has(after))
+          if has_names and not stands_alone {
+            expect complaint(text) == "line 4: {touching}"
+          } else {
+            expect parse(text) == parse("{start}{line}{end}")
+          }
+        }
+      }
+    }
+  }
+}
+
+test "a comma or a keyword doesn't set a mark apart" {
+  expect complaint(
+    each("stock full A1,# x", "stock full A1、＃", "stock full#", "room# A", "room #3")
+  ) == "line 1: {touching}"
+}
