@@ -41,7 +41,7 @@ and it prints:
     No valid layout is cheaper.
 
 ## The plan
-Lengths are in squares the size of a half mat, with X to the right and Y downward. `#` or `＃` starts a comment, even in the middle of a word. With no file, the plan is read from standard input.
+Lengths are in squares the size of a half mat, with X to the right and Y downward. `#` or `＃` starts a comment. On a `stock` or `room` line that mark has to stand alone, with a blank before it and a blank or the line's end after it, so `Tea#1` and `Room #3` are refused. On other lines it may touch a word. With no file, the plan is read from standard input.
 
 | Line | Meaning |
 |-|-|

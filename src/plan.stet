@@ -197,6 +197,19 @@ fn before_comment(line: Str) -> Str {
   line.cut('#').0.cut_text("＃").0
 }
 
+// A mark that touches a word may be meant as part of a name, as in Tea#1 or Room #3.
+fn check_mark_stands_alone(line: Str) {
+  chars = line.char_list()
+  at = before_comment(line).char_count()
+  if at == chars.size { return }
+
+  has_blank_before = at > 0 and chars[at - 1].is_space()
+  has_blank_after = at + 1 == chars.size or chars[at + 1].is_space()
+  if not (has_blank_before and has_blank_after) {
+    fail mistake("a comment's mark needs a blank on each side, and can't be part of a name")
+  }
+}
+
 fn Draft.add_line(edit self, line: Str) {
   claim if succeeds {
     every size: MatSize {
@@ -214,6 +227,8 @@ fn Draft.add_line(edit self, line: Str) {
   if words.any(word => word.chars.any(c => c.is_unsafe_to_print())) {
     fail mistake("the line has a control character")
   }
+
+  if keyword is "stock" | "room" { check_mark_stands_alone(line) }
 
   match keyword {
     "price" => @set_price(words[1..])
