@@ -384,3 +384,12 @@ test "a comma or a keyword doesn't set a mark apart" {
     each("stock full A1,# x", "stock full A1、＃", "stock full#", "room# A", "room #3")
   ) == "line 1: {touching}"
 }
+
+fn like_a_count(name: Str) -> Text {
+  "{name} looks like a count, but each mat needs its own name, as in: stock full A1 A2"
+}
+
+test "a number of mats isn't taken for one mat" {
+  expect complaint("stock full 12") == "line 1: {like_a_count("12")}"
+  expect full_mats("stock full 11 12") == ["11", "12"]
+}
