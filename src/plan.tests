@@ -315,12 +315,17 @@ test "a comma neither joins mats nor hides one that's listed twice" {
 // Up to here are the scripts in everyday use, and the wide and narrow forms.
 const last_code = 0xffff
 
+fn separates_names(c: Char) -> Bool { c.is_space() or ",，、､".chars.has(c) }
+
+fn is_refused_in_name(c: Char) -> Bool {
+  c is '#' | '＃' or c.is_unsafe_to_print() or drawing.is_part_of_room(c)
+}
+
 test "only blanks and commas separate names, and any other word is one as written" {
   for code in 0..=last_code {
     c = Char.of(u32(code)) else continue
-    if c is '#' | '＃' or c.is_unsafe_to_print() or drawing.is_part_of_room(c) { continue }
-    separates = c.is_space() or ",，、､".chars.has(c)
-    expected: List<Text> = if separates { ["A", "B"] } else { ["A{c}B"] }
+    if is_refused_in_name(c) { continue }
+    expected: List<Text> = if separates_names(c) { ["A", "B"] } else { ["A{c}B"] }
     expect full_mats("stock full A{c}B") == expected
   }
 }
@@ -392,4 +397,44 @@ fn like_a_count(name: Str) -> Text {
 test "a number of mats isn't taken for one mat" {
   expect complaint("stock full 12") == "line 1: {like_a_count("12")}"
   expect full_mats("stock full 11 12") == ["11", "12"]
+}
+
+const digits = "0123456789０１２３４５６７８９"
+
+type Digit = Int where 0 <= it < 20  // A position in digits.
+
+// However many digits there are, since a count needn't fit in an Int.
+data Number { first: Digit, rest: List<Digit> }
+
+fn Number.text(self) -> Text {
+  ([@first] + @rest).map(digit => "{digits.char_list()[digit]}").join("")
+}
+
+test "a number is refused just when it's a line's only name" (
+  number: Number,
+  size: MatSize,
+  ends: (Gap, Gap),
+  note: Note,
+) {
+  name = number.text()
+  start = "stock half h1\nstock {size.name} {ends.0.text}{name}{ends.1.text}"
+  expect complaint(start + note.text) == "line 2: {like_a_count(name)}"
+
+  other = each("{name}0", "A1")
+  stock = parse("{prices}{one_room}{start}{other}{note.text}").stock
+  expect stock.of(size).last_items(2) == [name, other]
+}
+
+test "a lone name with anything but the digits 0 to 9 is one mat" {
+  expect complaint("stock full {"9".repeat(30)}") == "line 1: {like_a_count("9".repeat(30))}"
+  for code in 0..=last_code {
+    c = Char.of(u32(code)) else continue
+    if is_refused_in_name(c) or separates_names(c) { continue }
+    if digits.chars.has(c) {
+      expect complaint("stock full {c}1") == "line 1: {like_a_count("{c}1")}"
+    } else {
+      expect full_mats("stock full {c}1") == ["{c}1"]
+      expect full_mats("stock full 1{c}") == ["1{c}"]
+    }
+  }
 }
