@@ -69,19 +69,19 @@ pub fn OddInn.price(self, size: MatSize) -> Int {
 }
 
 pub fn OddInn.names(self, size: MatSize) -> List<Text> {
+  // A number can be a name only if there's another on its line.
+  prefix = if @naming == :short and @fulls == 1 { "A" } else { @naming.prefix }
   match size {
-    :full => List.filled_by(@fulls, i => "{@naming.prefix}{i}")
+    :full => List.filled_by(@fulls, i => "{prefix}{i}")
     :half => List.filled_by(@halves, i => "{i}h")
   }
 }
 
 pub fn OddInn.text(self) -> Text {
   var text = ""
-  for size in MatSize.all {
-    text.add("price {size.name} {@price(size)}\n")
-    for name in @names(size) { text.add("stock {size.name} {name}\n") }
-  }
-
+  for size in MatSize.all { text.add("price {size.name} {@price(size)}\n") }
+  if @fulls > 0 { text.add("stock full {@names(:full).join(" ")}\n") }
+  for name in @names(:half) { text.add("stock half {name}\n") }
   for i, room in @rooms() { text.add("room R{i}\n{room.text()}") }
   text
 }

@@ -159,6 +159,8 @@ fn names_in(word: Str) -> List<Str> {
   unicode.split_where(word, c => c is ',' | '，' | '、' | '､').filter(name => not name.is_empty())
 }
 
+fn is_all_digits(name: Str) -> Bool { name.chars.all(c => c is '0'..='9' | '０'..='９') }
+
 fn Draft.add_stock(edit self, words: [Str]) {
   claim if succeeds {
     words.size >= 2
@@ -172,6 +174,12 @@ fn Draft.add_stock(edit self, words: [Str]) {
   }
 
   size = parse_size(words[0])
+  if names.size == 1 and is_all_digits(names[0]) {
+    fail mistake(
+      "{names[0]} looks like a count, but each mat needs its own name, as in: stock full A1 A2"
+    )
+  }
+
   for at, name in names {
     invariant gains(old @stock, @stock, size, names[..at])
 
