@@ -197,3 +197,91 @@ test "a long stock line fills a passage, with nothing to buy" {
   expect reader.read_row(lines, "Cost") == [0, 0]
   expect not text.contains("Left over")
 }
+
+fn expect_prints(input: Str, stdout: Str) {
+  with_tool(() => { expect run_command("", input) == CommandResult { stdout } })
+}
+
+test "comments of either width add no mats to the report" with scenarios {
+  input = """
+    ＃ The east wing
+    price full 12000＃new
+    price half 8000
+    stock full A1 ＃ from the shed, row#2
+    room Passage ＃
+    floor 0 0 6 1#boards beyond
+
+    """
+  expect_prints(input, """
+    Passage: 3-mat floor
+    Old layout                               New layout
+    ┌───────────┬───────────┬───────────┐    ┌───────────┬───────────┬───────────┐
+    │    A1     │    new    │    new    │    │    A1     │    new    │    new    │
+    └───────────┴───────────┴───────────┘    └───────────┴───────────┴───────────┘
+
+    ▓ hearth   ░ alcove   X four corners meet   new: a mat to buy
+
+                      Old layout  New layout
+    Full mats reused           1           1
+    Half mats reused           0           0
+    Full mats to buy           2           2
+    Half mats to buy           0           0
+    Cost                 ¥24,000     ¥24,000
+
+    The new layout costs the same.
+    No valid layout is cheaper.
+
+    """)
+}
+
+test "names with commas between them are laid, or left over, in order" with scenarios {
+  input = """
+    price full 12000
+    price half 8000
+    stock full A1,A2、A3，, A4､
+    stock full 11 12
+    stock half A1-A9
+    room Passage, east
+    floor 0 0 6 1
+
+    """
+  expect_prints(input, """
+    Passage, east: 3-mat floor
+    Old layout                               New layout
+    ┌───────────┬───────────┬───────────┐    ┌───────────┬───────────┬───────────┐
+    │    A1     │    A2     │    A3     │    │    A1     │    A2     │    A3     │
+    └───────────┴───────────┴───────────┘    └───────────┴───────────┴───────────┘
+
+    ▓ hearth   ░ alcove   X four corners meet   new: a mat to buy
+
+                      Old layout  New layout
+    Full mats reused           3           3
+    Half mats reused           0           0
+    Full mats to buy           0           0
+    Half mats to buy           0           0
+    Cost                      ¥0          ¥0
+
+    Left over from the new layout: A4 11 12 A1-A9
+    The new layout costs the same.
+    No valid layout is cheaper.
+
+    """)
+}
+
+test "a line that could be misread gets its number, exit code 1 and no report" with scenarios {
+  comment = "a comment's mark needs a blank on each side, and can't be part of a name"
+  count = "looks like a count, but each mat needs its own name, as in: stock full A1 A2"
+  cases: List<(Text, Text)> = [
+    ("stock full A1, A2\nstock full A1\nroom Passage", "line 4: mat A1 is listed twice"),
+    ("stock full Tea#1 Tea#2 Tea#3\nroom Passage", "line 3: {comment}"),
+    ("room Room #3", "line 3: {comment}"),
+    ("stock full 12\nroom Passage", "line 3: 12 {count}"),
+    ("stock full A1 A2\nstock half ２、 # spares\nroom Passage", "line 4: ２ {count}"),
+  ]
+
+  with_tool(() => {
+    for (lines, message) in cases {
+      expect run_command("", input: "{inn_prices}{lines}\nfloor 0 0 6 1\n") == refusal(1, message)
+    }
+  })
+}

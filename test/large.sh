@@ -1,5 +1,6 @@
 #!/bin/sh
-# Runs the built program, $PROGRAM, on a large inn, a banquet hall and a floor too large to search.
+# Runs the built program, $PROGRAM, on a large inn, a long stock line, a banquet hall and a floor
+# too large to search.
 set -eu
 
 relay() {
@@ -15,6 +16,14 @@ awk 'BEGIN {
 grep -qx 'No valid layout is cheaper.' out
 # Each existing mat is drawn twice: once in an old layout, and once in a new one.
 test "$(grep -oE '[FGh][0-9]+' out | sort | uniq -c | awk '$1 == 2' | wc -l)" -eq 1500
+
+# One line of 20,000 names, with only commas between them. The first is laid, and the rest are left.
+awk 'BEGIN {
+  printf "stock full "
+  for (i = 1; i <= 20000; i++) printf "A%d,", i
+  printf " ＃ from the shed\nroom Step\nfloor 0 0 2 1\n"
+}' | relay
+test "$(sed -n 's/^Left over from the new layout: //p' out)" = "$(seq -f 'A%g' -s ' ' 2 20000)"
 
 # A hall of 200 mats.
 printf 'room Hall\nfloor 0 0 25 16\n' | relay
