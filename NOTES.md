@@ -22,6 +22,9 @@ None.
 - Existing mats are handed out in the order that they're listed, room by room, in reading order.
 - Names of mats, and of rooms, have to differ by more than case, width (`A1` and `Ａ１`) or characters that don't print, such as a zero-width space. No existing mat may be named `new`, in any of those spellings.
 - A mat's name has to be visible, and can't have the lines or the shading that rooms are drawn with.
+- A blank is any Unicode space, such as a tab or a Japanese space. A comma or a zero-width space isn't one beside a comment's mark, so `stock full A1,# note` is refused, as is `## note` on such a line.
+- Commas separate only the names of a stock line, so `stock full, A1` is refused, and `stock full 1,000` is two mats. A stock line with commas and no name is refused.
+- A lone name is taken for a count only if it has nothing but digits, so `十二`, `⑫` and `12` with a zero-width space are one mat each.
 - Lines end with LF or CR LF. Any other line break in the middle of a line is refused, even in a comment.
 - Prices are whole yen, from 0 to 4,294,967,295.
 - The rooms' bounding rectangles may have 10,000,000 squares in all. If they have more, each empty strip that crosses a whole room is narrowed to one square, and that room's heading says that it isn't to scale. A plan that's still too large is refused.

@@ -66,25 +66,28 @@ That limit doesn't bound what the search keeps when very many half mats are want
 
 ## How sure it is
 **Proved:**
+- If a plan is accepted, its existing mats of each size are just the names on its stock lines, each once and in the order listed, however many there are. They come only from what's before a line's first `#` or `＃`. Splitting that at blanks and commas is only tested.
 - Once the rooms are gridded, each gets a valid layout, whatever its shape and however few the steps. Choosing the layouts always ends and can't panic, unless memory runs out.
 - The check of a layout is exact. It passes if and only if each floor square is under one mat, no other square (such as a hearth) is under any, and four mats' corners never meet.
 - No existing mat is reused twice, and a mat is bought only when the existing ones of its size have run out. The cost is the price of those that are bought.
 - The labels that are made for a room's drawing are on just that room's mats. Each is `new` or the name of an existing mat of that size, no name is on two mats of the inn's layout, and as many say `new` as the bill has.
 - The new layout never costs more than keeping the old one would, in any or all of the rooms where the old one is valid.
 
-The proofs start from the C module's grid, and take its word for where the floor and hearths are. They end at the labeled mats, before any text is drawn. They compare names byte for byte, and assume that the standard library does as it says.
+The proofs about layouts start from the C module's grid, and take its word for where the floor and hearths are. They end at the labeled mats, before any text is drawn. They compare names byte for byte, and assume that the standard library does as it says.
 
 **Checked on every run:** that the grids, and the old module's mats, are within the limit of ten million, and that no int overflows in the C module. Only a fault in measuring the plan or in the C module could break that, and the program would panic.
 
 **Only tested:**
 - That the layout is the cheapest when the report says so. Rooms of up to 6 by 6 are compared with a model that lists every layout. A second model covers odd rooms of up to 100 mats, three plain halls of about 200, and an inn of 30 rooms. Which plain rooms of up to 200 mats need no halves is compared with a published rule.
 - The drawings and the wording of the report. Generated reports are read back, to see that each picture has the accepted mats and the plan's hearths, that each name comes once, and that the table and the verdict agree with the pictures.
-- Reading the plan, which includes refusing stray line breaks, and names that differ only in case, in width or in characters that don't print.
+- Splitting a stock line into names. Generated lines of up to 600 names are read back, with each kind of comma and comment. Which characters separate names, and which make a count, is tried for each one up to U+FFFF.
+- The rest of reading the plan, and which plans are refused. That includes a mark that touches a name, a lone number, stray line breaks, and names that differ only in case, in width or in characters that don't print.
 - The C module's grid, and looking up a square in it.
 - Measuring a plan, and closing up a room. A script runs the largest plan, and its memory was measured by hand.
 
 ## Where things are
 - legacy/ is the old C module, which still grids the rooms. src/old_module.stet calls it, in a sandbox.
+- src/plan.stet reads the plan.
 - src/extent.stet keeps a plan within the limit on its size.
 - src/layout.stet has the rules, and src/pattern.stet reduces them to a condition on each square.
 - src/purchases.stet shares out the existing mats, and src/labels.stet puts their names on them.
