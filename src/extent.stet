@@ -18,7 +18,7 @@ fn bounding_squares(room: Room) -> i128 {
 
 // A long name widens every square of a drawing, which leaves room for fewer of them.
 fn allowed_squares(inn: Plan) -> Int {
-  columns = drawing.square_columns(inn.stock.full + inn.stock.half)
+  columns = drawing.square_columns(inn.existing.stock.full + inn.existing.stock.half)
   max_squares * drawing.min_square_columns / columns
 }
 

@@ -1,62 +1,77 @@
-// Puts a label on each mat that's to be drawn: an existing mat's name, or the word for a new one.
+// Puts a label on each mat that's to be laid: an existing mat's name, or the word for a new one.
 import ./drawing { Labeled }
 import ./layout { MatSize }
-import ./plan { Stock, has_distinct_names, new_mat }
-import ./planner { Proposal, orders_its_mats }
-import ./purchases { Order, Supplied }
+import ./plan { Inventory, Stock, has_distinct_names, new_mat }
+import ./planner { Proposal }
+import ./purchases { Order, Supplied, is_order_for }
 
 // What the owner relies on, who fetches each mat by its label.
-pub spec fn can_be_fetched(mats: [Labeled], stock: Stock) -> Bool {
-  (every each in mats {
-    each.label == new_mat or stock.of(each.mat.shape.size).has(each.label)
-  })
-    and every j in 0..mats.size {
-      every i in 0..j { mats[i].label != mats[j].label or mats[j].label == new_mat }
+pub spec fn can_be_fetched(rooms: [List<Labeled>], existing: Inventory) -> Bool {
+  rooms.size == existing.own.size and every i, room in rooms {
+    every each in room {
+      each.label == new_mat
+        or existing.own[i].of(each.mat.shape.size).has(each.label)
+        or existing.stock.of(each.mat.shape.size).has(each.label)
     }
-}
-
-// The mats that are marked as new are those that the bill is for.
-pub spec fn matches_bill(mats: [Labeled], order: Order) -> Bool {
-  every size: MatSize {
-    mats.count(each => each.mat.shape.size == size and each.label == new_mat)
-      == order.bought.of(size)
   }
 }
 
-fn label(supplied: Supplied, stock: Stock) -> Labeled {
-  names = stock.of(supplied.mat.shape.size)
+pub spec fn has_no_name_twice(rooms: [List<Labeled>]) -> Bool {
+  every i, room in rooms {
+    every j, other in rooms {
+      every a, first in room {
+        every b, second in other {
+          first.label != second.label or first.label == new_mat or (i == j and a == b)
+        }
+      }
+    }
+  }
+}
+
+// The harm that own lines are there to prevent: a mat in a room that it wasn't cut for.
+pub spec fn keeps_own_mats_home(rooms: [List<Labeled>], existing: Inventory) -> Bool {
+  every i, room in rooms {
+    every j, own in existing.own {
+      every each in room {
+        i == j or not (own.full.has(each.label) or own.half.has(each.label))
+      }
+    }
+  }
+}
+
+// In each room, the mats that are marked as new are those that the bill is for.
+pub spec fn matches_bill(rooms: [List<Labeled>], order: Order) -> Bool {
+  rooms.size == order.rooms.size and every i, room in rooms {
+    every size: MatSize {
+      room.count(each => each.mat.shape.size == size and each.label == new_mat)
+        == order.rooms[i].bought.of(size)
+    }
+  }
+}
+
+fn label(supplied: Supplied, own: Stock, stock: Stock) -> Labeled {
+  size = supplied.mat.shape.size
   Labeled {
     mat: supplied.mat,
-    label: if supplied.reused is some(at) { names[at] } else { new_mat },
+    label: match supplied.source {
+      :own(at) => own.of(size)[at]
+      :stock(at) => stock.of(size)[at]
+      :new => new_mat
+    },
   }
 }
 
-pub fn for_order(order: Order, stock: Stock) -> List<Labeled> {
-  proved require has_distinct_names(stock) and purchases.is_from(order, stock)
-  claim result.map(each => each.mat) == order.mats.map(each => each.mat)
-  claim can_be_fetched(result, stock)
-  claim matches_bill(result, order)
-
-  order.mats.map(each => label(each, stock))
-}
-
-pub fn by_room(proposal: Proposal, stock: Stock) -> List<List<Labeled>> {
-  proved require has_distinct_names(stock) and orders_its_mats(proposal, stock)
+pub fn by_room(proposal: Proposal, existing: Inventory) -> List<List<Labeled>> {
+  proved require has_distinct_names(existing)
+  proved require is_order_for(proposal.order, proposal.layouts, existing)
   claim result.size == proposal.layouts.size
   claim every i, room in result { room.map(each => each.mat) == proposal.layouts[i] }
-  claim can_be_fetched(result.flat_map(room => room), stock)
-  claim matches_bill(result.flat_map(room => room), proposal.order)
+  claim can_be_fetched(result, existing) and has_no_name_twice(result)
+  claim keeps_own_mats_home(result, existing)
+  claim matches_bill(result, proposal.order)
 
-  labeled = for_order(proposal.order, stock)
-  var rooms = List<List<Labeled>>(), first = 0
-  for at, mats in proposal.layouts {
-    invariant rooms.size == at and first == proposal.layouts[..at].flat_map(each => each).size
-    invariant first <= labeled.size and rooms.flat_map(room => room) == labeled[..first]
-    invariant every i, room in rooms { room.map(each => each.mat) == proposal.layouts[i] }
-
-    rooms.push(copy labeled[first..first + mats.size])
-    first += mats.size
-  }
-
-  rooms
+  List.filled_by(
+    proposal.layouts.size,
+    i => proposal.order.rooms[i].mats.map(each => label(each, existing.own[i], existing.stock)),
+  )
 }

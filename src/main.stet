@@ -36,7 +36,7 @@ fn relay(input: [u8], max_steps: Size) -> Text {
   inn.rooms = extent.fit(inn)
   grids = inn.rooms.map(room => grid_room(room))
   old_layouts = grids.map(grid => OldModule.fill_rows(grid))
-  report.write(inn, grids, planner.compare(grids, old_layouts, inn.stock, inn.prices, max_steps))
+  report.write(inn, grids, planner.compare(grids, old_layouts, inn.existing, inn.prices, max_steps))
 }
 
 fn main() -> u8 {

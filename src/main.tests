@@ -128,7 +128,10 @@ fn expect_report_reads_back(inn: OddInn, steps: Size) {
   chosen = planner.compare(
     grids,
     old_layouts,
-    plan.BySize { full: inn.names(:full), half: inn.names(:half) },
+    plan.Inventory {
+      stock: plan.BySize { full: inn.names(:full), half: inn.names(:half) },
+      own: grids.map(_ => plan.BySize { full: [], half: [] }),
+    },
     plan.BySize { full: inn.full_price, half: inn.half_price },
     steps,
   )

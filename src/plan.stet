@@ -17,17 +17,28 @@ pub fn BySize.of(self, size: MatSize) -> edit T {
 
 pub type Prices = BySize<Yen>
 
-// The names of the existing mats.
+// The names of some existing mats.
 pub type Stock = BySize<List<Text>>
+
+pub data Inventory {
+  stock: Stock = BySize { full: [], half: [] },  // These may go in any room.
+  own: List<Stock> = [],                         // For each room, those that may go only there.
+}
 
 // Stands in place of a name on a mat that has to be bought.
 pub const new_mat = "new"
 
-// No name is listed twice, even under different sizes, and none is the word for a new mat.
-pub spec fn has_distinct_names(stock: Stock) -> Bool {
-  not stock.full.has(new_mat)
-    and not stock.half.has(new_mat)
-    and every name: Text { stock.full.count_of(name) + stock.half.count_of(name) <= 1 }
+pub spec fn times_in(mats: Stock, name: Text) -> Int {
+  mats.full.count_of(name) + mats.half.count_of(name)
+}
+
+pub spec fn times_listed(existing: Inventory, name: Text) -> Int {
+  times_in(existing.stock, name) + existing.own.sum(own => times_in(own, name))
+}
+
+// No name is listed twice, even under different sizes or rooms, and none is the word for a new mat.
+pub spec fn has_distinct_names(existing: Inventory) -> Bool {
+  times_listed(existing, new_mat) == 0 and every name: Text { times_listed(existing, name) <= 1 }
 }
 
 // The mats of one size that a line of a plan lists, in the order that they're written.
@@ -62,20 +73,22 @@ pub data Room {
   is_to_scale: Bool = true,  // False once the empty space between its parts has been narrowed.
 }
 
-pub data Plan { prices: Prices, stock: Stock, rooms: List<Room> }
+pub data Plan { prices: Prices, existing: Inventory, rooms: List<Room> }
 
 pub data Mistake { message: Text }
 
 // The part of a plan that's been read so far.
 type Draft {
   prices: BySize<Yen?> = BySize { full: none, half: none },
-  stock: Stock = BySize { full: [], half: [] },
+  existing: Inventory = Inventory {},
   rooms: List<Room> = [],
   mat_names: Set<Text> = Set(),
   room_names: Set<Text> = Set(),
 }
-  claim has_distinct_names(@stock)
-  claim every name in @stock.full + @stock.half { @mat_names.has(key_of(name)) }
+  claim has_distinct_names(@existing) and @existing.own.size == @rooms.size
+  claim every name: Text {
+    if times_listed(@existing, name) > 0 { @mat_names.has(key_of(name)) }
+  }
 
 fn mistake(take message: Text) -> Mistake { Mistake { message } }
 
@@ -144,12 +157,12 @@ fn check_mat_name(name: Str) {
 
 // A mat that was listed twice could be reused twice, so each needs a name of its own.
 fn Draft.add_mat(edit self, size: MatSize, name: Str) {
-  claim if succeeds { gains(old @stock, @stock, size, [name]) }
+  claim if succeeds { gains(old @existing.stock, @existing.stock, size, [name]) }
 
   check_mat_name(name)
   if not @mat_names.add(key_of(name)) { fail mistake("mat {name} is listed twice") }
-  prove not @stock.full.has(name) and not @stock.half.has(name)
-  @stock.of(size).push(name)
+  prove times_listed(@existing, name) == 0
+  @existing.stock.of(size).push(name)
 }
 
 // Commas separate names as blanks do, so a word may hold several, or none.
@@ -165,7 +178,12 @@ fn Draft.add_stock(edit self, words: [Str]) {
   claim if succeeds {
     words.size >= 2
       and MatSize.from_name(words[0]) is some(size)
-      and gains(old @stock, @stock, size, words[1..].flat_map(word => names_in(word)))
+      and gains(
+        old @existing.stock,
+        @existing.stock,
+        size,
+        words[1..].flat_map(word => names_in(word)),
+      )
   }
 
   names: List<Str> = if words.is_empty() { [] } else { words[1..].flat_map(word => names_in(word)) }
@@ -181,7 +199,7 @@ fn Draft.add_stock(edit self, words: [Str]) {
   }
 
   for at, name in names {
-    invariant gains(old @stock, @stock, size, names[..at])
+    invariant gains(old @existing.stock, @existing.stock, size, names[..at])
 
     @add_mat(size, name)
   }
@@ -192,6 +210,7 @@ fn Draft.add_room(edit self, words: [Str]) {
   name = words.join(" ")
   if not @room_names.add(key_of(name)) { fail mistake("room {name} is listed twice") }
   @rooms.push(Room { name })
+  @existing.own.push(BySize { full: [], half: [] })
 }
 
 fn is_line_break(c: Char) -> Bool { c is '\n'..='\r' | '\u{85}' | '\u{2028}' | '\u{2029}' }
@@ -221,7 +240,7 @@ fn check_mark_stands_alone(line: Str) {
 fn Draft.add_line(edit self, line: Str) {
   claim if succeeds {
     every size: MatSize {
-      @stock.of(size) == (old @stock).of(size) + listed_on(line, size)
+      @existing.stock.of(size) == (old @existing.stock).of(size) + listed_on(line, size)
     }
   }
 
@@ -264,23 +283,25 @@ fn Draft.finish(take self) -> Plan {
     fail mistake("room {room.name} has no floor")
   }
 
-  Plan { prices: BySize { full, half }, stock: @stock, rooms: @rooms }
+  Plan { prices: BySize { full, half }, existing: @existing, rooms: @rooms }
 }
 
 pub fn parse(text: Str) -> Plan {
-  claim if succeeds { has_distinct_names(result.stock) }
+  claim if succeeds { has_distinct_names(result.existing) }
 
   // The existing mats are just those that were listed, in the order that they were.
   claim if succeeds {
     every size: MatSize {
-      result.stock.of(size) == listed_in(text.trim_prefix("\u{feff}").lines(), size)
+      result.existing.stock.of(size) == listed_in(text.trim_prefix("\u{feff}").lines(), size)
     }
   }
 
   var draft = Draft {}
   lines = text.trim_prefix("\u{feff}").lines()
   for index, line in lines {
-    invariant every size: MatSize { draft.stock.of(size) == listed_in(lines[..index], size) }
+    invariant every size: MatSize {
+      draft.existing.stock.of(size) == listed_in(lines[..index], size)
+    }
 
     draft.add_line(line) catch e { fail mistake("line {index + 1}: {e.message}") }
   }

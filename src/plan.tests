@@ -20,7 +20,7 @@ test "every kind of line is read" {
       hearth 1 1 1 1
     """)
   expect plan.prices == BySize { full: 12000, half: 7000 }
-  expect plan.stock == BySize { full: ["A1", "A2", "A3"], half: ["h1"] }
+  expect plan.existing.stock == BySize { full: ["A1", "A2", "A3"], half: ["h1"] }
   expect plan.rooms == [
     Room {
       name: "Tea room",
@@ -113,7 +113,7 @@ test "names clash just when they have the same characters" (first: Typing, secon
 
 test "names that can be told apart are kept as they're written" {
   inn = parse(prices + "stock full e e\u{301} X new2 a|b ルー一\nroom A\nfloor 0 0 1 1")
-  expect inn.stock.full == ["e", "e\u{301}", "X", "new2", "a|b", "ルー一"]
+  expect inn.existing.stock.full == ["e", "e\u{301}", "X", "new2", "a|b", "ルー一"]
 }
 
 test "a wrong line is refused with its number" {
@@ -268,7 +268,7 @@ fn expect_read_as_listed(listings: [Listing]) {
     text.add("{listing.ends.1?.text else ""}{listing.note.text}\n")
   }
 
-  expect parse(text + one_room).stock == listed
+  expect parse(text + one_room).existing.stock == listed
 }
 
 test "a plan's mats are just those that were listed, in order" (listings: List<Listing>) {
@@ -288,7 +288,7 @@ test "no mat is lost or invented on the longest lines, or among many lines" {
   }))
 }
 
-fn full_mats(lines: Str) -> List<Text> { parse(prices + one_room + lines).stock.full }
+fn full_mats(lines: Str) -> List<Text> { parse(prices + one_room + lines).existing.stock.full }
 
 test "a note after a wide ＃ isn't counted as mats" {
   expect full_mats("stock full A1 ＃ from the shed") == ["A1"]
@@ -421,7 +421,7 @@ test "a number is refused just when it's a line's only name" (
   expect complaint(start + note.text) == "line 2: {like_a_count(name)}"
 
   other = each("{name}0", "A1")
-  stock = parse("{prices}{one_room}{start}{other}{note.text}").stock
+  stock = parse("{prices}{one_room}{start}{other}{note.text}").existing.stock
   expect stock.of(size).last_items(2) == [name, other]
 }
 

@@ -3,10 +3,10 @@ part proofs/planner
 
 import ./layout { Grid, Mat, MatSize, follows_rules, halves_in, max_squares }
 import ./menu { Menu, is_menu_for }
-import ./plan { Prices, Stock }
-import ./purchases { Order, price_of }
+import ./plan { Inventory, Prices, Stock }
+import ./purchases { Order, is_order_for, price_of }
 
-// A layout for each room, and one order that has all of their mats, room after room.
+// A layout for each room, and one order that has all of their mats.
 pub data Proposal { layouts: List<List<Mat>>, order: Order }
 
 pub data Comparison {
@@ -16,25 +16,8 @@ pub data Comparison {
   is_cheapest: Bool,  // False if the search was cut short, and a cheaper layout may exist.
 }
 
-fn all_mats(layouts: [List<Mat>]) -> List<Mat> {
-  claim result.size == layouts.sum(mats => mats.size)
-
-  // No room's mats are left off the bill, or put on it twice.
-  claim every size: MatSize {
-    result.count(mat => mat.shape.size == size)
-      == layouts.sum(mats => mats.count(mat => mat.shape.size == size))
-  }
-
-  layouts.flat_map(mats => mats)
-}
-
-pub spec fn orders_its_mats(proposal: Proposal, stock: Stock) -> Bool {
-  proposal.order.mats.map(each => each.mat) == proposal.layouts.flat_map(mats => mats)
-    and purchases.is_from(proposal.order, stock)
-}
-
-fn propose(take layouts: List<List<Mat>>, stock: Stock, prices: Prices) -> Proposal {
-  order = purchases.order(all_mats(layouts), stock, prices)
+fn propose(take layouts: List<List<Mat>>, existing: Inventory, prices: Prices) -> Proposal {
+  order = purchases.order(layouts, existing, prices)
   Proposal { layouts, order }
 }
 
@@ -243,36 +226,39 @@ spec fn is_mix(
 pub fn compare(
   grids: [Grid],
   old_layouts: [List<Mat>],
-  stock: Stock,
+  existing: Inventory,
   prices: Prices,
   max_steps: Size,
 ) -> Comparison {
   require grids.sum(grid => grid.squares.size) <= max_squares
+  require existing.own.size == grids.size
   require old_layouts.size == grids.size and old_layouts.sum(mats => mats.size) <= max_squares
 
   // Every room gets a layout.
   claim never panics
   claim terminates
   claim all_follow_rules(grids, result.accepted.layouts)
-  claim result.accepted.order.cost == price_of(all_mats(result.accepted.layouts), stock, prices)
-  claim orders_its_mats(result.accepted, stock) and orders_its_mats(result.by_rows, stock)
+  claim result.accepted.order.cost == price_of(result.accepted.layouts, existing, prices)
+  claim is_order_for(result.accepted.order, result.accepted.layouts, existing)
+  claim is_order_for(result.by_rows.order, old_layouts, existing)
+  claim purchases.wastes_nothing(result.accepted.order, existing)
   claim result.by_rows.layouts == old_layouts
-  claim result.by_rows.order.cost == price_of(all_mats(old_layouts), stock, prices)
+  claim result.by_rows.order.cost == price_of(old_layouts, existing, prices)
   claim result.is_old_valid == all_follow_rules(grids, old_layouts)
   claim if result.is_old_valid { result.accepted.order.cost <= result.by_rows.order.cost }
 
   // Keeping the valid old layouts of some of the rooms wouldn't save anything either.
   claim every mix: List<List<Mat>> {
     if is_mix(mix, grids, result.accepted.layouts, old_layouts) {
-      result.accepted.order.cost <= price_of(mix.flat_map(mats => mats), stock, prices)
+      result.accepted.order.cost <= price_of(mix, existing, prices)
     }
   }
 
-  by_rows = propose(copy old_layouts, stock, prices)
+  by_rows = propose(copy old_layouts, existing, prices)
   is_old_valid = are_all_valid(grids, old_layouts)
-  found = search_inn(grids, old_layouts, stock, prices, max_steps)
+  found = search_inn(grids, old_layouts, existing.stock, prices, max_steps)
   if not are_all_valid(grids, found.layouts) { panic("the search only finds valid layouts") }
   prove if is_old_valid { is_mix(old_layouts, grids, found.layouts, old_layouts) }
-  accepted = propose(found.layouts, stock, prices)
+  accepted = propose(found.layouts, existing, prices)
   Comparison { by_rows, is_old_valid, accepted, is_cheapest: found.is_cheapest }
 }

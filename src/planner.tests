@@ -11,8 +11,22 @@ fn stock_of(fulls: Size, halves: Size) -> Stock {
   BySize { full: List.filled_by(fulls, i => "F{i}"), half: List.filled_by(halves, i => "h{i}") }
 }
 
+fn only_stock(rooms: Size, stock: Stock) -> Inventory {
+  Inventory { stock, own: List.filled(rooms, stock_of(0, 0)) }
+}
+
+fn halves_of(result: Comparison) -> Int {
+  result.accepted.layouts.sum(mats => mats.count(mat => mat.shape == :half))
+}
+
 fn compare_with_c(grids: [Grid], stock: Stock, prices: Prices, max_steps: Size) -> Comparison {
-  compare(grids, grids.map(grid => OldModule.fill_rows(grid)), stock, prices, max_steps)
+  compare(
+    grids,
+    grids.map(grid => OldModule.fill_rows(grid)),
+    only_stock(grids.size, stock),
+    prices,
+    max_steps,
+  )
 }
 
 test "full mats replace the old module's extra halves" {
@@ -34,14 +48,15 @@ test "of two layouts that cost the same, the one with fewer halves wins" {
 
 test "a cheaper old layout stands if the search is cut short, but only if it's valid" {
   pinwheel = mats_of("<>^/^Hv/v<>")
-  kept = compare([grid_of(".../.H./...")], [pinwheel], stock_of(0, 0), usual, 0)
+  kept = compare([grid_of(".../.H./...")], [pinwheel], only_stock(1, stock_of(0, 0)), usual, 0)
   expect kept.accepted.layouts == [pinwheel] and kept.is_cheapest  // It has no halves to save.
 
   // With a half in stock, a layout that the search hasn't seen might be cheaper.
-  unsure = compare([grid_of(".../.H./...")], [pinwheel], stock_of(0, 1), usual, 0)
+  unsure = compare([grid_of(".../.H./...")], [pinwheel], only_stock(1, stock_of(0, 1)), usual, 0)
   expect unsure.accepted.layouts == [pinwheel] and not unsure.is_cheapest
 
-  crossed = compare([grid_of("../..")], [mats_of("oo/oo")], stock_of(0, 4), usual, plenty)
+  crossed =
+    compare([grid_of("../..")], [mats_of("oo/oo")], only_stock(1, stock_of(0, 4)), usual, plenty)
   expect crossed.by_rows.order.cost == 0 and not crossed.is_old_valid
   expect crossed.accepted.order.cost == 100 and crossed.is_cheapest
 }
@@ -88,15 +103,14 @@ test "the accepted layout is the model's cheapest, unless it says that it may no
   if result.is_cheapest { expect result.accepted.order.cost == cost }
   if few_steps is none {
     expect result.is_cheapest
-    expect result.accepted.order.mats.count(each => each.mat.shape == :half) == halves
+    expect halves_of(result) == halves
   }
 }
 
 const default_steps = 100_000_000
 
 fn expect_cheapest(result: Comparison, best: (Int, Int)) {
-  halves = result.accepted.order.mats.count(each => each.mat.shape == :half)
-  expect result.is_cheapest and (result.accepted.order.cost, halves) == best
+  expect result.is_cheapest and (result.accepted.order.cost, halves_of(result)) == best
 }
 
 // The stock only sways the choice if it nearly covers the floor, so `market.fulls` is how many full

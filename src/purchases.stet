@@ -1,80 +1,147 @@
 // Works out which existing mats a job reuses, and what has to be bought.
 import ./layout { Mat, MatSize }
-import ./plan { BySize, Prices, Stock }
+import ./plan { BySize, Inventory, Prices, Stock }
 
-// `reused` is a position in the stock of this mat's size, or none if the mat is bought.
-pub data Supplied { mat: Mat, reused: Size? }
+// An existing mat is given by its position among those of its size, in its room's own or the stock.
+pub type Source = own(Size) | stock(Size) | new
+
+pub data Supplied { mat: Mat, source: Source }
+
+pub data RoomOrder { mats: List<Supplied>, bought: BySize<Size>, cost: Int }
 
 pub type Order {
-  pub readonly mats: List<Supplied>,
+  pub readonly rooms: List<RoomOrder>,
   pub readonly bought: BySize<Size>,
   pub readonly cost: Int,
 }
   // No existing mat is reused twice.
-  claim every j in 0..@mats.size {
-    every i in 0..j { not are_same_existing_mat(@mats[i], @mats[j]) }
-  }
-
-  claim every size: MatSize { @bought.of(size) == count_bought(@mats, size) }
-
-spec fn are_same_existing_mat(a: Supplied, b: Supplied) -> Bool {
-  a.reused is not none and a.reused == b.reused and a.mat.shape.size == b.mat.shape.size
-}
-
-// Each mat that's reused is one that the stock has.
-pub spec fn is_from(order: Order, stock: Stock) -> Bool {
-  every each in order.mats {
-    if each.reused is some(position) { position < stock.of(each.mat.shape.size).size }
-  }
-}
-
-spec fn count_bought(mats: [Supplied], size: MatSize) -> Int {
-  mats.count(each => each.mat.shape.size == size and each.reused is none)
-}
-
-spec fn shortfall(mats: [Mat], stock: Stock, size: MatSize) -> Int {
-  max(mats.count(mat => mat.shape.size == size) - stock.of(size).size, 0)
-}
-
-// What it costs to buy just the mats that the stock can't supply.
-pub spec fn price_of(mats: [Mat], stock: Stock, prices: Prices) -> Int {
-  shortfall(mats, stock, :full) * prices.full + shortfall(mats, stock, :half) * prices.half
-}
-
-// Hands out the existing mats in the order they're listed, and buys the rest.
-pub fn order(mats: [Mat], stock: Stock, prices: Prices) -> Order {
-  require mats.size <= layout.max_squares
-  claim never panics
-  claim result.mats.size == mats.size and every i, mat in mats { result.mats[i].mat == mat }
-  claim is_from(result, stock)
-  claim every size: MatSize { result.bought.of(size) == shortfall(mats, stock, size) }
-  claim result.cost == result.bought.full * prices.full + result.bought.half * prices.half
-  claim result.cost == price_of(mats, stock, prices)
-
-  var supplied = List<Supplied>()
-  var reused = BySize<Size> { full: 0, half: 0 }, bought = BySize<Size> { full: 0, half: 0 }
-  for at, mat in mats {
-    invariant supplied.size == at and every i in 0..at { supplied[i].mat == mats[i] }
-    invariant every each in supplied {
-      if each.reused is some(position) { position < reused.of(each.mat.shape.size) }
+  claim every size: MatSize {
+    every at: Size {
+      uses_in(@rooms, size, :stock(at)) <= 1
+        and every room in @rooms { uses(room.mats, size, :own(at)) <= 1 }
     }
+  }
 
-    invariant reused.full
-      == min(mats[..at].count(each => each.shape.size == :full), stock.full.size)
-    invariant reused.half
-      == min(mats[..at].count(each => each.shape.size == :half), stock.half.size)
-    invariant bought.full == shortfall(mats[..at], stock, :full) == count_bought(supplied, :full)
-    invariant bought.half == shortfall(mats[..at], stock, :half) == count_bought(supplied, :half)
+  claim every size: MatSize {
+    @bought.of(size) == uses_in(@rooms, size, :new)
+      and every room in @rooms { room.bought.of(size) == uses(room.mats, size, :new) }
+  }
 
+  claim @cost == @rooms.sum(room => room.cost)
+
+pub spec fn uses(mats: [Supplied], size: MatSize, source: Source) -> Int {
+  mats.count(each => each.mat.shape.size == size and each.source == source)
+}
+
+pub spec fn uses_in(rooms: [RoomOrder], size: MatSize, source: Source) -> Int {
+  rooms.sum(room => uses(room.mats, size, source))
+}
+
+// Each mat that's reused is one that the room or the stock has.
+pub spec fn is_from(room: RoomOrder, own: Stock, stock: Stock) -> Bool {
+  every each in room.mats {
+    match each.source {
+      :own(at) => at < own.of(each.mat.shape.size).size
+      :stock(at) => at < stock.of(each.mat.shape.size).size
+      :new => true
+    }
+  }
+}
+
+// The order has just these mats, room by room, and reuses only what each room may have.
+pub spec fn is_order_for(order: Order, layouts: [List<Mat>], existing: Inventory) -> Bool {
+  order.rooms.size == layouts.size == existing.own.size and every i, room in order.rooms {
+    room.mats.map(each => each.mat) == layouts[i] and is_from(room, existing.own[i], existing.stock)
+  }
+}
+
+// A room buys a mat only if all of its own of that size are laid, and all of the stock's.
+pub spec fn wastes_nothing(order: Order, existing: Inventory) -> Bool {
+  order.rooms.size == existing.own.size and every i, room in order.rooms {
+    every size: MatSize {
+      if room.bought.of(size) > 0 {
+        (every at in 0..existing.own[i].of(size).size { uses(room.mats, size, :own(at)) == 1 })
+          and every at in 0..existing.stock.of(size).size {
+            uses_in(order.rooms, size, :stock(at)) == 1
+          }
+      }
+    }
+  }
+}
+
+// The places of this size that a room's own mats can't fill.
+pub spec fn need(mats: [Mat], own: Stock, size: MatSize) -> Int {
+  max(mats.count(mat => mat.shape.size == size) - own.of(size).size, 0)
+}
+
+// The same, added up over the first so many rooms.
+pub spec fn total_need(layouts: [List<Mat>], own: [Stock], size: MatSize, rooms: Int) -> Int {
+  claim result >= 0
+
+  if not (0 < rooms <= min(layouts.size, own.size)) { return 0 }
+  total_need(layouts, own, size, rooms - 1) + need(layouts[rooms - 1], own[rooms - 1], size)
+}
+
+spec fn shortfall(layouts: [List<Mat>], existing: Inventory, size: MatSize) -> Int {
+  max(total_need(layouts, existing.own, size, layouts.size) - existing.stock.of(size).size, 0)
+}
+
+// What it costs to buy just the mats that neither their rooms nor the stock can supply.
+pub spec fn price_of(layouts: [List<Mat>], existing: Inventory, prices: Prices) -> Int {
+  shortfall(layouts, existing, :full) * prices.full
+    + shortfall(layouts, existing, :half) * prices.half
+}
+
+// `taken` counts the stock mats that have been handed out, to this room and those before it.
+fn order_room(
+  mats: [Mat],
+  own: Stock,
+  stock: Stock,
+  prices: Prices,
+  edit taken: BySize<Size>,
+) -> RoomOrder {
+  var supplied = List<Supplied>()
+  var kept = BySize<Size> { full: 0, half: 0 }, bought = BySize<Size> { full: 0, half: 0 }
+  for mat in mats {
     size = mat.shape.size
-    if reused.of(size) < stock.of(size).size {
-      supplied.push(Supplied { mat, reused: reused.of(size) })
-      reused.of(size) += 1
+    if kept.of(size) < own.of(size).size {
+      supplied.push(Supplied { mat, source: :own(kept.of(size)) })
+      kept.of(size) += 1
+    } else if taken.of(size) < stock.of(size).size {
+      supplied.push(Supplied { mat, source: :stock(taken.of(size)) })
+      taken.of(size) += 1
     } else {
-      supplied.push(Supplied { mat, reused: none })
+      supplied.push(Supplied { mat, source: :new })
       bought.of(size) += 1
     }
   }
 
-  Order { mats: supplied, bought, cost: bought.full * prices.full + bought.half * prices.half }
+  RoomOrder { mats: supplied, bought, cost: bought.full * prices.full + bought.half * prices.half }
+}
+
+// Hands out each room's own mats and then the stock, in the order they're listed, and buys the
+// rest.
+pub fn order(layouts: [List<Mat>], existing: Inventory, prices: Prices) -> Order {
+  require layouts.size == existing.own.size
+  require layouts.sum(mats => mats.size) <= layout.max_squares
+  claim never panics
+  claim is_order_for(result, layouts, existing) and wastes_nothing(result, existing)
+  claim every size: MatSize { result.bought.of(size) == shortfall(layouts, existing, size) }
+  claim every room in result.rooms {
+    room.cost == room.bought.full * prices.full + room.bought.half * prices.half
+  }
+
+  claim result.cost == result.bought.full * prices.full + result.bought.half * prices.half
+  claim result.cost == price_of(layouts, existing, prices)
+
+  var rooms = List<RoomOrder>()
+  var taken = BySize<Size> { full: 0, half: 0 }, bought = BySize<Size> { full: 0, half: 0 }
+  for i, mats in layouts {
+    room = order_room(mats, existing.own[i], existing.stock, prices, edit taken)
+    bought.full += room.bought.full
+    bought.half += room.bought.half
+    rooms.push(room)
+  }
+
+  Order { rooms, bought, cost: bought.full * prices.full + bought.half * prices.half }
 }

@@ -1,26 +1,17 @@
 // Writes what the owner reads: both layouts of each room, and then the mats to be bought.
 import unicode
-import ./drawing
+import ./drawing { Labeled }
 import ./labels
-import ./layout { Grid, MatSize }
+import ./layout { Grid, Mat, MatSize }
 import ./plan { Plan, Room, Stock, has_distinct_names }
-import ./planner { Comparison, Proposal, orders_its_mats }
-import ./purchases { Order }
+import ./planner { Comparison }
+import ./purchases { Order, is_order_for }
 
 fn yen(amount: Int) -> Text { "¥{amount.with_commas()}" }
 
-// Returns a picture of each room, under a heading.
-fn pictures(heading: Str, proposal: Proposal, grids: [Grid], stock: Stock) -> List<List<Text>> {
-  proved require has_distinct_names(stock) and orders_its_mats(proposal, stock)
-
-  var result = List<List<Text>>()
-  for i, labeled in labels.by_room(proposal, stock) {
-    is_valid = layout.is_valid(grids[i], proposal.layouts[i])
-    title: Text = if is_valid { heading } else { "{heading} (not valid)" }
-    result.push([title] + drawing.draw(grids[i], labeled))
-  }
-
-  result
+fn picture(heading: Str, grid: Grid, mats: [Mat], labeled: [Labeled]) -> List<Text> {
+  title: Text = if layout.is_valid(grid, mats) { heading } else { "{heading} (not valid)" }
+  [title] + drawing.draw(grid, labeled)
 }
 
 fn room_heading(room: Room, grid: Grid) -> Text {
@@ -35,7 +26,9 @@ fn legend() -> Text {
 }
 
 fn count_reused(order: Order, size: MatSize) -> Size {
-  order.mats.count(each => each.mat.shape.size == size and each.reused is not none)
+  order.rooms.sum(
+    room => room.mats.count(each => each.mat.shape.size == size and each.source != :new)
+  )
 }
 
 fn purchase_table(by_rows: Order, accepted: Order) -> Text {
@@ -51,11 +44,19 @@ fn purchase_table(by_rows: Order, accepted: Order) -> Text {
   unicode.format_table(rows, [:left, :right, :right])
 }
 
-fn left_over(order: Order, stock: Stock) -> List<Text> {
-  proved require has_distinct_names(stock) and purchases.is_from(order, stock)
+fn names_on(rooms: [List<Labeled>]) -> Set<Text> {
+  var names = Set<Text>()
+  for room in rooms {
+    for each in room { names.add(each.label) }
+  }
 
-  used = Set.of(labels.for_order(order, stock).map(each => each.label))
-  (stock.full + stock.half).filter(name => not used.has(name))
+  names
+}
+
+// Returns a line that lists the mats that aren't laid, or no line if they all are.
+fn left_over(place: Str, mats: Stock, laid: Set<Text>) -> List<Text> {
+  spare = (mats.full + mats.half).filter(name => not laid.has(name))
+  if spare.is_empty() { [] } else { ["Left over {place}: {spare.join(" ")}"] }
 }
 
 fn verdict(comparison: Comparison) -> List<Text> {
@@ -83,25 +84,24 @@ fn verdict(comparison: Comparison) -> List<Text> {
 }
 
 pub fn write(inn: Plan, grids: [Grid], comparison: Comparison) -> Text {
-  proved require has_distinct_names(inn.stock)
-  proved require orders_its_mats(comparison.by_rows, inn.stock)
-  proved require orders_its_mats(comparison.accepted, inn.stock)
+  proved require has_distinct_names(inn.existing)
+  proved require is_order_for(comparison.by_rows.order, comparison.by_rows.layouts, inn.existing)
+  proved require is_order_for(comparison.accepted.order, comparison.accepted.layouts, inn.existing)
 
-  old_pictures = pictures("Old layout", comparison.by_rows, grids, inn.stock)
-  new_pictures = pictures("New layout", comparison.accepted, grids, inn.stock)
+  old_labels = labels.by_room(comparison.by_rows, inn.existing)
+  new_labels = labels.by_room(comparison.accepted, inn.existing)
+  laid = names_on(new_labels)
   var lines = List<Text>()
   for i, room in inn.rooms {
+    old_picture = picture("Old layout", grids[i], comparison.by_rows.layouts[i], old_labels[i])
+    new_picture = picture("New layout", grids[i], comparison.accepted.layouts[i], new_labels[i])
     lines.push(room_heading(room, grids[i]))
-    lines.append(drawing.pair_up(old_pictures[i], new_pictures[i]))
+    lines.append(drawing.pair_up(old_picture, new_picture))
     lines.push("")
   }
 
   lines += [legend(), "", purchase_table(comparison.by_rows.order, comparison.accepted.order)]
-  spare = left_over(comparison.accepted.order, inn.stock)
-  if not spare.is_empty() {
-    lines.push("Left over from the new layout: {spare.join(" ")}")
-  }
-
+  lines.append(left_over("from the new layout", inn.existing.stock, laid))
   lines.append(verdict(comparison))
   lines.join("\n") + "\n"
 }

@@ -4,7 +4,7 @@ import ./sketches { grid_of, mats_of }
 fn report_for(stock_line: Str, room: Str, old_mats: Str) -> Text {
   inn = plan.parse("price full 100\nprice half 70\n{stock_line}\nroom A\nfloor 0 0 1 1")
   grids = [grid_of(room)]
-  write(inn, grids, planner.compare(grids, [mats_of(old_mats)], inn.stock, inn.prices, 1_000))
+  write(inn, grids, planner.compare(grids, [mats_of(old_mats)], inn.existing, inn.prices, 1_000))
 }
 
 test "mats that aren't needed are listed" {

@@ -12,7 +12,7 @@ spec fn area_of(grids: [Grid]) -> Int { grids.sum(grid => grid.floor_area()) }
 spec fn total_halves(layouts: [List<Mat>]) -> Int { layouts.sum(mats => halves_in(mats)) }
 
 spec fn bill(layouts: [List<Mat>], stock: Stock, prices: Prices) -> Int {
-  price_of(layouts.flat_map(mats => mats), stock, prices)
+  price_of(layouts, Inventory { stock, own: layouts.map(_ => Inventory {}.stock) }, prices)
 }
 
 // Two more halves wouldn't be any cheaper.
