@@ -1,8 +1,8 @@
 // Collects the layouts of one room that are worth choosing from.
 //
-// Two layouts with as many half mats cost the same, so one of each is enough. The whole inn is
-// cheapest with some `ideal` number of halves, and never gets cheaper by going further past it. So
-// a room's menu ends at its first layout with that many or more.
+// Two layouts with as many half mats cost the same, so one of each is enough. Once the room has
+// some `ideal` number of halves, more of them never make the inn cheaper. So its menu ends at its
+// first layout with that many or more.
 import ./layout { Grid, Mat, Measure, Shape, count_halves, follows_rules, halves_in }
 import ./pattern
 import ./search { Search }

@@ -1,10 +1,10 @@
 // Chooses a layout for every room, so that the inn as a whole buys as little as it can.
-part proofs/planner
 
-import ./layout { Grid, Mat, MatSize, follows_rules, halves_in, max_squares }
+import ./layout { Grid, Mat, count_halves, follows_rules, max_squares }
 import ./menu { Menu, is_menu_for }
-import ./plan { Inventory, Prices, Stock }
+import ./plan { BySize, Inventory, Prices, Stock }
 import ./purchases { Order, is_order_for, price_of }
+import ./tally { Offer, Spare, Tally }
 
 // A layout for each room, and one order that has all of their mats.
 pub data Proposal { layouts: List<List<Mat>>, order: Order }
@@ -36,178 +36,71 @@ fn are_all_valid(grids: [Grid], layouts: [List<Mat>]) -> Bool {
   true
 }
 
-// What it costs to cover `area` squares, if `halves` of them are under half mats.
-fn cost_with(halves: Int, area: Int, stock: Stock, prices: Prices) -> Int {
-  claim result == exact_cost(halves, area, stock, prices)
-
-  fulls = (area - halves) / 2
-  max(fulls - stock.full.size, 0) * prices.full + max(halves - stock.half.size, 0) * prices.half
+// What it costs to cover `area` squares, if `halves` of them are under half mats and the spare mats
+// may go anywhere.
+fn cost_with(halves: Int, area: Int, spare: Spare, prices: Prices) -> Int {
+  tally.cost_of((area - halves) / 2, halves, spare, prices)
 }
 
-// The fewest halves that give the lowest cost, if the rooms' shapes were no obstacle.
-fn ideal_halves(area: Size, stock: Stock, prices: Prices) -> Int {
-  proved require area <= max_squares
-  claim never panics
-  claim 0 <= result <= area + 1
-  claim is_turning_point(result, area, stock, prices)
-
+// The fewest halves that give the lowest cost, if the rooms' shapes were no obstacle. It stops
+// early if it gets to `enough`.
+fn ideal_halves(area: Size, enough: Size, spare: Spare, prices: Prices) -> Int {
   var halves = area % 2
-  while halves < area
-      and cost_with(halves + 2, area, stock, prices) < cost_with(halves, area, stock, prices) {
+  while halves < enough
+      and cost_with(halves + 2, area, spare, prices) < cost_with(halves, area, spare, prices) {
     halves += 2
   }
 
   halves
 }
 
-spec fn squares_in(grids: [Grid]) -> Int { grids.sum(grid => grid.squares.size) }
-
-spec fn are_menus_for(menus: [Menu], grids: [Grid]) -> Bool {
-  menus.size == grids.size and every i in 0..grids.size { is_menu_for(menus[i], grids[i]) }
+// The own mats that a room has space for, if its full ones are laid first.
+fn usable(own: Stock, area: Size) -> Spare {
+  full = min(own.full.size, area / 2)
+  BySize { full, half: min(own.half.size, area - 2 * full) }
 }
 
-// Each total is an earlier one plus a choice from the menu.
-spec fn extends(totals: Map<Int, Size>, earlier: Map<Int, Size>, menu: Menu) -> Bool {
-  every total, halves in totals {
-    total >= halves and earlier.has(total - halves) and menu.by_halves.has(halves)
+// The most halves that are worth a search in each room, and a cost that no layout is below. Both
+// come from an easier problem, in which own mats may move to other rooms.
+data Ideal { halves: List<Int>, cost: Int }
+
+fn ideal_for(grids: [Grid], existing: Inventory, prices: Prices) -> Ideal {
+  areas = grids.map(grid => grid.floor_area())
+  own = List.filled_by(areas.size, i => usable(existing.own[i], areas[i]))
+  area = areas.sum()
+  pooled: Spare = BySize {
+    full: existing.stock.full.size + own.sum(each => each.full),
+    half: existing.stock.half.size + own.sum(each => each.half),
+  }
+
+  // Other rooms' halves are no reason to search further, and nor is a place for an own full mat.
+  halves = List.filled_by(areas.size, i => {
+    spare = BySize { ..pooled, half: existing.stock.half.size + own[i].half }
+    ideal_halves(area, areas[i] - 2 * own[i].full, spare, prices)
+  })
+
+  Ideal { halves, cost: cost_with(ideal_halves(area, area, pooled, prices), area, pooled, prices) }
+}
+
+fn tally_of(mats: [Mat], own: Stock) -> Tally {
+  halves = count_halves(mats)
+  Tally {
+    halves,
+    full_need: max(mats.size - halves - own.full.size, 0),
+    half_need: max(halves - own.half.size, 0),
   }
 }
 
-fn add_room(earlier: Map<Int, Size>, menu: Menu, ideal: Int) -> Map<Int, Size> {
-  proved require not earlier.is_empty() and not menu.by_halves.is_empty()
-  proved require every total, _ in earlier { 0 <= total <= max_squares }
-  claim never panics
-  claim not result.is_empty() and extends(result, earlier, menu)
-  claim misses_nothing(result, earlier, menu, ideal)
-
-  var totals = Map<Int, Size>()
-  for before, _ in earlier {
-    for halves, _ in menu.by_halves { totals[before + halves] = halves }
-  }
-
-  prove every before, _ in earlier {
-    every halves, _ in menu.by_halves { totals.has(before + halves) }
-  }
-
-  if totals.keys().filter(total => total >= ideal).min() is some(last) {
-    totals.retain((total, _) => total <= last)
-    prove totals.has(last) and last >= ideal
-  }
-
-  totals
+fn offer_of(menu: Menu, grid: Grid, own: Stock) -> Offer {
+  Offer { area: grid.squares.size, tallies: menu.by_halves.map((_, mats) => tally_of(mats, own)) }
 }
 
-spec fn are_totals_for(reachable: [Map<Int, Size>], menus: [Menu]) -> Bool {
-  reachable.size == menus.size + 1
-    and reachable[0].has(0)
-    and (every total, _ in reachable[0] { total == 0 })
-    and every i in 0..menus.size { extends(reachable[i + 1], reachable[i], menus[i]) }
-}
-
-// For each number of rooms, maps the totals of halves that those first rooms can reach to the last
-// room's share. As in a menu, only the first total at or past the ideal is worth keeping.
-fn reachable_totals(
-  menus: [Menu],
-  ideal: Int,
-  grids: ProofOnly<List<Grid>>,
-) -> List<Map<Int, Size>> {
-  proved require are_menus_for(menus, grids) and squares_in(grids) <= max_squares
-  claim never panics
-  claim are_totals_for(result, menus) and not result[menus.size].is_empty()
-  claim every total, _ in result[menus.size] { 0 <= total <= max_squares }
-  claim every i in 0..menus.size { misses_nothing(result[i + 1], result[i], menus[i], ideal) }
-
-  var reachable: List<Map<Int, Size>> = [Map.of_pairs([(0, 0)])]
-  for i, menu in menus {
-    // The rooms so far can always reach some total, so there is always a best one.
-    invariant reachable.size == i + 1 and not reachable[i].is_empty()
-    invariant every total, _ in reachable[i] { 0 <= total <= squares_in(grids[..i]) }
-
-    prove squares_in(grids[..i]) <= squares_in(grids)
-    reachable.push(add_room(reachable[i], menu, ideal))
-  }
-
-  reachable
-}
-
-// Returns a layout from each menu, so that they have this total of halves.
-fn layouts_with(
-  total: Int,
-  reachable: [Map<Int, Size>],
-  menus: [Menu],
-  grids: ProofOnly<List<Grid>>,
-) -> List<List<Mat>> {
-  proved require are_menus_for(menus, grids) and are_totals_for(reachable, menus)
-  proved require reachable[menus.size].has(total)
-  claim never panics
-  claim is_on_menus(result, menus, grids) and total_halves(result) == total
-  claim result.sum(mats => mats.size) <= squares_in(grids)
-
-  var layouts = List<List<Mat>>(), halves_left = total
-  for i in reverse 0..menus.size {
-    invariant reachable[i].has(halves_left) and layouts.size == menus.size - i
-    invariant every k, mats in layouts { follows_rules(grids[menus.size - 1 - k], mats) }
-    invariant every k, mats in layouts { menus[menus.size - 1 - k].by_halves.has(halves_in(mats)) }
-    invariant layouts.sum(mats => mats.size) <= squares_in(grids[i..])
-    invariant total_halves(layouts) + halves_left == total
-
-    halves = reachable[i + 1][halves_left]
-    layouts.push(menus[i].by_halves[halves])
-    halves_left -= halves
-  }
-
-  layouts.reverse()
-  layouts
-}
-
-data Found { layouts: List<List<Mat>>, is_cheapest: Bool }
-
-// The rooms share the stock, so one room's best layout depends on the others'.
-fn search_inn(
-  grids: [Grid],
-  old_layouts: [List<Mat>],
-  stock: Stock,
-  prices: Prices,
-  max_steps: Size,
-) -> Found {
-  proved require squares_in(grids) <= max_squares and old_layouts.size == grids.size
-  claim never panics
-  claim all_follow_rules(grids, result.layouts)
-  claim result.layouts.sum(mats => mats.size) <= max_squares
-  claim every mix: List<List<Mat>> {
-    if is_mix(mix, grids, result.layouts, old_layouts) {
-      bill(result.layouts, stock, prices) <= bill(mix, stock, prices)
-    }
-  }
-
-  area = grids.sum(grid => grid.floor_area())
-  ideal = ideal_halves(area, stock, prices)
-  menus = List.filled_by(
-    grids.size,
-    i => menu.with_old_layout(menu.menu_for(grids[i], ideal, max_steps), grids[i], old_layouts[i]),
-  )
-  reachable = reachable_totals(menus, ideal, proof_only(copy grids))
-  best = reachable[menus.size].keys()
-      .min_by(total => (cost_with(total, area, stock, prices), total))
-    else panic("every menu has a layout")
-
-  layouts = layouts_with(best, reachable, menus, proof_only(copy grids))
-  prove every total, _ in reachable[menus.size] {
-    exact_cost(best, area, stock, prices) <= exact_cost(total, area, stock, prices)
-  }
-
-  proof halves_settle_bill(grids, layouts, stock, prices)
-  prove every mix: List<List<Mat>> {
-    if is_mix(mix, grids, layouts, old_layouts) {
-      exact_cost(best, area, stock, prices) <= bill(mix, stock, prices)
-    }
-  } by {
-    prove is_on_menus(mix, menus, grids)
-    no_choice_is_cheaper(mix, best, reachable, menus, grids, ideal, stock, prices)
-  }
-
-  is_ideal = cost_with(best, area, stock, prices) == cost_with(ideal, area, stock, prices)
-  Found { layouts, is_cheapest: is_ideal or menus.all(each => each.is_complete) }
+// Returns a layout from each menu. The rooms share the stock, so one's best depends on the others'.
+fn choose(menus: [Menu], grids: [Grid], existing: Inventory, prices: Prices) -> List<List<Mat>> {
+  offers = List.filled_by(menus.size, i => offer_of(menus[i], grids[i], existing.own[i]))
+  spare: Spare = BySize { full: existing.stock.full.size, half: existing.stock.half.size }
+  picks = tally.cheapest(offers, spare, prices)
+  List.filled_by(menus.size, i => menus[i].by_halves[picks[i].halves])
 }
 
 // Each room has its accepted layout, or has gone back to its old one, which is valid.
@@ -256,9 +149,16 @@ pub fn compare(
 
   by_rows = propose(copy old_layouts, existing, prices)
   is_old_valid = are_all_valid(grids, old_layouts)
-  found = search_inn(grids, old_layouts, existing.stock, prices, max_steps)
-  if not are_all_valid(grids, found.layouts) { panic("the search only finds valid layouts") }
-  prove if is_old_valid { is_mix(old_layouts, grids, found.layouts, old_layouts) }
-  accepted = propose(found.layouts, existing, prices)
-  Comparison { by_rows, is_old_valid, accepted, is_cheapest: found.is_cheapest }
+  ideal = ideal_for(grids, existing, prices)
+  menus = List.filled_by(grids.size, i => {
+    found = menu.menu_for(grids[i], ideal.halves[i], max_steps)
+    menu.with_old_layout(found, grids[i], old_layouts[i])
+  })
+
+  layouts = choose(menus, grids, existing, prices)
+  if not are_all_valid(grids, layouts) { panic("the search only finds valid layouts") }
+  prove if is_old_valid { is_mix(old_layouts, grids, layouts, old_layouts) }
+  accepted = propose(layouts, existing, prices)
+  is_cheapest = accepted.order.cost == ideal.cost or menus.all(each => each.is_complete)
+  Comparison { by_rows, is_old_valid, accepted, is_cheapest }
 }

@@ -20,13 +20,7 @@ fn halves_of(result: Comparison) -> Int {
 }
 
 fn compare_with_c(grids: [Grid], stock: Stock, prices: Prices, max_steps: Size) -> Comparison {
-  compare(
-    grids,
-    grids.map(grid => OldModule.fill_rows(grid)),
-    only_stock(grids.size, stock),
-    prices,
-    max_steps,
-  )
+  compare_with_own(grids, only_stock(grids.size, stock), prices, max_steps)
 }
 
 test "full mats replace the old module's extra halves" {
@@ -161,4 +155,95 @@ test "so does a hall of 200 mats, either way round, when few halves are wanted" 
       expect_cheapest(compare_with_c([grid], stock, usual, default_steps), best)
     }
   }
+}
+
+fn compare_with_own(grids: [Grid], existing: Inventory, prices: Prices, steps: Size) -> Comparison {
+  compare(grids, grids.map(grid => OldModule.fill_rows(grid)), existing, prices, steps)
+}
+
+test "a room lays its own halves to free a stock mat for another" {
+  existing = Inventory { stock: stock_of(1, 0), own: [stock_of(0, 2), stock_of(0, 0)] }
+  result = compare_with_own([grid_of(".."), grid_of("..")], existing, usual, plenty)
+  expect result.accepted.layouts == [mats_of("oo"), mats_of("<>")]
+  expect result.accepted.order.cost == 0 and result.by_rows.order.cost == 100
+}
+
+test "own mats that a room has no space for don't make a hurried search seem cut short" {
+  existing = Inventory { stock: stock_of(0, 0), own: [stock_of(5, 5), stock_of(0, 0)] }
+  hurried = compare_with_own([grid_of(".."), grid_of("....")], existing, usual, 0)
+  expect hurried.accepted.order.cost == 200 and hurried.is_cheapest
+}
+
+// Like best_by_model, but each room first covers what it can with its own mats.
+fn best_with_own(
+  grids: [Grid],
+  existing: Inventory,
+  prices: Prices,
+  half_counts: fn(Grid) -> Set<Size>,
+) -> (Int, Int) {
+  // Maps the full and half places that are still to fill to the fewest halves in all.
+  var fewest: Map<(Int, Int), Int> = Map.of_pairs([((0, 0), 0)])
+  for i, grid in grids {
+    area = grid.squares.count(square => square == :floor)
+    var next = Map<(Int, Int), Int>()
+    for n in half_counts(grid) {
+      more_fulls = max((area - n) / 2 - existing.own[i].full.size, 0)
+      more_halves = max(n - existing.own[i].half.size, 0)
+      for (fulls, halves), total in fewest {
+        edit least = next.get_or_insert((fulls + more_fulls, halves + more_halves), total + n)
+        least = min(least, total + n)
+      }
+    }
+
+    fewest = next
+  }
+
+  fewest
+      .map(((fulls, halves), total) => {
+        for_fulls = max(fulls - existing.stock.full.size, 0) * prices.full
+        (for_fulls + max(halves - existing.stock.half.size, 0) * prices.half, total)
+      })
+      .min()
+    else panic("every room has a layout")
+}
+
+// Own mats only sway the choice if they nearly cover the floor, so `short_by` counts down from one
+// full mat too many.
+data Furnished { room: SmallRoom, short_by: Few, halves: Few }
+
+fn Furnished.own(self) -> Stock {
+  stock_of(max(@room.grid().floor_area() / 2 + 1 - @short_by, 0), @halves)
+}
+
+test "with own mats, the layout is the model's cheapest, unless it says that it may not be" (
+  drawn: List<Furnished>,
+  market: Market,
+  few_steps: u8,
+) {
+  rooms = drawn.first_items(8)
+  grids = rooms.map(each => each.room.grid())
+  prices: Prices = BySize { full: u32(market.full_price), half: u32(market.half_price) }
+  existing = Inventory {
+    stock: stock_of(market.fulls, market.halves),
+    own: rooms.map(each => each.own()),
+  }
+
+  best = best_with_own(grids, existing, prices, grid => row_model.half_counts(grid))
+  expect_cheapest(compare_with_own(grids, existing, prices, plenty), best)
+
+  hurried = compare_with_own(grids, existing, prices, few_steps)
+  if hurried.is_cheapest { expect hurried.accepted.order.cost == best.0 }
+  if hurried.is_old_valid {
+    expect hurried.accepted.order.cost <= hurried.by_rows.order.cost
+  }
+}
+
+test "so is that of 100 rooms of up to 12 mats, whatever the prices" {
+  set_time_limit(120s)
+  grids = List.filled_by(100, i => rectangle(1 + i % 4, 2 + i % 5))
+  own = List.filled_by(100, i => stock_of(i * 7 % 9 / 2, i * 5 % 11 / 3))
+  existing = Inventory { stock: stock_of(each(0, 150), 31), own }
+  prices: Prices = BySize { full: 100, half: each(0, 10, 50, 70, 130) }
+  best = best_with_own(grids, existing, prices, grid => row_model.half_counts(grid))
+  expect_cheapest(compare_with_own(grids, existing, prices, default_steps), best)
 }
