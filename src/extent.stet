@@ -18,7 +18,8 @@ fn bounding_squares(room: Room) -> i128 {
 
 // A long name widens every square of a drawing, which leaves room for fewer of them.
 fn allowed_squares(inn: Plan) -> Int {
-  columns = drawing.square_columns(inn.existing.stock.full + inn.existing.stock.half)
+  own_names = inn.existing.own.flat_map(own => own.full + own.half)
+  columns = drawing.square_columns(inn.existing.stock.full + inn.existing.stock.half + own_names)
   max_squares * drawing.min_square_columns / columns
 }
 

@@ -43,6 +43,12 @@ test "a long name lowers the limit" {
       + "which is the most that can be drawn with mats' names that long"
 }
 
+test "so does a long name of any room's own mat" {
+  step = "room Step\nfloor 0 0 2 1\nown {each("full", "half")} 松の間の畳\n"
+  expect complaint(step + "room A\nfloor 0 0 4999998 1") == "accepted"
+  expect complaint(step + "room A\nfloor 0 0 4999999 1").ends_with("with mats' names that long")
+}
+
 test "rooms are closed up only if the plan wouldn't fit otherwise" {
   near = plan_of("room A\nfloor 0 0 2 2\nalcove 3999 2499 1 1")
   expect fit(near) == near.rooms

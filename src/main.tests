@@ -280,6 +280,8 @@ test "a line that could be misread gets its number, exit code 1 and no report" w
     ("room Room #3", "line 3: {comment}"),
     ("stock full 12\nroom Passage", "line 3: 12 {count}"),
     ("stock full A1 A2\nstock half ２、 # spares\nroom Passage", "line 4: ２ {count}"),
+    ("own full P1 P2\nroom Pine", "line 3: a room has to come before its own mats"),
+    ("room Pine\nown full 6", "line 4: 6 {count.replace("stock", "own")}"),
   ]
 
   with_tool(() => {

@@ -41,23 +41,62 @@ pub spec fn has_distinct_names(existing: Inventory) -> Bool {
   times_listed(existing, new_mat) == 0 and every name: Text { times_listed(existing, name) <= 1 }
 }
 
-// The mats of one size that a line of a plan lists, in the order that they're written.
-spec fn listed_on(line: Str, size: MatSize) -> [Text] {
-  opaque
+spec fn words_on(line: Str) -> [Text] {
   if line.size > Size.max_items() { return [] }  // Only a proof can have a text that long.
-  words = unicode.words(before_comment(line))
-  if words.size < 2 or words[0] != "stock" or words[1] != size.name { return [] }
+  unicode.words(before_comment(line))
+}
+
+// The mats of one size that a stock or own line lists, in the order that they're written.
+spec fn listed_on(line: Str, keyword: Str, size: MatSize) -> [Text] {
+  opaque
+  words = words_on(line)
+  if words.size < 2 or words[0] != keyword or words[1] != size.name { return [] }
   words[2..].flat_map(word => names_in(word))
 }
 
-spec fn listed_in(lines: [Str], size: MatSize) -> [Text] {
-  lines.flat_map(line => listed_on(line, size))
+spec fn starts_room(line: Str) -> Bool {
+  opaque
+  words_on(line).size > 0 and words_on(line)[0] == "room"
 }
 
-// `after` has the mats of `before`, then `names` at the end of one size's, and no others.
-spec fn gains(before: Stock, after: Stock, size: MatSize, names: [Text]) -> Bool {
-  every each: MatSize {
-    after.of(each) == before.of(each) + if each == size { names } else { [] }
+spec fn stock_in(lines: [Str], size: MatSize) -> [Text] {
+  lines.flat_map(line => listed_on(line, "stock", size))
+}
+
+// The mats on the own lines that come after this room's line, and before the next room's.
+spec fn own_in(lines: [Str], room: Int, size: MatSize) -> [Text] {
+  line = lines.last() else return []
+  before = lines[..lines.size - 1]
+  is_in_room = before.count(each => starts_room(each)) == room + 1
+  own_in(before, room, size) + if is_in_room { listed_on(line, "own", size) } else { [] }
+}
+
+// What a line of mats starts with.
+type Keyword = stock | own
+
+// An own line's mats go to the last room so far.
+fn Inventory.for_line(self, keyword: Keyword) -> edit Stock {
+  match keyword {
+    :stock => @stock
+    :own => @own[@own.size - 1]
+  }
+}
+
+// `after` has the mats of `before`, then `names` where such a line puts them, and no others.
+spec fn gains(
+  before: Inventory,
+  after: Inventory,
+  keyword: Keyword,
+  size: MatSize,
+  names: [Text],
+) -> Bool {
+  after.own.size == before.own.size and every each: MatSize {
+    added = if each == size { names } else { [] }
+    after.stock.of(each) == before.stock.of(each) + (if keyword == :stock { added } else { [] })
+      and every i, own in before.own {
+        after.own[i].of(each)
+          == own.of(each) + if keyword == :own and i == before.own.size - 1 { added } else { [] }
+      }
   }
 }
 
@@ -156,13 +195,14 @@ fn check_mat_name(name: Str) {
 }
 
 // A mat that was listed twice could be reused twice, so each needs a name of its own.
-fn Draft.add_mat(edit self, size: MatSize, name: Str) {
-  claim if succeeds { gains(old @existing.stock, @existing.stock, size, [name]) }
+fn Draft.add_mat(edit self, keyword: Keyword, size: MatSize, name: Str) {
+  proved require keyword == :stock or not @rooms.is_empty()
+  claim if succeeds { gains(old @existing, @existing, keyword, size, [name]) }
 
   check_mat_name(name)
   if not @mat_names.add(key_of(name)) { fail mistake("mat {name} is listed twice") }
   prove times_listed(@existing, name) == 0
-  @existing.stock.of(size).push(name)
+  @existing.for_line(keyword).of(size).push(name)
 }
 
 // Commas separate names as blanks do, so a word may hold several, or none.
@@ -174,34 +214,33 @@ fn names_in(word: Str) -> List<Str> {
 
 fn is_all_digits(name: Str) -> Bool { name.chars.all(c => c is '0'..='9' | '０'..='９') }
 
-fn Draft.add_stock(edit self, words: [Str]) {
+fn Draft.add_mats(edit self, keyword: Keyword, words: [Str]) {
+  proved require keyword == :stock or not @rooms.is_empty()
   claim if succeeds {
     words.size >= 2
       and MatSize.from_name(words[0]) is some(size)
       and gains(
-        old @existing.stock,
-        @existing.stock,
+        old @existing,
+        @existing,
+        keyword,
         size,
         words[1..].flat_map(word => names_in(word)),
       )
   }
 
+  example = "{keyword.name} full A1 A2"
   names: List<Str> = if words.is_empty() { [] } else { words[1..].flat_map(word => names_in(word)) }
-  if names.is_empty() {
-    fail mistake("expected a size and names, as in: stock full A1 A2")
-  }
+  if names.is_empty() { fail mistake("expected a size and names, as in: {example}") }
 
   size = parse_size(words[0])
   if names.size == 1 and is_all_digits(names[0]) {
-    fail mistake(
-      "{names[0]} looks like a count, but each mat needs its own name, as in: stock full A1 A2"
-    )
+    fail mistake("{names[0]} looks like a count, but each mat needs its own name, as in: {example}")
   }
 
   for at, name in names {
-    invariant gains(old @existing.stock, @existing.stock, size, names[..at])
+    invariant gains(old @existing, @existing, keyword, size, names[..at])
 
-    @add_mat(size, name)
+    @add_mat(keyword, size, name)
   }
 }
 
@@ -237,12 +276,28 @@ fn check_mark_stands_alone(line: Str) {
   }
 }
 
-fn Draft.add_line(edit self, line: Str) {
-  claim if succeeds {
-    every size: MatSize {
-      @existing.stock.of(size) == (old @existing.stock).of(size) + listed_on(line, size)
-    }
+// The existing mats are just those that these lines list, in the order and the rooms that they do.
+spec fn is_listed_by(existing: Inventory, lines: [Str]) -> Bool {
+  existing.own.size == lines.count(line => starts_room(line)) and every size: MatSize {
+    existing.stock.of(size) == stock_in(lines, size)
+      and every i, own in existing.own { own.of(size) == own_in(lines, i, size) }
   }
+}
+
+// `after` has the rooms and mats of `before`, and then those of this line.
+spec fn follows(before: Inventory, after: Inventory, line: Str) -> Bool {
+  after.own.size == before.own.size + Int(starts_room(line)) and every size: MatSize {
+    after.stock.of(size) == before.stock.of(size) + listed_on(line, "stock", size)
+      and (if starts_room(line) { after.own[before.own.size].of(size).is_empty() })
+      and every i, own in before.own {
+        after.own[i].of(size)
+          == own.of(size) + if i == before.own.size - 1 { listed_on(line, "own", size) } else { [] }
+      }
+  }
+}
+
+fn Draft.add_line(edit self, line: Str) {
+  claim if succeeds { follows(old @existing, @existing, line) }
 
   // Editors disagree on whether these end a line, so what follows one may or may not be a comment.
   if unicode.trim(line).chars.any(c => is_line_break(c)) {
@@ -255,11 +310,15 @@ fn Draft.add_line(edit self, line: Str) {
     fail mistake("the line has a control character")
   }
 
-  if keyword is "stock" | "room" { check_mark_stands_alone(line) }
+  if keyword is "stock" | "own" | "room" { check_mark_stands_alone(line) }
 
   match keyword {
     "price" => @set_price(words[1..])
-    "stock" => @add_stock(words[1..])
+    "stock" => @add_mats(:stock, words[1..])
+    "own" => {
+      if @rooms.is_empty() { fail mistake("a room has to come before its own mats") }
+      @add_mats(:own, words[1..])
+    }
     "room" => @add_room(words[1..])
     "floor" | "alcove" | "hearth" => {
       edit room = @rooms.last() else fail mistake("a room has to come before its {keyword}")
@@ -271,7 +330,8 @@ fn Draft.add_line(edit self, line: Str) {
 
       rectangles.push(parse_rectangle(words[1..]))
     }
-    else => fail mistake("expected price, stock, room, floor, alcove or hearth, and not {keyword}")
+    else =>
+      fail mistake("expected price, stock, room, own, floor, alcove or hearth, and not {keyword}")
   }
 }
 
@@ -288,20 +348,16 @@ fn Draft.finish(take self) -> Plan {
 
 pub fn parse(text: Str) -> Plan {
   claim if succeeds { has_distinct_names(result.existing) }
-
-  // The existing mats are just those that were listed, in the order that they were.
   claim if succeeds {
-    every size: MatSize {
-      result.existing.stock.of(size) == listed_in(text.trim_prefix("\u{feff}").lines(), size)
-    }
+    is_listed_by(result.existing, text.trim_prefix("\u{feff}").lines())
   }
+
+  claim if succeeds { result.existing.own.size == result.rooms.size }
 
   var draft = Draft {}
   lines = text.trim_prefix("\u{feff}").lines()
   for index, line in lines {
-    invariant every size: MatSize {
-      draft.existing.stock.of(size) == listed_in(lines[..index], size)
-    }
+    invariant is_listed_by(draft.existing, lines[..index])
 
     draft.add_line(line) catch e { fail mistake("line {index + 1}: {e.message}") }
   }

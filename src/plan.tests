@@ -118,7 +118,7 @@ test "names that can be told apart are kept as they're written" {
 
 test "a wrong line is refused with its number" {
   expect complaint("\nharth 1 1 1 1")
-    == "line 2: expected price, stock, room, floor, alcove or hearth, and not harth"
+    == "line 2: expected price, stock, room, own, floor, alcove or hearth, and not harth"
   expect complaint("price 5") == "line 1: expected a size and a price, as in: price full 12000"
   expect complaint("price big 5") == "line 1: a mat is full or half, and not big"
   expect complaint("price full -1")
@@ -146,6 +146,7 @@ table Word | text: Str {
   price    | "price"
   stock    | "stock"
   room     | "room"
+  own      | "own"
   floor    | "floor"
   hearth   | "hearth"
   full     | "full"
@@ -436,5 +437,68 @@ test "a lone name with anything but the digits 0 to 9 is one mat" {
       expect full_mats("stock full {c}1") == ["{c}1"]
       expect full_mats("stock full 1{c}") == ["1{c}"]
     }
+  }
+}
+
+test "an own line's mats belong to the last room, and a stock line's to none" {
+  inn = parse(
+    prices + """
+      room Pine
+      own half h1
+      stock full S1
+      floor 0 0 1 1
+      own full P1 P2
+      room Hall
+      floor 0 0 1 1
+      room Plum
+      own full U2
+      floor 0 0 1 1
+      own full U1
+      """
+  )
+  expect inn.existing.stock == BySize { full: ["S1"], half: [] }
+  expect inn.existing.own.map(own => own.full) == [["P1", "P2"], [], ["U2", "U1"]]
+  expect inn.existing.own.map(own => own.half) == [["h1"], [], []]
+}
+
+test "an own line needs a room before it" {
+  expect complaint("{each("own full P1 P2", "own full 6", "own")}\n{one_room}")
+    == "line 1: a room has to come before its own mats"
+}
+
+test "names have to differ across all the own and stock lines" {
+  (first, second) = (each("stock full", "own full"), each("stock half", "own full", "own half"))
+  between = each("", "room B")
+  expect complaint("room A\n{first} P2\n{between}\n{second} ｐ２")
+    == "line 4: mat ｐ２ is listed twice"
+}
+
+const pieces: List<Text> = [
+  " ",
+  "\u{3000}",
+  " A1",
+  "ａ１",
+  "h",
+  "12",
+  "１２",
+  ",",
+  "、",
+  "#",
+  "＃",
+  " # ",
+  "New",
+  "\u{200b}",
+  "│",
+  "\r",
+  "\u{1b}",
+]
+
+test "an own line is read, or refused, just as a stock line is" (keys: List<u8>) {
+  rest = each(" full ", " half ", " big ", "")
+    + keys.first_items(6).map(key => pieces[Int(key) % pieces.size]).join("")
+  (as_stock, as_own) = ("{prices}{one_room}stock {rest}", "{prices}{one_room}own {rest}")
+  expect complaint(as_own) == complaint(as_stock).replace("as in: stock", "as in: own")
+  if complaint(as_own) == "accepted" {
+    expect parse(as_own).existing == Inventory { own: [parse(as_stock).existing.stock] }
   }
 }

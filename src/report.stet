@@ -97,6 +97,7 @@ pub fn write(inn: Plan, grids: [Grid], comparison: Comparison) -> Text {
     new_picture = picture("New layout", grids[i], comparison.accepted.layouts[i], new_labels[i])
     lines.push(room_heading(room, grids[i]))
     lines.append(drawing.pair_up(old_picture, new_picture))
+    lines.append(left_over("in this room", inn.existing.own[i], laid))
     lines.push("")
   }
 

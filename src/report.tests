@@ -32,3 +32,15 @@ test "an old layout that's cheaper but not valid is explained" {
 test "a room with no floor left is still drawn" {
   expect report_for("", "H", "").contains("│▓▓▓▓▓│       │▓▓▓▓▓│")
 }
+
+test "a room's own mats that aren't needed are listed under its drawings, and not with the stock" {
+  inn = plan.parse(
+    "price full 100\nprice half 70\nstock full S\nroom A\nown half g h\nown full F\nfloor 0 0 1 1"
+  )
+  grids = [grid_of(".")]
+  text = write(inn, grids, planner.compare(grids, [mats_of("o")], inn.existing, inn.prices, 1_000))
+  expect text.contains(
+    "│  g  │       │  g  │\n└─────┘       └─────┘\nLeft over in this room: F h\n\n"
+  )
+  expect text.contains("Left over from the new layout: S\n")
+}
