@@ -1,7 +1,9 @@
 # Notes
 
 ## Open questions about the spec
-None.
+May a full mat and a half mat have names that differ only by case, such as `P1` and `p1`? Until now that was refused as a mat listed twice. The ticket on own mats says that every rule about names covers them, and that a plan with no own lines gets the same report as before. But three of its cases accept such a pair, two of them in the stock, while another refuses a full `P2` in one room and a half `ｐ２` in the next.
+
+For now, just what those cases need is accepted. The plan has to have an own line, the two mats have to be both in the stock or both one room's own, and their names may differ only in the case of A to Z. So a stock of `S1` and `s1` is refused again if the plan's last own line is removed. It would be simpler to allow such pairs in every plan, or in none.
 
 ## Rules that must always hold
 1. Every square of my floor is covered by exactly one mat.
@@ -23,7 +25,7 @@ None.
 - If an old layout isn't valid, it's still drawn and priced, but the new one may cost more. The other rooms' valid old layouts are still among the choices.
 - In both layouts, a room's places of each size are filled in reading order: by its own mats as listed, then by the stock as listed, room by room, and then by new mats.
 - An inn of 100 rooms of up to 12 mats gets its cheapest layout within five seconds, whatever its own mats, stock and prices.
-- Names of mats, and of rooms, have to differ by more than case, width (`A1` and `Ａ１`) or characters that don't print, such as a zero-width space. No existing mat may be named `new`, in any of those spellings.
+- Names of mats, and of rooms, have to differ by more than case, width (`A1` and `Ａ１`) or characters that don't print, such as a zero-width space, except for the pairs in the open question. No existing mat may be named `new`, in any of those spellings.
 - A mat's name has to be visible, and can't have the lines or the shading that rooms are drawn with.
 - A blank is any Unicode space, such as a tab or a Japanese space. A comma or a zero-width space isn't one beside a comment's mark, so `stock full A1,# note` is refused, as is `## note` on such a line.
 - Commas separate only the names of a stock or own line, so `stock full, A1` is refused, and `stock full 1,000` is two mats. Such a line with commas and no name is refused.

@@ -290,3 +290,97 @@ test "a line that could be misread gets its number, exit code 1 and no report" w
     }
   })
 }
+
+test "own mats are drawn in their rooms, and the rest of them listed under each" with scenarios {
+  input = """
+    price full 12000
+    price half 8000
+    stock full S1
+    room Pine
+    own half p1
+    own full P1 P2 P3
+    floor 0 0 4 1
+    room Plum
+    floor 0 0 6 1
+    own full U1
+
+    """
+  expect_prints(input, """
+    Pine: 2-mat floor
+    Old layout                   New layout
+    ┌───────────┬───────────┐    ┌───────────┬───────────┐
+    │    P1     │    P2     │    │    P1     │    P2     │
+    └───────────┴───────────┘    └───────────┴───────────┘
+    Left over in this room: P3 p1
+
+    Plum: 3-mat floor
+    Old layout                               New layout
+    ┌───────────┬───────────┬───────────┐    ┌───────────┬───────────┬───────────┐
+    │    U1     │    S1     │    new    │    │    U1     │    S1     │    new    │
+    └───────────┴───────────┴───────────┘    └───────────┴───────────┴───────────┘
+
+    ▓ hearth   ░ alcove   X four corners meet   new: a mat to buy
+
+                      Old layout  New layout
+    Full mats reused           4           4
+    Half mats reused           0           0
+    Full mats to buy           1           1
+    Half mats to buy           0           0
+    Cost                 ¥12,000     ¥12,000
+
+    The new layout costs the same.
+    No valid layout is cheaper.
+
+    """)
+}
+
+test "a room's own half frees a stock mat for another room" with scenarios {
+  input = """
+    price full 12000
+    price half 8000
+    room East
+    floor 0 0 2 1
+    own half e1
+    stock full S1
+    room West
+    floor 0 0 2 1
+    room Step
+    floor 0 0 1 1
+    own half t1 t2
+    stock half s1
+
+    """
+  expect_prints(input, """
+    East: 1-mat floor
+    Old layout       New layout
+    ┌───────────┐    ┌─────┬─────┐
+    │    S1     │    │ e1  │ s1  │
+    └───────────┘    └─────┴─────┘
+
+    West: 1-mat floor
+    Old layout       New layout
+    ┌───────────┐    ┌───────────┐
+    │    new    │    │    S1     │
+    └───────────┘    └───────────┘
+
+    Step: 0.5-mat floor
+    Old layout    New layout
+    ┌─────┐       ┌─────┐
+    │ t1  │       │ t1  │
+    └─────┘       └─────┘
+    Left over in this room: t2
+
+    ▓ hearth   ░ alcove   X four corners meet   new: a mat to buy
+
+                      Old layout  New layout
+    Full mats reused           1           1
+    Half mats reused           1           3
+    Full mats to buy           1           0
+    Half mats to buy           0           0
+    Cost                 ¥12,000          ¥0
+
+    The new layout saves ¥12,000.
+    No valid layout is cheaper.
+
+    """)
+}

@@ -461,6 +461,30 @@ test "an own line's mats belong to the last room, and a stock line's to none" {
   expect inn.existing.own.map(own => own.half) == [["h1"], [], []]
 }
 
+test "with own lines, a full and a half mat that are kept together may differ by case alone" {
+  keyword = each("stock", "own")
+  start = "{prices}{one_room}{keyword} full P1\n"
+  end = "\nroom B\nfloor 0 0 1 1\nown full B1"
+  expect complaint("{start}{keyword} half p1{end}") == "accepted"
+
+  other = if keyword == "own" { "stock" } else { "own" }
+  for lines in [
+    "{keyword} full p1",
+    "{keyword} half P1",
+    "{keyword} half ｐ1",
+    "{keyword} half p1\u{200b}",
+    "{keyword} half p1 p1",
+    "{keyword} half p1\n{keyword} full P1",
+    "{other} half p1",
+    "room C\nown half p1",
+  ] {
+    expect complaint(start + lines + end).ends_with("is listed twice")
+  }
+
+  expect complaint("{prices}stock full P1\nstock half p1 # own\n{one_room}")
+    == "line 4: mat p1 is listed twice"
+}
+
 test "an own line needs a room before it" {
   expect complaint("{each("own full P1 P2", "own full 6", "own")}\n{one_room}")
     == "line 1: a room has to come before its own mats"
