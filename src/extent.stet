@@ -1,7 +1,7 @@
 // Keeps a plan to a size that fits in memory. That's settled from the plan's numbers alone, before
 // any room is gridded.
 import ./drawing
-import ./layout { Measure, max_squares }
+import ./layout { Measure, Point, max_squares }
 import ./plan { Mistake, Plan, Rectangle, Room }
 
 fn parts_of(room: Room) -> List<Rectangle> { room.floors + room.alcoves + room.hearths }
@@ -83,4 +83,37 @@ pub fn fit(inn: Plan) -> List<Room> {
     message: "room {room.name} takes the plan past {allowed.with_commas()} squares, "
       + "which is the most that can be drawn{cause}",
   }
+}
+
+// Where a part of a room starts along one axis.
+data Start { in_grid: Int, in_plan: Int }
+
+// Takes each part's start as it was written, and as it was gridded. A grid begins at the first one.
+fn starts_along(written: [Measure], fitted: [Measure]) -> List<Start> {
+  first = fitted.min() else panic("every room has a floor")
+  List
+    .filled_by(written.size, i => Start { in_grid: fitted[i] - first, in_plan: written[i] })
+    .sorted_by(start => start.in_grid)
+}
+
+// Only gaps are closed up, and each ends at a start, so a square has moved with the last one.
+fn plan_position(starts: [Start], in_grid: Int) -> Int {
+  start = starts[starts.partition_point(each => each.in_grid <= in_grid) - 1]
+  start.in_plan + (in_grid - start.in_grid)
+}
+
+// Leads from the floor squares of a room's grid back to the numbers in the plan.
+pub type Placement { xs: List<Start>, ys: List<Start> }
+
+// `fitted` is what `fit` made of the room.
+pub fn Placement.new(written: Room, fitted: Room) -> Placement {
+  (before, after) = (parts_of(written), parts_of(fitted))
+  Placement {
+    xs: starts_along(before.map(part => part.x), after.map(part => part.x)),
+    ys: starts_along(before.map(part => part.y), after.map(part => part.y)),
+  }
+}
+
+pub fn Placement.in_plan(self, x: Measure, y: Measure) -> Point {
+  Point { x: plan_position(@xs, x), y: plan_position(@ys, y) }
 }

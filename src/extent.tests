@@ -107,3 +107,36 @@ test "closing up removes only empty rows and columns, and joins nothing" (
   expect transposed(closed_rows) == without_gaps(transposed(without_gaps(rows)))
   expect closed.is_to_scale == (closed_rows == rows)
 }
+
+fn covers(part: Rectangle, x: Int, y: Int) -> Bool {
+  part.x <= x < part.x + part.width and part.y <= y < part.y + part.depth
+}
+
+test "a grid's floor leads back to the plan's, in order, whether or not it's closed up" (
+  first: Part,
+  floors: List<Part>,
+  alcoves: List<Part>,
+) {
+  room = Room {
+    name: "A",
+    floors: ([first] + floors.first_items(3)).map(part => part.rectangle()),
+    alcoves: alcoves.first_items(2).map(part => part.rectangle()),
+  }
+
+  written = List
+    .filled_by(30 * 30, i => Point { x: i % 30, y: i / 30 })
+    .filter(
+      square => room.floors.any(part => covers(part, square.x, square.y))
+        and not room.alcoves.any(part => covers(part, square.x, square.y))
+    )
+  for fitted in [room, close_up(room)] {
+    placement = Placement(room, fitted)
+    squares = grid_for(fitted).floor_squares()
+    expect squares.map(square => placement.in_plan(square.x, square.y)) == written
+  }
+}
+
+test "a square may lie past the largest number that a plan can give" {
+  inn = plan_of("room A\nalcove 5 7 1 1\nfloor 2147483647 2147483647 2 2")
+  expect Placement(inn.rooms[0], fit(inn)[0]).in_plan(3, 3) == Point { x: 1 << 31, y: 1 << 31 }
+}
