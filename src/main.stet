@@ -1,11 +1,11 @@
-// relay [--steps N] [PLAN]
+// relay [--order] [--steps N] [PLAN]
 //
 // Reads the plan, has the old C module grid and fill each room, searches for better layouts, and
-// prints the two for comparison.
+// prints the two for comparison, or the order for the new one.
 import cli
 import io
 import system
-import ./extent
+import ./extent { Placement }
 import ./layout { Grid }
 import ./old_module { OldModule }
 import ./plan { Mistake, Room }
@@ -16,6 +16,7 @@ import ./report
 data Options {
   plan: cli.File?,            // the prices, existing mats and rooms (default: standard input)
   steps: Size = 100_000_000,  // how long to search in each room
+  order: Bool,                // list the new layout's mats in place of the report
 }
 
 Options is cli.Cli { plan as "PLAN", steps as "--steps N" }
@@ -31,12 +32,19 @@ fn grid_room(room: Room) -> Grid {
   }
 }
 
-fn relay(input: [u8], max_steps: Size) -> Text {
+fn relay(input: [u8], max_steps: Size, wants_order: Bool = false) -> Text {
   var inn = plan.parse(input.utf8() else fail Mistake { message: "the plan isn't UTF-8 text" })
-  inn.rooms = extent.fit(inn)
-  grids = inn.rooms.map(room => grid_room(room))
+  rooms = extent.fit(inn)
+  grids = rooms.map(room => grid_room(room))
   old_layouts = grids.map(grid => OldModule.fill_rows(grid))
-  report.write(inn, grids, planner.compare(grids, old_layouts, inn.existing, inn.prices, max_steps))
+  comparison = planner.compare(grids, old_layouts, inn.existing, inn.prices, max_steps)
+  if wants_order {
+    placements = List.filled_by(rooms.size, i => Placement(inn.rooms[i], rooms[i]))
+    return report.write_order(inn, placements, comparison)
+  }
+
+  inn.rooms = rooms
+  report.write(inn, grids, comparison)
 }
 
 fn main() -> u8 {
@@ -45,7 +53,7 @@ fn main() -> u8 {
     return io.report(2, "relay: {e}")
   }
 
-  text = relay(input, options.steps) catch e {
+  text = relay(input, options.steps, options.order) catch e {
     return io.report(1, "relay: {system.unquoted_line(e.message)}")
   }
 

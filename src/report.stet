@@ -1,11 +1,13 @@
-// Writes what the owner reads: both layouts of each room, and then the mats to be bought.
+// Writes what the owner reads. The report has both layouts of each room, and then the mats to be
+// bought. The order lists the new layout's mats one by one.
 import unicode
 import ./drawing { Labeled }
+import ./extent { Placement }
 import ./labels
 import ./layout { Grid, Mat, MatSize }
-import ./plan { Plan, Room, Stock, has_distinct_names }
+import ./plan { BySize, Plan, Room, Stock, has_distinct_names }
 import ./planner { Comparison }
-import ./purchases { Order, is_order_for }
+import ./purchases { Order, Source, is_order_for }
 
 fn yen(amount: Int) -> Text { "¥{amount.with_commas()}" }
 
@@ -59,6 +61,14 @@ fn left_over(place: Str, mats: Stock, laid: Set<Text>) -> List<Text> {
   if spare.is_empty() { [] } else { ["Left over {place}: {spare.join(" ")}"] }
 }
 
+fn last_line(comparison: Comparison) -> Str {
+  if comparison.is_cheapest {
+    "No valid layout is cheaper."
+  } else {
+    "The search was cut short, so a cheaper layout may exist. Try a larger --steps."
+  }
+}
+
 fn verdict(comparison: Comparison) -> List<Text> {
   saving = comparison.by_rows.order.cost - comparison.accepted.order.cost
   var lines = List<Text>()
@@ -72,14 +82,7 @@ fn verdict(comparison: Comparison) -> List<Text> {
     else => "The new layout costs {yen(-saving)} more."
   })
 
-  lines.push(
-    if comparison.is_cheapest {
-      "No valid layout is cheaper."
-    } else {
-      "The search was cut short, so a cheaper layout may exist. Try a larger --steps."
-    }
-  )
-
+  lines.push(last_line(comparison))
   lines
 }
 
@@ -104,5 +107,44 @@ pub fn write(inn: Plan, grids: [Grid], comparison: Comparison) -> Text {
   lines += [legend(), "", purchase_table(comparison.by_rows.order, comparison.accepted.order)]
   lines.append(left_over("from the new layout", inn.existing.stock, laid))
   lines.append(verdict(comparison))
+  lines.join("\n") + "\n"
+}
+
+fn purchase(bought: BySize<Size>, cost: Int) -> Text {
+  "buy {bought.full} full and {bought.half} half, {yen(cost)}"
+}
+
+fn order_line(each: Labeled, source: Source, placement: Placement) -> Text {
+  at = placement.in_plan(each.mat.x, each.mat.y)
+  origin = match source {
+    :own(_) => "own "
+    :stock(_) => "stock "
+    :new => ""
+  }
+
+  "  {at.x} {at.y} {each.mat.shape.name} {origin}{each.label}"
+}
+
+pub fn write_order(inn: Plan, placements: [Placement], comparison: Comparison) -> Text {
+  proved require has_distinct_names(inn.existing)
+  proved require is_order_for(comparison.accepted.order, comparison.accepted.layouts, inn.existing)
+
+  order = comparison.accepted.order
+  new_labels = labels.by_room(comparison.accepted, inn.existing)
+  laid = names_on(new_labels)
+  var lines = List<Text>()
+  for i, room in order.rooms {
+    lines.push("{inn.rooms[i].name}: {purchase(room.bought, room.cost)}")
+    for at, each in new_labels[i] {
+      lines.push(order_line(each, room.mats[at].source, placements[i]))
+    }
+
+    lines.append(left_over("in this room", inn.existing.own[i], laid))
+    lines.push("")
+  }
+
+  lines.push("In all: {purchase(order.bought, order.cost)}")
+  lines.append(left_over("from the new layout", inn.existing.stock, laid))
+  lines.push(last_line(comparison))
   lines.join("\n") + "\n"
 }
