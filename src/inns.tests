@@ -1,5 +1,5 @@
 // Generated inns, for the tests that start from the text of a plan.
-import ./layout { Grid, MatSize, Square }
+import ./layout { Grid, MatSize, Point, Square }
 
 type Place = Int where 0 <= it <= 7
 type Length = Int where 1 <= it <= 8
@@ -22,10 +22,21 @@ fn OddRoom.square(self, x: Int, y: Int) -> Square {
   if @hearths.first_items(3).any(((u, v)) => u == x and v == y) { :hearth } else { :floor }
 }
 
+fn OddRoom.parts(self) -> List<Part> {
+  if @alcove is some(alcove) { @floors() + [alcove] } else { @floors() }
+}
+
+// Where the grid's first square is, in the numbers that `Part.line` writes.
+pub fn OddRoom.origin(self) -> Point {
+  Point {
+    x: (@parts().map(part => part.x).min() else 0) + 3,
+    y: (@parts().map(part => part.y).min() else 0) + 5,
+  }
+}
+
 // Works the squares out without the C module.
 pub fn OddRoom.grid(self) -> Grid {
-  var parts = @floors()
-  if @alcove is some(alcove) { parts.push(alcove) }
+  parts = @parts()
   left = parts.map(part => part.x).min() else 0
   top = parts.map(part => part.y).min() else 0
   width = (parts.map(part => part.x + part.width).max() else 0) - left
@@ -52,11 +63,14 @@ table Naming | prefix: Str {
   long       | "from-the-annex-"
 }
 
+pub data Owned { fulls: Few, halves: Few }
+
 pub data OddInn {
   first: OddRoom,
   others: List<OddRoom>,
   fulls: Few,
   halves: Few,
+  own: List<Owned?>,
   naming: Naming,
   full_price: u32,
   half_price: u32,
@@ -77,11 +91,24 @@ pub fn OddInn.names(self, size: MatSize) -> List<Text> {
   }
 }
 
+pub fn OddInn.own_names(self, room: Size, size: MatSize) -> List<Text> {
+  some(some(owned)) = @own.get(room) else return []
+  count = if size == :full { owned.fulls } else { owned.halves }
+  List.filled_by(count, i => "{@naming.prefix}{room}{size.name[..1]}{i}")
+}
+
 pub fn OddInn.text(self) -> Text {
   var text = ""
   for size in MatSize.all { text.add("price {size.name} {@price(size)}\n") }
   if @fulls > 0 { text.add("stock full {@names(:full).join(" ")}\n") }
   for name in @names(:half) { text.add("stock half {name}\n") }
-  for i, room in @rooms() { text.add("room R{i}\n{room.text()}") }
+  for i, room in @rooms() {
+    text.add("room R{i}\n")
+    for name in @own_names(i, :half) { text.add("own half {name}\n") }
+    text.add(room.text())
+    fulls = @own_names(i, :full)
+    if not fulls.is_empty() { text.add("own full {fulls.join(" ")}\n") }
+  }
+
   text
 }

@@ -99,27 +99,72 @@ fn expect_shows(picture: Picture, title: Str, grid: Grid, mats: [Mat]) {
 
 data Bill { cost: Int = 0, spare: List<Text> = [] }
 
-// Checks the pictures' labels against the stock, and against one column of the table in `summary`.
+// Checks the pictures' labels against the plan, and against one column of the table in `summary`.
 fn bill_for(pictures: [Picture], inn: OddInn, summary: [Str], column: Size) -> Bill {
   var bill = Bill {}
   for (size, word) in [(MatSize.full, "Full"), (MatSize.half, "Half")] {
-    labels = pictures
-      .flat_map(picture => picture.mats)
-      .filter_map(((mat, label)) => if mat.shape.size == size { label } else { none })
-
-    // The names come once each and in order, and only then does a mat have to be bought.
-    names = inn.names(size)
-    expect labels == List.filled_by(labels.size, i => names.get(i) else "new")
+    // A room's own names come first and then the stock's, once each and in order. Only then does a
+    // mat have to be bought.
+    var labels = List<Text>(), names = inn.names(size)
+    for i, picture in pictures {
+      in_room =
+        picture.mats.filter_map(((mat, label)) => if mat.shape.size == size { label } else { none })
+      at_hand = inn.own_names(i, size) + names
+      expect in_room == List.filled_by(in_room.size, at => at_hand.get(at) else "new")
+      names.retain(name => not in_room.has(name))
+      labels.append(in_room.map(label => copy label))
+    }
 
     bought = labels.count(label => label == "new")
     expect reader.read_row(summary, "{word} mats reused")[column] == labels.size - bought
     expect reader.read_row(summary, "{word} mats to buy")[column] == bought
     bill.cost += bought * inn.price(size)
-    bill.spare.append(names.filter(name => not labels.has(name)))
+    bill.spare.append(names)
   }
 
   expect reader.read_row(summary, "Cost")[column] == bill.cost
   bill
+}
+
+fn own_left_over(inn: OddInn, room: Size, picture: Picture) -> Text? {
+  spare = (inn.own_names(room, :full) + inn.own_names(room, :half)).filter(
+    name => not picture.mats.any(((_, label)) => label == name)
+  )
+  if spare.is_empty() { none } else { spare.join(" ") }
+}
+
+// Works the order out from the report's pictures and summary.
+fn order_for(inn: OddInn, pictures: [Picture], summary: [Str]) -> Text {
+  var text = "", total = 0
+  for i, picture in pictures {
+    var lines = "", bought = plan.BySize { full: 0, half: 0 }
+    for (mat, label) in picture.mats {
+      origin = inn.rooms()[i].origin()
+      kind = if inn.names(mat.shape.size).has(label) { "stock " } else { "own " }
+      source: Text = if label == "new" { "new" } else { kind + label }
+      lines.add("  {origin.x + mat.x} {origin.y + mat.y} {mat.shape.name} {source}\n")
+      if label == "new" { bought.of(mat.shape.size) += 1 }
+    }
+
+    cost = bought.full * inn.price(:full) + bought.half * inn.price(:half)
+    total += cost
+    text.add("R{i}: buy {bought.full} full and {bought.half} half, ¥{cost.with_commas()}\n{lines}")
+    if own_left_over(inn, i, picture) is some(names) {
+      text.add("Left over in this room: {names}\n")
+    }
+
+    text.add("\n")
+  }
+
+  expect total == reader.read_row(summary, "Cost")[1]
+  fulls = reader.read_row(summary, "Full mats to buy")[1]
+  halves = reader.read_row(summary, "Half mats to buy")[1]
+  text.add("In all: buy {fulls} full and {halves} half, ¥{total.with_commas()}\n")
+  for at, line in summary {
+    if line.starts_with("Left over") or at == summary.size - 1 { text.add("{line}\n") }
+  }
+
+  text
 }
 
 fn expect_report_reads_back(inn: OddInn, steps: Size) {
@@ -130,7 +175,10 @@ fn expect_report_reads_back(inn: OddInn, steps: Size) {
     old_layouts,
     plan.Inventory {
       stock: plan.BySize { full: inn.names(:full), half: inn.names(:half) },
-      own: grids.map(_ => plan.BySize { full: [], half: [] }),
+      own: List.filled_by(grids.size, i => plan.BySize {
+        full: inn.own_names(i, :full),
+        half: inn.own_names(i, :half),
+      }),
     },
     plan.BySize { full: inn.full_price, half: inn.half_price },
     steps,
@@ -145,6 +193,7 @@ fn expect_report_reads_back(inn: OddInn, steps: Size) {
     expect_shows(room.by_rows, "Old layout", grid, old_layouts[i])
     expect_shows(room.accepted, "New layout", grid, chosen.accepted.layouts[i])
     expect room.accepted.title == "New layout"
+    expect room.left_over == own_left_over(inn, i, room.accepted)
     old_pictures.push(room.by_rows)
     new_pictures.push(room.accepted)
     at += size
@@ -175,6 +224,7 @@ fn expect_report_reads_back(inn: OddInn, steps: Size) {
 
   expect summary[9..summary.size - 1].join("\n") == ending.join("\n")
   expect (summary.last() == "No valid layout is cheaper.") == chosen.is_cheapest
+  expect relay(inn.text(), steps, wants_order: true) == order_for(inn, new_pictures, summary)
 }
 
 test "a report, read back, shows the accepted mats, each name once, and their bill" (inn: OddInn) {

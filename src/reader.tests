@@ -10,7 +10,7 @@ pub data Picture {
   crosses: List<Point> = [],  // The points that are marked X.
 }
 
-pub data DrawnRoom { heading: Text, by_rows: Picture, accepted: Picture }
+pub data DrawnRoom { heading: Text, by_rows: Picture, accepted: Picture, left_over: Text? }
 
 // Lines of text, with an entry for each column of the terminal.
 type Sheet { lines: List<List<Text>>, pitch: Int }
@@ -96,14 +96,17 @@ pub fn read_room(lines: [Str], width: Int, depth: Int) -> (DrawnRoom, Size) {
     (first, lines[1 + height..1 + 2 * height].map(line => columns_in(line)), 1 + 2 * height)
   }
 
-  expect lines[end] == ""
+  left_over = lines[end].strip_prefix("Left over in this room: ")
+  blank = if left_over is none { end } else { end + 1 }
+  expect lines[blank] == ""
   room = DrawnRoom {
     heading: lines[0],
     by_rows: read_picture(old_lines, width),
     accepted: read_picture(new_lines, width),
+    left_over,
   }
 
-  (room, end + 1)
+  (room, blank + 1)
 }
 
 // Returns the old and the new layout's figures from a row of the table.
