@@ -76,7 +76,8 @@ fn ideal_for(grids: [Grid], existing: Inventory, prices: Prices) -> Ideal {
   // Other rooms' halves are no reason to search further, and nor is a place for an own full mat.
   halves = List.filled_by(areas.size, i => {
     spare = BySize { ..pooled, half: existing.stock.half.size + own[i].half }
-    ideal_halves(area, areas[i] - 2 * own[i].full, spare, prices)
+    open = areas[i] - 2 * own[i].full
+    min(ideal_halves(area, open, spare, prices), open)
   })
 
   Ideal { halves, cost: cost_with(ideal_halves(area, area, pooled, prices), area, pooled, prices) }

@@ -44,6 +44,14 @@ fn Offer.most_full_need(self) -> Int {
   @tallies.map(each => each.full_need).max() else panic("every room has a layout")
 }
 
+// Once a room's own full mats are enough, more halves are no use. Their sums would be hard to tell
+// from useful ones, and would multiply the totals.
+fn Offer.worth_trying(self) -> List<Tally> {
+  leanest =
+    @tallies.min_by(each => (each.full_need, each.halves)) else panic("every room has a layout")
+  @tallies.filter(each => each.halves <= leanest.halves or each.half_need < leanest.half_need)
+}
+
 // Returns the cheapest total, and of those the one with the fewest halves, if the later rooms need
 // this many full mats and no halves.
 fn best_of(totals: [Tally], later_need: Int, spare: Spare, prices: Prices) -> Tally {
@@ -54,10 +62,11 @@ fn best_of(totals: [Tally], later_need: Int, spare: Spare, prices: Prices) -> Ta
 
 // Returns the sums of an earlier total and one of the room's tallies. A sum is left out if another
 // with as many halves needs no more of either size.
-fn add_room(earlier: [Tally], offer: Offer) -> List<Tally> {
+fn add_room(earlier: [Tally], tallies: [Tally]) -> List<Tally> {
   var by_halves = Map<Int, List<Tally>>()
+  by_halves.reserve(earlier.size + tallies.size)
   for before in earlier {
-    for tally in offer.tallies {
+    for tally in tallies {
       total = before.plus(tally)
       edit rivals = by_halves.get_or_insert(total.halves, [])
       if not rivals.any(each => each.needs_no_more_than(total)) {
@@ -68,6 +77,7 @@ fn add_room(earlier: [Tally], offer: Offer) -> List<Tally> {
   }
 
   var totals = List<Tally>()
+  totals.reserve(by_halves.size)
   for _, rivals in by_halves { totals.extend(rivals) }
   totals
 }
@@ -85,7 +95,8 @@ fn reachable_totals(offers: [Offer], spare: Spare, prices: Prices) -> List<List<
   var later_need = offers.sum(offer => offer.most_full_need())
   for i, offer in offers {
     later_need -= offer.most_full_need()
-    reachable.push(short_of_best(add_room(reachable[i], offer), later_need, spare, prices))
+    totals = add_room(reachable[i], offer.worth_trying())
+    reachable.push(short_of_best(totals, later_need, spare, prices))
   }
 
   reachable
