@@ -1,9 +1,11 @@
 // Puts a label on each mat that's to be laid: an existing mat's name, or the word for a new one.
+part proofs/labels
+
 import ./drawing { Labeled }
 import ./layout { MatSize }
-import ./plan { Inventory, Stock, has_distinct_names, new_mat }
+import ./plan { Inventory, Stock, has_distinct_names, new_mat, times_in }
 import ./planner { Proposal }
-import ./purchases { Order, Supplied, is_order_for }
+import ./purchases { Order, Supplied, is_order_for, uses }
 
 // What the owner relies on, who fetches each mat by its label.
 pub spec fn can_be_fetched(rooms: [List<Labeled>], existing: Inventory) -> Bool {
@@ -70,8 +72,10 @@ pub fn by_room(proposal: Proposal, existing: Inventory) -> List<List<Labeled>> {
   claim keeps_own_mats_home(result, existing)
   claim matches_bill(result, proposal.order)
 
-  List.filled_by(
+  rooms = List.filled_by(
     proposal.layouts.size,
     i => proposal.order.rooms[i].mats.map(each => label(each, existing.own[i], existing.stock)),
   )
+  proof labels_are_sound(rooms, proposal.order, existing)
+  rooms
 }

@@ -65,6 +65,8 @@ spec fn stock_in(lines: [Str], size: MatSize) -> [Text] {
 
 // The mats on the own lines that come after this room's line, and before the next room's.
 spec fn own_in(lines: [Str], room: Int, size: MatSize) -> [Text] {
+  claim if room >= lines.count(each => starts_room(each)) { result.size == 0 }
+
   line = lines.last() else return []
   before = lines[..lines.size - 1]
   is_in_room = before.count(each => starts_room(each)) == room + 1
@@ -134,6 +136,7 @@ type Draft {
     if times_listed(@existing, name) > 0 { @mat_names.has(key_of(name)) }
   }
 
+  claim every key, _ in @unpaired { @mat_names.has(key) }
   claim every name: Text {
     if times_listed(@existing, name) > 0 and @unpaired.get(key_of(name)) is some(only) {
       only.name == name
@@ -319,6 +322,22 @@ spec fn follows(before: Inventory, after: Inventory, line: Str) -> Bool {
   }
 }
 
+proof fn stays_listed(before: Inventory, after: Inventory, lines: [Str], at: Int) {
+  require 0 <= at < lines.size
+    and is_listed_by(before, lines[..at])
+    and follows(before, after, lines[at])
+  claim is_listed_by(after, lines[..at + 1])
+
+  prove lines[..at + 1][..at] == lines[..at]
+  prove every size: MatSize {
+    every i in 0..after.own.size {
+      own_in(lines[..at + 1], i, size)
+        == own_in(lines[..at], i, size)
+          + if i == before.own.size - 1 { listed_on(lines[at], "own", size) } else { [] }
+    }
+  }
+}
+
 fn Draft.add_line(edit self, line: Str) {
   claim if succeeds { follows(old @existing, @existing, line) }
 
@@ -387,7 +406,9 @@ pub fn parse(text: Str) -> Plan {
   for index, line in lines {
     invariant is_listed_by(draft.existing, lines[..index])
 
+    spec before = draft.existing
     draft.add_line(line) catch e { fail mistake("line {index + 1}: {e.message}") }
+    proof stays_listed(before, draft.existing, lines, index)
   }
 
   draft.finish()

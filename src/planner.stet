@@ -1,9 +1,10 @@
 // Chooses a layout for every room, so that the inn as a whole buys as little as it can.
+part proofs/planner
 
-import ./layout { Grid, Mat, count_halves, follows_rules, max_squares }
+import ./layout { Grid, Mat, count_halves, follows_rules, halves_in, max_squares }
 import ./menu { Menu, is_menu_for }
 import ./plan { BySize, Inventory, Prices, Stock }
-import ./purchases { Order, is_order_for, price_of }
+import ./purchases { Order, is_order_for, need, price_of, total_need }
 import ./tally { Offer, Spare, Tally }
 
 // A layout for each room, and one order that has all of their mats.
@@ -45,6 +46,10 @@ fn cost_with(halves: Int, area: Int, spare: Spare, prices: Prices) -> Int {
 // The fewest halves that give the lowest cost, if the rooms' shapes were no obstacle. It stops
 // early if it gets to `enough`.
 fn ideal_halves(area: Size, enough: Size, spare: Spare, prices: Prices) -> Int {
+  proved require enough <= area <= max_squares
+  claim never panics
+  claim 0 <= result <= area + 1
+
   var halves = area % 2
   while halves < enough
       and cost_with(halves + 2, area, spare, prices) < cost_with(halves, area, spare, prices) {
@@ -56,6 +61,9 @@ fn ideal_halves(area: Size, enough: Size, spare: Spare, prices: Prices) -> Int {
 
 // The own mats that a room has space for, if its full ones are laid first.
 fn usable(own: Stock, area: Size) -> Spare {
+  claim never panics
+  claim 2 * result.full + result.half <= area
+
   full = min(own.full.size, area / 2)
   BySize { full, half: min(own.half.size, area - 2 * full) }
 }
@@ -65,12 +73,22 @@ fn usable(own: Stock, area: Size) -> Spare {
 data Ideal { halves: List<Int>, cost: Int }
 
 fn ideal_for(grids: [Grid], existing: Inventory, prices: Prices) -> Ideal {
+  proved require squares_in(grids) <= max_squares and existing.own.size == grids.size
+  claim never panics
+  claim result.halves.size == grids.size
+
   areas = grids.map(grid => grid.floor_area())
   own = List.filled_by(areas.size, i => usable(existing.own[i], areas[i]))
+  proof floor_fits(areas, grids)
   area = areas.sum()
-  pooled: Spare = BySize {
-    full: existing.stock.full.size + own.sum(each => each.full),
-    half: existing.stock.half.size + own.sum(each => each.half),
+  var pooled = sizes_of(existing.stock)
+  for i, each in own {
+    invariant pooled.full <= existing.stock.full.size + areas[..i].sum()
+    invariant pooled.half <= existing.stock.half.size + areas[..i].sum()
+
+    prove areas[..i + 1].sum() <= area
+    pooled.full += each.full
+    pooled.half += each.half
   }
 
   // Other rooms' halves are no reason to search further, and nor is a place for an own full mat.
@@ -83,7 +101,12 @@ fn ideal_for(grids: [Grid], existing: Inventory, prices: Prices) -> Ideal {
   Ideal { halves, cost: cost_with(ideal_halves(area, area, pooled, prices), area, pooled, prices) }
 }
 
+fn sizes_of(stock: Stock) -> Spare { BySize { full: stock.full.size, half: stock.half.size } }
+
 fn tally_of(mats: [Mat], own: Stock) -> Tally {
+  claim never panics
+  claim is_tally_of(result, mats, own)
+
   halves = count_halves(mats)
   Tally {
     halves,
@@ -93,15 +116,46 @@ fn tally_of(mats: [Mat], own: Stock) -> Tally {
 }
 
 fn offer_of(menu: Menu, grid: Grid, own: Stock) -> Offer {
+  proved require is_menu_for(menu, grid)
+  claim never panics
+  claim is_offer_of(result, menu, own) and result.area == grid.squares.size
+  claim not result.tallies.is_empty() and tally.are_within(result.tallies, result.area)
+
   Offer { area: grid.squares.size, tallies: menu.by_halves.map((_, mats) => tally_of(mats, own)) }
 }
 
 // Returns a layout from each menu. The rooms share the stock, so one's best depends on the others'.
 fn choose(menus: [Menu], grids: [Grid], existing: Inventory, prices: Prices) -> List<List<Mat>> {
+  proved require are_menus_for(menus, grids) and existing.own.size == grids.size
+  proved require squares_in(grids) <= max_squares
+  claim never panics
+  claim is_on_menus(result, menus, grids) and result.sum(mats => mats.size) <= max_squares
+  claim every other: List<List<Mat>> {
+    if is_on_menus(other, menus, grids) {
+      price_of(result, existing, prices) <= price_of(other, existing, prices)
+    }
+  }
+
   offers = List.filled_by(menus.size, i => offer_of(menus[i], grids[i], existing.own[i]))
-  spare: Spare = BySize { full: existing.stock.full.size, half: existing.stock.half.size }
-  picks = tally.cheapest(offers, spare, prices)
-  List.filled_by(menus.size, i => menus[i].by_halves[picks[i].halves])
+  picks = tally.cheapest(offers, sizes_of(existing.stock), prices)
+  layouts = List.filled_by(menus.size, i => menus[i].by_halves[picks[i].halves])
+  proof mats_fit(layouts, grids)
+  proof tallies_settle_bill(picks, layouts, existing, prices)
+  prove every other: List<List<Mat>> {
+    if is_on_menus(other, menus, grids) {
+      price_of(layouts, existing, prices) <= price_of(other, existing, prices)
+    }
+  } by {
+    others = List.filled_by(other.size, i => tally_of(other[i], existing.own[i]))
+    prove every i in 0..other.size { offers[i].tallies.has(others[i]) } by {
+      is_offered(other[i], offers[i], menus[i], grids[i], existing.own[i])
+    }
+
+    prove tally.is_choice(others, offers)
+    tallies_settle_bill(others, other, existing, prices)
+  }
+
+  layouts
 }
 
 // Each room has its accepted layout, or has gone back to its old one, which is valid.
@@ -158,6 +212,10 @@ pub fn compare(
 
   layouts = choose(menus, grids, existing, prices)
   if not are_all_valid(grids, layouts) { panic("the search only finds valid layouts") }
+  prove every mix: List<List<Mat>> {
+    if is_mix(mix, grids, layouts, old_layouts) { is_on_menus(mix, menus, grids) }
+  }
+
   prove if is_old_valid { is_mix(old_layouts, grids, layouts, old_layouts) }
   accepted = propose(layouts, existing, prices)
   is_cheapest = accepted.order.cost == ideal.cost or menus.all(each => each.is_complete)

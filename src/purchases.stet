@@ -37,15 +37,17 @@ pub spec fn uses_in(rooms: [RoomOrder], size: MatSize, source: Source) -> Int {
   rooms.sum(room => uses(room.mats, size, source))
 }
 
-// Each mat that's reused is one that the room or the stock has.
-pub spec fn is_from(room: RoomOrder, own: Stock, stock: Stock) -> Bool {
-  every each in room.mats {
-    match each.source {
-      :own(at) => at < own.of(each.mat.shape.size).size
-      :stock(at) => at < stock.of(each.mat.shape.size).size
-      :new => true
-    }
+// If the mat is reused, it's one that the room or the stock has.
+spec fn is_at_hand(each: Supplied, own: Stock, stock: Stock) -> Bool {
+  match each.source {
+    :own(at) => at < own.of(each.mat.shape.size).size
+    :stock(at) => at < stock.of(each.mat.shape.size).size
+    :new => true
   }
+}
+
+pub spec fn is_from(room: RoomOrder, own: Stock, stock: Stock) -> Bool {
+  every each in room.mats { is_at_hand(each, own, stock) }
 }
 
 // The order has just these mats, room by room, and reuses only what each room may have.
@@ -92,6 +94,25 @@ pub spec fn price_of(layouts: [List<Mat>], existing: Inventory, prices: Prices) 
     + shortfall(layouts, existing, :half) * prices.half
 }
 
+spec fn kept_of(mats: [Mat], own: Stock, size: MatSize) -> Int {
+  min(mats.count(mat => mat.shape.size == size), own.of(size).size)
+}
+
+// Of this size, the room has its first `kept` own mats and the stock's `from..to`, once each.
+spec fn is_shared_out(
+  mats: [Supplied],
+  size: MatSize,
+  kept: Int,
+  from: Int,
+  to: Int,
+  bought: Int,
+) -> Bool {
+  uses(mats, size, :new) == bought and every at: Size {
+    uses(mats, size, :own(at)) == Int(at < kept)
+      and uses(mats, size, :stock(at)) == Int(from <= at < to)
+  }
+}
+
 // `taken` counts the stock mats that have been handed out, to this room and those before it.
 fn order_room(
   mats: [Mat],
@@ -100,9 +121,54 @@ fn order_room(
   prices: Prices,
   edit taken: BySize<Size>,
 ) -> RoomOrder {
+  proved require mats.size <= layout.max_squares
+  proved require every size: MatSize { taken.of(size) <= stock.of(size).size }
+  claim never panics
+  claim result.mats.map(each => each.mat) == mats and is_from(result, own, stock)
+  claim every size: MatSize {
+    is_shared_out(
+      result.mats,
+      size,
+      kept_of(mats, own, size),
+      (old taken).of(size),
+      taken.of(size),
+      result.bought.of(size),
+    )
+  }
+
+  claim every size: MatSize {
+    taken.of(size) == min((old taken).of(size) + need(mats, own, size), stock.of(size).size)
+      and taken.of(size) + result.bought.of(size) == (old taken).of(size) + need(mats, own, size)
+  }
+
+  claim result.bought.full + result.bought.half <= mats.size
+  claim result.cost == result.bought.full * prices.full + result.bought.half * prices.half
+
   var supplied = List<Supplied>()
   var kept = BySize<Size> { full: 0, half: 0 }, bought = BySize<Size> { full: 0, half: 0 }
-  for mat in mats {
+  for at, mat in mats {
+    invariant supplied.size == at and every i in 0..at { supplied[i].mat == mats[i] }
+    invariant every each in supplied { is_at_hand(each, own, stock) }
+    invariant every size: MatSize {
+      is_shared_out(
+        supplied,
+        size,
+        kept.of(size),
+        (old taken).of(size),
+        taken.of(size),
+        bought.of(size),
+      )
+    }
+
+    invariant every size: MatSize {
+      kept.of(size) == kept_of(mats[..at], own, size)
+        and taken.of(size)
+          == min((old taken).of(size) + need(mats[..at], own, size), stock.of(size).size)
+        and taken.of(size) + bought.of(size) == (old taken).of(size) + need(mats[..at], own, size)
+    }
+
+    invariant bought.full + bought.half <= at
+
     size = mat.shape.size
     if kept.of(size) < own.of(size).size {
       supplied.push(Supplied { mat, source: :own(kept.of(size)) })
@@ -137,6 +203,38 @@ pub fn order(layouts: [List<Mat>], existing: Inventory, prices: Prices) -> Order
   var rooms = List<RoomOrder>()
   var taken = BySize<Size> { full: 0, half: 0 }, bought = BySize<Size> { full: 0, half: 0 }
   for i, mats in layouts {
+    invariant rooms.size == i and every k, room in rooms {
+      room.mats.map(each => each.mat) == layouts[k]
+        and is_from(room, existing.own[k], existing.stock)
+        and room.cost == room.bought.full * prices.full + room.bought.half * prices.half
+    }
+
+    invariant every size: MatSize {
+      taken.of(size)
+          == min(total_need(layouts, existing.own, size, i), existing.stock.of(size).size)
+        and taken.of(size) + bought.of(size) == total_need(layouts, existing.own, size, i)
+        and bought.of(size) == uses_in(rooms, size, :new)
+    }
+
+    invariant every size: MatSize {
+      every at: Size { uses_in(rooms, size, :stock(at)) == Int(at < taken.of(size)) }
+    }
+
+    invariant every k, room in rooms {
+      every size: MatSize {
+        room.bought.of(size) == uses(room.mats, size, :new) <= bought.of(size)
+          and (room.bought.of(size) == 0
+            or kept_of(layouts[k], existing.own[k], size) == existing.own[k].of(size).size)
+          and every at: Size {
+            uses(room.mats, size, :own(at)) == Int(at < kept_of(layouts[k], existing.own[k], size))
+          }
+      }
+    }
+
+    invariant bought.full + bought.half <= layouts[..i].sum(each => each.size)
+    invariant rooms.sum(room => room.cost) == bought.full * prices.full + bought.half * prices.half
+
+    prove layouts[..i + 1].sum(each => each.size) <= layouts.sum(each => each.size)
     room = order_room(mats, existing.own[i], existing.stock, prices, edit taken)
     bought.full += room.bought.full
     bought.half += room.bought.half

@@ -1,6 +1,9 @@
 // Chooses one of each room's layouts, from their numbers of mats alone.
 //
 // The rooms are added up one at a time, and only the totals that could still win are kept.
+part proofs/tally
+
+import ./layout { max_squares }
 import ./plan { BySize, Prices }
 
 // All that matters about the layouts of one room or of several.
@@ -15,6 +18,35 @@ pub data Offer { area: Size, tallies: List<Tally> }
 
 // How many mats of each size the stock has.
 pub type Spare = BySize<Size>
+
+pub spec fn are_within(tallies: [Tally], area: Int) -> Bool {
+  every each in tallies {
+    0 <= each.halves <= area and 0 <= each.full_need <= area and 0 <= each.half_need <= area
+  }
+}
+
+pub spec fn are_offers(offers: [Offer]) -> Bool {
+  offers.sum(offer => offer.area) <= max_squares and every offer in offers {
+    not offer.tallies.is_empty() and are_within(offer.tallies, offer.area)
+  }
+}
+
+pub spec fn is_choice(picks: [Tally], offers: [Offer]) -> Bool {
+  picks.size == offers.size and every i, offer in offers { offer.tallies.has(picks[i]) }
+}
+
+pub spec fn halves_of(picks: [Tally]) -> Int { picks.sum(each => each.halves) }
+pub spec fn full_need_of(picks: [Tally]) -> Int { picks.sum(each => each.full_need) }
+pub spec fn half_need_of(picks: [Tally]) -> Int { picks.sum(each => each.half_need) }
+
+// Like cost_of, but for claims, whose numbers have no limit.
+pub spec fn exact_cost(full_need: Int, half_need: Int, spare: Spare, prices: Prices) -> Int {
+  max(full_need - spare.full, 0) * prices.full + max(half_need - spare.half, 0) * prices.half
+}
+
+pub spec fn bill(picks: [Tally], spare: Spare, prices: Prices) -> Int {
+  exact_cost(full_need_of(picks), half_need_of(picks), spare, prices)
+}
 
 fn Tally.plus(self, other: Tally) -> Tally {
   Tally {
@@ -37,16 +69,31 @@ fn Tally.needs_no_more_than(self, other: Tally) -> Bool {
 }
 
 pub fn cost_of(full_need: Int, half_need: Int, spare: Spare, prices: Prices) -> Int {
+  claim result == exact_cost(full_need, half_need, spare, prices)
+
   max(full_need - spare.full, 0) * prices.full + max(half_need - spare.half, 0) * prices.half
 }
 
 fn Offer.most_full_need(self) -> Int {
-  @tallies.map(each => each.full_need).max() else panic("every room has a layout")
+  claim never panics
+  claim every each in @tallies { each.full_need <= result }
+  claim result >= 0 and if are_within(@tallies, @area) { result <= @area }
+
+  var most = 0
+  for each in @tallies { most = max(most, each.full_need) }
+  most
 }
 
 // Once a room's own full mats are enough, more halves are no use. Their sums would be hard to tell
 // from useful ones, and would multiply the totals.
 fn Offer.worth_trying(self) -> List<Tally> {
+  proved require not @tallies.is_empty()
+  claim never panics
+  claim not result.is_empty() and every each in result { @tallies.has(each) }
+  claim every each in @tallies {
+    has_at_most(result, each.halves, each.full_need, each.half_need)
+  }
+
   leanest =
     @tallies.min_by(each => (each.full_need, each.halves)) else panic("every room has a layout")
   @tallies.filter(each => each.halves <= leanest.halves or each.half_need < leanest.half_need)
@@ -55,48 +102,160 @@ fn Offer.worth_trying(self) -> List<Tally> {
 // Returns the cheapest total, and of those the one with the fewest halves, if the later rooms need
 // this many full mats and no halves.
 fn best_of(totals: [Tally], later_need: Int, spare: Spare, prices: Prices) -> Tally {
+  proved require not totals.is_empty() and are_within(totals, max_squares)
+  proved require 0 <= later_need <= max_squares
+  claim never panics
+  claim totals.has(result)
+  claim every each in totals {
+    (exact_cost(result.full_need + later_need, result.half_need, spare, prices), result.halves)
+      <= (exact_cost(each.full_need + later_need, each.half_need, spare, prices), each.halves)
+  }
+
   totals.min_by(
     each => (cost_of(each.full_need + later_need, each.half_need, spare, prices), each.halves)
   ) else panic("every room has a layout")
 }
 
-// Returns the sums of an earlier total and one of the room's tallies. A sum is left out if another
-// with as many halves needs no more of either size.
+// Of totals with as many halves, one is left out if another needs no more of either size.
+fn enter(edit rivals: List<Tally>, total: Tally) {
+  claim never panics
+  claim every each in rivals { each == total or (old rivals).has(each) }
+  claim has_need_within(rivals, total.full_need, total.half_need)
+  claim every each in old rivals { has_need_within(rivals, each.full_need, each.half_need) }
+
+  if rivals.any(each => each.needs_no_more_than(total)) { return }
+  rivals.retain(each => not total.needs_no_more_than(each))
+  rivals.push(total)
+}
+
+// Returns the sums of an earlier total and one of the room's tallies.
 fn add_room(earlier: [Tally], tallies: [Tally]) -> List<Tally> {
+  proved require are_within(earlier, max_squares) and are_within(tallies, max_squares)
+  claim never panics
+  claim every total in result { comes_from(total, earlier, tallies) }
+  claim every before in earlier {
+    every tally in tallies { has_at_most_sum(result, before, tally) }
+  }
+
   var by_halves = Map<Int, List<Tally>>()
   by_halves.reserve(earlier.size + tallies.size)
-  for before in earlier {
-    for tally in tallies {
-      total = before.plus(tally)
-      edit rivals = by_halves.get_or_insert(total.halves, [])
-      if not rivals.any(each => each.needs_no_more_than(total)) {
-        rivals.retain(each => not total.needs_no_more_than(each))
-        rivals.push(total)
+  for i, before in earlier {
+    invariant every halves, rivals in by_halves {
+      every total in rivals {
+        total.halves == halves and comes_from(total, earlier, tallies)
       }
+    }
+
+    invariant every k in 0..i {
+      every tally in tallies { is_filed(by_halves, earlier[k], tally) }
+    }
+
+    for j, tally in tallies {
+      invariant every halves, rivals in by_halves {
+        every total in rivals {
+          total.halves == halves and comes_from(total, earlier, tallies)
+        }
+      }
+
+      invariant every k in 0..i {
+        every each in tallies { is_filed(by_halves, earlier[k], each) }
+      }
+
+      invariant every k in 0..j { is_filed(by_halves, before, tallies[k]) }
+
+      total = before.plus(tally)
+      prove is_sum(total, before, tally) and comes_from(total, earlier, tallies)
+      enter(edit by_halves.get_or_insert(total.halves, []), total)
     }
   }
 
   var totals = List<Tally>()
   totals.reserve(by_halves.size)
-  for _, rivals in by_halves { totals.extend(rivals) }
+  for _, rivals in by_halves {
+    invariant every total in totals { comes_from(total, earlier, tallies) }
+    invariant every halves, filed in by_halves {
+      if not _rest.has(halves) {
+        every total in filed { totals.has(total) }
+      }
+    }
+
+    totals.extend(rivals)
+  }
+
+  prove every before in earlier {
+    every tally in tallies { has_at_most_sum(totals, before, tally) }
+  } by {
+    prove is_filed(by_halves, before, tally)
+  }
+
   totals
 }
 
 // More halves pay best if the later rooms want the most full mats and no halves. A total that has
 // gone past the best one even then can never win.
 fn short_of_best(totals: [Tally], later_need: Int, spare: Spare, prices: Prices) -> List<Tally> {
+  proved require not totals.is_empty() and are_within(totals, max_squares)
+  proved require 0 <= later_need <= max_squares
+  claim never panics
+  claim not result.is_empty() and every each in result { totals.has(each) }
+  claim every each in totals {
+    has_as_good(result, each.halves, each.full_need, each.half_need, later_need, spare, prices)
+  }
+
   best = best_of(totals, later_need, spare, prices)
   totals.filter(each => each.halves <= best.halves or each.half_need < best.half_need)
 }
 
+// Returns the totals that could still win, once this room is added to the earlier ones.
+fn next_totals(
+  earlier: [Tally],
+  offer: Offer,
+  later_need: Int,
+  spare: Spare,
+  prices: Prices,
+  earlier_area: ProofOnly<Int>,
+) -> List<Tally> {
+  proved require not earlier.is_empty() and are_within(earlier, earlier_area)
+  proved require not offer.tallies.is_empty() and are_within(offer.tallies, offer.area)
+  proved require earlier_area + offer.area <= max_squares and 0 <= later_need <= max_squares
+  claim never panics
+  claim not result.is_empty() and are_within(result, earlier_area + offer.area)
+  claim every total in result { comes_from(total, earlier, offer.tallies) }
+  claim misses_nothing(result, earlier, offer.tallies, later_need, spare, prices)
+
+  tallies = offer.worth_trying()
+  totals = add_room(earlier, tallies)
+  prove has_at_most_sum(totals, earlier[0], tallies[0])
+  kept = short_of_best(totals, later_need, spare, prices)
+  prove every before in earlier {
+    every tally in offer.tallies { has_at_most_sum(totals, before, tally) }
+  }
+
+  proof as_good_as_any(kept, totals, later_need, spare, prices)
+  kept
+}
+
 // For each number of rooms, lists the totals of those first rooms that could still win.
 fn reachable_totals(offers: [Offer], spare: Spare, prices: Prices) -> List<List<Tally>> {
+  proved require are_offers(offers)
+  claim never panics
+  claim are_totals_for(result, offers) and keeps_best(result, offers, offers.size, spare, prices)
+
+  proof later_need_fits(offers)
   var reachable: List<List<Tally>> = [[Tally {}]]
   var later_need = offers.sum(offer => offer.most_full_need())
   for i, offer in offers {
+    invariant later_need == later_need_of(offers[i..]) <= max_squares
+    invariant are_totals_for(reachable, offers[..i])
+      and are_within(reachable[i], area_of(offers[..i]))
+    invariant keeps_best(reachable, offers, i, spare, prices)
+
     later_need -= offer.most_full_need()
-    totals = add_room(reachable[i], offer.worth_trying())
-    reachable.push(short_of_best(totals, later_need, spare, prices))
+    prove later_need == later_need_of(offers[i + 1..]) >= 0
+    prove area_of(offers[..i]) + offer.area == area_of(offers[..i + 1]) <= area_of(offers)
+    reachable.push(
+      next_totals(reachable[i], offer, later_need, spare, prices, proof_only(area_of(offers[..i])))
+    )
   }
 
   reachable
@@ -104,8 +263,20 @@ fn reachable_totals(offers: [Offer], spare: Spare, prices: Prices) -> List<List<
 
 // Returns a tally from each offer, so that they add up to this total.
 fn shares_of(total: Tally, reachable: [List<Tally>], offers: [Offer]) -> List<Tally> {
+  proved require are_totals_for(reachable, offers) and reachable[offers.size].has(total)
+  claim never panics
+  claim is_choice(result, offers) and halves_of(result) == total.halves
+  claim full_need_of(result) == total.full_need and half_need_of(result) == total.half_need
+
   var shares = List<Tally>(), left = total
   for i in reverse 0..offers.size {
+    invariant reachable[i].has(left) and shares.size == offers.size - i
+    invariant every k, share in shares { offers[offers.size - 1 - k].tallies.has(share) }
+    invariant halves_of(shares) + left.halves == total.halves
+    invariant full_need_of(shares) + left.full_need == total.full_need
+    invariant half_need_of(shares) + left.half_need == total.half_need
+
+    prove comes_from(left, reachable[i], offers[i].tallies)
     before = reachable[i].last_where(each => offers[i].tallies.has(left.minus(each)))
       else panic("each total came from an earlier one")
     shares.push(left.minus(before))
@@ -116,8 +287,30 @@ fn shares_of(total: Tally, reachable: [List<Tally>], offers: [Offer]) -> List<Ta
   shares
 }
 
-// Returns a tally from each offer. No other choice is cheaper, or as cheap with fewer halves.
+// Returns a tally from each offer.
 pub fn cheapest(offers: [Offer], spare: Spare, prices: Prices) -> List<Tally> {
+  proved require are_offers(offers)
+  claim never panics
+  claim is_choice(result, offers)
+
+  // No other choice is cheaper, or as cheap with fewer halves.
+  claim every picks: List<Tally> {
+    if is_choice(picks, offers) {
+      (bill(result, spare, prices), halves_of(result))
+        <= (bill(picks, spare, prices), halves_of(picks))
+    }
+  }
+
   reachable = reachable_totals(offers, spare, prices)
-  shares_of(best_of(reachable[offers.size], 0, spare, prices), reachable, offers)
+  best = best_of(reachable[offers.size], 0, spare, prices)
+  prove every picks: List<Tally> {
+    if is_choice(picks, offers) {
+      (exact_cost(best.full_need, best.half_need, spare, prices), best.halves)
+        <= (bill(picks, spare, prices), halves_of(picks))
+    }
+  } by {
+    choice_is_matched(picks, reachable, offers, offers.size, spare, prices)
+  }
+
+  shares_of(best, reachable, offers)
 }
