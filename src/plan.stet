@@ -322,22 +322,6 @@ spec fn follows(before: Inventory, after: Inventory, line: Str) -> Bool {
   }
 }
 
-proof fn stays_listed(before: Inventory, after: Inventory, lines: [Str], at: Int) {
-  require 0 <= at < lines.size
-    and is_listed_by(before, lines[..at])
-    and follows(before, after, lines[at])
-  claim is_listed_by(after, lines[..at + 1])
-
-  prove lines[..at + 1][..at] == lines[..at]
-  prove every size: MatSize {
-    every i in 0..after.own.size {
-      own_in(lines[..at + 1], i, size)
-        == own_in(lines[..at], i, size)
-          + if i == before.own.size - 1 { listed_on(lines[at], "own", size) } else { [] }
-    }
-  }
-}
-
 fn Draft.add_line(edit self, line: Str) {
   claim if succeeds { follows(old @existing, @existing, line) }
 
@@ -406,9 +390,7 @@ pub fn parse(text: Str) -> Plan {
   for index, line in lines {
     invariant is_listed_by(draft.existing, lines[..index])
 
-    spec before = draft.existing
     draft.add_line(line) catch e { fail mistake("line {index + 1}: {e.message}") }
-    proof stays_listed(before, draft.existing, lines, index)
   }
 
   draft.finish()

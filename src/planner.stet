@@ -216,7 +216,6 @@ pub fn compare(
     if is_mix(mix, grids, layouts, old_layouts) { is_on_menus(mix, menus, grids) }
   }
 
-  prove if is_old_valid { is_mix(old_layouts, grids, layouts, old_layouts) }
   accepted = propose(layouts, existing, prices)
   is_cheapest = accepted.order.cost == ideal.cost or menus.all(each => each.is_complete)
   Comparison { by_rows, is_old_valid, accepted, is_cheapest }

@@ -147,8 +147,6 @@ fn order_room(
   var supplied = List<Supplied>()
   var kept = BySize<Size> { full: 0, half: 0 }, bought = BySize<Size> { full: 0, half: 0 }
   for at, mat in mats {
-    invariant supplied.size == at and every i in 0..at { supplied[i].mat == mats[i] }
-    invariant every each in supplied { is_at_hand(each, own, stock) }
     invariant every size: MatSize {
       is_shared_out(
         supplied,
@@ -232,7 +230,6 @@ pub fn order(layouts: [List<Mat>], existing: Inventory, prices: Prices) -> Order
     }
 
     invariant bought.full + bought.half <= layouts[..i].sum(each => each.size)
-    invariant rooms.sum(room => room.cost) == bought.full * prices.full + bought.half * prices.half
 
     prove layouts[..i + 1].sum(each => each.size) <= layouts.sum(each => each.size)
     room = order_room(mats, existing.own[i], existing.stock, prices, edit taken)

@@ -225,11 +225,7 @@ fn next_totals(
 
   tallies = offer.worth_trying()
   totals = add_room(earlier, tallies)
-  prove has_at_most_sum(totals, earlier[0], tallies[0])
   kept = short_of_best(totals, later_need, spare, prices)
-  prove every before in earlier {
-    every tally in offer.tallies { has_at_most_sum(totals, before, tally) }
-  }
 
   proof as_good_as_any(kept, totals, later_need, spare, prices)
   kept
@@ -271,12 +267,10 @@ fn shares_of(total: Tally, reachable: [List<Tally>], offers: [Offer]) -> List<Ta
   var shares = List<Tally>(), left = total
   for i in reverse 0..offers.size {
     invariant reachable[i].has(left) and shares.size == offers.size - i
-    invariant every k, share in shares { offers[offers.size - 1 - k].tallies.has(share) }
     invariant halves_of(shares) + left.halves == total.halves
     invariant full_need_of(shares) + left.full_need == total.full_need
     invariant half_need_of(shares) + left.half_need == total.half_need
 
-    prove comes_from(left, reachable[i], offers[i].tallies)
     before = reachable[i].last_where(each => offers[i].tallies.has(left.minus(each)))
       else panic("each total came from an earlier one")
     shares.push(left.minus(before))

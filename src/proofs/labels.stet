@@ -4,9 +4,6 @@ part of labels
 proof fn two_of_sum<T: Exact>(xs: [T], f: fn(T) -> Int, i: Int, j: Int) {
   require 0 <= i < xs.size and 0 <= j < xs.size and every x in xs { f(x) >= 0 }
   claim xs.sum(f) >= f(xs[i]) + if i == j { 0 } else { f(xs[j]) }
-
-  sum_without(xs, max(i, j), f)
-  if i != j { sum_without(xs.without(max(i, j)), min(i, j), f) }
 }
 
 proof fn is_listed_once(existing: Inventory, i: Int, j: Int, name: Text) {
@@ -15,10 +12,6 @@ proof fn is_listed_once(existing: Inventory, i: Int, j: Int, name: Text) {
       + times_in(existing.own[i], name)
       + (if i == j { 0 } else { times_in(existing.own[j], name) })
     <= Int(name != new_mat)
-
-  prove plan.times_listed(existing, name) <= Int(name != new_mat)
-
-  two_of_sum(existing.own, own => times_in(own, name), i, j)
 }
 
 // The mat is one that room i may have, and this is its label.
@@ -78,10 +71,6 @@ proof fn same_name_same_place(
   (size, source) = (first.mat.shape.size, first.source)
   name_tells_source(first, i, second, j, rooms[i][a].label, existing)
   two_of_sum(order.rooms, room => uses(room.mats, size, source), i, j)
-  prove uses(order.rooms[i].mats, size, source) >= 1
-    and uses(order.rooms[j].mats, size, source) >= 1
-  prove if source is :stock(_) { purchases.uses_in(order.rooms, size, source) <= 1 }
-  prove i == j and uses(order.rooms[i].mats, size, source) <= 1
 }
 
 proof fn counts_agree(room: [Labeled], mats: [Supplied], size: MatSize) {

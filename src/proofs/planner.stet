@@ -76,5 +76,4 @@ proof fn is_offered(mats: [Mat], offer: Offer, menu: Menu, grid: Grid, own: Stoc
 
   layout.mats_fill_area(grid, mats)
   layout.mats_fill_area(grid, menu.by_halves[halves_in(mats)])
-  prove tally_of(mats, own) == tally_of(menu.by_halves[halves_in(mats)], own)
 }

@@ -126,23 +126,6 @@ spec fn matches(total: Tally, rest: [Tally], picks: [Tally], spare: Spare, price
     ) <= bill(picks, spare, prices)
 }
 
-proof fn scales(low: Int, high: Int, price: Int) {
-  require low <= high and price >= 0
-  claim low * price <= high * price
-}
-
-proof fn needing_less_is_cheaper(
-  full: Int,
-  half: Int,
-  more_full: Int,
-  more_half: Int,
-  spare: Spare,
-  prices: Prices,
-) {
-  require full <= more_full and half <= more_half
-  claim exact_cost(full, half, spare, prices) <= exact_cost(more_full, more_half, spare, prices)
-}
-
 // A total with fewer halves only gains if the later rooms need fewer full mats, or more halves.
 proof fn stays_cheaper(
   kept: Tally,
@@ -159,28 +142,6 @@ proof fn stays_cheaper(
     <= exact_cost(full + later_need, half, spare, prices)
   claim exact_cost(kept.full_need + rest_full, kept.half_need + rest_half, spare, prices)
     <= exact_cost(full + rest_full, half + rest_half, spare, prices)
-
-  if kept.full_need <= full {
-    needing_less_is_cheaper(
-      kept.full_need + rest_full,
-      kept.half_need + rest_half,
-      full + rest_full,
-      half + rest_half,
-      spare,
-      prices,
-    )
-  } else {
-    scales(
-      max(kept.full_need + rest_full - spare.full, 0) - max(full + rest_full - spare.full, 0),
-      max(kept.full_need + later_need - spare.full, 0) - max(full + later_need - spare.full, 0),
-      prices.full,
-    )
-    scales(
-      max(half - spare.half, 0) - max(kept.half_need - spare.half, 0),
-      max(half + rest_half - spare.half, 0) - max(kept.half_need + rest_half - spare.half, 0),
-      prices.half,
-    )
-  }
 }
 
 proof fn as_good_as_any(
@@ -208,32 +169,12 @@ proof fn as_good_as_any(
         )
       }
     }
-  } by {
-    (halves, full, half) = (
-      before.halves + tally.halves,
-      before.full_need + tally.full_need,
-      before.half_need + tally.half_need,
-    )
-    if totals.first_where(
-      each => each.halves <= halves and each.full_need <= full and each.half_need <= half
-    ) is some(total) {
-      needing_less_is_cheaper(
-        total.full_need + later_need,
-        total.half_need,
-        full + later_need,
-        half,
-        spare,
-        prices,
-      )
-    }
   }
 }
 
 proof fn later_need_fits(offers: [Offer]) {
   require are_offers(offers)
   claim 0 <= later_need_of(offers) <= max_squares
-
-  sum_le(offers, offer => offer.most_full_need(), offer => offer.area)
 }
 
 proof fn later_need_is_most(picks: [Tally], offers: [Offer], from: Int) {
@@ -257,21 +198,11 @@ proof fn choice_is_matched(
   require keeps_best(reachable, offers, offers.size, spare, prices) and reachable[0] == [Tally {}]
   claim any total in reachable[rooms] { matches(total, picks[rooms..], picks, spare, prices) }
 
-  if rooms == 0 {
-    prove matches(reachable[0][0], picks[0..], picks, spare, prices)
-  } else {
+  if rooms > 0 {
     last = rooms - 1
     (rest, later_need) = (picks[rooms..], later_need_of(offers[rooms..]))
     choice_is_matched(picks, reachable, offers, last, spare, prices)
     later_need_is_most(picks, offers, rooms)
-    prove misses_nothing(
-      reachable[rooms],
-      reachable[last],
-      offers[last].tallies,
-      later_need,
-      spare,
-      prices,
-    )
     if reachable[last].first_where(total => matches(total, picks[last..], picks, spare, prices))
         is some(before) {
       halves = before.halves + picks[last].halves
