@@ -4,16 +4,31 @@ import unicode
 import ./drawing { Labeled }
 import ./extent { Placement }
 import ./labels
-import ./layout { Grid, Mat, MatSize }
-import ./plan { BySize, Plan, Room, Stock, has_distinct_names }
-import ./planner { Comparison }
+import ./layout { Grid, MatSize }
+import ./plan { BySize, Inventory, Plan, Room, Stock, has_distinct_names }
+import ./planner { Comparison, Proposal }
 import ./purchases { Order, Source, is_order_for }
 
 fn yen(amount: Int) -> Text { "¥{amount.with_commas()}" }
 
-fn picture(heading: Str, grid: Grid, mats: [Mat], labeled: [Labeled]) -> List<Text> {
-  title: Text = if layout.is_valid(grid, mats) { heading } else { "{heading} (not valid)" }
-  [title] + drawing.draw(grid, labeled)
+// Returns a picture of each room, under a heading.
+fn pictures(
+  heading: Str,
+  proposal: Proposal,
+  grids: [Grid],
+  existing: Inventory,
+) -> List<List<Text>> {
+  proved require has_distinct_names(existing)
+    and is_order_for(proposal.order, proposal.layouts, existing)
+
+  var result = List<List<Text>>()
+  for i, labeled in labels.by_room(proposal, existing) {
+    is_valid = layout.is_valid(grids[i], proposal.layouts[i])
+    title: Text = if is_valid { heading } else { "{heading} (not valid)" }
+    result.push([title] + drawing.draw(grids[i], labeled))
+  }
+
+  result
 }
 
 fn room_heading(room: Room, grid: Grid) -> Text {
@@ -91,15 +106,13 @@ pub fn write(inn: Plan, grids: [Grid], comparison: Comparison) -> Text {
   proved require is_order_for(comparison.by_rows.order, comparison.by_rows.layouts, inn.existing)
   proved require is_order_for(comparison.accepted.order, comparison.accepted.layouts, inn.existing)
 
-  old_labels = labels.by_room(comparison.by_rows, inn.existing)
-  new_labels = labels.by_room(comparison.accepted, inn.existing)
-  laid = names_on(new_labels)
+  laid = names_on(labels.by_room(comparison.accepted, inn.existing))
+  old_pictures = pictures("Old layout", comparison.by_rows, grids, inn.existing)
+  new_pictures = pictures("New layout", comparison.accepted, grids, inn.existing)
   var lines = List<Text>()
   for i, room in inn.rooms {
-    old_picture = picture("Old layout", grids[i], comparison.by_rows.layouts[i], old_labels[i])
-    new_picture = picture("New layout", grids[i], comparison.accepted.layouts[i], new_labels[i])
     lines.push(room_heading(room, grids[i]))
-    lines.append(drawing.pair_up(old_picture, new_picture))
+    lines.append(drawing.pair_up(old_pictures[i], new_pictures[i]))
     lines.append(left_over("in this room", inn.existing.own[i], laid))
     lines.push("")
   }

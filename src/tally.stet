@@ -128,6 +128,8 @@ fn enter(edit rivals: List<Tally>, total: Tally) {
   rivals.push(total)
 }
 
+const recent_sums = 64
+
 // Returns the sums of an earlier total and one of the room's tallies.
 fn add_room(earlier: [Tally], tallies: [Tally]) -> List<Tally> {
   proved require are_within(earlier, max_squares) and are_within(tallies, max_squares)
@@ -139,7 +141,11 @@ fn add_room(earlier: [Tally], tallies: [Tally]) -> List<Tally> {
 
   var by_halves = Map<Int, List<Tally>>()
   by_halves.reserve(earlier.size + tallies.size)
+
+  // Most sums come again soon, and this finds them more quickly than the map does.
+  var recent = List<Tally?>.filled(recent_sums, none)
   for i, before in earlier {
+    invariant recent.size == recent_sums and are_filed(recent, by_halves)
     invariant every halves, rivals in by_halves {
       every total in rivals {
         total.halves == halves and comes_from(total, earlier, tallies)
@@ -151,6 +157,7 @@ fn add_room(earlier: [Tally], tallies: [Tally]) -> List<Tally> {
     }
 
     for j, tally in tallies {
+      invariant recent.size == recent_sums and are_filed(recent, by_halves)
       invariant every halves, rivals in by_halves {
         every total in rivals {
           total.halves == halves and comes_from(total, earlier, tallies)
@@ -165,6 +172,9 @@ fn add_room(earlier: [Tally], tallies: [Tally]) -> List<Tally> {
 
       total = before.plus(tally)
       prove is_sum(total, before, tally) and comes_from(total, earlier, tallies)
+      edit seen = recent[total.halves % recent_sums]
+      if seen == total { continue }
+      seen = total
       enter(edit by_halves.get_or_insert(total.halves, []), total)
     }
   }

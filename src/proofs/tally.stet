@@ -46,6 +46,12 @@ spec fn is_filed(by_halves: Map<Int, List<Tally>>, before: Tally, tally: Tally) 
     )
 }
 
+spec fn are_filed(recent: [Tally?], by_halves: Map<Int, List<Tally>>) -> Bool {
+  every seen in recent {
+    if seen is some(total) { is_filed(by_halves, total, Tally {}) }
+  }
+}
+
 // Some total is as good as these three numbers, if the later rooms need this many full mats.
 spec fn has_as_good(
   totals: [Tally],
