@@ -15,9 +15,12 @@ plan() {
       list("stock half", "z", 2 * rooms)
       for (i = 0; i < rooms; i++) {
         printf "room R%d\n", i
-        if (stairs && i % 2) for (y = 0; y < 12; y++) printf "floor %d %d 2 1\n", 11 - y, y
-        else printf "floor 0 0 %d 1\n", 24 - i % 7
-        list("own full", "F" i "-", i * 5 % 9)
+        if (stairs && i % 2) {
+          for (y = 0; y < 12; y++) printf "floor %d %d 2 1\n", 11 - y, y
+        } else {
+          printf "floor 0 0 %d 1\n", 24 - i % 7
+          list("own full", "F" i "-", i * 5 % 9)
+        }
         list("own half", "H" i "-", i * 7 % 20)
       }
     }'
