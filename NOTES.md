@@ -24,7 +24,7 @@ For now, just what those cases need is accepted. The plan has to have an own lin
 - Of the cheapest layouts that are found, one with the fewest half mats is chosen, even if that leaves existing halves unused.
 - If an old layout isn't valid, it's still drawn and priced, but the new one may cost more. The other rooms' valid old layouts are still among the choices.
 - In both layouts, a room's places of each size are filled in reading order: by its own mats as listed, then by the stock as listed, room by room, and then by new mats.
-- An inn of 100 rooms of up to 12 mats gets its cheapest layout within five seconds, whatever its own mats, stock and prices.
+- With the default steps, an inn of 100 rooms of up to 12 mats gets its cheapest layout within five seconds, whatever its own mats, stock and prices.
 - Names of mats, and of rooms, have to differ by more than case, width (`A1` and `Ａ１`) or characters that don't print, such as a zero-width space, except for the pairs in the open question. No existing mat may be named `new`, in any of those spellings.
 - A mat's name has to be visible, and can't have the lines or the shading that rooms are drawn with.
 - A blank is any Unicode space, such as a tab or a Japanese space. A comma or a zero-width space isn't one beside a comment's mark, so `stock full A1,# note` is refused, as is `## note` on such a line.

@@ -40,47 +40,65 @@ and it prints:
     The new layout saves ¥20,000.
     No valid layout is cheaper.
 
+With `--order`, it prints the new layout as a list for the mat maker, in place of that report:
+
+    Tea room: buy 1 full and 0 half, ¥12,000
+      0 0 across stock A1
+      2 0 down stock A2
+      0 1 down stock A3
+      1 2 across new
+
+    In all: buy 1 full and 0 half, ¥12,000
+    No valid layout is cheaper.
+
+Each mat's line has its top left square in the plan's own numbers, how it lies, and `own NAME`, `stock NAME` or `new`. In both the report and the order, a room's unused own mats are listed under that room, and unused stock at the end.
+
 ## The plan
-Lengths are in squares the size of a half mat, with X to the right and Y downward. `#` or `＃` starts a comment. On a `stock` or `room` line that mark has to stand alone, with a blank before it and a blank or the line's end after it, so `Tea#1` and `Room #3` are refused. On other lines it may touch a word. With no file, the plan is read from standard input.
+Lengths are in squares the size of a half mat, with X to the right and Y downward. `#` or `＃` starts a comment. On a `stock`, `own` or `room` line that mark has to stand alone, with a blank before it and a blank or the line's end after it, so `Tea#1` and `Room #3` are refused. On other lines it may touch a word. With no file, the plan is read from standard input.
 
 | Line | Meaning |
 |-|-|
 | `price full YEN`, `price half YEN` | What a new mat costs. Both are needed. |
 | `stock full NAME...`, `stock half NAME...` | Existing mats, which may go in any room. Blanks or commas (`,` `，` `、` `､`) separate the names. |
 | `room NAME` | Starts a room. |
+| `own full NAME...`, `own half NAME...` | Existing mats that may go only in this room, which lays them before any of the stock. They're typed as on a stock line. |
 | `floor X Y WIDTH DEPTH` | A rectangle of the room. Several make an irregular one, and they may overlap. |
 | `alcove X Y WIDTH DEPTH` | Gets no mats. It may be cut out of the floor, or stand beside it. |
 | `hearth X Y WIDTH DEPTH` | Gets no mats. It has to be on the floor. |
 
-A stock line whose only name is all digits, in either width, is refused, since `stock full 12` may be meant as a count. `stock full 11 12` is two mats. Nothing else is guessed about a mat's name. `A1-A12`, `A1;A2` and `12枚` are one mat each, and lookalikes from different alphabets, such as a Latin `A1` and a Cyrillic `А1`, are different mats.
+A stock or own line whose only name is all digits, in either width, is refused, since `stock full 12` may be meant as a count. `stock full 11 12` is two mats. Nothing else is guessed about a mat's name. `A1-A12`, `A1;A2` and `12枚` are one mat each, and lookalikes from different alphabets, such as a Latin `A1` and a Cyrillic `А1`, are different mats. Names that differ only by case are one mat listed twice, with one exception that's an open question in NOTES.md.
 
 The exit code is 1 for a mistake in the plan or one that's too large, 2 for a wrong option or a file that can't be read, and 3 if output was lost, or 141 if that was because a pipe closed.
 
 ## How far it searches
 The search takes at most 100 million steps in each room, which is about two seconds, and `--steps N` changes that. That's enough to find the cheapest layout for most rooms of 100 mats, and of 200 when few halves are wanted. An odd shape can need more: about one in twenty at 100 mats when many halves are wanted, and a staircase of only 42 mats that climbs to the right. Such a room, or a larger one, still gets a valid layout, and the last line says if a cheaper one may exist. More steps take more memory, up to about 200 MB for each 100 million in the halls that were tried.
 
+An inn of 100 rooms of up to 12 mats usually takes under a tenth of a second, and about two seconds if they're all the slowest shape that was found.
+
 ## How large a plan can be
 The rooms' bounding rectangles may have ten million squares in all, or fewer if a mat's name is wider than five columns. Past that, the empty space between a room's parts is closed up, and a plan that's still too large is refused. One room of that size takes 15 to 45 seconds and 2 to 5 GB.
 
-That limit doesn't bound what the search keeps when very many half mats are wanted, as when a half costs less than half of a full mat. Then 5,000 small rooms take 1 to 2 GB and 10,000 take 6 GB, and each corridor of 10,000 squares adds hundreds of megabytes, or less with a lower `--steps`. If memory runs out, the exit code is 102 and nothing is printed.
+That limit doesn't bound what the search keeps when very many half mats are wanted, as when a half costs less than half of a full mat. Then 5,000 small rooms take about 1 GB and 10,000 take 3 GB or more, and each corridor of 10,000 squares adds hundreds of megabytes, or less with a lower `--steps`. But with own mats, cutting the search short in hundreds of rooms leaves many more totals to compare. At `--steps 0`, 300 corridors of 12 mats take 25 seconds and 1.5 GB, where the default takes 0.05 seconds. If memory runs out, the exit code is 102 and nothing is printed.
 
 ## How sure it is
 **Proved:**
-- If a plan is accepted, its existing mats of each size are just the names on its stock lines, each once and in the order listed, however many there are. They come only from what's before a line's first `#` or `＃`. Splitting that at blanks and commas is only tested.
+- If a plan is accepted, its stock of each size is just the names on its stock lines, and a room's own mats are just those on the own lines between its `room` line and the next, each once and in the order listed, however many there are. They come only from what's before a line's first `#` or `＃`. Splitting that at blanks and commas is only tested.
 - Once the rooms are gridded, each gets a valid layout, whatever its shape and however few the steps. Choosing the layouts always ends and can't panic, unless memory runs out.
 - The check of a layout is exact. It passes if and only if each floor square is under one mat, no other square (such as a hearth) is under any, and four mats' corners never meet.
-- No existing mat is reused twice, and a mat is bought only when the existing ones of its size have run out. The cost is the price of those that are bought.
-- The labels that are made for a room's drawing are on just that room's mats. Each is `new` or the name of an existing mat of that size, no name is on two mats of the inn's layout, and as many say `new` as the bill has.
-- The new layout never costs more than keeping the old one would, in any or all of the rooms where the old one is valid.
+- No existing mat is reused twice, and a room buys a mat only when all its own and all the stock of that size are laid. A room's cost is the price of those that it buys, and the rooms' costs add up to the layout's.
+- The labels that are made for a room's drawing or order are on just that room's mats. Each is `new` or the name of a mat of that size from the stock or the room's own, and never another room's. No name is on two mats of the inn's layout, and as many say `new` as the room's bill has.
+- With own mats or without, the new layout never costs more than keeping the old one would, in any or all of the rooms where the old one is valid.
 
-The proofs about layouts start from the C module's grid, and take its word for where the floor and hearths are. They end at the labeled mats, before any text is drawn. They compare names byte for byte, and assume that the standard library does as it says.
+The proofs about layouts start from the C module's grid, and take its word for where the floor and hearths are. They end at the labeled mats, before any text is written. They compare names byte for byte, and assume that the standard library does as it says.
 
-**Checked on every run:** that the grids, and the old module's mats, are within the limit of ten million, and that no int overflows in the C module. Only a fault in measuring the plan or in the C module could break that, and the program would panic.
+**Checked on every run:** that the grids, and the old module's mats, are within the limit of ten million, that there's a grid for each room's list of own mats, and that no int overflows in the C module. Only a fault in measuring the plan or in the C module could break that, and the program would panic.
 
 **Only tested:**
-- That the layout is the cheapest when the report says so. Rooms of up to 6 by 6 are compared with a model that lists every layout. A second model covers odd rooms of up to 100 mats, three plain halls of about 200, and an inn of 30 rooms. Which plain rooms of up to 200 mats need no halves is compared with a published rule.
-- The drawings and the wording of the report. Generated reports are read back, to see that each picture has the accepted mats and the plan's hearths, that each name comes once, and that the table and the verdict agree with the pictures.
-- Splitting a stock line into names. Generated lines of up to 600 names are read back, with each kind of comma and comment. Which characters separate names, and which make a count, is tried for each one up to U+FFFF.
+- That the layout is the cheapest when the report says so. Rooms of up to 6 by 6 are compared with a model that lists every layout. A second model covers odd rooms of up to 100 mats, three plain halls of about 200, an inn of 30 rooms, and inns of up to 100 rooms with own mats. The same tests check that it has the fewest halves. Which plain rooms of up to 200 mats need no halves is compared with a published rule.
+- The drawings and the wording of the report. Generated reports are read back, to see that each picture has the accepted mats and the plan's hearths, that each name comes once and in its turn, and that the table, the left-over lines and the verdict agree with the pictures.
+- The text of the order, which is compared with those same pictures, and finding the plan's numbers for a room that was closed up.
+- The five seconds for 100 rooms, by a script.
+- Splitting a stock or own line into names. Generated lines of up to 600 names are read back, with each kind of comma and comment. Which characters separate names, and which make a count, is tried for each one up to U+FFFF.
 - The rest of reading the plan, and which plans are refused. That includes a mark that touches a name, a lone number, stray line breaks, and names that differ only in case, in width or in characters that don't print.
 - The C module's grid, and looking up a square in it.
 - Measuring a plan, and closing up a room. A script runs the largest plan, and its memory was measured by hand.
@@ -88,7 +106,9 @@ The proofs about layouts start from the C module's grid, and take its word for w
 ## Where things are
 - legacy/ is the old C module, which still grids the rooms. src/old_module.stet calls it, in a sandbox.
 - src/plan.stet reads the plan.
-- src/extent.stet keeps a plan within the limit on its size.
+- src/extent.stet keeps a plan within the limit on its size, and leads back from a grid to the plan's numbers.
 - src/layout.stet has the rules, and src/pattern.stet reduces them to a condition on each square.
 - src/purchases.stet shares out the existing mats, and src/labels.stet puts their names on them.
-- src/search.stet backtracks over one floor, src/menu.stet collects a room's candidates, and src/planner.stet chooses among them for the whole inn. src/proofs/ has the lemmas about that choice.
+- src/search.stet backtracks over one floor, src/menu.stet collects a room's candidates, and src/planner.stet chooses among them for the whole inn, with src/tally.stet doing the sums.
+- src/report.stet writes the report and the order.
+- src/proofs/ has the lemmas about the choice and the labels.
