@@ -1,9 +1,10 @@
 # Notes
 
 ## Open questions about the spec
-May a full mat and a half mat have names that differ only by case, such as `P1` and `p1`? Until now that was refused as a mat listed twice. The ticket on own mats says that every rule about names covers them, and that a plan with no own lines gets the same report as before. But three of its cases accept such a pair, two of them in the stock, while another refuses a full `P2` in one room and a half `ｐ２` in the next.
+The ticket on alcoves says that no mat of the new layout points at one. On two kinds of plan that can't hold together with the rules below, which the ticket doesn't lift. There those rules win, and the room's title says `New layout (points at the alcove)`.
 
-For now, just what those cases need is accepted. The plan has to have an own line, the two mats have to be both in the stock or both one room's own, and their names may differ only in the case of A to Z. So a stock of `S1` and `s1` is refused again if the plan's last own line is removed. It would be simpler to allow such pairs in every plan, or in none.
+- **May respecting an alcove cost more than a valid old layout (rule 5)?** Take `floor 0 0 2 1` with `alcove 2 0 1 1`. The old layout is one full mat, which points, for ¥12,000. The only other is two halves, for ¥16,000. For now such a room keeps its old layout, but only if that saves money. If the custom is worth the difference, rule 5 should speak only of old layouts that respect the alcoves.
+- **What should a room get if all of its valid layouts point (rules 3 and 6)?** A floor of 2 by 2 with alcove on two adjoining sides is one. For now it gets its cheapest valid layout, however many of its mats point. The plan could be refused instead.
 
 ## Rules that must always hold
 1. Every square of my floor is covered by exactly one mat.
@@ -16,6 +17,10 @@ For now, just what those cases need is accepted. The plan has to have an own lin
 8. Nothing in a comment ever becomes a mat, whichever width of mark I typed.
 9. A room's own mat is never laid in another room.
 10. The order has exactly the mats of the report's new layout, and its rooms' costs add up to that layout's cost.
+11. No mat that I'm told to lay points at an alcove, unless its room's old layout is kept for rule 5, or no other layout of the room was found.
+12. A valid layout's title says that it points at the alcove just when one of its mats does.
+13. A plan with no alcove gets the layout that it got before there was a rule on alcoves, as quickly.
+14. Two names that differ only by case are never taken for two mats.
 
 ## Other rules
 - Only mats' corners count toward the four, so three mats may meet at the corner of a hearth or an alcove.
@@ -25,7 +30,7 @@ For now, just what those cases need is accepted. The plan has to have an own lin
 - If an old layout isn't valid, it's still drawn and priced, but the new one may cost more. The other rooms' valid old layouts are still among the choices.
 - In both layouts, a room's places of each size are filled in reading order: by its own mats as listed, then by the stock as listed, room by room, and then by new mats.
 - With the default steps, an inn of 100 rooms of up to 12 mats gets its cheapest layout within five seconds, whatever its own mats, stock and prices.
-- Names of mats, and of rooms, have to differ by more than case, width (`A1` and `Ａ１`) or characters that don't print, such as a zero-width space, except for the pairs in the open question. No existing mat may be named `new`, in any of those spellings.
+- Names of mats, and of rooms, have to differ by more than case, width (`A1` and `Ａ１`) or characters that don't print, such as a zero-width space. No existing mat may be named `new`, in any of those spellings.
 - A mat's name has to be visible, and can't have the lines or the shading that rooms are drawn with.
 - A blank is any Unicode space, such as a tab or a Japanese space. A comma or a zero-width space isn't one beside a comment's mark, so `stock full A1,# note` is refused, as is `## note` on such a line.
 - Commas separate only the names of a stock or own line, so `stock full, A1` is refused, and `stock full 1,000` is two mats. Such a line with commas and no name is refused.
