@@ -326,6 +326,9 @@ test "a line that could be misread gets its number, exit code 1 and no report" w
   count = "looks like a count, but each mat needs its own name, as in: stock full A1 A2"
   cases: List<(Text, Text)> = [
     ("stock full A1, A2\nstock full A1\nroom Passage", "line 4: mat A1 is listed twice"),
+    ("stock full S1\nroom Pine\nown half p1\nown full P1 P2 P3", "line 6: mat P1 is listed twice"),
+    ("room East\nown half e1\nstock full S1\nstock half s1", "line 6: mat s1 is listed twice"),
+    ("stock full S1\nstock half s1\nroom Tea room\nown full T1", "line 4: mat s1 is listed twice"),
     ("stock full Tea#1 Tea#2 Tea#3\nroom Passage", "line 3: {comment}"),
     ("room Room #3", "line 3: {comment}"),
     ("stock full 12\nroom Passage", "line 3: 12 {count}"),
@@ -347,7 +350,7 @@ test "own mats are drawn in their rooms, and the rest of them listed under each"
     price half 8000
     stock full S1
     room Pine
-    own half p1
+    own half h1
     own full P1 P2 P3
     floor 0 0 4 1
     room Plum
@@ -361,7 +364,7 @@ test "own mats are drawn in their rooms, and the rest of them listed under each"
     ┌───────────┬───────────┐    ┌───────────┬───────────┐
     │    P1     │    P2     │    │    P1     │    P2     │
     └───────────┴───────────┘    └───────────┴───────────┘
-    Left over in this room: P3 p1
+    Left over in this room: P3 h1
 
     Plum: 3-mat floor
     Old layout                               New layout
@@ -397,14 +400,14 @@ test "a room's own half frees a stock mat for another room" with scenarios {
     room Step
     floor 0 0 1 1
     own half t1 t2
-    stock half s1
+    stock half h1
 
     """
   expect_prints(input, """
     East: 1-mat floor
     Old layout       New layout
     ┌───────────┐    ┌─────┬─────┐
-    │    S1     │    │ e1  │ s1  │
+    │    S1     │    │ e1  │ h1  │
     └───────────┘    └─────┴─────┘
 
     West: 1-mat floor
@@ -446,7 +449,7 @@ test "the order has every room, even one with no mats" with scenarios {
     price full 12000
     price half 12000
     stock full S1
-    stock half s1
+    stock half h1
     room Tea room, north
     floor 11 20 3 2
     alcove 10 20 1 2
@@ -480,7 +483,7 @@ test "the order has every room, even one with no mats" with scenarios {
       5 5 across new
 
     In all: buy 2 full and 0 half, ¥24,000
-    Left over from the new layout: s1
+    Left over from the new layout: h1
     No valid layout is cheaper.
 
     """)

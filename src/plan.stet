@@ -118,9 +118,6 @@ pub data Plan { prices: Prices, existing: Inventory, rooms: List<Room> }
 
 pub data Mistake { message: Text }
 
-// `room` is none for a stock mat.
-data ListedMat { name: Text, size: MatSize, room: Size? }
-
 // The part of a plan that's been read so far.
 type Draft {
   prices: BySize<Yen?> = BySize { full: none, half: none },
@@ -128,19 +125,10 @@ type Draft {
   rooms: List<Room> = [],
   mat_names: Set<Text> = Set(),
   room_names: Set<Text> = Set(),
-  allows_pairs: Bool,
-  unpaired: Map<Text, ListedMat> = Map(),  // By key, the mats that may still get a partner.
 }
   claim has_distinct_names(@existing) and @existing.own.size == @rooms.size
   claim every name: Text {
     if times_listed(@existing, name) > 0 { @mat_names.has(key_of(name)) }
-  }
-
-  claim every key, _ in @unpaired { @mat_names.has(key) }
-  claim every name: Text {
-    if times_listed(@existing, name) > 0 and @unpaired.get(key_of(name)) is some(only) {
-      only.name == name
-    }
   }
 
 fn mistake(take message: Text) -> Mistake { Mistake { message } }
@@ -208,25 +196,13 @@ fn check_mat_name(name: Str) {
   }
 }
 
-// A full P1 and a half p1 are two mats, if they're both in the stock or both one room's own.
-fn are_pair(a: ListedMat, b: ListedMat) -> Bool {
-  a.size != b.size and a.room == b.room and a.name != b.name and a.name.equals_no_case_ascii(b.name)
-}
-
 // A mat that was listed twice could be reused twice, so each needs a name of its own.
 fn Draft.add_mat(edit self, keyword: Keyword, size: MatSize, name: Str) {
   proved require keyword == :stock or not @rooms.is_empty()
   claim if succeeds { gains(old @existing, @existing, keyword, size, [name]) }
 
   check_mat_name(name)
-  key = key_of(name)
-  mat = ListedMat { name, size, room: if keyword == :own { @rooms.size } else { none } }
-  if @mat_names.add(key) {
-    if @allows_pairs { @unpaired[key] = mat }
-  } else if not (@unpaired.swap_remove(key) is some(first) and are_pair(first, mat)) {
-    fail mistake("mat {name} is listed twice")
-  }
-
+  if not @mat_names.add(key_of(name)) { fail mistake("mat {name} is listed twice") }
   prove times_listed(@existing, name) == 0
   @existing.for_line(keyword).of(size).push(name)
 }
@@ -372,9 +348,6 @@ fn Draft.finish(take self) -> Plan {
   Plan { prices: BySize { full, half }, existing: @existing, rooms: @rooms }
 }
 
-// The first test saves splitting every line twice.
-fn is_own_line(line: Str) -> Bool { line.contains("own") and unicode.words(line)[0] == "own" }
-
 pub fn parse(text: Str) -> Plan {
   claim if succeeds { has_distinct_names(result.existing) }
   claim if succeeds {
@@ -384,9 +357,7 @@ pub fn parse(text: Str) -> Plan {
   claim if succeeds { result.existing.own.size == result.rooms.size }
 
   lines = text.trim_prefix("\u{feff}").lines()
-
-  // A plan with no own lines is read as it always has been. NOTES.md has the question.
-  var draft = Draft { allows_pairs: lines.any(line => is_own_line(line)) }
+  var draft = Draft {}
   for index, line in lines {
     invariant is_listed_by(draft.existing, lines[..index])
 

@@ -461,28 +461,29 @@ test "an own line's mats belong to the last room, and a stock line's to none" {
   expect inn.existing.own.map(own => own.half) == [["h1"], [], []]
 }
 
-test "with own lines, a full and a half mat that are kept together may differ by case alone" {
-  keyword = each("stock", "own")
-  start = "{prices}{one_room}{keyword} full P1\n"
-  end = "\nroom B\nfloor 0 0 1 1\nown full B1"
-  expect complaint("{start}{keyword} half p1{end}") == "accepted"
-
-  other = if keyword == "own" { "stock" } else { "own" }
-  for lines in [
-    "{keyword} full p1",
-    "{keyword} half P1",
-    "{keyword} half ｐ1",
-    "{keyword} half p1\u{200b}",
-    "{keyword} half p1 p1",
-    "{keyword} half p1\n{keyword} full P1",
-    "{other} half p1",
-    "room C\nown half p1",
-  ] {
-    expect complaint(start + lines + end).ends_with("is listed twice")
+test "names that differ only by case are one mat, whatever their sizes and wherever they are" {
+  kinds = ["stock full", "stock half", "own full", "own half"]
+  (first, second) = (kinds[each(0..4)], kinds[each(0..4)])
+  (between, end) = (each("", "room B"), each("", "own full B1"))
+  for name in ["p1", "P1", "ｐ1", "p1\u{200b}"] {
+    expect complaint("room A\n{first} P1\n{between}\n{second} {name}\n{end}")
+      == "line 4: mat {name} is listed twice"
   }
+}
 
-  expect complaint("{prices}stock full P1\nstock half p1 # own\n{one_room}")
-    == "line 4: mat p1 is listed twice"
+// In Turkish alone, I is the capital of this letter. Elsewhere it belongs to i.
+const dotless_i = 'ı'
+
+test "so are those in any other alphabet" {
+  for code in 0..=0x1ffff {
+    c = Char.of(u32(code)) else continue
+    name = "1{c}"
+    for other in [unicode.upper(name), unicode.lower(name)] {
+      if other == name or c == dotless_i { continue }
+      expect complaint("stock full {name}\nstock half {other}")
+        == "line 2: mat {other} is listed twice"
+    }
+  }
 }
 
 test "an own line needs a room before it" {
