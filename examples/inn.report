@@ -9,7 +9,7 @@ Old layout                   New layout
 └───────────┴─────┘          └─────┴─────┴─────┘
 
 Pine: 11-mat floor
-Old layout (not valid)                   New layout
+Old layout (not valid)                   New layout (points at the alcove)
 ┌───────────┬───────────┬───────────┐    ┌───────────┬───────────┬───────────┐
 │░░░░░░░░░░░│    A3     │    A4     │    │░░░░░░░░░░░│    A4     │    A5     │
 ├───────────┼─────┬─────┴─────┬─────┤    ├───────────┼─────┬─────┴─────┬─────┤

@@ -24,6 +24,8 @@ pub fn Grid.at(self, x: Int, y: Int) -> Square {
 
 pub fn Grid.is_floor(self, x: Int, y: Int) -> Bool { @at(x, y) == :floor }
 
+pub fn Grid.is_alcove(self, x: Int, y: Int) -> Bool { @at(x, y) == :alcove }
+
 pub fn Grid.floor_area(self) -> Size { @squares.count(square => square == :floor) }
 
 pub spec fn is_read_before(a: Point, b: Point) -> Bool { a.y < b.y or (a.y == b.y and a.x < b.x) }
@@ -179,6 +181,31 @@ pub fn is_valid(grid: Grid, mats: [Mat]) -> Bool {
   claim result == follows_rules(grid, mats)
 
   covers_floor(grid, mats) and four_corner_points(mats).is_empty()
+}
+
+// The squares beyond a full mat's short ends are in line with its own two.
+pub spec fn points(mat: Mat, grid: Grid) -> Bool {
+  (x, y) = (mat.x, mat.y)
+  (mat.shape == :across and (grid.is_alcove(x - 1, y) or grid.is_alcove(x + 2, y)))
+    or (mat.shape == :down and (grid.is_alcove(x, y - 1) or grid.is_alcove(x, y + 2)))
+}
+
+// This is a custom and not one of the rules, so a layout that breaks it is still valid.
+pub spec fn follows_custom(grid: Grid, mats: [Mat]) -> Bool {
+  every mat in mats { not points(mat, grid) }
+}
+
+pub fn Mat.points_at_alcove(self, grid: Grid) -> Bool {
+  claim result == points(self, grid)
+
+  (dx, dy) = (@shape.width - 1, @shape.depth - 1)
+  @shape != :half and (grid.is_alcove(@x - dx, @y - dy) or grid.is_alcove(@x + 2 * dx, @y + 2 * dy))
+}
+
+pub fn respects_alcoves(grid: Grid, mats: [Mat]) -> Bool {
+  claim result == follows_custom(grid, mats)
+
+  not mats.any(mat => mat.points_at_alcove(grid))
 }
 
 // The harm that the rules are there to prevent: straw over a fire.

@@ -88,13 +88,23 @@ fn squares_of(grid: Grid, kind: Square) -> List<Point> {
     .filter(square => grid.at(square.x, square.y) == kind)
 }
 
+// Looks one square further in the direction from each of a mat's squares to its other one.
+fn has_pointing_mat(picture: Picture) -> Bool {
+  picture.mats.any(((mat, _)) => {
+    [a, b] = mat.squares() else return false
+    picture.alcoves.has(Point { x: 2 * a.x - b.x, y: 2 * a.y - b.y })
+      or picture.alcoves.has(Point { x: 2 * b.x - a.x, y: 2 * b.y - a.y })
+  })
+}
+
 fn expect_shows(picture: Picture, title: Str, grid: Grid, mats: [Mat]) {
   expect picture.mats.map(((mat, _)) => mat) == mats
   expect picture.hearths == squares_of(grid, :hearth)
   expect picture.alcoves == squares_of(grid, :alcove)
   expect Set.of(picture.crosses) == Set.of(layout.four_corner_points(mats))
+  remark = if has_pointing_mat(picture) { " (points at the alcove)" } else { "" }
   expect picture.title
-    == if layout.is_valid(grid, mats) { "{title}" } else { "{title} (not valid)" }
+    == "{title}{if layout.is_valid(grid, mats) { remark } else { " (not valid)" }}"
 }
 
 data Bill { cost: Int = 0, spare: List<Text> = [] }
@@ -192,7 +202,7 @@ fn expect_report_reads_back(inn: OddInn, steps: Size) {
     expect room.heading == "R{i}: {F64(squares_of(grid, :floor).size) / 2.0}-mat floor"
     expect_shows(room.by_rows, "Old layout", grid, old_layouts[i])
     expect_shows(room.accepted, "New layout", grid, chosen.accepted.layouts[i])
-    expect room.accepted.title == "New layout"
+    expect room.accepted.title != "New layout (not valid)"
     expect room.left_over == own_left_over(inn, i, room.accepted)
     old_pictures.push(room.by_rows)
     new_pictures.push(room.accepted)
@@ -203,7 +213,7 @@ fn expect_report_reads_back(inn: OddInn, steps: Size) {
   expect summary[0] == "▓ hearth   ░ alcove   X four corners meet   new: a mat to buy"
   old_bill = bill_for(old_pictures, inn, summary, 0)
   new_bill = bill_for(new_pictures, inn, summary, 1)
-  is_old_valid = old_pictures.all(picture => picture.title == "Old layout")
+  is_old_valid = old_pictures.all(picture => picture.title != "Old layout (not valid)")
   saving = old_bill.cost - new_bill.cost
   if is_old_valid { expect saving >= 0 }
 

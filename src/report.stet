@@ -4,12 +4,22 @@ import unicode
 import ./drawing { Labeled }
 import ./extent { Placement }
 import ./labels
-import ./layout { Grid, MatSize }
+import ./layout { Grid, Mat, MatSize, follows_custom, follows_rules }
 import ./plan { BySize, Inventory, Plan, Room, Stock, has_distinct_names }
 import ./planner { Comparison, Proposal }
 import ./purchases { Order, Source, is_order_for }
 
 fn yen(amount: Int) -> Text { "¥{amount.with_commas()}" }
+
+// What a drawing's title says after its heading.
+fn remark(grid: Grid, mats: [Mat]) -> Str {
+  claim (result == " (not valid)") == not follows_rules(grid, mats)
+  claim (result == " (points at the alcove)")
+    == (follows_rules(grid, mats) and not follows_custom(grid, mats))
+
+  if not layout.is_valid(grid, mats) { return " (not valid)" }
+  if layout.respects_alcoves(grid, mats) { "" } else { " (points at the alcove)" }
+}
 
 // Returns a picture of each room, under a heading.
 fn pictures(
@@ -23,8 +33,7 @@ fn pictures(
 
   var result = List<List<Text>>()
   for i, labeled in labels.by_room(proposal, existing) {
-    is_valid = layout.is_valid(grids[i], proposal.layouts[i])
-    title: Text = if is_valid { heading } else { "{heading} (not valid)" }
+    title = "{heading}{remark(grids[i], proposal.layouts[i])}"
     result.push([title] + drawing.draw(grids[i], labeled))
   }
 

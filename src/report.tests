@@ -44,3 +44,9 @@ test "a room's own mats that aren't needed are listed under its drawings, and no
   )
   expect text.contains("Left over from the new layout: S\n")
 }
+
+test "a title says that a mat points at the alcove, unless it says that the layout isn't valid" {
+  expect report_for("", "...A", "o<>").contains("\nOld layout (points at the alcove)  ")
+  expect report_for("", "...A", "<>o").contains("\nOld layout  ")
+  expect report_for("", "...A", "_<>").contains("\nOld layout (not valid)  ")
+}
