@@ -68,7 +68,7 @@ pub fn menu_for(grid: Grid, ideal: Int, max_steps: Size) -> Menu {
     }
   }
 
-  var search = Search(grid)
+  var search = Search(grid, respects_alcoves: false)
   for halves in grid.floor_area() % 2..=most_halves(grid) by 2 {
     invariant is_menu_for(menu, grid)
     invariant search.grid == grid and 0 <= search.steps_taken <= max_steps

@@ -28,7 +28,8 @@ test "any room has a valid layout, however few the steps" (room: SmallRoom, idea
 
 test "with a high ideal, a menu has all that the model finds" (room: SmallRoom) {
   menu = menu_for(room.grid(), 100, 10_000_000)
-  expect menu.is_complete and Set.of(menu.by_halves.keys()) == model.half_counts(room.grid())
+  expect menu.is_complete
+    and Set.of(menu.by_halves.keys()) == model.half_counts(sketches.without_alcoves(room.grid()))
 }
 
 // The steps are the command's default.
@@ -40,7 +41,7 @@ fn expect_whole_menu(grid: Grid, possible: Set<Size>) {
 test "rooms of up to 100 mats have all the layouts that the row model finds" (room: LargeRoom) {
   set_time_limit(120s)
   grid = room.grid()
-  possible = row_model.half_counts(grid)
+  possible = row_model.half_counts(sketches.without_alcoves(grid))
   expect_whole_menu(grid, possible)
   expect_whole_menu(turned(grid), possible)
 }

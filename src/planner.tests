@@ -93,7 +93,8 @@ test "the accepted layout is the model's cheapest, unless it says that it may no
   steps = if few_steps is some(few) { Int(few) } else { plenty }
   stock = stock_of(market.fulls, market.halves)
   result = compare_with_c(grids, stock, prices, steps)
-  (cost, halves) = best_by_model(grids, stock, prices, grid => model.half_counts(grid))
+  (cost, halves) =
+    best_by_model(grids, stock, prices, grid => model.half_counts(sketches.without_alcoves(grid)))
   if result.is_cheapest { expect result.accepted.order.cost == cost }
   if few_steps is none {
     expect result.is_cheapest
@@ -113,7 +114,12 @@ fn expect_same_as_row_model(grids: [Grid], market: Market) {
   area = grids.sum(grid => grid.floor_area())
   stock = stock_of(max(area / 2 - market.fulls, 0), 2 * market.halves)
   prices: Prices = BySize { full: u32(market.full_price), half: u32(market.half_price) }
-  best = best_by_model(grids, stock, prices, grid => row_model.half_counts(grid))
+  best = best_by_model(
+    grids,
+    stock,
+    prices,
+    grid => row_model.half_counts(sketches.without_alcoves(grid)),
+  )
   expect_cheapest(compare_with_c(grids, stock, prices, default_steps), best)
 
   hurried = compare_with_c(grids, stock, prices, 5_000)
@@ -140,7 +146,12 @@ test "so does an inn of 30 rooms that wants dozens of halves, or all that it can
   grids = List.filled_by(30, i => rectangle(2 + i % 5, 3 + i % 7))
   stock = stock_of(each(0, 250), each(0, 47, 100, 1_000))
   prices: Prices = BySize { full: 100, half: each(10, 50, 70) }
-  best = best_by_model(grids, stock, prices, grid => row_model.half_counts(grid))
+  best = best_by_model(
+    grids,
+    stock,
+    prices,
+    grid => row_model.half_counts(sketches.without_alcoves(grid)),
+  )
   expect_cheapest(compare_with_c(grids, stock, prices, default_steps), best)
 }
 
@@ -228,7 +239,12 @@ test "with own mats, the layout is the model's cheapest, unless it says that it 
     own: rooms.map(each => each.own()),
   }
 
-  best = best_with_own(grids, existing, prices, grid => row_model.half_counts(grid))
+  best = best_with_own(
+    grids,
+    existing,
+    prices,
+    grid => row_model.half_counts(sketches.without_alcoves(grid)),
+  )
   expect_cheapest(compare_with_own(grids, existing, prices, plenty), best)
 
   hurried = compare_with_own(grids, existing, prices, few_steps)
@@ -244,6 +260,11 @@ test "so is that of 100 rooms of up to 12 mats, whatever the prices" {
   own = List.filled_by(100, i => stock_of(i * 7 % 9 / 2, i * 5 % 11 / 3))
   existing = Inventory { stock: stock_of(each(0, 150), 31), own }
   prices: Prices = BySize { full: 100, half: each(0, 10, 50, 70, 130) }
-  best = best_with_own(grids, existing, prices, grid => row_model.half_counts(grid))
+  best = best_with_own(
+    grids,
+    existing,
+    prices,
+    grid => row_model.half_counts(sketches.without_alcoves(grid)),
+  )
   expect_cheapest(compare_with_own(grids, existing, prices, default_steps), best)
 }

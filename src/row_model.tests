@@ -12,7 +12,8 @@ data Edge {
 // For each edge, bit n is set if it can be reached with n half mats.
 type Reached = Map<Edge, u64>
 
-type Row { is_floor: List<Bool>, above: Edge }
+// A full mat that starts at x can't lie a way in which its short end would meet an alcove.
+type Row { is_floor: List<Bool>, may_go_right: List<Bool>, may_go_down: List<Bool>, above: Edge }
 
 fn bit(x: Int) -> u64 { u64(1) << x }
 
@@ -39,18 +40,33 @@ fn Row.lay(self, x: Int, below: Edge, has_corner: Bool, halves: u64, edit reache
   }
 
   @lay(x + 1, ended, true, halves * 2, edit reached)
-  @lay(x + 1, Edge { ..below, crossed: below.crossed | bit(x) }, false, halves, edit reached)
-  if @is_floor.get(x + 1) == true and (@above.crossed & bit(x + 1)) == 0 {
+  if @may_go_down[x] {
+    @lay(x + 1, Edge { ..below, crossed: below.crossed | bit(x) }, false, halves, edit reached)
+  }
+
+  if @may_go_right[x] and @is_floor.get(x + 1) == true and (@above.crossed & bit(x + 1)) == 0 {
     @lay(x + 2, ended, true, halves, edit reached)
   }
 }
 
-// Returns every number of half mats that a valid layout of the room can have. The time grows
-// steeply with the room's width, and it panics if there can be 64 halves.
+// Returns every number of half mats that a valid layout of the room can have, if no mat points at
+// an alcove. The time grows steeply with the room's width, and it panics if there can be 64 halves.
 pub fn half_counts(grid: Grid) -> Set<Size> {
   var reached: Reached = Map.of_pairs([(Edge {}, u64(1))])
   for y in 0..=grid.depth {
-    var row = Row { is_floor: List.filled_by(grid.width, x => grid.is_floor(x, y)), above: Edge {} }
+    var row = Row {
+      is_floor: List.filled_by(grid.width, x => grid.is_floor(x, y)),
+      may_go_right: List.filled_by(
+        grid.width,
+        x => [x - 1, x + 2].all(u => grid.at(u, y) != :alcove),
+      ),
+      may_go_down: List.filled_by(
+        grid.width,
+        x => [y - 1, y + 2].all(v => grid.at(x, v) != :alcove),
+      ),
+      above: Edge {},
+    }
+
     var next: Reached = Map()
     for above, halves in reached {
       row.above = above
@@ -62,7 +78,7 @@ pub fn half_counts(grid: Grid) -> Set<Size> {
 
   var counts = Set<Size>()
   for n in 0..64 {
-    if (reached[Edge {}] & bit(n)) != 0 { counts.add(n) }
+    if ((reached.get(Edge {}) else 0) & bit(n)) != 0 { counts.add(n) }
   }
 
   counts

@@ -3,7 +3,7 @@
 // Squares are visited by diagonals, from the top left. One mat tends to force a diagonal line of
 // others, so in this order a bad choice shows sooner than it would row by row. Also, the rest of
 // the floor depends only on the last diagonal, which makes dead ends cheap to remember.
-import ./layout { Grid, Mat, Point, Shape, follows_rules }
+import ./layout { Grid, Mat, Measure, Point, Shape, follows_rules }
 import ./pattern
 
 pub type Outcome = found(List<Mat>) | impossible | out_of_steps
@@ -21,9 +21,10 @@ data Frontier { at: Size, halves_left: Int, last_diagonal: List<u8> }
 
 pub type Search {
   pub readonly grid: Grid,
-  squares: List<Point>,        // The floor, in the order that it's visited.
-  choices: List<Choice> = [],  // One for each square that's been visited.
-  shapes: List<Shape?>,        // For each square of the grid, the mat that starts there.
+  pub readonly respects_alcoves: Bool,  // Whether it leaves out the mats that would point at one.
+  squares: List<Point>,                 // The floor, in the order that it's visited.
+  choices: List<Choice> = [],           // One for each square that's been visited.
+  shapes: List<Shape?>,                 // For each square of the grid, the mat that starts there.
   halves_left: Int = 0,
   dead_ends: Set<Frontier> = Set(),  // These hold for every number of halves, so they're kept.
   pub readonly steps_taken: Int = 0,
@@ -86,12 +87,12 @@ fn route(grid: Grid) -> List<Point> {
   squares
 }
 
-pub fn Search.new(take grid: Grid) -> Search {
+pub fn Search.new(take grid: Grid, respects_alcoves: Bool) -> Search {
   claim never panics
 
   squares = route(grid)
   shapes = List<Shape?>.filled(grid.squares.size, none)
-  Search { grid, squares, shapes }
+  Search { grid, respects_alcoves, squares, shapes }
 }
 
 fn Search.shape_at(self, x: Int, y: Int) -> Shape? {
@@ -106,6 +107,10 @@ fn Search.must_lie_across(self, x: Int, y: Int) -> Bool {
     and @grid.is_floor(x + 1, y)
     and @shape_at(x, y - 1) is none | some(:half)
     and @shape_at(x + 1, y - 1) != :down
+}
+
+fn Search.allows(self, x: Measure, y: Measure, shape: Shape) -> Bool {
+  not (@respects_alcoves and Mat { x, y, shape }.points_at_alcove(@grid))
 }
 
 spec fn Search.may_lay(self, choice: Choice) -> Bool {
@@ -129,8 +134,9 @@ fn Search.first_fit(self, first: Choice?) -> Choice? {
 
     fits = match choice {
       :already_covered => true
-      :across => @grid.is_floor(x + 1, y) and @shape_at(x + 1, y - 1) != :down
-      :down => @grid.is_floor(x, y + 1)
+      :across =>
+        @grid.is_floor(x + 1, y) and @shape_at(x + 1, y - 1) != :down and @allows(x, y, :across)
+      :down => @grid.is_floor(x, y + 1) and @allows(x, y, :down)
       :half => @halves_left > 0
     }
 

@@ -1,24 +1,26 @@
 import ./layout { Square }
 import ./model
 import ./row_model
-import ./sketches { SmallRoom, grid_of, mats_of, rectangle }
+import ./sketches { SmallRoom, grid_of, mats_of, rectangle, without_alcoves }
 
 const plenty = 10_000_000
 
 fn find_in(take grid: Grid, halves: Size) -> Outcome {
-  var search = Search(grid)
+  var search = Search(grid, false)
   search.find(halves, plenty)
 }
 
-fn expect_same_as_model(grid: Grid) {
-  possible = model.half_counts(grid)
-  expect row_model.half_counts(grid) == possible
-  var search = Search(grid)
+fn expect_same_as_model(grid: Grid, respects_alcoves: Bool) {
+  as_seen = if respects_alcoves { grid } else { without_alcoves(grid) }
+  possible = model.half_counts(as_seen)
+  expect row_model.half_counts(as_seen) == possible
+  var search = Search(grid, respects_alcoves)
   for halves in 0..=grid.squares.size {
     outcome = search.find(halves, plenty)
     if possible.has(halves) {
       expect outcome is :found(mats)
         and layout.is_valid(grid, mats)
+        and layout.respects_alcoves(as_seen, mats)
         and mats.count(mat => mat.shape == :half) == halves
     } else {
       expect outcome == :impossible
@@ -61,20 +63,30 @@ test "a square room takes at most as many halves as its side is long" {
   expect find_in(rectangle(side, side), side + 2) == :impossible
 }
 
+test "a search that respects the alcoves finds no mat that points at one" {
+  expect find_in(grid_of("..A"), 0) == :found(mats_of("<>"))
+  var search = Search(grid_of("..A"), true)
+  expect search.find(0, plenty) == :impossible
+  expect search.find(2, plenty) == :found(mats_of("oo"))
+}
+
 test "a room with no floor has the empty layout" { expect find_in(grid_of("HA"), 0) == :found([]) }
 
 test "a search that ran out of steps can go on" {
-  var search = Search(rectangle(8, 8))
+  var search = Search(rectangle(8, 8), false)
   expect search.find(0, 10) == :out_of_steps
   expect search.steps_taken == 10
   expect search.find(0, plenty) is :found(_)
 }
 
 test "every room within 4 by 3 matches the model" {
+  hole = each(Square.hearth, Square.alcove)
   for holes in 0..1 << 12 {
-    squares = List.filled_by(12, i => if ((holes >> i) & 1) == 1 { Square.hearth } else { :floor })
-    expect_same_as_model(Grid { width: 4, depth: 3, squares })
+    squares = List.filled_by(12, i => if ((holes >> i) & 1) == 1 { hole } else { :floor })
+    expect_same_as_model(Grid { width: 4, depth: 3, squares }, true)
   }
 }
 
-test "generated rooms match the model" (room: SmallRoom) { expect_same_as_model(room.grid()) }
+test "generated rooms match the model" (room: SmallRoom) {
+  expect_same_as_model(room.grid(), each(true, false))
+}

@@ -50,6 +50,14 @@ pub fn rectangle(width: Int, depth: Int) -> Grid {
   Grid { width, depth, squares: List.filled(width * depth, Square.floor) }
 }
 
+// The same floor, with nothing for a mat to point at.
+pub fn without_alcoves(grid: Grid) -> Grid {
+  Grid {
+    ..grid,
+    squares: grid.squares.map(square => if square == :alcove { :outside } else { square }),
+  }
+}
+
 // Swaps x and y.
 pub fn turned(grid: Grid) -> Grid {
   squares = List.filled_by(grid.squares.size, i => grid.at(i / grid.depth, i % grid.depth))
