@@ -4,21 +4,21 @@ Old layout                   New layout
 │    A1     │ h1  │░░░░░│    │    A1     │     │░░░░░│
 ├─────┬─────┼─────┤░░░░░│    ├─────┬─────┤ A2  │░░░░░│
 │ h2  │▓▓▓▓▓│ h3  │░░░░░│    │     │▓▓▓▓▓│     │░░░░░│
-├─────┴─────┼─────┼─────┘    │ A3  ├─────┼─────┼─────┘
-│    A2     │ new │          │     │ h1  │ h2  │
-└───────────┴─────┘          └─────┴─────┴─────┘
+├─────┴─────┼─────┼─────┘    │ A3  ├─────┴─────┼─────┘
+│    A2     │ new │          │     │    A4     │
+└───────────┴─────┘          └─────┴───────────┘
 
 Pine: 11-mat floor
-Old layout (not valid)                   New layout (points at the alcove)
-┌───────────┬───────────┬───────────┐    ┌───────────┬───────────┬───────────┐
-│░░░░░░░░░░░│    A3     │    A4     │    │░░░░░░░░░░░│    A4     │    A5     │
-├───────────┼─────┬─────┴─────┬─────┤    ├───────────┼─────┬─────┴─────┬─────┤
-│    A5     │ new │    A6     │ new │    │    A6     │     │    A8     │     │
-├─────┬─────X─────┴─────┬─────┴─────┤    ├─────┬─────┤ A7  ├───────────┤ B1  │
-│ new │ new │    A7     │    A8     │    │     │     │     │    B4     │     │
-├─────X─────┴─────┬─────┴─────┬─────┤    │ B2  │ B3  ├─────┴─────┬─────┴─────┤
-│ new │    B1     │    B2     │ new │    │     │     │    B5     │    B6     │
-└─────┴───────────┴───────────┴─────┘    └─────┴─────┴───────────┴───────────┘
+Old layout (not valid)                   New layout
+┌───────────┬───────────┬───────────┐    ┌───────────┬─────┬───────────┬─────┐
+│░░░░░░░░░░░│    A3     │    A4     │    │░░░░░░░░░░░│     │    A6     │ h1  │
+├───────────┼─────┬─────┴─────┬─────┤    ├───────────┤ A5  ├─────┬─────┴─────┤
+│    A5     │ new │    A6     │ new │    │    A7     │     │     │    B1     │
+├─────┬─────X─────┴─────┬─────┴─────┤    ├─────┬─────┴─────┤ A8  ├─────┬─────┤
+│ new │ new │    A7     │    A8     │    │     │    B3     │     │     │     │
+├─────X─────┴─────┬─────┴─────┬─────┤    │ B2  ├─────┬─────┴─────┤ B4  │ B5  │
+│ new │    B1     │    B2     │ new │    │     │ h2  │    B6     │     │     │
+└─────┴───────────┴───────────┴─────┘    └─────┴─────┴───────────┴─────┴─────┘
 
 Hearth hall: 15-mat floor
 Old layout                                     New layout

@@ -462,7 +462,7 @@ test "the order has every room, even one with no mats" with scenarios {
     stock half h1
     room Tea room, north
     floor 11 20 3 2
-    alcove 10 20 1 2
+    alcove 11 19 2 1
     hearth 11 21 2 1
     own full T1 ＃ re-covered last year
     room Pine

@@ -3,13 +3,16 @@
 // Two layouts with as many half mats cost the same, so one of each is enough. Once the room has
 // some `ideal` number of halves, more of them never make the inn cheaper. So its menu ends at its
 // first layout with that many or more.
-import ./layout { Grid, Mat, Measure, Shape, count_halves, follows_rules, halves_in }
+import ./layout {
+  Grid, Mat, Measure, Shape, count_halves, follows_custom, follows_rules, halves_in,
+}
 import ./pattern
 import ./search { Search }
 
 pub data Menu {
   by_halves: Map<Size, List<Mat>>,
-  is_complete: Bool,  // False if the search ran out of steps, and so may have missed a layout.
+  is_complete: Bool,       // False if the search ran out of steps, and so may have missed a layout.
+  respects_alcoves: Bool,  // False if every layout that was found has a mat that points at one.
 }
 
 // There's something to choose, and every choice is a valid layout of this room.
@@ -19,7 +22,10 @@ pub spec fn is_menu_for(menu: Menu, grid: Grid) -> Bool {
 
 spec fn has_valid_layouts(menu: Menu, grid: Grid) -> Bool {
   every halves, mats in menu.by_halves {
-    follows_rules(grid, mats) and halves == halves_in(mats) and mats.size <= grid.squares.size
+    follows_rules(grid, mats)
+      and halves == halves_in(mats)
+      and mats.size <= grid.squares.size
+      and if menu.respects_alcoves { follows_custom(grid, mats) }
   }
 }
 
@@ -55,22 +61,34 @@ fn most_halves(grid: Grid) -> Int {
   })
 }
 
-pub fn menu_for(grid: Grid, ideal: Int, max_steps: Size) -> Menu {
+fn menu_of_bricks(grid: Grid, respects_alcoves: Bool) -> Menu {
   claim never panics
-  claim terminates
-  claim is_menu_for(result, grid)
+  claim has_valid_layouts(result, grid) and result.respects_alcoves == respects_alcoves
+  claim respects_alcoves or not result.by_halves.is_empty()
 
-  var menu = Menu { by_halves: Map(), is_complete: true }
+  var menu = Menu { by_halves: Map(), is_complete: true, respects_alcoves }
   for shape in [Shape.across, Shape.down] {
     for offset in 0..2 {
       mats = bricks(grid, shape, offset)
+      if respects_alcoves and not layout.respects_alcoves(grid, mats) { continue }
       menu.by_halves[count_halves(mats)] = mats
     }
   }
 
-  var search = Search(grid, respects_alcoves: false)
+  menu
+}
+
+fn searched(take start: Menu, grid: Grid, ideal: Int, max_steps: Size) -> Menu {
+  proved require has_valid_layouts(start, grid)
+  claim never panics
+  claim terminates
+  claim has_valid_layouts(result, grid) and result.respects_alcoves == start.respects_alcoves
+  claim start.by_halves.is_empty() or not result.by_halves.is_empty()
+
+  var menu = start
+  var search = Search(grid, menu.respects_alcoves and grid.squares.has(:alcove))
   for halves in grid.floor_area() % 2..=most_halves(grid) by 2 {
-    invariant is_menu_for(menu, grid)
+    invariant has_valid_layouts(menu, grid)
     invariant search.grid == grid and 0 <= search.steps_taken <= max_steps
 
     if not menu.by_halves.has(halves) {
@@ -91,19 +109,61 @@ pub fn menu_for(grid: Grid, ideal: Int, max_steps: Size) -> Menu {
   menu
 }
 
-// A search that's cut short can miss a layout as good as the old one, so that's offered too.
-pub fn with_old_layout(take menu: Menu, grid: Grid, old_mats: [Mat]) -> Menu {
+// Every room gets a layout, so the custom gives way if there's none that follows it.
+pub fn menu_for(grid: Grid, ideal: Int, max_steps: Size) -> Menu {
+  claim never panics
+  claim terminates
+  claim is_menu_for(result, grid)
+
+  respectful = searched(menu_of_bricks(grid, true), grid, ideal, max_steps)
+  if not respectful.by_halves.is_empty() { return respectful }
+
+  var menu = searched(menu_of_bricks(grid, false), grid, ideal, max_steps)
+  if not respectful.is_complete { menu.is_complete = false }
+  menu
+}
+
+// Adds a layout that the search didn't find, if it's valid and has a new number of halves.
+pub fn with_layout(take menu: Menu, grid: Grid, mats: [Mat]) -> Menu {
   proved require is_menu_for(menu, grid)
   claim never panics
   claim is_menu_for(result, grid)
-  claim if follows_rules(grid, old_mats) { result.by_halves.has(halves_in(old_mats)) }
+  claim if follows_rules(grid, mats) { result.by_halves.has(halves_in(mats)) }
 
   var offered = menu
-  halves = count_halves(old_mats)
-  if not offered.by_halves.has(halves) and layout.is_valid(grid, old_mats) {
-    proof layout.mats_fill_area(grid, old_mats)
-    offered.by_halves[halves] = copy old_mats
+  halves = count_halves(mats)
+  if not offered.by_halves.has(halves) and layout.is_valid(grid, mats) {
+    proof layout.mats_fill_area(grid, mats)
+    offered.by_halves[halves] = copy mats
+    if not layout.respects_alcoves(grid, mats) { offered.respects_alcoves = false }
   }
 
   offered
+}
+
+// Like with_layout, but a layout that respects the alcoves always wins over one that doesn't.
+pub fn with_layout_by_custom(take menu: Menu, grid: Grid, mats: [Mat]) -> Menu {
+  proved require is_menu_for(menu, grid)
+  claim never panics
+  claim is_menu_for(result, grid)
+
+  if layout.respects_alcoves(grid, mats) == menu.respects_alcoves {
+    return with_layout(menu, grid, mats)
+  }
+
+  if menu.respects_alcoves or not layout.is_valid(grid, mats) { return menu }
+  Menu { ..menu_of(mats, grid), is_complete: false }
+}
+
+pub fn menu_of(mats: [Mat], grid: Grid) -> Menu {
+  proved require follows_rules(grid, mats)
+  claim never panics
+  claim is_menu_for(result, grid)
+
+  proof layout.mats_fill_area(grid, mats)
+  Menu {
+    by_halves: Map.of_pairs([(count_halves(mats), copy mats)]),
+    is_complete: true,
+    respects_alcoves: layout.respects_alcoves(grid, mats),
+  }
 }

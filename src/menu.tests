@@ -27,9 +27,14 @@ test "any room has a valid layout, however few the steps" (room: SmallRoom, idea
 }
 
 test "with a high ideal, a menu has all that the model finds" (room: SmallRoom) {
-  menu = menu_for(room.grid(), 100, 10_000_000)
+  grid = room.grid()
+  menu = menu_for(grid, 100, 10_000_000)
   expect menu.is_complete
-    and Set.of(menu.by_halves.keys()) == model.half_counts(sketches.without_alcoves(room.grid()))
+    and Set.of(menu.by_halves.keys()) == model.allowed_counts(grid, model.half_counts)
+  expect menu.respects_alcoves == not model.half_counts(grid).is_empty()
+  for _, mats in menu.by_halves {
+    expect layout.respects_alcoves(grid, mats) == menu.respects_alcoves
+  }
 }
 
 // The steps are the command's default.
@@ -41,7 +46,7 @@ fn expect_whole_menu(grid: Grid, possible: Set<Size>) {
 test "rooms of up to 100 mats have all the layouts that the row model finds" (room: LargeRoom) {
   set_time_limit(120s)
   grid = room.grid()
-  possible = row_model.half_counts(sketches.without_alcoves(grid))
+  possible = model.allowed_counts(grid, row_model.half_counts)
   expect_whole_menu(grid, possible)
   expect_whole_menu(turned(grid), possible)
 }

@@ -1,5 +1,6 @@
 // A slow and plain way to list a small room's layouts, which shares nothing with the search.
 import ./layout { Grid, Point }
+import ./sketches
 
 // Whether four different mats are around the top left corner of this square.
 fn has_four_mats(owners: Map<Point, Int>, x: Int, y: Int) -> Bool {
@@ -46,4 +47,10 @@ pub fn half_counts(grid: Grid) -> Set<Size> {
   var owners = Map<Point, Int>(), counts = Set<Size>()
   fill(grid, 0, edit owners, 0, edit counts)
   counts
+}
+
+// A room in which every layout points may have any of them. `half_counts_of` is either model's.
+pub fn allowed_counts(grid: Grid, half_counts_of: fn(Grid) -> Set<Size>) -> Set<Size> {
+  counts = half_counts_of(grid)
+  if counts.is_empty() { half_counts_of(sketches.without_alcoves(grid)) } else { counts }
 }

@@ -1,7 +1,7 @@
 // Chooses a layout for every room, so that the inn as a whole buys as little as it can.
 part proofs/planner
 
-import ./layout { Grid, Mat, count_halves, follows_rules, halves_in, max_squares }
+import ./layout { Grid, Mat, count_halves, follows_custom, follows_rules, halves_in, max_squares }
 import ./menu { Menu, is_menu_for }
 import ./plan { BySize, Inventory, Prices, Stock }
 import ./purchases { Order, is_order_for, need, price_of, total_need }
@@ -32,6 +32,17 @@ fn are_all_valid(grids: [Grid], layouts: [List<Mat>]) -> Bool {
   if layouts.size != grids.size { return false }
   for i, grid in grids {
     if not layout.is_valid(grid, layouts[i]) { return false }
+  }
+
+  true
+}
+
+pub fn all_respect_alcoves(grids: [Grid], layouts: [List<Mat>]) -> Bool {
+  proved require layouts.size == grids.size
+  claim result == every i in 0..grids.size { follows_custom(grids[i], layouts[i]) }
+
+  for i, grid in grids {
+    if not layout.respects_alcoves(grid, layouts[i]) { return false }
   }
 
   true
@@ -170,6 +181,38 @@ spec fn is_mix(
   }
 }
 
+// Has rooms go back from their wanted layouts to their valid old ones, if that saves money.
+fn with_savings(
+  wanted: [List<Mat>],
+  grids: [Grid],
+  old_layouts: [List<Mat>],
+  existing: Inventory,
+  prices: Prices,
+) -> List<List<Mat>> {
+  pairs = List.filled_by(
+    grids.size,
+    i => menu.with_layout(menu.menu_of(wanted[i], grids[i]), grids[i], old_layouts[i]),
+  )
+  mix = choose(pairs, grids, existing, prices)
+  saves =
+    purchases.order(mix, existing, prices).cost < purchases.order(wanted, existing, prices).cost
+  if saves { mix } else { copy wanted }
+}
+
+// The menus leave out an old layout that points at an alcove. But the owner never pays more than
+// for a valid old layout, and that rule comes before the custom.
+fn accept(
+  menus: [Menu],
+  grids: [Grid],
+  old_layouts: [List<Mat>],
+  existing: Inventory,
+  prices: Prices,
+) -> List<List<Mat>> {
+  wanted = choose(menus, grids, existing, prices)
+  if all_respect_alcoves(grids, old_layouts) { return wanted }
+  with_savings(wanted, grids, old_layouts, existing, prices)
+}
+
 // `max_steps` limits the search in each room.
 pub fn compare(
   grids: [Grid],
@@ -205,17 +248,15 @@ pub fn compare(
   by_rows = propose(copy old_layouts, existing, prices)
   is_old_valid = are_all_valid(grids, old_layouts)
   ideal = ideal_for(grids, existing, prices)
+
+  // A search that's cut short can miss a layout as good as the old one, so that's offered too.
   menus = List.filled_by(grids.size, i => {
     found = menu.menu_for(grids[i], ideal.halves[i], max_steps)
-    menu.with_old_layout(found, grids[i], old_layouts[i])
+    menu.with_layout_by_custom(found, grids[i], old_layouts[i])
   })
 
-  layouts = choose(menus, grids, existing, prices)
+  layouts = accept(menus, grids, old_layouts, existing, prices)
   if not are_all_valid(grids, layouts) { panic("the search only finds valid layouts") }
-  prove every mix: List<List<Mat>> {
-    if is_mix(mix, grids, layouts, old_layouts) { is_on_menus(mix, menus, grids) }
-  }
-
   accepted = propose(layouts, existing, prices)
   is_cheapest = accepted.order.cost == ideal.cost or menus.all(each => each.is_complete)
   Comparison { by_rows, is_old_valid, accepted, is_cheapest }

@@ -68,7 +68,7 @@ fn best_by_model(
   var totals: List<(Int, Int)> = [(0, 0)]
   for grid in grids {
     area = grid.squares.count(square => square == :floor)
-    counts = half_counts(grid).keys()
+    counts = model.allowed_counts(grid, half_counts).keys()
     totals =
       totals.flat_map(((fulls, halves)) => counts.map(n => (fulls + (area - n) / 2, halves + n)))
     totals = Set.of(totals).keys()
@@ -93,19 +93,47 @@ test "the accepted layout is the model's cheapest, unless it says that it may no
   steps = if few_steps is some(few) { Int(few) } else { plenty }
   stock = stock_of(market.fulls, market.halves)
   result = compare_with_c(grids, stock, prices, steps)
-  (cost, halves) =
-    best_by_model(grids, stock, prices, grid => model.half_counts(sketches.without_alcoves(grid)))
-  if result.is_cheapest { expect result.accepted.order.cost == cost }
+  best = best_by_model(grids, stock, prices, grid => model.half_counts(grid))
   if few_steps is none {
-    expect result.is_cheapest
-    expect halves_of(result) == halves
+    expect_cheapest(result, grids, best)
+  } else {
+    expect_honest(result, grids, best)
   }
 }
 
 const default_steps = 100_000_000
 
-fn expect_cheapest(result: Comparison, best: (Int, Int)) {
-  expect result.is_cheapest and (result.accepted.order.cost, halves_of(result)) == best
+// The rooms whose new layout points at an alcove, though they have one that doesn't.
+fn pointing_by_choice(result: Comparison, grids: [Grid]) -> List<Int> {
+  List
+    .filled_by(grids.size, i => i)
+    .filter(
+      i => not layout.respects_alcoves(grids[i], result.accepted.layouts[i])
+        and not row_model.half_counts(grids[i]).is_empty()
+    )
+}
+
+// The model's best is only passed over for old layouts that make the inn cheaper still.
+fn expect_cheapest(result: Comparison, grids: [Grid], best: (Int, Int)) {
+  expect result.is_cheapest
+  if result.is_old_valid {
+    expect result.accepted.order.cost <= result.by_rows.order.cost
+  }
+
+  kept = pointing_by_choice(result, grids)
+  if kept.is_empty() {
+    expect (result.accepted.order.cost, halves_of(result)) == best
+  } else {
+    expect result.accepted.order.cost < best.0
+    expect kept.all(i => result.accepted.layouts[i] == result.by_rows.layouts[i])
+  }
+}
+
+// A hurried search may say that nothing is cheaper, but only if that's true.
+fn expect_honest(result: Comparison, grids: [Grid], best: (Int, Int)) {
+  if not result.is_cheapest { return }
+  expect result.accepted.order.cost <= best.0
+  if pointing_by_choice(result, grids).is_empty() { expect result.accepted.order.cost == best.0 }
 }
 
 // The stock only sways the choice if it nearly covers the floor, so `market.fulls` is how many full
@@ -114,16 +142,9 @@ fn expect_same_as_row_model(grids: [Grid], market: Market) {
   area = grids.sum(grid => grid.floor_area())
   stock = stock_of(max(area / 2 - market.fulls, 0), 2 * market.halves)
   prices: Prices = BySize { full: u32(market.full_price), half: u32(market.half_price) }
-  best = best_by_model(
-    grids,
-    stock,
-    prices,
-    grid => row_model.half_counts(sketches.without_alcoves(grid)),
-  )
-  expect_cheapest(compare_with_c(grids, stock, prices, default_steps), best)
-
-  hurried = compare_with_c(grids, stock, prices, 5_000)
-  if hurried.is_cheapest { expect hurried.accepted.order.cost == best.0 }
+  best = best_by_model(grids, stock, prices, grid => row_model.half_counts(grid))
+  expect_cheapest(compare_with_c(grids, stock, prices, default_steps), grids, best)
+  expect_honest(compare_with_c(grids, stock, prices, 5_000), grids, best)
 }
 
 test "rooms of up to 100 mats get the row model's cheapest" (
@@ -146,13 +167,8 @@ test "so does an inn of 30 rooms that wants dozens of halves, or all that it can
   grids = List.filled_by(30, i => rectangle(2 + i % 5, 3 + i % 7))
   stock = stock_of(each(0, 250), each(0, 47, 100, 1_000))
   prices: Prices = BySize { full: 100, half: each(10, 50, 70) }
-  best = best_by_model(
-    grids,
-    stock,
-    prices,
-    grid => row_model.half_counts(sketches.without_alcoves(grid)),
-  )
-  expect_cheapest(compare_with_c(grids, stock, prices, default_steps), best)
+  best = best_by_model(grids, stock, prices, grid => row_model.half_counts(grid))
+  expect_cheapest(compare_with_c(grids, stock, prices, default_steps), grids, best)
 }
 
 test "so does a hall of 200 mats, either way round, when few halves are wanted" {
@@ -163,7 +179,7 @@ test "so does a hall of 200 mats, either way round, when few halves are wanted" 
     stock = stock_of(150, halves)
     best = best_by_model([hall], stock, usual, _ => possible)
     for grid in [hall, turned(hall)] {
-      expect_cheapest(compare_with_c([grid], stock, usual, default_steps), best)
+      expect_cheapest(compare_with_c([grid], stock, usual, default_steps), [grid], best)
     }
   }
 }
@@ -197,7 +213,7 @@ fn best_with_own(
   for i, grid in grids {
     area = grid.squares.count(square => square == :floor)
     var next = Map<(Int, Int), Int>()
-    for n in half_counts(grid) {
+    for n in model.allowed_counts(grid, half_counts) {
       more_fulls = max((area - n) / 2 - existing.own[i].full.size, 0)
       more_halves = max(n - existing.own[i].half.size, 0)
       for (fulls, halves), total in fewest {
@@ -239,16 +255,11 @@ test "with own mats, the layout is the model's cheapest, unless it says that it 
     own: rooms.map(each => each.own()),
   }
 
-  best = best_with_own(
-    grids,
-    existing,
-    prices,
-    grid => row_model.half_counts(sketches.without_alcoves(grid)),
-  )
-  expect_cheapest(compare_with_own(grids, existing, prices, plenty), best)
+  best = best_with_own(grids, existing, prices, grid => row_model.half_counts(grid))
+  expect_cheapest(compare_with_own(grids, existing, prices, plenty), grids, best)
 
   hurried = compare_with_own(grids, existing, prices, few_steps)
-  if hurried.is_cheapest { expect hurried.accepted.order.cost == best.0 }
+  expect_honest(hurried, grids, best)
   if hurried.is_old_valid {
     expect hurried.accepted.order.cost <= hurried.by_rows.order.cost
   }
@@ -260,11 +271,23 @@ test "so is that of 100 rooms of up to 12 mats, whatever the prices" {
   own = List.filled_by(100, i => stock_of(i * 7 % 9 / 2, i * 5 % 11 / 3))
   existing = Inventory { stock: stock_of(each(0, 150), 31), own }
   prices: Prices = BySize { full: 100, half: each(0, 10, 50, 70, 130) }
-  best = best_with_own(
-    grids,
-    existing,
-    prices,
-    grid => row_model.half_counts(sketches.without_alcoves(grid)),
-  )
-  expect_cheapest(compare_with_own(grids, existing, prices, default_steps), best)
+  best = best_with_own(grids, existing, prices, grid => row_model.half_counts(grid))
+  expect_cheapest(compare_with_own(grids, existing, prices, default_steps), grids, best)
+}
+
+test "a dearer layout is chosen over one that points, if the old one is no cheaper" {
+  result = compare_with_c([grid_of("A/././A")], stock_of(1, 0), usual, plenty)
+  expect result.accepted.layouts == [mats_of("A/o/o")] and result.accepted.order.cost == 140
+}
+
+test "a valid old layout that points is kept just when that saves money" {
+  half = each(49, 50, 51)
+  result =
+    compare_with_c([grid_of("..A")], stock_of(0, 0), BySize { full: 100, half: u32(half) }, plenty)
+  expect result.accepted.layouts == [mats_of(if half > 50 { "<>" } else { "oo" })]
+}
+
+test "a room in which every valid layout points gets the cheapest of them" {
+  result = compare_with_c([grid_of("..A/..A/AA_")], stock_of(1, 2), usual, plenty)
+  expect result.accepted.order.cost == 0 and result.is_cheapest
 }
