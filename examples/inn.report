@@ -45,4 +45,4 @@ Cost                ¥196,000    ¥176,000
 
 The old layout isn't valid, so it can't be laid.
 The new layout saves ¥20,000.
-No valid layout is cheaper.
+No valid layout that respects the alcoves is cheaper.

@@ -56,7 +56,8 @@ test "each failure has its message and exit code" with scenarios {
 test "a room whose parts are far apart gets a layout" {
   text = relay(prices + "room A\nfloor 0 0 2 2\nalcove 40000 40000 1 1", 1_000)
   expect text.starts_with("A: 2-mat floor (the gaps between its parts aren't to scale)\n")
-  expect text.contains("¥200") and text.ends_with("No valid layout is cheaper.\n")
+  expect text.contains("¥200")
+    and text.ends_with("No valid layout that respects the alcoves is cheaper.\n")
 }
 
 // The hall is too large to search, and its old layout is valid. The annex's isn't.
@@ -233,7 +234,10 @@ fn expect_report_reads_back(inn: OddInn, steps: Size) {
   }
 
   expect summary[9..summary.size - 1].join("\n") == ending.join("\n")
-  expect (summary.last() == "No valid layout is cheaper.") == chosen.is_cheapest
+  has_alcove = inn.rooms().any(room => room.alcove is not none)
+  cheapest =
+    "No valid layout {if has_alcove { "that respects the alcoves " } else { "" }}is cheaper."
+  expect (summary.last() == cheapest) == chosen.is_cheapest
   expect relay(inn.text(), steps, wants_order: true) == order_for(inn, new_pictures, summary)
 }
 
@@ -494,7 +498,7 @@ test "the order has every room, even one with no mats" with scenarios {
 
     In all: buy 2 full and 0 half, ¥24,000
     Left over from the new layout: h1
-    No valid layout is cheaper.
+    No valid layout that respects the alcoves is cheaper.
 
     """)
 }
@@ -574,4 +578,197 @@ test "the order is refused just as the report is, and says if it was cut short" 
     expect run_command("--order x") == refusal(2, "\"x\": no such file or folder")
     expect run_command("inn.plan --order --steps 0").stdout.ends_with("Try a larger --steps.\n")
   })
+}
+
+test "an old layout that points at the alcove says so, and the new one doesn't point"
+    with scenarios {
+  input = """
+    price full 12000
+    price half 8000
+    room Pine
+    own full P1 P2 P3 P4 P5 P6 P7
+    floor 0 0 4 4
+    alcove 4 0 1 2
+
+    """
+  expect_prints(input, """
+    Pine: 8-mat floor
+    Old layout (points at the alcove)    New layout
+    ┌───────────┬───────────┬─────┐      ┌─────┬───────────┬─────┬─────┐
+    │    P1     │    P2     │░░░░░│      │     │    P2     │     │░░░░░│
+    ├─────┬─────┴─────┬─────┤░░░░░│      │ P1  ├─────┬─────┤ P3  │░░░░░│
+    │ new │    P3     │ new │░░░░░│      │     │     │     │     │░░░░░│
+    ├─────┴─────┬─────┴─────┼─────┘      ├─────┤ P4  │ P5  ├─────┼─────┘
+    │    P4     │    P5     │            │     │     │     │     │
+    ├─────┬─────┴─────┬─────┤            │ P6  ├─────┴─────┤ P7  │
+    │ new │    P6     │ new │            │     │    new    │     │
+    └─────┴───────────┴─────┘            └─────┴───────────┴─────┘
+
+    ▓ hearth   ░ alcove   X four corners meet   new: a mat to buy
+
+                      Old layout  New layout
+    Full mats reused           6           7
+    Half mats reused           0           0
+    Full mats to buy           0           1
+    Half mats to buy           4           0
+    Cost                 ¥32,000     ¥12,000
+
+    The new layout saves ¥20,000.
+    No valid layout that respects the alcoves is cheaper.
+
+    """)
+}
+
+test "no mat in the order points at its own room's alcove" with scenarios {
+  input = """
+    price full 12000
+    price half 8000
+    stock full S1 S2
+    room Plum
+    own full U1 U2 U3 U4 U5
+    floor 10 20 4 4
+    alcove 9 22 1 2
+    room Passage
+    floor 10 22 2 1
+
+    """
+  expect_order(input, """
+    Plum: buy 1 full and 0 half, ¥12,000
+      10 20 down own U1
+      11 20 across own U2
+      13 20 down own U3
+      11 21 down own U4
+      12 21 down own U5
+      10 22 down stock S1
+      13 22 down stock S2
+      11 23 across new
+
+    Passage: buy 1 full and 0 half, ¥12,000
+      10 22 across new
+
+    In all: buy 2 full and 0 half, ¥24,000
+    No valid layout that respects the alcoves is cheaper.
+
+    """)
+}
+
+test "halves are bought to respect two alcoves, though a full mat is left over" with scenarios {
+  input = """
+    price full 12000
+    price half 8000
+    stock full A1 A2
+    room Gallery
+    alcove 0 0 1 1
+    floor 0 0 1 6
+    alcove 0 5 1 1
+
+    """
+  expect_order(input, """
+    Gallery: buy 0 full and 2 half, ¥16,000
+      0 1 half new
+      0 2 down stock A1
+      0 4 half new
+
+    In all: buy 0 full and 2 half, ¥16,000
+    Left over from the new layout: A2
+    No valid layout that respects the alcoves is cheaper.
+
+    """)
+}
+
+test "a mat may have its side or corner at an alcove, and its end at a hearth" with scenarios {
+  input = """
+    price full 12000
+    price half 8000
+    room Veranda
+    floor 0 0 5 1
+    hearth 0 0 1 1
+    alcove 1 1 2 1
+    alcove 5 1 1 1
+
+    """
+  expect_prints(input, """
+    Veranda: 2-mat floor
+    Old layout                               New layout
+    ┌─────┬───────────┬───────────┐          ┌─────┬───────────┬───────────┐
+    │▓▓▓▓▓│    new    │    new    │          │▓▓▓▓▓│    new    │    new    │
+    └─────┼───────────┼───────────┼─────┐    └─────┼───────────┼───────────┼─────┐
+          │░░░░░░░░░░░│           │░░░░░│          │░░░░░░░░░░░│           │░░░░░│
+          └───────────┘           └─────┘          └───────────┘           └─────┘
+
+    ▓ hearth   ░ alcove   X four corners meet   new: a mat to buy
+
+                      Old layout  New layout
+    Full mats reused           0           0
+    Half mats reused           0           0
+    Full mats to buy           2           2
+    Half mats to buy           0           0
+    Cost                 ¥24,000     ¥24,000
+
+    The new layout costs the same.
+    No valid layout that respects the alcoves is cheaper.
+
+    """)
+}
+
+test "a title that says not valid says only that" with scenarios {
+  input = """
+    price full 12000
+    price half 8000
+    stock full A1 A2
+    room Tea room
+    floor 0 0 5 3
+    alcove 0 0 2 1
+    hearth 0 2 1 1
+
+    """
+  expect_prints(input, """
+    Tea room: 6-mat floor
+    Old layout (not valid)             New layout
+    ┌───────────┬───────────┬─────┐    ┌───────────┬─────┬───────────┐
+    │░░░░░░░░░░░│    A1     │ new │    │░░░░░░░░░░░│     │    A2     │
+    ├───────────┼─────┬─────┴─────┤    ├───────────┤ A1  ├─────┬─────┤
+    │    A2     │ new │    new    │    │    new    │     │     │     │
+    ├─────┬─────X─────┴─────┬─────┤    ├─────┬─────┴─────┤ new │ new │
+    │▓▓▓▓▓│ new │    new    │ new │    │▓▓▓▓▓│    new    │     │     │
+    └─────┴─────┴───────────┴─────┘    └─────┴───────────┴─────┴─────┘
+
+    ▓ hearth   ░ alcove   X four corners meet   new: a mat to buy
+
+                      Old layout  New layout
+    Full mats reused           2           2
+    Half mats reused           0           0
+    Full mats to buy           2           4
+    Half mats to buy           4           0
+    Cost                 ¥56,000     ¥48,000
+
+    The old layout isn't valid, so it can't be laid.
+    The new layout saves ¥8,000.
+    No valid layout that respects the alcoves is cheaper.
+
+    """)
+}
+
+test "an alcove is respected in a room that isn't drawn to scale, and a far one is ignored"
+    with scenarios {
+  input = """
+    price full 12000
+    price half 8000
+    room Two landings
+    floor 100 200 2 1
+    alcove 9000 200 1 1
+    floor 4000 7000 1 3
+    alcove 4000 6999 1 1
+
+    """
+  expect_order(input, """
+    Two landings: buy 2 full and 1 half, ¥32,000
+      100 200 across new
+      4000 7000 half new
+      4000 7001 down new
+
+    In all: buy 2 full and 1 half, ¥32,000
+    No valid layout that respects the alcoves is cheaper.
+
+    """)
 }

@@ -85,15 +85,17 @@ fn left_over(place: Str, mats: Stock, laid: Set<Text>) -> List<Text> {
   if spare.is_empty() { [] } else { ["Left over {place}: {spare.join(" ")}"] }
 }
 
-fn last_line(comparison: Comparison) -> Str {
-  if comparison.is_cheapest {
-    "No valid layout is cheaper."
-  } else {
+fn last_line(inn: Plan, comparison: Comparison) -> Str {
+  if not comparison.is_cheapest {
     "The search was cut short, so a cheaper layout may exist. Try a larger --steps."
+  } else if inn.rooms.any(room => not room.alcoves.is_empty()) {
+    "No valid layout that respects the alcoves is cheaper."
+  } else {
+    "No valid layout is cheaper."
   }
 }
 
-fn verdict(comparison: Comparison) -> List<Text> {
+fn verdict(inn: Plan, comparison: Comparison) -> List<Text> {
   saving = comparison.by_rows.order.cost - comparison.accepted.order.cost
   var lines = List<Text>()
   if not comparison.is_old_valid {
@@ -106,7 +108,7 @@ fn verdict(comparison: Comparison) -> List<Text> {
     else => "The new layout costs {yen(-saving)} more."
   })
 
-  lines.push(last_line(comparison))
+  lines.push(last_line(inn, comparison))
   lines
 }
 
@@ -128,7 +130,7 @@ pub fn write(inn: Plan, grids: [Grid], comparison: Comparison) -> Text {
 
   lines += [legend(), "", purchase_table(comparison.by_rows.order, comparison.accepted.order)]
   lines.append(left_over("from the new layout", inn.existing.stock, laid))
-  lines.append(verdict(comparison))
+  lines.append(verdict(inn, comparison))
   lines.join("\n") + "\n"
 }
 
@@ -167,6 +169,6 @@ pub fn write_order(inn: Plan, placements: [Placement], comparison: Comparison) -
 
   lines.push("In all: {purchase(order.bought, order.cost)}")
   lines.append(left_over("from the new layout", inn.existing.stock, laid))
-  lines.push(last_line(comparison))
+  lines.push(last_line(inn, comparison))
   lines.join("\n") + "\n"
 }

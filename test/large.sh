@@ -13,7 +13,7 @@ awk 'BEGIN {
     printf "floor 0 0 %d %d\nalcove 0 0 2 1\nhearth 1 2 1 1\n", 3 + i % 6, 3 + i % 7
   }
 }' | relay
-grep -qx 'No valid layout is cheaper.' out
+grep -qx 'No valid layout that respects the alcoves is cheaper.' out
 # Each existing mat is drawn twice: once in an old layout, and once in a new one.
 test "$(grep -oE '[FGh][0-9]+' out | sort | uniq -c | awk '$1 == 2' | wc -l)" -eq 1500
 
