@@ -126,6 +126,10 @@ fn tally_of(mats: [Mat], own: Stock) -> Tally {
   }
 }
 
+fn tallies_of(layouts: [List<Mat>], own: [Stock]) -> List<Tally> {
+  List.filled_by(layouts.size, i => tally_of(layouts[i], own[i]))
+}
+
 fn offer_of(menu: Menu, grid: Grid, own: Stock) -> Offer {
   proved require is_menu_for(menu, grid)
   claim never panics
@@ -181,7 +185,7 @@ spec fn is_mix(
   }
 }
 
-// Has rooms go back from their wanted layouts to their valid old ones, if that saves money.
+// Has rooms go back from their wanted layouts to their valid old ones, where that saves money.
 fn with_savings(
   wanted: [List<Mat>],
   grids: [Grid],
@@ -194,9 +198,10 @@ fn with_savings(
     i => menu.with_layout(menu.menu_of(wanted[i], grids[i]), grids[i], old_layouts[i]),
   )
   mix = choose(pairs, grids, existing, prices)
-  saves =
-    purchases.order(mix, existing, prices).cost < purchases.order(wanted, existing, prices).cost
-  if saves { mix } else { copy wanted }
+  before = tallies_of(wanted, existing.own)
+  after =
+    tally.fewer_changes(before, tallies_of(mix, existing.own), sizes_of(existing.stock), prices)
+  List.filled_by(grids.size, i => if after[i] == before[i] { wanted[i] } else { mix[i] })
 }
 
 // The menus leave out an old layout that points at an alcove. But the owner never pays more than

@@ -291,3 +291,23 @@ test "a room in which every valid layout points gets the cheapest of them" {
   result = compare_with_c([grid_of("..A/..A/AA_")], stock_of(1, 2), usual, plenty)
   expect result.accepted.order.cost == 0 and result.is_cheapest
 }
+
+test "a room that saves nothing by pointing doesn't point along with one that does" {
+  // The stock's halves are enough for one of the first two rooms, and the third has its own.
+  grids = List.filled(3, grid_of("..A"))
+  existing = Inventory {
+    stock: stock_of(0, 2),
+    own: [stock_of(1, 0), stock_of(1, 0), stock_of(1, 2)],
+  }
+
+  result = compare_with_own(grids, existing, usual, plenty)
+  expect result.accepted.layouts == ["oo", "<>", "oo"].map(sketch => mats_of(sketch))
+  expect result.accepted.order.cost == 0
+}
+
+test "an old layout that points isn't kept just so that another room can change" {
+  existing = Inventory { stock: stock_of(0, 2), own: [stock_of(1, 0), stock_of(0, 0)] }
+  result = compare_with_own([grid_of("..A"), grid_of("..")], existing, usual, plenty)
+  expect result.accepted.layouts == [mats_of("oo"), mats_of("<>")]
+  expect result.accepted.order.cost == result.by_rows.order.cost
+}

@@ -74,6 +74,16 @@ pub fn cost_of(full_need: Int, half_need: Int, spare: Spare, prices: Prices) -> 
   max(full_need - spare.full, 0) * prices.full + max(half_need - spare.half, 0) * prices.half
 }
 
+fn Tally.cost(self, spare: Spare, prices: Prices) -> Int {
+  cost_of(@full_need, @half_need, spare, prices)
+}
+
+fn total_of(picks: [Tally]) -> Tally {
+  var total = Tally {}
+  for each in picks { total = total.plus(each) }
+  total
+}
+
 fn Offer.most_full_need(self) -> Int {
   claim never panics
   claim every each in @tallies { each.full_need <= result }
@@ -317,4 +327,31 @@ pub fn cheapest(offers: [Offer], spare: Spare, prices: Prices) -> List<Tally> {
   }
 
   shares_of(best, reachable, offers)
+}
+
+// Undoes each of a choice's departures from `wanted` that saves nothing.
+pub fn fewer_changes(
+  wanted: [Tally],
+  take picks: List<Tally>,
+  spare: Spare,
+  prices: Prices,
+) -> List<Tally> {
+  var total = total_of(picks)
+  if total_of(wanted).cost(spare, prices) <= total.cost(spare, prices) { return copy wanted }
+
+  // Undoing one change can make an earlier one needless.
+  var kept = picks, is_done = false
+  while not is_done {
+    is_done = true
+    for i, first in wanted {
+      undone = total.minus(kept[i]).plus(first)
+      if kept[i] != first and undone.cost(spare, prices) <= total.cost(spare, prices) {
+        kept[i] = first
+        total = undone
+        is_done = false
+      }
+    }
+  }
+
+  kept
 }

@@ -49,3 +49,23 @@ test "of two totals with as many halves, the one that suits the stock wins" {
   expect cheapest(offers, BySize { full: 3, half: 4 }, prices).map(each => each.halves) == [4, 0]
   expect cheapest(offers, BySize { full: 2, half: 5 }, prices).map(each => each.halves) == [0, 4]
 }
+
+test "a change stays only if undoing it would cost more" (
+  pairs: List<(Drawn, Drawn)>,
+  stock: BySize<Few>,
+  market: BySize<Few>,
+) {
+  wanted = pairs.map(((a, _)) => Tally { full_need: a.full_need, half_need: a.half_need })
+  picks = pairs.map(((_, b)) => Tally { full_need: b.full_need, half_need: b.half_need })
+  spare: Spare = BySize { full: 4 * stock.full, half: 4 * stock.half }
+  prices: Prices = BySize { full: u32(market.full), half: u32(market.half) }
+  kept = fewer_changes(wanted, picks, spare, prices)
+  cost = score(kept, spare, prices).0
+  expect cost <= score(picks, spare, prices).0
+  expect kept == wanted or cost < score(wanted, spare, prices).0
+  for i, first in wanted {
+    if kept[i] == first { continue }
+    undone = List.filled_by(kept.size, k => if k == i { first } else { kept[k] })
+    expect kept[i] == picks[i] and cost < score(undone, spare, prices).0
+  }
+}
