@@ -215,7 +215,14 @@ fn accept(
 ) -> List<List<Mat>> {
   wanted = choose(menus, grids, existing, prices)
   if all_respect_alcoves(grids, old_layouts) { return wanted }
-  with_savings(wanted, grids, old_layouts, existing, prices)
+  mix = with_savings(wanted, grids, old_layouts, existing, prices)
+  if mix == wanted { return wanted }
+
+  // The other rooms may have a use for the stock that's been set free. They do without it if more
+  // old layouts would then have to be kept.
+  widened = List.filled_by(grids.size, i => menu.with_layout(menus[i], grids[i], mix[i]))
+  relaid = choose(widened, grids, existing, prices)
+  if with_savings(relaid, grids, old_layouts, existing, prices) == relaid { relaid } else { mix }
 }
 
 // `max_steps` limits the search in each room.

@@ -311,3 +311,10 @@ test "an old layout that points isn't kept just so that another room can change"
   expect result.accepted.layouts == [mats_of("oo"), mats_of("<>")]
   expect result.accepted.order.cost == result.by_rows.order.cost
 }
+
+test "the stock that a kept old layout sets free is laid in another room" {
+  existing = Inventory { stock: stock_of(0, 1), own: [stock_of(1, 0), stock_of(0, 0)] }
+  result = compare_with_own([grid_of("..A"), grid_of("..")], existing, usual, plenty)
+  expect result.accepted.layouts == [mats_of("<>"), mats_of("oo")]
+  expect result.accepted.order.cost == 70
+}
