@@ -82,7 +82,7 @@ pub fn count_halves(mats: [Mat]) -> Size {
   mats.count(mat => mat.shape.size == :half)
 }
 
-fn Mat.corners(self) -> List<Point> {
+pub fn Mat.corners(self) -> List<Point> {
   right = @x + @shape.width
   bottom = @y + @shape.depth
   [
