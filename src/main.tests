@@ -772,3 +772,10 @@ test "an alcove is respected in a room that isn't drawn to scale, and a far one 
 
     """)
 }
+
+test "a hall that's too large to search still respects alcoves that all bricks point at" {
+  alcoves =
+    each("alcove 20 1 3 2", "alcove 0 9 1 4\nalcove 9 0 4 1", "alcove 1 1 2 2\nalcove 61 20 1 3")
+  text = relay("{prices}room Hall\nfloor 1 1 60 40\n{alcoves}", each(0, 10_000))
+  expect text.lines().has("New layout") and text.ends_with("Try a larger --steps.\n")
+}

@@ -7,6 +7,7 @@ import ./layout {
   Grid, Mat, Measure, Shape, count_halves, follows_custom, follows_rules, halves_in,
 }
 import ./pattern
+import ./repair
 import ./search { Search }
 
 pub data Menu {
@@ -115,19 +116,24 @@ pub fn menu_for(grid: Grid, ideal: Int, max_steps: Size) -> Menu {
   claim terminates
   claim is_menu_for(result, grid)
 
-  respectful = searched(menu_of_bricks(grid, true), grid, ideal, max_steps)
-  if not respectful.by_halves.is_empty() { return respectful }
+  var menu = menu_of_bricks(grid, true)
+  if not menu.by_halves.is_empty() { return searched(menu, grid, ideal, max_steps) }
 
-  var menu = searched(menu_of_bricks(grid, false), grid, ideal, max_steps)
-  if not respectful.is_complete { menu.is_complete = false }
-  menu
+  // A step of the repair takes several times as long as one of the search.
+  repaired = repair.find(grid, max_steps / 10)
+  if repaired is not :impossible { menu = searched(menu, grid, ideal, max_steps) }
+  if repaired is :found(mats) and not menu.is_complete { menu = with_layout(menu, grid, mats) }
+  if not menu.by_halves.is_empty() { return menu }
+
+  pointing = searched(menu_of_bricks(grid, false), grid, ideal, max_steps)
+  Menu { ..pointing, is_complete: pointing.is_complete and menu.is_complete }
 }
 
 // Adds a layout that the search didn't find, if it's valid and has a new number of halves.
 pub fn with_layout(take menu: Menu, grid: Grid, mats: [Mat]) -> Menu {
-  proved require is_menu_for(menu, grid)
+  proved require has_valid_layouts(menu, grid)
   claim never panics
-  claim is_menu_for(result, grid)
+  claim has_valid_layouts(result, grid) and if is_menu_for(menu, grid) { is_menu_for(result, grid) }
   claim if follows_rules(grid, mats) { result.by_halves.has(halves_in(mats)) }
 
   var offered = menu

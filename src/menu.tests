@@ -18,9 +18,14 @@ test "with no steps, a menu has only bricks, and says that it isn't complete" {
   expect menu.by_halves.keys() == [2] and not menu.is_complete
 }
 
-test "any room has a valid layout, however few the steps" (room: SmallRoom, ideal: u8, steps: u8) {
+test "any room has a valid layout, and respects its alcoves if it can, however few the steps" (
+  room: SmallRoom,
+  ideal: u8,
+  steps: u8,
+) {
   menu = menu_for(room.grid(), ideal, steps)
   expect not menu.by_halves.is_empty()
+  expect menu.respects_alcoves == not model.half_counts(room.grid()).is_empty()
   for halves, mats in menu.by_halves {
     expect layout.is_valid(room.grid(), mats) and mats.count(mat => mat.shape == :half) == halves
   }
@@ -54,4 +59,12 @@ test "rooms of up to 100 mats have all the layouts that the row model finds" (ro
 test "so does a square room of 98 mats" {
   set_time_limit(120s)
   expect_whole_menu(rectangle(14, 14), row_model.half_counts(rectangle(14, 14)))
+}
+
+test "an old layout that respects the alcoves replaces a hurried menu that doesn't" {
+  grid = grid_of("..A/..A")
+  hurried = Menu { ..menu_of(mats_of("<>/<>"), grid), is_complete: false }
+  menu = with_layout_by_custom(hurried, grid, mats_of("^^/vv"))
+  expect menu.by_halves.values() == [mats_of("^^/vv")] and not menu.is_complete
+  expect with_layout_by_custom(hurried, grid, mats_of("oo/oo")) == hurried
 }
