@@ -130,7 +130,7 @@ pub fn menu_for(grid: Grid, ideal: Int, max_steps: Size) -> Menu {
 }
 
 // Adds a layout that the search didn't find, if it's valid and has a new number of halves.
-pub fn with_layout(take menu: Menu, grid: Grid, mats: [Mat]) -> Menu {
+fn with_layout(take menu: Menu, grid: Grid, mats: [Mat]) -> Menu {
   proved require has_valid_layouts(menu, grid)
   claim never panics
   claim has_valid_layouts(result, grid) and if is_menu_for(menu, grid) { is_menu_for(result, grid) }

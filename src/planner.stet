@@ -126,8 +126,13 @@ fn tally_of(mats: [Mat], own: Stock) -> Tally {
   }
 }
 
-fn tallies_of(layouts: [List<Mat>], own: [Stock]) -> List<Tally> {
-  List.filled_by(layouts.size, i => tally_of(layouts[i], own[i]))
+// Counts only the halves that the rooms' own can't supply. With the others left out, far fewer
+// totals have to be kept apart.
+fn needs_of(layouts: [List<Mat>], own: [Stock]) -> List<Tally> {
+  List.filled_by(layouts.size, i => {
+    each = tally_of(layouts[i], own[i])
+    Tally { ..each, halves: each.half_need }
+  })
 }
 
 fn offer_of(menu: Menu, grid: Grid, own: Stock) -> Offer {
@@ -193,15 +198,19 @@ fn with_savings(
   existing: Inventory,
   prices: Prices,
 ) -> List<List<Mat>> {
-  pairs = List.filled_by(
-    grids.size,
-    i => menu.with_layout(menu.menu_of(wanted[i], grids[i]), grids[i], old_layouts[i]),
-  )
-  mix = choose(pairs, grids, existing, prices)
-  before = tallies_of(wanted, existing.own)
-  after =
-    tally.fewer_changes(before, tallies_of(mix, existing.own), sizes_of(existing.stock), prices)
-  List.filled_by(grids.size, i => if after[i] == before[i] { wanted[i] } else { mix[i] })
+  others = List.filled_by(grids.size, i => {
+    if layout.is_valid(grids[i], old_layouts[i]) { copy old_layouts[i] } else { copy wanted[i] }
+  })
+
+  (first, second) = (needs_of(wanted, existing.own), needs_of(others, existing.own))
+  offers = List.filled_by(grids.size, i => Offer {
+    area: grids[i].squares.size,
+    tallies: [first[i], second[i]],
+  })
+
+  spare = sizes_of(existing.stock)
+  picks = tally.fewer_changes(first, tally.cheapest(offers, spare, prices), spare, prices)
+  List.filled_by(grids.size, i => if picks[i] == first[i] { wanted[i] } else { others[i] })
 }
 
 // The menus leave out an old layout that points at an alcove. But the owner never pays more than
@@ -220,8 +229,15 @@ fn accept(
 
   // The other rooms may have a use for the stock that's been set free. They do without it if more
   // old layouts would then have to be kept.
-  widened = List.filled_by(grids.size, i => menu.with_layout(menus[i], grids[i], mix[i]))
-  relaid = choose(widened, grids, existing, prices)
+  left = List.filled_by(grids.size, i => {
+    if menus[i].by_halves.has(count_halves(mix[i])) {
+      menus[i]
+    } else {
+      menu.menu_of(mix[i], grids[i])
+    }
+  })
+
+  relaid = choose(left, grids, existing, prices)
   if with_savings(relaid, grids, old_layouts, existing, prices) == relaid { relaid } else { mix }
 }
 
