@@ -6,7 +6,7 @@ import cli
 import io
 import system
 import ./extent { Placement }
-import ./layout { Grid }
+import ./layout { Grid, Mat }
 import ./old_module { OldModule }
 import ./plan { Mistake, Room }
 import ./planner
@@ -32,6 +32,14 @@ fn grid_room(room: Room) -> Grid {
   }
 }
 
+// The order has no titles to say this in.
+fn warn_of_pointing(rooms: [Room], grids: [Grid], layouts: [List<Mat>]) {
+  for i, room in rooms {
+    if layout.respects_alcoves(grids[i], layouts[i]) { continue }
+    Log.line("relay: in room {system.unquoted_line(room.name)}, a mat points at the alcove")
+  }
+}
+
 fn relay(input: [u8], max_steps: Size, wants_order: Bool = false) -> Text {
   var inn = plan.parse(input.utf8() else fail Mistake { message: "the plan isn't UTF-8 text" })
   rooms = extent.fit(inn)
@@ -39,6 +47,7 @@ fn relay(input: [u8], max_steps: Size, wants_order: Bool = false) -> Text {
   old_layouts = grids.map(grid => OldModule.fill_rows(grid))
   comparison = planner.compare(grids, old_layouts, inn.existing, inn.prices, max_steps)
   if wants_order {
+    warn_of_pointing(rooms, grids, comparison.accepted.layouts)
     placements = List.filled_by(rooms.size, i => Placement(inn.rooms[i], rooms[i]))
     return report.write_order(inn, placements, comparison)
   }

@@ -779,3 +779,17 @@ test "a hall that's too large to search still respects alcoves that all bricks p
   text = relay("{prices}room Hall\nfloor 1 1 60 40\n{alcoves}", each(0, 10_000))
   expect text.lines().has("New layout") and text.ends_with("Try a larger --steps.\n")
 }
+
+test "a new layout that has to point says so, in its title or beside the order" with scenarios {
+  // The first room's old layout is cheaper than two halves, and the second has no other choice.
+  room = each("floor 0 0 2 1\nalcove 2 0 1 1", "floor 0 0 2 2\nalcove 2 0 1 2\nalcove 0 2 2 1")
+  input = "{inn_prices}room Tea room\n{room}\nroom Pine\nfloor 0 0 4 4\nalcove 4 0 1 2\n"
+  with_tool(() => {
+    lines = run_command("", input).stdout.lines()
+    expect lines.filter_map(line => line.cut_text("New layout").1).first_items(2)
+      == [" (points at the alcove)", ""]
+    order = run_command("--order", input)
+    expect order.exit_code == 0 and order.stdout.contains("  0 0 across new\n")
+    expect order.stderr == "relay: in room Tea room, a mat points at the alcove\n"
+  })
+}

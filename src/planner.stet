@@ -14,7 +14,7 @@ pub data Comparison {
   by_rows: Proposal,  // What the old module would lay.
   is_old_valid: Bool,
   accepted: Proposal,
-  is_cheapest: Bool,  // False if the search was cut short, and a cheaper layout may exist.
+  is_cheapest: Bool,  // False if the search was cut short, and a better layout may exist.
 }
 
 fn propose(take layouts: List<List<Mat>>, existing: Inventory, prices: Prices) -> Proposal {
@@ -37,7 +37,7 @@ fn are_all_valid(grids: [Grid], layouts: [List<Mat>]) -> Bool {
   true
 }
 
-pub fn all_respect_alcoves(grids: [Grid], layouts: [List<Mat>]) -> Bool {
+fn all_respect_alcoves(grids: [Grid], layouts: [List<Mat>]) -> Bool {
   proved require layouts.size == grids.size
   claim result == every i in 0..grids.size { follows_custom(grids[i], layouts[i]) }
 
@@ -286,6 +286,9 @@ pub fn compare(
   layouts = accept(menus, grids, old_layouts, existing, prices)
   if not are_all_valid(grids, layouts) { panic("the search only finds valid layouts") }
   accepted = propose(layouts, existing, prices)
-  is_cheapest = accepted.order.cost == ideal.cost or menus.all(each => each.is_complete)
+
+  // A layout that points could be bettered at the same cost, so more steps would still be of use.
+  is_ideal = accepted.order.cost == ideal.cost and all_respect_alcoves(grids, accepted.layouts)
+  is_cheapest = is_ideal or menus.all(each => each.is_complete)
   Comparison { by_rows, is_old_valid, accepted, is_cheapest }
 }

@@ -318,3 +318,13 @@ test "the stock that a kept old layout sets free is laid in another room" {
   expect result.accepted.layouts == [mats_of("<>"), mats_of("oo")]
   expect result.accepted.order.cost == 70
 }
+
+test "a hurried search that leaves a mat pointing says that it was cut short" {
+  (grids, existing) = ([grid_of("...A/.H._/..._")], only_stock(1, stock_of(0, 0)))
+  old_layouts = [mats_of("^<>/vH^/<>v")]
+  hurried = compare(grids, old_layouts, existing, usual, 0)
+  expect hurried.accepted.layouts == old_layouts and not hurried.is_cheapest
+
+  patient = compare(grids, old_layouts, existing, usual, plenty)
+  expect patient.accepted.layouts == [mats_of("<>^/^Hv/v<>")] and patient.is_cheapest
+}
