@@ -86,10 +86,14 @@ fn searched(take start: Menu, grid: Grid, ideal: Int, max_steps: Size) -> Menu {
   claim has_valid_layouts(result, grid) and result.respects_alcoves == start.respects_alcoves
   claim start.by_halves.is_empty() or not result.by_halves.is_empty()
 
+  spec before = start
   var menu = start
   var search = Search(grid, menu.respects_alcoves and grid.squares.has(:alcove))
   for halves in grid.floor_area() % 2..=most_halves(grid) by 2 {
     invariant has_valid_layouts(menu, grid)
+    invariant menu.respects_alcoves == before.respects_alcoves
+    invariant before.by_halves.is_empty() or not menu.by_halves.is_empty()
+    invariant search.respects_alcoves == (before.respects_alcoves and grid.squares.has(:alcove))
     invariant search.grid == grid and 0 <= search.steps_taken <= max_steps
 
     if not menu.by_halves.has(halves) {
@@ -135,6 +139,7 @@ fn with_layout(take menu: Menu, grid: Grid, mats: [Mat]) -> Menu {
   claim never panics
   claim has_valid_layouts(result, grid) and if is_menu_for(menu, grid) { is_menu_for(result, grid) }
   claim if follows_rules(grid, mats) { result.by_halves.has(halves_in(mats)) }
+  claim if follows_custom(grid, mats) { result.respects_alcoves == menu.respects_alcoves }
 
   var offered = menu
   halves = count_halves(mats)
@@ -152,6 +157,9 @@ pub fn with_layout_by_custom(take menu: Menu, grid: Grid, mats: [Mat]) -> Menu {
   proved require is_menu_for(menu, grid)
   claim never panics
   claim is_menu_for(result, grid)
+  claim if follows_rules(grid, mats) and follows_custom(grid, mats) {
+    result.respects_alcoves and result.by_halves.has(halves_in(mats))
+  }
 
   if layout.respects_alcoves(grid, mats) == menu.respects_alcoves {
     return with_layout(menu, grid, mats)
@@ -164,7 +172,8 @@ pub fn with_layout_by_custom(take menu: Menu, grid: Grid, mats: [Mat]) -> Menu {
 pub fn menu_of(mats: [Mat], grid: Grid) -> Menu {
   proved require follows_rules(grid, mats)
   claim never panics
-  claim is_menu_for(result, grid)
+  claim is_menu_for(result, grid) and result.by_halves.has(halves_in(mats))
+  claim every _, each in result.by_halves { each == mats }
 
   proof layout.mats_fill_area(grid, mats)
   Menu {

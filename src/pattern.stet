@@ -127,11 +127,13 @@ pub fn mats_of(grid: Grid, pattern: fn(Measure, Measure) -> Shape?) -> List<Mat>
   proved require every square: Point { fits_at(grid, pattern, square.x, square.y) }
   claim follows_rules(grid, result)
   claim result.size <= grid.squares.size
+  claim every mat in result { start(grid, pattern, mat.x, mat.y) == mat.shape }
 
   var mats = List<Mat>()
   for y in 0..grid.depth {
     invariant mats.size <= y * grid.width
     invariant every mat in mats { mat.y < y }
+    invariant every mat in mats { start(grid, pattern, mat.x, mat.y) == mat.shape }
     invariant every place: Place {
       if place.y < y { lists(mats, grid, pattern, place.x, place.y) }
     }
@@ -139,6 +141,7 @@ pub fn mats_of(grid: Grid, pattern: fn(Measure, Measure) -> Shape?) -> List<Mat>
     for x in 0..grid.width {
       invariant mats.size <= y * grid.width + x
       invariant every mat in mats { mat.y < y or (mat.y == y and mat.x < x) }
+      invariant every mat in mats { start(grid, pattern, mat.x, mat.y) == mat.shape }
       invariant every place: Place {
         if place.y < y or (place.y == y and place.x < x) {
           lists(mats, grid, pattern, place.x, place.y)

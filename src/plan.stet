@@ -41,6 +41,17 @@ pub spec fn has_distinct_names(existing: Inventory) -> Bool {
   times_listed(existing, new_mat) == 0 and every name: Text { times_listed(existing, name) <= 1 }
 }
 
+// No two mats' names are two ways to type one name, as P1 and p1 are.
+spec fn has_distinct_keys(existing: Inventory) -> Bool {
+  every a: Text {
+    every b: Text {
+      if times_listed(existing, a) > 0 and times_listed(existing, b) > 0 {
+        a == b or key_of(a) != key_of(b)
+      }
+    }
+  }
+}
+
 spec fn words_on(line: Str) -> [Text] {
   if line.size > Size.max_items() { return [] }  // Only a proof can have a text that long.
   unicode.words(before_comment(line))
@@ -127,6 +138,7 @@ type Draft {
   room_names: Set<Text> = Set(),
 }
   claim has_distinct_names(@existing) and @existing.own.size == @rooms.size
+  claim has_distinct_keys(@existing)
   claim every name: Text {
     if times_listed(@existing, name) > 0 { @mat_names.has(key_of(name)) }
   }
@@ -349,7 +361,10 @@ fn Draft.finish(take self) -> Plan {
 }
 
 pub fn parse(text: Str) -> Plan {
-  claim if succeeds { has_distinct_names(result.existing) }
+  claim if succeeds {
+    has_distinct_names(result.existing) and has_distinct_keys(result.existing)
+  }
+
   claim if succeeds {
     is_listed_by(result.existing, text.trim_prefix("\u{feff}").lines())
   }

@@ -129,6 +129,11 @@ fn tally_of(mats: [Mat], own: Stock) -> Tally {
 // Counts only the halves that the rooms' own can't supply. With the others left out, far fewer
 // totals have to be kept apart.
 fn needs_of(layouts: [List<Mat>], own: [Stock]) -> List<Tally> {
+  proved require layouts.size == own.size
+  claim never panics
+  claim are_tallies_of(result, layouts, own)
+    and every each in result { each.halves == each.half_need }
+
   List.filled_by(layouts.size, i => {
     each = tally_of(layouts[i], own[i])
     Tally { ..each, halves: each.half_need }
@@ -150,6 +155,7 @@ fn choose(menus: [Menu], grids: [Grid], existing: Inventory, prices: Prices) -> 
   proved require squares_in(grids) <= max_squares
   claim never panics
   claim is_on_menus(result, menus, grids) and result.sum(mats => mats.size) <= max_squares
+  claim every i, mats in result { menus[i].by_halves.get(halves_in(mats)) == mats }
   claim every other: List<List<Mat>> {
     if is_on_menus(other, menus, grids) {
       price_of(result, existing, prices) <= price_of(other, existing, prices)
@@ -190,6 +196,21 @@ spec fn is_mix(
   }
 }
 
+// Keeping the valid old layouts of some of the rooms wouldn't save anything.
+spec fn beats_mixes(
+  layouts: [List<Mat>],
+  grids: [Grid],
+  old_layouts: [List<Mat>],
+  existing: Inventory,
+  prices: Prices,
+) -> Bool {
+  every mix: List<List<Mat>> {
+    if is_mix(mix, grids, layouts, old_layouts) {
+      price_of(layouts, existing, prices) <= price_of(mix, existing, prices)
+    }
+  }
+}
+
 // Has rooms go back from their wanted layouts to their valid old ones, where that saves money.
 fn with_savings(
   wanted: [List<Mat>],
@@ -198,6 +219,13 @@ fn with_savings(
   existing: Inventory,
   prices: Prices,
 ) -> List<List<Mat>> {
+  proved require all_follow_rules(grids, wanted) and squares_in(grids) <= max_squares
+  proved require old_layouts.size == grids.size and existing.own.size == grids.size
+  claim never panics
+  claim is_mix(result, grids, wanted, old_layouts)
+  claim result == wanted or price_of(result, existing, prices) < price_of(wanted, existing, prices)
+  claim beats_mixes(result, grids, old_layouts, existing, prices)
+
   others = List.filled_by(grids.size, i => {
     if layout.is_valid(grids[i], old_layouts[i]) { copy old_layouts[i] } else { copy wanted[i] }
   })
@@ -209,8 +237,24 @@ fn with_savings(
   })
 
   spare = sizes_of(existing.stock)
-  picks = tally.fewer_changes(first, tally.cheapest(offers, spare, prices), spare, prices)
-  List.filled_by(grids.size, i => if picks[i] == first[i] { wanted[i] } else { others[i] })
+  proof layouts_fit(wanted, grids)
+  proof layouts_fit(others, grids)
+  picks = tally.cheapest_near(first, offers, spare, prices)
+  layouts =
+    List.filled_by(grids.size, i => if picks[i] == first[i] { wanted[i] } else { others[i] })
+  proof tallies_settle_bill(first, wanted, existing, prices)
+  proof tallies_settle_bill(picks, layouts, existing, prices)
+  prove every mix: List<List<Mat>> {
+    if is_mix(mix, grids, layouts, old_layouts) {
+      price_of(layouts, existing, prices) <= price_of(mix, existing, prices)
+    }
+  } by {
+    needs = List.filled_by(mix.size, i => if mix[i] == wanted[i] { first[i] } else { second[i] })
+    prove tally.is_choice(needs, offers)
+    tallies_settle_bill(needs, mix, existing, prices)
+  }
+
+  layouts
 }
 
 // The menus leave out an old layout that points at an alcove. But the owner never pays more than
@@ -222,8 +266,39 @@ fn accept(
   existing: Inventory,
   prices: Prices,
 ) -> List<List<Mat>> {
+  proved require are_menus_for(menus, grids) and squares_in(grids) <= max_squares
+  proved require old_layouts.size == grids.size and existing.own.size == grids.size
+  proved require every i, grid in grids {
+    if follows_rules(grid, old_layouts[i]) and follows_custom(grid, old_layouts[i]) {
+      menus[i].by_halves.has(halves_in(old_layouts[i]))
+    }
+  }
+
+  claim never panics
+  claim all_follow_rules(grids, result)
+    and beats_mixes(result, grids, old_layouts, existing, prices)
+
+  // If a room needn't point but does, it has its old layout, and no choice from the menus is as
+  // cheap.
+  claim every i, mats in result {
+    if menus[i].respects_alcoves and not follows_custom(grids[i], mats) {
+      mats == old_layouts[i] and every other: List<List<Mat>> {
+        if is_on_menus(other, menus, grids) {
+          price_of(result, existing, prices) < price_of(other, existing, prices)
+        }
+      }
+    }
+  }
+
   wanted = choose(menus, grids, existing, prices)
-  if all_respect_alcoves(grids, old_layouts) { return wanted }
+  if all_respect_alcoves(grids, old_layouts) {
+    prove every mix: List<List<Mat>> {
+      if is_mix(mix, grids, wanted, old_layouts) { is_on_menus(mix, menus, grids) }
+    }
+
+    return wanted
+  }
+
   mix = with_savings(wanted, grids, old_layouts, existing, prices)
   if mix == wanted { return wanted }
 
@@ -237,6 +312,7 @@ fn accept(
     }
   })
 
+  prove is_on_menus(mix, left, grids)
   relaid = choose(left, grids, existing, prices)
   if with_savings(relaid, grids, old_layouts, existing, prices) == relaid { relaid } else { mix }
 }
@@ -273,6 +349,13 @@ pub fn compare(
     }
   }
 
+  // No room that respected its alcoves is made to point at one.
+  claim every i, grid in grids {
+    if follows_rules(grid, old_layouts[i]) and follows_custom(grid, old_layouts[i]) {
+      follows_custom(grid, result.accepted.layouts[i])
+    }
+  }
+
   by_rows = propose(copy old_layouts, existing, prices)
   is_old_valid = are_all_valid(grids, old_layouts)
   ideal = ideal_for(grids, existing, prices)
@@ -285,6 +368,8 @@ pub fn compare(
 
   layouts = accept(menus, grids, old_layouts, existing, prices)
   if not are_all_valid(grids, layouts) { panic("the search only finds valid layouts") }
+  proof layouts_fit(layouts, grids)
+  prove if is_old_valid { is_mix(old_layouts, grids, layouts, old_layouts) }
   accepted = propose(layouts, existing, prices)
 
   // A layout that points could be bettered at the same cost, so more steps would still be of use.

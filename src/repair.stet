@@ -26,7 +26,13 @@ type Repair {
   progress: Progress = Progress {},
 }
   claim @pinned.size == @grid.squares.size
-  claim every pin in @pins { @grid.is_floor(pin.mat.x, pin.mat.y) }
+  claim every pin in @pins {
+    @grid.is_floor(pin.mat.x, pin.mat.y) and are_on_floor(pin.untried, @grid)
+  }
+
+spec fn are_on_floor(mats: [Mat], grid: Grid) -> Bool {
+  every mat in mats { grid.is_floor(mat.x, mat.y) }
+}
 
 fn Repair.pinned_at(self, x: Int, y: Int) -> Shape? {
   if @grid.is_floor(x, y) { @pinned[y * @grid.width + x] } else { none }
@@ -54,9 +60,7 @@ fn Repair.has(self, mat: Mat) -> Bool {
 // If four corners meet at the point, returns the mats that could be pinned to part them.
 fn Repair.cures(self, point: Point) -> List<Mat>? {
   claim never panics
-  claim if result is some(mats) {
-    every mat in mats { @grid.is_floor(mat.x, mat.y) }
-  }
+  claim if result is some(mats) { are_on_floor(mats, @grid) }
 
   if not @grid.is_floor(point.x, point.y) { return none }
   (x, y) = (point.x - 1, point.y - 1)
@@ -79,11 +83,13 @@ fn Repair.cures(self, point: Point) -> List<Mat>? {
 
 // Pins one of the mats, or else goes back to the last pin that has another to try.
 fn Repair.pin_one(edit self, take mats: List<Mat>) -> Bool {
+  proved require are_on_floor(mats, @grid)
   claim never panics
   claim terminates
 
   var untried = mats
   loop {
+    invariant are_on_floor(untried, @grid)
     decreases @pins.size
 
     if untried.pop() is some(mat) {

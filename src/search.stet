@@ -3,7 +3,7 @@
 // Squares are visited by diagonals, from the top left. One mat tends to force a diagonal line of
 // others, so in this order a bad choice shows sooner than it would row by row. Also, the rest of
 // the floor depends only on the last diagonal, which makes dead ends cheap to remember.
-import ./layout { Grid, Mat, Measure, Point, Shape, follows_rules }
+import ./layout { Grid, Mat, Measure, Point, Shape, follows_custom, follows_rules }
 import ./pattern
 
 pub type Outcome = found(List<Mat>) | impossible | out_of_steps
@@ -35,6 +35,9 @@ pub type Search {
 
   // What's been laid so far follows the rules.
   claim every i in 0..@choices.size { is_settled(@grid, @shapes, @squares[i]) }
+  claim if @respects_alcoves {
+    every square: Point { is_clear(@grid, @shapes, square) }
+  }
 
 spec fn comes_before(a: Point, b: Point) -> Bool {
   a.x + a.y < b.x + b.y or (a.x + a.y == b.x + b.y and a.y < b.y)
@@ -67,6 +70,12 @@ spec fn may_start(grid: Grid, shapes: [Shape?], square: Point, shape: Shape?) ->
 
 spec fn is_settled(grid: Grid, shapes: [Shape?], square: Point) -> Bool {
   may_start(grid, shapes, square, start(grid, shapes, square.x, square.y))
+}
+
+// No mat that starts at this square points at an alcove.
+spec fn is_clear(grid: Grid, shapes: [Shape?], square: Point) -> Bool {
+  shape = start(grid, shapes, square.x, square.y) else return true
+  not layout.points(Mat { x: square.x, y: square.y, shape }, grid)
 }
 
 // A square's mat has no bearing on whether the squares before it are settled.
@@ -117,6 +126,9 @@ spec fn Search.may_lay(self, choice: Choice) -> Bool {
   @choices.size < @squares.size
     and may_start(@grid, @shapes, @squares[@choices.size], choice.shape)
     and (choice != :half or @halves_left > 0)
+    and if choice.shape is some(shape) {
+      @allows(@squares[@choices.size].x, @squares[@choices.size].y, shape)
+    }
 }
 
 // Returns the first choice that fits the next square, starting from `first`.
@@ -211,6 +223,7 @@ fn Search.mats(self) -> List<Mat> {
   proved require @choices.size == @squares.size
   claim never panics
   claim follows_rules(@grid, result) and result.size <= @grid.squares.size
+  claim if @respects_alcoves { follows_custom(@grid, result) }
 
   pattern.mats_of(@grid, (x, y) => @shape_at(x, y))
 }
@@ -236,10 +249,13 @@ pub fn Search.find(edit self, halves: Size, max_steps: Int) -> Outcome {
   claim never panics
   claim terminates
   claim if result is :found(mats) {
-    follows_rules(@grid, mats) and mats.size <= @grid.squares.size
+    follows_rules(@grid, mats)
+      and mats.size <= @grid.squares.size
+      and if @respects_alcoves { follows_custom(@grid, mats) }
   }
 
   claim @grid == old @grid
+    and @respects_alcoves == old @respects_alcoves
     and old @steps_taken <= @steps_taken <= old @steps_taken + max(max_steps, 0)
 
   while @take_up() is not none { decreases @choices.size }

@@ -79,9 +79,15 @@ fn Tally.cost(self, spare: Spare, prices: Prices) -> Int {
 }
 
 fn total_of(picks: [Tally]) -> Tally {
-  var total = Tally {}
-  for each in picks { total = total.plus(each) }
-  total
+  proved require add_up_within(picks, max_squares)
+  claim never panics
+  claim is_total(result, picks)
+
+  Tally {
+    halves: picks.sum(each => each.halves),
+    full_need: picks.sum(each => each.full_need),
+    half_need: picks.sum(each => each.half_need),
+  }
 }
 
 fn Offer.most_full_need(self) -> Int {
@@ -329,29 +335,53 @@ pub fn cheapest(offers: [Offer], spare: Spare, prices: Prices) -> List<Tally> {
   shares_of(best, reachable, offers)
 }
 
-// Undoes each of a choice's departures from `wanted` that saves nothing.
-pub fn fewer_changes(
+// Returns a cheapest choice, in which each departure from `wanted` saves something.
+pub fn cheapest_near(
   wanted: [Tally],
-  take picks: List<Tally>,
+  offers: [Offer],
   spare: Spare,
   prices: Prices,
 ) -> List<Tally> {
-  var total = total_of(picks)
-  if total_of(wanted).cost(spare, prices) <= total.cost(spare, prices) { return copy wanted }
+  proved require are_offers(offers) and is_choice(wanted, offers)
+  claim never panics
+  claim terminates
+  claim is_choice(result, offers)
+  claim result == wanted or bill(result, spare, prices) < bill(wanted, spare, prices)
+  claim every other: List<Tally> {
+    if is_choice(other, offers) { bill(result, spare, prices) <= bill(other, spare, prices) }
+  }
 
-  // Undoing one change can make an earlier one needless.
-  var kept = picks, is_done = false
-  while not is_done {
-    is_done = true
+  var picks = cheapest(offers, spare, prices)
+  proof choice_fits(wanted, offers)
+  proof choice_fits(picks, offers)
+  var total = total_of(picks)
+  least = total.cost(spare, prices)
+  if total_of(wanted).cost(spare, prices) == least { return copy wanted }
+
+  // Undoing one departure can make an earlier one needless. Each pass but the last undoes some.
+  for _ in wanted {
+    invariant is_choice(picks, offers)
+      and is_total(total, picks)
+      and bill(picks, spare, prices) <= least
+
+    var is_done = true
     for i, first in wanted {
-      undone = total.minus(kept[i]).plus(first)
-      if kept[i] != first and undone.cost(spare, prices) <= total.cost(spare, prices) {
-        kept[i] = first
+      invariant is_choice(picks, offers)
+        and is_total(total, picks)
+        and bill(picks, spare, prices) <= least
+
+      proof choice_fits(picks, offers)
+      proof choice_fits(picks.with_item_at(i, first), offers)
+      undone = total.minus(picks[i]).plus(first)
+      if picks[i] != first and undone.cost(spare, prices) <= least {
+        picks[i] = first
         total = undone
         is_done = false
       }
     }
+
+    if is_done { break }
   }
 
-  kept
+  picks
 }

@@ -59,9 +59,10 @@ test "a change stays only if undoing it would cost more" (
   picks = pairs.map(((_, b)) => Tally { full_need: b.full_need, half_need: b.half_need })
   spare: Spare = BySize { full: 4 * stock.full, half: 4 * stock.half }
   prices: Prices = BySize { full: u32(market.full), half: u32(market.half) }
-  kept = fewer_changes(wanted, picks, spare, prices)
+  offers = List.filled_by(pairs.size, i => Offer { area: 9, tallies: [wanted[i], picks[i]] })
+  kept = cheapest_near(wanted, offers, spare, prices)
   cost = score(kept, spare, prices).0
-  expect cost <= score(picks, spare, prices).0
+  expect cost == score(cheapest(offers, spare, prices), spare, prices).0
   expect kept == wanted or cost < score(wanted, spare, prices).0
   for i, first in wanted {
     if kept[i] == first { continue }

@@ -14,15 +14,17 @@ spec fn is_on_menus(layouts: [List<Mat>], menus: [Menu], grids: [Grid]) -> Bool 
     and every i, menu in menus { menu.by_halves.has(halves_in(layouts[i])) }
 }
 
+spec fn has_needs_of(each: Tally, mats: [Mat], own: Stock) -> Bool {
+  each.full_need == need(mats, own, :full) and each.half_need == need(mats, own, :half)
+}
+
 spec fn is_tally_of(each: Tally, mats: [Mat], own: Stock) -> Bool {
-  each.halves == halves_in(mats)
-    and each.full_need == need(mats, own, :full)
-    and each.half_need == need(mats, own, :half)
+  each.halves == halves_in(mats) and has_needs_of(each, mats, own)
 }
 
 spec fn are_tallies_of(picks: [Tally], layouts: [List<Mat>], own: [Stock]) -> Bool {
   picks.size == layouts.size == own.size
-    and every i, pick in picks { is_tally_of(pick, layouts[i], own[i]) }
+    and every i, pick in picks { has_needs_of(pick, layouts[i], own[i]) }
 }
 
 spec fn is_offer_of(offer: Offer, menu: Menu, own: Stock) -> Bool {
@@ -46,6 +48,18 @@ proof fn mats_fit(layouts: [List<Mat>], grids: [Grid]) {
   claim layouts.sum(mats => mats.size) <= squares_in(grids)
 
   if grids.size > 0 { mats_fit(layouts[..grids.size - 1], grids[..grids.size - 1]) }
+}
+
+proof fn layouts_fit(layouts: [List<Mat>], grids: [Grid]) {
+  require all_follow_rules(grids, layouts)
+  claim every i, grid in grids { layouts[i].size <= grid.squares.size }
+  claim layouts.sum(mats => mats.size) <= squares_in(grids)
+
+  prove every i, grid in grids { layouts[i].size <= grid.squares.size } by {
+    layout.mats_fill_area(grid, layouts[i])
+  }
+
+  mats_fit(layouts, grids)
 }
 
 proof fn needs_add_up(picks: [Tally], layouts: [List<Mat>], own: [Stock], rooms: Int) {

@@ -237,3 +237,26 @@ proof fn choice_is_matched(
     }
   }
 }
+
+spec fn is_total(total: Tally, picks: [Tally]) -> Bool {
+  total.halves == halves_of(picks)
+    and total.full_need == full_need_of(picks)
+    and total.half_need == half_need_of(picks)
+}
+
+spec fn add_up_within(picks: [Tally], area: Int) -> Bool {
+  are_within(picks, area)
+    and 0 <= halves_of(picks) <= area
+    and 0 <= full_need_of(picks) <= area
+    and 0 <= half_need_of(picks) <= area
+}
+
+proof fn choice_fits(picks: [Tally], offers: [Offer]) {
+  require is_choice(picks, offers)
+    and every offer in offers { are_within(offer.tallies, offer.area) }
+  claim add_up_within(picks, area_of(offers))
+
+  if picks.size > 0 {
+    choice_fits(picks[..picks.size - 1], offers[..picks.size - 1])
+  }
+}
