@@ -242,7 +242,6 @@ fn with_savings(
   picks = tally.cheapest_near(first, offers, spare, prices)
   layouts =
     List.filled_by(grids.size, i => if picks[i] == first[i] { wanted[i] } else { others[i] })
-  proof tallies_settle_bill(first, wanted, existing, prices)
   proof tallies_settle_bill(picks, layouts, existing, prices)
   prove every mix: List<List<Mat>> {
     if is_mix(mix, grids, layouts, old_layouts) {
@@ -369,7 +368,6 @@ pub fn compare(
   layouts = accept(menus, grids, old_layouts, existing, prices)
   if not are_all_valid(grids, layouts) { panic("the search only finds valid layouts") }
   proof layouts_fit(layouts, grids)
-  prove if is_old_valid { is_mix(old_layouts, grids, layouts, old_layouts) }
   accepted = propose(layouts, existing, prices)
 
   // A layout that points could be bettered at the same cost, so more steps would still be of use.

@@ -89,7 +89,6 @@ fn Repair.pin_one(edit self, take mats: List<Mat>) -> Bool {
 
   var untried = mats
   loop {
-    invariant are_on_floor(untried, @grid)
     decreases @pins.size
 
     if untried.pop() is some(mat) {

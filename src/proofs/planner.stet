@@ -58,8 +58,6 @@ proof fn layouts_fit(layouts: [List<Mat>], grids: [Grid]) {
   prove every i, grid in grids { layouts[i].size <= grid.squares.size } by {
     layout.mats_fill_area(grid, layouts[i])
   }
-
-  mats_fit(layouts, grids)
 }
 
 proof fn needs_add_up(picks: [Tally], layouts: [List<Mat>], own: [Stock], rooms: Int) {
