@@ -157,6 +157,7 @@ pub fn with_layout_by_custom(take menu: Menu, grid: Grid, mats: [Mat]) -> Menu {
   proved require is_menu_for(menu, grid)
   claim never panics
   claim is_menu_for(result, grid)
+  claim if menu.respects_alcoves { result.respects_alcoves }
   claim if follows_rules(grid, mats) and follows_custom(grid, mats) {
     result.respects_alcoves and result.by_halves.has(halves_in(mats))
   }
