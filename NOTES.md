@@ -24,13 +24,15 @@ The ticket on alcoves says that no mat of the new layout points at one. On two k
 
 ## Other rules
 - Only mats' corners count toward the four, so three mats may meet at the corner of a hearth or an alcove.
+- Old layouts that point are kept only if the cheapest layout that respects the alcoves would cost more than that same layout with some rooms put back to their valid old ones. No room goes back unless that adds to the saving. The other rooms are then laid afresh, unless more rooms would have to go back after that.
+- If a search was cut short and any new layout points, the last line says that it was cut short, even if nothing could be cheaper.
 - A recess that should be matted is written as more floor, since an alcove gets no mats.
 - A full mat is never cut into halves.
 - Of the cheapest layouts that are found, one with the fewest half mats is chosen, even if that leaves existing halves unused.
 - If an old layout isn't valid, it's still drawn and priced, but the new one may cost more. The other rooms' valid old layouts are still among the choices.
 - In both layouts, a room's places of each size are filled in reading order: by its own mats as listed, then by the stock as listed, room by room, and then by new mats.
 - With the default steps, an inn of 100 rooms of up to 12 mats gets its cheapest layout within five seconds, whatever its own mats, stock and prices.
-- Names of mats, and of rooms, have to differ by more than case, width (`A1` and `Ａ１`) or characters that don't print, such as a zero-width space. No existing mat may be named `new`, in any of those spellings.
+- Names of mats, and of rooms, have to differ by more than case, width (`A1` and `Ａ１`) or characters that don't print, such as a zero-width space. Case follows Unicode's default rules, so the Turkish `ı` and `I` differ, as do `i` and `İ`. No existing mat may be named `new`, in any of those spellings.
 - A mat's name has to be visible, and can't have the lines or the shading that rooms are drawn with.
 - A blank is any Unicode space, such as a tab or a Japanese space. A comma or a zero-width space isn't one beside a comment's mark, so `stock full A1,# note` is refused, as is `## note` on such a line.
 - Commas separate only the names of a stock or own line, so `stock full, A1` is refused, and `stock full 1,000` is two mats. Such a line with commas and no name is refused.

@@ -1,6 +1,6 @@
 # Relaying the Inn's Mats
 
-`relay` lays tatami in irregular rooms so that four corners never meet, reuses the inn's existing mats, and buys as little as it can. It draws each layout beside the one from the old C module, which fills a room row by row, and compares the mats to be bought.
+`relay` lays tatami in irregular rooms so that four corners never meet, keeps mats from pointing at alcoves, reuses the inn's existing mats, and buys as little as it can. It draws each layout beside the one from the old C module, which fills a room row by row, and compares the mats to be bought.
 
     stet build -o tmp/relay        # needs a C compiler; keep tmp/relay.foreign beside it
     tmp/relay examples/tea.plan    # or examples/inn.plan, which has three rooms
@@ -38,7 +38,7 @@ and it prints:
     Cost                 ¥32,000     ¥12,000
 
     The new layout saves ¥20,000.
-    No valid layout is cheaper.
+    No valid layout that respects the alcoves is cheaper.
 
 With `--order`, it prints the new layout as a list for the mat maker, in place of that report:
 
@@ -49,9 +49,18 @@ With `--order`, it prints the new layout as a list for the mat maker, in place o
       1 2 across new
 
     In all: buy 1 full and 0 half, ¥12,000
-    No valid layout is cheaper.
+    No valid layout that respects the alcoves is cheaper.
 
 Each mat's line has its top left square in the plan's own numbers, how it lies, and `own NAME`, `stock NAME` or `new`. In both the report and the order, a room's unused own mats are listed under that room, and unused stock at the end.
+
+## Alcoves
+A full mat *points at* an alcove if the square just beyond either of its short ends is alcove in the same room. The new layout is the inn's cheapest in which no mat points, and of those the one with the fewest halves. A layout that points is still valid, and its title says `(points at the alcove)`.
+
+A room's new layout points in just two cases, which NOTES.md puts to the owner:
+- Keeping its valid old layout saves money.
+- All of its valid layouts point, or the search was cut short before it found one that doesn't.
+
+The order has no titles, so `--order` names each such room on standard error.
 
 ## The plan
 Lengths are in squares the size of a half mat, with X to the right and Y downward. `#` or `＃` starts a comment. On a `stock`, `own` or `room` line that mark has to stand alone, with a blank before it and a blank or the line's end after it, so `Tea#1` and `Room #3` are refused. On other lines it may touch a word. With no file, the plan is read from standard input.
@@ -73,10 +82,12 @@ The exit code is 1 for a mistake in the plan or one that's too large, 2 for a wr
 ## How far it searches
 The search takes at most 100 million steps in each room, which is about two seconds, and `--steps N` changes that. That's enough to find the cheapest layout for most rooms of 100 mats, and of 200 when few halves are wanted. An odd shape can need more: about one in twenty at 100 mats when many halves are wanted, and a staircase of only 42 mats that climbs to the right. Such a room, or a larger one, still gets a valid layout, and the last line says if a cheaper one may exist. More steps take more memory, up to about 200 MB for each 100 million in the halls that were tried.
 
+Where an alcove is in the way, a shorter search first looks for any layout that respects it, even at `--steps 0`. In 1,200 random rooms of up to 70,000 mats, with the default steps, it found one for every room with one alcove. It gave up on 1 in 150 of those with two, 1 in 50 with three, and 1 in 7 with five. If neither search finds one, the room is searched again without the custom, for as many steps again.
+
 An inn of 100 rooms of up to 12 mats usually takes under a tenth of a second, and about two seconds if they're all the slowest shape that was found.
 
 ## How large a plan can be
-The rooms' bounding rectangles may have ten million squares in all, or fewer if a mat's name is wider than five columns. Past that, the empty space between a room's parts is closed up, and a plan that's still too large is refused. One room of that size takes 15 to 45 seconds and 2 to 5 GB.
+The rooms' bounding rectangles may have ten million squares in all, or fewer if a mat's name is wider than five columns. Past that, the empty space between a room's parts is closed up, and a plan that's still too large is refused. One room of that size takes 15 to 45 seconds, or about a minute if an alcove is in the way, and 2 to 5 GB.
 
 That limit doesn't bound what the search keeps when very many half mats are wanted, as when a half costs less than half of a full mat. Then 5,000 small rooms take about 1 GB and 10,000 take 3 GB or more, and each corridor of 10,000 squares adds hundreds of megabytes, or less with a lower `--steps`. But with own mats, cutting the search short in hundreds of rooms leaves many more totals to compare. At `--steps 0`, 300 corridors of 12 mats take 25 seconds and 1.5 GB, where the default takes 0.05 seconds. If memory runs out, the exit code is 102 and nothing is printed.
 
@@ -88,18 +99,23 @@ That limit doesn't bound what the search keeps when very many half mats are want
 - No existing mat is reused twice, and a room buys a mat only when all its own and all the stock of that size are laid. A room's cost is the price of those that it buys, and the rooms' costs add up to the layout's.
 - The labels that are made for a room's drawing or order are on just that room's mats. Each is `new` or the name of a mat of that size from the stock or the room's own, and never another room's. No name is on two mats of the inn's layout, and as many say `new` as the room's bill has.
 - With own mats or without, the new layout never costs more than keeping the old one would, in any or all of the rooms where the old one is valid.
+- If a layout that respects a room's alcoves was found, the room's new layout respects them too, unless it's the old one and the inn then costs less than with any choice of the layouts that were found. A room whose old layout is valid and doesn't point never gets one that does. Finding such layouts is only tested.
+- The remark for a drawing's title is `(points at the alcove)` just when the layout is valid and one of its mats points, and `(not valid)` just when it isn't valid.
+- No two mats of an accepted plan have names that reduce to the same plain spelling. That this spelling ignores case is only tested.
 
-The proofs about layouts start from the C module's grid, and take its word for where the floor and hearths are. They end at the labeled mats, before any text is written. They compare names byte for byte, and assume that the standard library does as it says.
+The proofs about layouts start from the C module's grid, and take its word for where the floor, hearths and alcoves are. They end at the labeled mats, before any text is written. They compare names byte for byte, and assume that the standard library does as it says.
 
-**Checked on every run:** that the grids, and the old module's mats, are within the limit of ten million, that there's a grid for each room's list of own mats, and that no int overflows in the C module. Only a fault in measuring the plan or in the C module could break that, and the program would panic.
+**Checked on every run:** that the grids, and the old module's mats, are within the limit of ten million, that there's a grid for each room's list of own mats, and that no int overflows in the C module. Only a fault in measuring the plan or in the C module could break that, and the program would panic. The layout from the shorter search around alcoves is checked too, and is used only if it's valid.
 
 **Only tested:**
-- That the layout is the cheapest when the report says so. Rooms of up to 6 by 6 are compared with a model that lists every layout. A second model covers odd rooms of up to 100 mats, three plain halls of about 200, an inn of 30 rooms, and inns of up to 100 rooms with own mats. The same tests check that it has the fewest halves. Which plain rooms of up to 200 mats need no halves is compared with a published rule.
-- The drawings and the wording of the report. Generated reports are read back, to see that each picture has the accepted mats and the plan's hearths, that each name comes once and in its turn, and that the table, the left-over lines and the verdict agree with the pictures.
+- That the layout is the cheapest that respects the alcoves when the report says so. Rooms of up to 6 by 6 are compared with a model that lists every layout. A second model covers odd rooms of up to 100 mats, three plain halls of about 200, an inn of 30 rooms, and inns of up to 100 rooms with own mats. The same tests check that it has the fewest halves. Which plain rooms of up to 200 mats need no halves is compared with a published rule.
+- That a layout that respects the alcoves is found if there is one. Rooms of up to 100 mats are compared with those models, and a script tries a floor of a million squares.
+- That old layouts that point are kept only in rooms where they save money.
+- The drawings and the wording of the report. Generated reports are read back, to see that each picture has the accepted mats and the plan's hearths, that each name comes once and in its turn, and that the table, the left-over lines, the titles and the verdict agree with the pictures.
 - The text of the order, which is compared with those same pictures, and finding the plan's numbers for a room that was closed up.
 - The five seconds for 100 rooms, by a script.
 - Splitting a stock or own line into names. Generated lines of up to 600 names are read back, with each kind of comma and comment. Which characters separate names, and which make a count, is tried for each one up to U+FFFF.
-- The rest of reading the plan, and which plans are refused. That includes a mark that touches a name, a lone number, stray line breaks, and names that differ only in case, in width or in characters that don't print.
+- The rest of reading the plan, and which plans are refused. That includes a mark that touches a name, a lone number, stray line breaks, and names that differ only in case, in width or in characters that don't print. Case is tried for each letter up to U+1FFFF, but for the Turkish dotless `ı`.
 - The C module's grid, and looking up a square in it.
 - Measuring a plan, and closing up a room. A script runs the largest plan, and its memory was measured by hand.
 
@@ -109,6 +125,6 @@ The proofs about layouts start from the C module's grid, and take its word for w
 - src/extent.stet keeps a plan within the limit on its size, and leads back from a grid to the plan's numbers.
 - src/layout.stet has the rules, and src/pattern.stet reduces them to a condition on each square.
 - src/purchases.stet shares out the existing mats, and src/labels.stet puts their names on them.
-- src/search.stet backtracks over one floor, src/menu.stet collects a room's candidates, and src/planner.stet chooses among them for the whole inn, with src/tally.stet doing the sums.
+- src/search.stet backtracks over one floor, src/repair.stet finds a first layout that respects its alcoves, src/menu.stet collects a room's candidates, and src/planner.stet chooses among them for the whole inn, with src/tally.stet doing the sums.
 - src/report.stet writes the report and the order.
 - src/proofs/ has the lemmas about the choice and the labels.
