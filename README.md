@@ -93,15 +93,17 @@ That limit doesn't bound what the search keeps when very many half mats are want
 
 ## How sure it is
 **Proved:**
-- If a plan is accepted, its stock of each size is just the names on its stock lines, and a room's own mats are just those on the own lines between its `room` line and the next, each once and in the order listed, however many there are. They come only from what's before a line's first `#` or `＃`. Splitting that at blanks and commas is only tested.
+- If a plan is accepted, its stock and each room's own mats are just those that were listed for them, each once and in the order listed. Nothing after a `#` or `＃` becomes a mat. Splitting a line into names at blanks and commas is only tested.
 - Once the rooms are gridded, each gets a valid layout, whatever its shape and however few the steps. Choosing the layouts always ends and can't panic, unless memory runs out.
 - The check of a layout is exact. It passes if and only if each floor square is under one mat, no other square (such as a hearth) is under any, and four mats' corners never meet.
 - No existing mat is reused twice, and a room buys a mat only when all its own and all the stock of that size are laid. A room's cost is the price of those that it buys, and the rooms' costs add up to the layout's.
-- The labels that are made for a room's drawing or order are on just that room's mats. Each is `new` or the name of a mat of that size from the stock or the room's own, and never another room's. No name is on two mats of the inn's layout, and as many say `new` as the room's bill has.
+- Each mat in a drawing or the order is labeled `new`, or with the name of a mat of its size from the stock or that room's own. No name is on two mats of the inn's layout, and as many of a room's mats say `new` as its bill has.
 - With own mats or without, the new layout never costs more than keeping the old one would, in any or all of the rooms where the old one is valid.
-- If a layout that respects a room's alcoves was found, the room's new layout respects them too, unless it's the old one and the inn then costs less than with any choice of the layouts that were found. A room whose old layout is valid and doesn't point never gets one that does. Finding such layouts is only tested.
-- The remark for a drawing's title is `(points at the alcove)` just when the layout is valid and one of its mats points, and `(not valid)` just when it isn't valid.
-- No two mats of an accepted plan have names that reduce to the same plain spelling. That this spelling ignores case is only tested.
+- A room whose old layout is valid and doesn't point at an alcove never gets one that does.
+- Once a layout that respects a room's alcoves is found, the room can point only by keeping its old layout. Finding one is only tested.
+- If any such rooms keep their old layouts, the whole inn costs less than the cheapest that was found with none of them pointing. That doesn't mean that each of those rooms saves money, or that any had to point: REVIEWS.md has plans where one points needlessly.
+- A drawing's title is given `(points at the alcove)` just when the layout is valid and one of its mats points, and `(not valid)` just when it isn't valid.
+- A plan is refused if two of its mats' names count as the same. That names count as the same when they differ only by case is only tested.
 
 The proofs about layouts start from the C module's grid, and take its word for where the floor, hearths and alcoves are. They end at the labeled mats, before any text is written. They compare names byte for byte, and assume that the standard library does as it says.
 
@@ -110,7 +112,7 @@ The proofs about layouts start from the C module's grid, and take its word for w
 **Only tested:**
 - That the layout is the cheapest that respects the alcoves when the report says so. Rooms of up to 6 by 6 are compared with a model that lists every layout. A second model covers odd rooms of up to 100 mats, three plain halls of about 200, an inn of 30 rooms, and inns of up to 100 rooms with own mats. The same tests check that it has the fewest halves. Which plain rooms of up to 200 mats need no halves is compared with a published rule.
 - That a layout that respects the alcoves is found if there is one. Rooms of up to 100 mats are compared with those models, and a script tries a floor of a million squares.
-- That old layouts that point are kept only in rooms where they save money.
+- That old layouts that point are kept only in rooms where they save money. A few examples test this, and it fails on the first two plans in REVIEWS.md.
 - The drawings and the wording of the report. Generated reports are read back, to see that each picture has the accepted mats and the plan's hearths, that each name comes once and in its turn, and that the table, the left-over lines, the titles and the verdict agree with the pictures.
 - The text of the order, which is compared with those same pictures, and finding the plan's numbers for a room that was closed up.
 - The five seconds for 100 rooms, by a script.
