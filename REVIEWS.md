@@ -61,3 +61,48 @@ In all three, a mat points at an alcove when neither the ticket nor rule 5 in NO
 - **A search that's cut short can miss the fewest halves, with no warning.** With halves at ¥6,000, `floor 0 0 28 20` gets 18 halves and `No valid layout is cheaper.` With `--steps 2000000000` it gets 6, at the same cost.
 - **Turkish names.** `stock full ı1 I1` is taken for two mats, and so is `stock full i1 İ1`, though the ticket says that case never makes two.
 - **Fewer steps can be far slower.** 300 corridors with own mats and cheap halves took 18 seconds at `--steps 0`, and under a tenth of a second with the default.
+
+## 2027-01-09, second review, of 26f2bd7
+
+The code is the same as in the review above, and its three bugs are still open.
+
+### What was tried
+- Larger rooms and inns, against a new model: 4,500 inns with rooms of up to about 100 mats, 21,000 inns of 10 or 30 rooms, and 9,700 rooms with up to 8 alcoves and 14 hearths. Every layout was valid. In the inns, each bill and number of halves was the least, unless an old layout that points was kept.
+- 60,000 inns of 30 rooms, for a room that points needlessly. One had such a room, which led to bug 1.
+- 19,000 plans with no alcove, beside the program from before the ticket (d84917b). Each got the same output, and none was noticeably slower.
+- 49,000 closed-up plans with alcoves, for the order's numbers and the bill. 10,000 drawings, many with wide or long names, read back against the order. All were right.
+- A search for the slowest room of 12 mats with alcoves (2.8 seconds for 100 of them), 600 inns of 100 or 300 rooms, long corridors and staircases, and 500,000 stock names.
+- All 225 pairs of characters that Unicode says differ by width, each format character in a name, the largest coordinates, odd `--steps`, and closed standard streams.
+
+### Bugs
+Both plans start with `price full 12000` and `price half 8000`.
+
+**1. A room points at its alcove, and the inn buys a mat that it needn't.** This has the same effect as bug 1 above, but with no halves in the stock, so check a fix against both.
+
+    stock full S1 S2 S3 S4 S5 S6
+    room Pine
+    floor 1 0 4 6
+    alcove 0 1 1 4
+    own full P1 P2 P3 P4 P5 P6 P7 P8 P9
+    own half h1 h2 h3 h4 h5
+    room Plum
+    floor 1 0 4 3
+    alcove 0 2 1 1
+    hearth 1 1 2 1
+
+- Right: ¥0, with only Plum pointing. Plum keeps its old layout, with five of the stock. Pine has its nine full mats, four of its halves and the sixth stock mat, none of which points. The program prints that layout of Pine if it's alone with one stock mat. README.md lets a room keep an old layout that points only if that saves money.
+- Got: ¥8,000, with both rooms pointing. Pine keeps its old layout and buys a half, while S6 is left over.
+
+**2. Some names that differ only by width are taken for two mats.** It's minor, since few people would type these.
+
+    stock full ﾡ1 ㄱ1
+    room A
+    floor 0 0 4 1
+
+- Right: refused as listed twice. NOTES.md says that names have to differ by more than width, and U+FFA1 is the half-width form of U+3131.
+- Got: exit code 0 and a bill of ¥0, with the one mat laid twice and no warning. The same goes for all 51 half-width Korean letters, and for `A￣` beside `A¯`. The rooms `ﾡ` and `ㄱ` are accepted together too.
+- In Japanese, `ｶﾞ1 カ゛1` and `ﾊﾟ1 ハ゜1` are accepted as two mats, where the second has the wide mark as a character of its own (U+309B or U+309C). Unicode doesn't pair those marks by width, but they read as one name, and `ｶﾞ1 ガ1` is refused.
+
+### Known gaps, for the owner to decide
+- **The first open question in NOTES.md comes up often in irregular rooms.** At ¥12,000 and ¥8,000, about one in five inns of 30 small irregular rooms kept an old layout that points. None of 32,000 inns of 30 plain rectangles, of 3 to 12 mats, did.
+- **Two sizes on one line.** `stock full A1 half h1` is three full mats, one of them named `half`. With `floor 0 0 6 1` nothing is bought, and there's no warning. That follows the rule that nothing is guessed about a name, but the inn would be short on laying day.
