@@ -196,6 +196,46 @@ spec fn is_mix(
   }
 }
 
+// Each room has a layout from its menu, or its old one, which is valid.
+spec fn is_allowed(
+  layouts: [List<Mat>],
+  menus: [Menu],
+  grids: [Grid],
+  old_layouts: [List<Mat>],
+) -> Bool {
+  layouts.size == menus.size == grids.size and every i, mats in layouts {
+    menus[i].by_halves.get(halves_in(mats)) == mats
+      or (old_layouts.get(i) == mats and follows_rules(grids[i], mats))
+  }
+}
+
+// How many of the first so many rooms have a mat that points at an alcove.
+spec fn rooms_pointing(layouts: [List<Mat>], grids: [Grid], rooms: Int) -> Int {
+  if not (0 < rooms <= min(layouts.size, grids.size)) { return 0 }
+  rooms_pointing(layouts, grids, rooms - 1)
+    + Int(not follows_custom(grids[rooms - 1], layouts[rooms - 1]))
+}
+
+// The owner wants the least cost, then the fewest rooms that point, and then the fewest halves.
+spec fn is_as_good(
+  ours: [List<Mat>],
+  other: [List<Mat>],
+  grids: [Grid],
+  existing: Inventory,
+  prices: Prices,
+) -> Bool {
+  (
+    price_of(ours, existing, prices),
+    rooms_pointing(ours, grids, grids.size),
+    ours.sum(mats => halves_in(mats)),
+  )
+    <= (
+      price_of(other, existing, prices),
+      rooms_pointing(other, grids, grids.size),
+      other.sum(mats => halves_in(mats)),
+    )
+}
+
 // Keeping the valid old layouts of some of the rooms wouldn't save anything.
 spec fn beats_mixes(
   layouts: [List<Mat>],
@@ -276,6 +316,13 @@ fn accept(
   claim never panics
   claim all_follow_rules(grids, result)
     and beats_mixes(result, grids, old_layouts, existing, prices)
+
+  // No other choice is cheaper, or as cheap with fewer rooms that point, or then with fewer halves.
+  claim is_allowed(result, menus, grids, old_layouts) and every other: List<List<Mat>> {
+    if is_allowed(other, menus, grids, old_layouts) {
+      is_as_good(result, other, grids, existing, prices)
+    }
+  }
 
   // If a room needn't point but does, it has its old layout, and no choice from the menus is as
   // cheap.

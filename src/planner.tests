@@ -1,3 +1,4 @@
+import random
 import ./model
 import ./old_module { OldModule }
 import ./plan { BySize }
@@ -58,29 +59,73 @@ test "a cheaper old layout stands if the search is cut short, but only if it's v
 type Few = Int where 0 <= it <= 15
 data Market { fulls: Few, halves: Few, full_price: Few, half_price: Few }
 
-// Tries every combination of the rooms' layouts, and returns the least (cost, halves).
+// The owner wants the least cost, then the fewest rooms that point, and then the fewest halves.
+type Score = (Int, Int, Int)
+
+fn score_of(result: Comparison, grids: [Grid]) -> Score {
+  pointing = List
+    .filled_by(grids.size, i => layout.respects_alcoves(grids[i], result.accepted.layouts[i]))
+    .count(respects => not respects)
+  (result.accepted.order.cost, pointing, halves_of(result))
+}
+
+// Lists (rooms that point, halves) for each layout that the room may get.
+fn choices_by_model(grid: Grid, half_counts: fn(Grid) -> Set<Size>) -> List<(Int, Int)> {
+  var choices: List<(Int, Int)> = half_counts(grid).map(n => (0, n))
+  if choices.is_empty() {
+    return half_counts(sketches.without_alcoves(grid)).map(n => (1, n))
+  }
+
+  by_rows = OldModule.fill_rows(grid)
+  if layout.is_valid(grid, by_rows) and not layout.respects_alcoves(grid, by_rows) {
+    choices.push((1, count_halves(by_rows)))
+  }
+
+  choices
+}
+
+// Tries every combination of the rooms' layouts. Each room first covers what it can with its own
+// mats.
+fn best_with_own(
+  grids: [Grid],
+  existing: Inventory,
+  prices: Prices,
+  half_counts: fn(Grid) -> Set<Size>,
+) -> Score {
+  // Maps the full and half places that are still to fill to the fewest (rooms that point, halves).
+  var fewest: Map<(Int, Int), (Int, Int)> = Map.of_pairs([((0, 0), (0, 0))])
+  for i, grid in grids {
+    area = grid.squares.count(square => square == :floor)
+    var next = Map<(Int, Int), (Int, Int)>()
+    for (points, n) in choices_by_model(grid, half_counts) {
+      more_fulls = max((area - n) / 2 - existing.own[i].full.size, 0)
+      more_halves = max(n - existing.own[i].half.size, 0)
+      for (fulls, halves), (pointing, total) in fewest {
+        sum = (pointing + points, total + n)
+        edit least = next.get_or_insert((fulls + more_fulls, halves + more_halves), sum)
+        if sum < least { least = sum }
+      }
+    }
+
+    fewest = next
+  }
+
+  fewest
+      .map(((fulls, halves), (pointing, total)) => {
+        for_fulls = max(fulls - existing.stock.full.size, 0) * prices.full
+        (for_fulls + max(halves - existing.stock.half.size, 0) * prices.half, pointing, total)
+      })
+      .min()
+    else panic("every room has a layout")
+}
+
 fn best_by_model(
   grids: [Grid],
   stock: Stock,
   prices: Prices,
   half_counts: fn(Grid) -> Set<Size>,
-) -> (Int, Int) {
-  var totals: List<(Int, Int)> = [(0, 0)]
-  for grid in grids {
-    area = grid.squares.count(square => square == :floor)
-    counts = model.allowed_counts(grid, half_counts).keys()
-    totals =
-      totals.flat_map(((fulls, halves)) => counts.map(n => (fulls + (area - n) / 2, halves + n)))
-    totals = Set.of(totals).keys()
-  }
-
-  totals
-      .map(((fulls, halves)) => {
-        for_fulls = max(fulls - stock.full.size, 0) * prices.full
-        (for_fulls + max(halves - stock.half.size, 0) * prices.half, halves)
-      })
-      .min()
-    else panic("every room has a layout")
+) -> Score {
+  best_with_own(grids, only_stock(grids.size, stock), prices, half_counts)
 }
 
 test "the accepted layout is the model's cheapest, unless it says that it may not be" (
@@ -113,27 +158,20 @@ fn pointing_by_choice(result: Comparison, grids: [Grid]) -> List<Int> {
     )
 }
 
-// The model's best is only passed over for old layouts that make the inn cheaper still.
-fn expect_cheapest(result: Comparison, grids: [Grid], best: (Int, Int)) {
-  expect result.is_cheapest
+fn expect_cheapest(result: Comparison, grids: [Grid], best: Score) {
+  expect result.is_cheapest and score_of(result, grids) == best
   if result.is_old_valid {
     expect result.accepted.order.cost <= result.by_rows.order.cost
   }
 
   kept = pointing_by_choice(result, grids)
-  if kept.is_empty() {
-    expect (result.accepted.order.cost, halves_of(result)) == best
-  } else {
-    expect result.accepted.order.cost < best.0
-    expect kept.all(i => result.accepted.layouts[i] == result.by_rows.layouts[i])
-  }
+  expect kept.all(i => result.accepted.layouts[i] == result.by_rows.layouts[i])
 }
 
 // A hurried search may say that nothing is cheaper, but only if that's true.
-fn expect_honest(result: Comparison, grids: [Grid], best: (Int, Int)) {
-  if not result.is_cheapest { return }
-  expect result.accepted.order.cost <= best.0
-  if pointing_by_choice(result, grids).is_empty() { expect result.accepted.order.cost == best.0 }
+fn expect_honest(result: Comparison, grids: [Grid], best: Score) {
+  (cost, pointing, _) = score_of(result, grids)
+  if result.is_cheapest { expect (cost, pointing) == (best.0, best.1) }
 }
 
 // The stock only sways the choice if it nearly covers the floor, so `market.fulls` is how many full
@@ -199,39 +237,6 @@ test "own mats that a room has no space for don't make a hurried search seem cut
   existing = Inventory { stock: stock_of(0, 0), own: [stock_of(5, 5), stock_of(0, 0)] }
   hurried = compare_with_own([grid_of(".."), grid_of("....")], existing, usual, 0)
   expect hurried.accepted.order.cost == 200 and hurried.is_cheapest
-}
-
-// Like best_by_model, but each room first covers what it can with its own mats.
-fn best_with_own(
-  grids: [Grid],
-  existing: Inventory,
-  prices: Prices,
-  half_counts: fn(Grid) -> Set<Size>,
-) -> (Int, Int) {
-  // Maps the full and half places that are still to fill to the fewest halves in all.
-  var fewest: Map<(Int, Int), Int> = Map.of_pairs([((0, 0), 0)])
-  for i, grid in grids {
-    area = grid.squares.count(square => square == :floor)
-    var next = Map<(Int, Int), Int>()
-    for n in model.allowed_counts(grid, half_counts) {
-      more_fulls = max((area - n) / 2 - existing.own[i].full.size, 0)
-      more_halves = max(n - existing.own[i].half.size, 0)
-      for (fulls, halves), total in fewest {
-        edit least = next.get_or_insert((fulls + more_fulls, halves + more_halves), total + n)
-        least = min(least, total + n)
-      }
-    }
-
-    fewest = next
-  }
-
-  fewest
-      .map(((fulls, halves), total) => {
-        for_fulls = max(fulls - existing.stock.full.size, 0) * prices.full
-        (for_fulls + max(halves - existing.stock.half.size, 0) * prices.half, total)
-      })
-      .min()
-    else panic("every room has a layout")
 }
 
 // Own mats only sway the choice if they nearly cover the floor, so `short_by` counts down from one
@@ -327,4 +332,55 @@ test "a hurried search that leaves a mat pointing says that it was cut short" {
 
   patient = compare(grids, old_layouts, existing, usual, plenty)
   expect patient.accepted.layouts == [mats_of("<>^/^Hv/v<>")] and patient.is_cheapest
+}
+
+// Most of these have a valid old layout that points, with fewer halves or more than the others.
+const awkward: List<Text> = [
+  "..A",
+  "....A",
+  "A...",
+  "..",
+  "....",
+  ".../...",
+  "A_/..",
+  "..A/..A",
+  "..A/..A/AA_",
+  "...A/...A",
+  "....A/....A/...._/...._",
+  "A...._/A....A/A....A/A...._",
+  "_..../_.HH./A....",
+  "..A/___/..A",
+  "..A___/______/......",
+]
+
+// Each room has nearly enough own full mats or none, and the stock is about what they lack.
+fn awkward_inn(rooms: Size, edit rng: random.Rng) -> (List<Grid>, Inventory) {
+  grids = List.filled_by(rooms, _ => grid_of(awkward[rng.below(awkward.size)]))
+  own = grids.map(grid => {
+    fulls = max(grid.floor_area() / 2 - rng.below(3), 0)
+    stock_of(fulls * rng.below(2), rng.below(4) * rng.below(2))
+  })
+
+  stock = stock_of(rng.below(2 * rooms + 1), rng.below(2 * rooms + 1))
+  (grids, Inventory { stock, own })
+}
+
+const half_prices: List<u32> = [0, 30, 50, 70, 70, 70, 100, 130]
+
+test "rooms that could save by pointing get the model's best, in any order" (seed: u64) {
+  var rng = random.new(seed)
+  (grids, existing) = awkward_inn(each(2, 3, 5, 12), edit rng)
+  prices: Prices = BySize { full: 100, half: half_prices[rng.below(half_prices.size)] }
+  best = best_with_own(grids, existing, prices, grid => model.half_counts(grid))
+  expect_cheapest(compare_with_own(grids, existing, prices, plenty), grids, best)
+
+  // The order mustn't matter even if the search is cut short.
+  var order = List.filled_by(grids.size, i => i)
+  rng.shuffle(edit order)
+  moved = order.map(i => grids[i])
+  moved_mats = Inventory { stock: existing.stock, own: order.map(i => existing.own[i]) }
+  for steps in [0, 40, plenty] {
+    expect score_of(compare_with_own(moved, moved_mats, prices, steps), moved)
+      == score_of(compare_with_own(grids, existing, prices, steps), grids)
+  }
 }
