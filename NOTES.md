@@ -1,10 +1,7 @@
 # Notes
 
 ## Open questions about the spec
-The ticket on alcoves says that no mat of the new layout points at one. On two kinds of plan that can't hold together with the rules below, which the ticket doesn't lift. There those rules win, and the room's title says `New layout (points at the alcove)`.
-
-- **May respecting an alcove cost more than a valid old layout (rule 5)?** Take `floor 0 0 2 1` with `alcove 2 0 1 1`. The old layout is one full mat, which points, for ¥12,000. The only other is two halves, for ¥16,000. For now such a room keeps its old layout, but only if that saves money. If the custom is worth the difference, rule 5 should speak only of old layouts that respect the alcoves.
-- **What should a room get if all of its valid layouts point (rules 3 and 6)?** A floor of 2 by 2 with alcove on two adjoining sides is one. For now it gets its cheapest valid layout, however many of its mats point. The plan could be refused instead.
+None.
 
 ## Rules that must always hold
 1. Every square of my floor is covered by exactly one mat.
@@ -17,18 +14,20 @@ The ticket on alcoves says that no mat of the new layout points at one. On two k
 8. Nothing in a comment ever becomes a mat, whichever width of mark I typed.
 9. A room's own mat is never laid in another room.
 10. The order has exactly the mats of the report's new layout, and its rooms' costs add up to that layout's cost.
-11. No mat that I'm told to lay points at an alcove, unless its room's old layout is kept for rule 5, or no other layout of the room was found.
+11. No mat that I'm told to lay points at an alcove, unless its room keeps its valid old layout, or no layout that respects the room's alcoves was found. Such a room isn't refused, and may get any valid layout.
 12. A valid layout's title says that it points at the alcove just when one of its mats does.
 13. A plan with no alcove gets the layout that it got before there was a rule on alcoves, as quickly.
 14. Two names that differ only by case are never taken for two mats.
+15. No mix of layouts that respect the alcoves and valid old layouts is cheaper than mine, or as cheap with fewer rooms that point, unless the search was cut short. If it was, the same holds among the layouts that were found.
+16. Listing my rooms in another order never changes the total cost, or how many rooms point.
 
 ## Other rules
 - Only mats' corners count toward the four, so three mats may meet at the corner of a hearth or an alcove.
-- Old layouts that point are kept only if the cheapest layout that respects the alcoves would cost more than that same layout with some rooms put back to their valid old ones. No room goes back unless that adds to the saving. The other rooms are then laid afresh, unless more rooms would have to go back after that.
 - If a search was cut short and any new layout points, the last line says that it was cut short, even if nothing could be cheaper.
 - A recess that should be matted is written as more floor, since an alcove gets no mats.
 - A full mat is never cut into halves.
-- Of the cheapest layouts that are found, one with the fewest half mats is chosen, even if that leaves existing halves unused.
+- Of the cheapest layouts with the fewest rooms that point, one with the fewest half mats is chosen, even if that leaves existing halves unused. Any tie after that, such as which of two like rooms points, may go by the order of the rooms.
+- A room that points counts once, however many of its mats do.
 - If an old layout isn't valid, it's still drawn and priced, but the new one may cost more. The other rooms' valid old layouts are still among the choices.
 - In both layouts, a room's places of each size are filled in reading order: by its own mats as listed, then by the stock as listed, room by room, and then by new mats.
 - With the default steps, an inn of 100 rooms of up to 12 mats gets its cheapest layout within five seconds, whatever its own mats, stock and prices.

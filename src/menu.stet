@@ -134,7 +134,7 @@ pub fn menu_for(grid: Grid, ideal: Int, max_steps: Size) -> Menu {
 }
 
 // Adds a layout that the search didn't find, if it's valid and has a new number of halves.
-fn with_layout(take menu: Menu, grid: Grid, mats: [Mat]) -> Menu {
+pub fn with_layout(take menu: Menu, grid: Grid, mats: [Mat]) -> Menu {
   proved require has_valid_layouts(menu, grid)
   claim never panics
   claim has_valid_layouts(result, grid) and if is_menu_for(menu, grid) { is_menu_for(result, grid) }
@@ -170,7 +170,7 @@ pub fn with_layout_by_custom(take menu: Menu, grid: Grid, mats: [Mat]) -> Menu {
   Menu { ..menu_of(mats, grid), is_complete: false }
 }
 
-pub fn menu_of(mats: [Mat], grid: Grid) -> Menu {
+fn menu_of(mats: [Mat], grid: Grid) -> Menu {
   proved require follows_rules(grid, mats)
   claim never panics
   claim is_menu_for(result, grid) and result.by_halves.has(halves_in(mats))

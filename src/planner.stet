@@ -5,7 +5,7 @@ import ./layout { Grid, Mat, count_halves, follows_custom, follows_rules, halves
 import ./menu { Menu, is_menu_for }
 import ./plan { BySize, Inventory, Prices, Stock }
 import ./purchases { Order, is_order_for, need, price_of, total_need }
-import ./tally { Offer, Spare, Tally }
+import ./tally { Offer, Spare, Tally, pointing_penalty }
 
 // A layout for each room, and one order that has all of their mats.
 pub data Proposal { layouts: List<List<Mat>>, order: Order }
@@ -114,39 +114,26 @@ fn ideal_for(grids: [Grid], existing: Inventory, prices: Prices) -> Ideal {
 
 fn sizes_of(stock: Stock) -> Spare { BySize { full: stock.full.size, half: stock.half.size } }
 
-fn tally_of(mats: [Mat], own: Stock) -> Tally {
+fn tally_of(mats: [Mat], grid: Grid, own: Stock) -> Tally {
   claim never panics
-  claim is_tally_of(result, mats, own)
+  claim is_tally_of(result, mats, grid, own)
 
   halves = count_halves(mats)
   Tally {
-    halves,
+    penalty: halves + if layout.respects_alcoves(grid, mats) { 0 } else { pointing_penalty },
     full_need: max(mats.size - halves - own.full.size, 0),
     half_need: max(halves - own.half.size, 0),
   }
 }
 
-// Counts only the halves that the rooms' own can't supply. With the others left out, far fewer
-// totals have to be kept apart.
-fn needs_of(layouts: [List<Mat>], own: [Stock]) -> List<Tally> {
-  proved require layouts.size == own.size
-  claim never panics
-  claim are_tallies_of(result, layouts, own)
-    and every each in result { each.halves == each.half_need }
-
-  List.filled_by(layouts.size, i => {
-    each = tally_of(layouts[i], own[i])
-    Tally { ..each, halves: each.half_need }
-  })
-}
-
 fn offer_of(menu: Menu, grid: Grid, own: Stock) -> Offer {
-  proved require is_menu_for(menu, grid)
+  proved require is_menu_for(menu, grid) and grid.squares.size <= max_squares
   claim never panics
-  claim is_offer_of(result, menu, own) and result.area == grid.squares.size
+  claim is_offer_of(result, menu, grid, own) and result.area == grid.squares.size
   claim not result.tallies.is_empty() and tally.are_within(result.tallies, result.area)
 
-  Offer { area: grid.squares.size, tallies: menu.by_halves.map((_, mats) => tally_of(mats, own)) }
+  tallies = menu.by_halves.map((_, mats) => tally_of(mats, grid, own))
+  Offer { area: grid.squares.size, tallies }
 }
 
 // Returns a layout from each menu. The rooms share the stock, so one's best depends on the others'.
@@ -157,31 +144,12 @@ fn choose(menus: [Menu], grids: [Grid], existing: Inventory, prices: Prices) -> 
   claim is_on_menus(result, menus, grids) and result.sum(mats => mats.size) <= max_squares
   claim every i, mats in result { menus[i].by_halves.get(halves_in(mats)) == mats }
   claim every other: List<List<Mat>> {
-    if is_on_menus(other, menus, grids) {
-      price_of(result, existing, prices) <= price_of(other, existing, prices)
-    }
+    if is_on_menus(other, menus, grids) { is_as_good(result, other, grids, existing, prices) }
   }
 
   offers = List.filled_by(menus.size, i => offer_of(menus[i], grids[i], existing.own[i]))
   picks = tally.cheapest(offers, sizes_of(existing.stock), prices)
-  layouts = List.filled_by(menus.size, i => menus[i].by_halves[picks[i].halves])
-  proof mats_fit(layouts, grids)
-  proof tallies_settle_bill(picks, layouts, existing, prices)
-  prove every other: List<List<Mat>> {
-    if is_on_menus(other, menus, grids) {
-      price_of(layouts, existing, prices) <= price_of(other, existing, prices)
-    }
-  } by {
-    others = List.filled_by(other.size, i => tally_of(other[i], existing.own[i]))
-    prove every i in 0..other.size { offers[i].tallies.has(others[i]) } by {
-      is_offered(other[i], offers[i], menus[i], grids[i], existing.own[i])
-    }
-
-    prove tally.is_choice(others, offers)
-    tallies_settle_bill(others, other, existing, prices)
-  }
-
-  layouts
+  List.filled_by(menus.size, i => menus[i].by_halves[picks[i].penalty % pointing_penalty])
 }
 
 // Each room has its accepted layout, or has gone back to its old one, which is valid.
@@ -251,53 +219,8 @@ spec fn beats_mixes(
   }
 }
 
-// Has rooms go back from their wanted layouts to their valid old ones, where that saves money.
-fn with_savings(
-  wanted: [List<Mat>],
-  grids: [Grid],
-  old_layouts: [List<Mat>],
-  existing: Inventory,
-  prices: Prices,
-) -> List<List<Mat>> {
-  proved require all_follow_rules(grids, wanted) and squares_in(grids) <= max_squares
-  proved require old_layouts.size == grids.size and existing.own.size == grids.size
-  claim never panics
-  claim is_mix(result, grids, wanted, old_layouts)
-  claim result == wanted or price_of(result, existing, prices) < price_of(wanted, existing, prices)
-  claim beats_mixes(result, grids, old_layouts, existing, prices)
-
-  others = List.filled_by(grids.size, i => {
-    if layout.is_valid(grids[i], old_layouts[i]) { copy old_layouts[i] } else { copy wanted[i] }
-  })
-
-  (first, second) = (needs_of(wanted, existing.own), needs_of(others, existing.own))
-  offers = List.filled_by(grids.size, i => Offer {
-    area: grids[i].squares.size,
-    tallies: [first[i], second[i]],
-  })
-
-  spare = sizes_of(existing.stock)
-  proof layouts_fit(wanted, grids)
-  proof layouts_fit(others, grids)
-  picks = tally.cheapest_near(first, offers, spare, prices)
-  layouts =
-    List.filled_by(grids.size, i => if picks[i] == first[i] { wanted[i] } else { others[i] })
-  proof tallies_settle_bill(picks, layouts, existing, prices)
-  prove every mix: List<List<Mat>> {
-    if is_mix(mix, grids, layouts, old_layouts) {
-      price_of(layouts, existing, prices) <= price_of(mix, existing, prices)
-    }
-  } by {
-    needs = List.filled_by(mix.size, i => if mix[i] == wanted[i] { first[i] } else { second[i] })
-    prove tally.is_choice(needs, offers)
-    tallies_settle_bill(needs, mix, existing, prices)
-  }
-
-  layouts
-}
-
-// The menus leave out an old layout that points at an alcove. But the owner never pays more than
-// for a valid old layout, and that rule comes before the custom.
+// A valid old layout is always a choice, even if it points at an alcove. One from the menu that has
+// as many halves costs the same, so the old one is only added if there's none.
 fn accept(
   menus: [Menu],
   grids: [Grid],
@@ -336,31 +259,8 @@ fn accept(
     }
   }
 
-  wanted = choose(menus, grids, existing, prices)
-  if all_respect_alcoves(grids, old_layouts) {
-    prove every mix: List<List<Mat>> {
-      if is_mix(mix, grids, wanted, old_layouts) { is_on_menus(mix, menus, grids) }
-    }
-
-    return wanted
-  }
-
-  mix = with_savings(wanted, grids, old_layouts, existing, prices)
-  if mix == wanted { return wanted }
-
-  // The other rooms may have a use for the stock that's been set free. They do without it if more
-  // old layouts would then have to be kept.
-  left = List.filled_by(grids.size, i => {
-    if menus[i].by_halves.has(count_halves(mix[i])) {
-      menus[i]
-    } else {
-      menu.menu_of(mix[i], grids[i])
-    }
-  })
-
-  prove is_on_menus(mix, left, grids)
-  relaid = choose(left, grids, existing, prices)
-  if with_savings(relaid, grids, old_layouts, existing, prices) == relaid { relaid } else { mix }
+  offered = List.filled_by(grids.size, i => menu.with_layout(menus[i], grids[i], old_layouts[i]))
+  choose(offered, grids, existing, prices)
 }
 
 // `max_steps` limits the search in each room.

@@ -306,15 +306,15 @@ test "a room that saves nothing by pointing doesn't point along with one that do
   }
 
   result = compare_with_own(grids, existing, usual, plenty)
-  expect result.accepted.layouts == ["oo", "<>", "oo"].map(sketch => mats_of(sketch))
+  expect result.accepted.layouts == ["<>", "oo", "oo"].map(sketch => mats_of(sketch))
   expect result.accepted.order.cost == 0
 }
 
-test "an old layout that points isn't kept just so that another room can change" {
+test "an old layout that points is kept if that frees the halves that another room can use" {
   existing = Inventory { stock: stock_of(0, 2), own: [stock_of(1, 0), stock_of(0, 0)] }
   result = compare_with_own([grid_of("..A"), grid_of("..")], existing, usual, plenty)
-  expect result.accepted.layouts == [mats_of("oo"), mats_of("<>")]
-  expect result.accepted.order.cost == result.by_rows.order.cost
+  expect result.accepted.layouts == [mats_of("<>"), mats_of("oo")]
+  expect result.accepted.order.cost == 0 and result.by_rows.order.cost == 100
 }
 
 test "the stock that a kept old layout sets free is laid in another room" {

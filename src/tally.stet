@@ -6,9 +6,13 @@ part proofs/tally
 import ./layout { max_squares }
 import ./plan { BySize, Prices }
 
+// Of two choices that cost the same, the one with the lower penalty wins. Each half mat adds 1,
+// wherever it comes from, and a room that points at an alcove adds more than all the halves could.
+pub const pointing_penalty = max_squares + 1
+
 // All that matters about the layouts of one room or of several.
 pub data Tally {
-  halves: Int = 0,     // Every half mat, wherever it comes from.
+  penalty: Int = 0,
   full_need: Int = 0,  // The places that the rooms' own mats can't fill.
   half_need: Int = 0,
 }
@@ -21,7 +25,9 @@ pub type Spare = BySize<Size>
 
 pub spec fn are_within(tallies: [Tally], area: Int) -> Bool {
   every each in tallies {
-    0 <= each.halves <= area and 0 <= each.full_need <= area and 0 <= each.half_need <= area
+    0 <= each.penalty <= area * (pointing_penalty + 1)
+      and 0 <= each.full_need <= area
+      and 0 <= each.half_need <= area
   }
 }
 
@@ -35,7 +41,7 @@ pub spec fn is_choice(picks: [Tally], offers: [Offer]) -> Bool {
   picks.size == offers.size and every i, offer in offers { offer.tallies.has(picks[i]) }
 }
 
-pub spec fn halves_of(picks: [Tally]) -> Int { picks.sum(each => each.halves) }
+pub spec fn penalty_of(picks: [Tally]) -> Int { picks.sum(each => each.penalty) }
 pub spec fn full_need_of(picks: [Tally]) -> Int { picks.sum(each => each.full_need) }
 pub spec fn half_need_of(picks: [Tally]) -> Int { picks.sum(each => each.half_need) }
 
@@ -50,7 +56,7 @@ pub spec fn bill(picks: [Tally], spare: Spare, prices: Prices) -> Int {
 
 fn Tally.plus(self, other: Tally) -> Tally {
   Tally {
-    halves: @halves + other.halves,
+    penalty: @penalty + other.penalty,
     full_need: @full_need + other.full_need,
     half_need: @half_need + other.half_need,
   }
@@ -58,7 +64,7 @@ fn Tally.plus(self, other: Tally) -> Tally {
 
 fn Tally.minus(self, other: Tally) -> Tally {
   Tally {
-    halves: @halves - other.halves,
+    penalty: @penalty - other.penalty,
     full_need: @full_need - other.full_need,
     half_need: @half_need - other.half_need,
   }
@@ -72,22 +78,6 @@ pub fn cost_of(full_need: Int, half_need: Int, spare: Spare, prices: Prices) -> 
   claim result == exact_cost(full_need, half_need, spare, prices)
 
   max(full_need - spare.full, 0) * prices.full + max(half_need - spare.half, 0) * prices.half
-}
-
-fn Tally.cost(self, spare: Spare, prices: Prices) -> Int {
-  cost_of(@full_need, @half_need, spare, prices)
-}
-
-fn total_of(picks: [Tally]) -> Tally {
-  proved require add_up_within(picks, max_squares)
-  claim never panics
-  claim is_total(result, picks)
-
-  Tally {
-    halves: picks.sum(each => each.halves),
-    full_need: picks.sum(each => each.full_need),
-    half_need: picks.sum(each => each.half_need),
-  }
 }
 
 fn Offer.most_full_need(self) -> Int {
@@ -107,15 +97,15 @@ fn Offer.worth_trying(self) -> List<Tally> {
   claim never panics
   claim not result.is_empty() and every each in result { @tallies.has(each) }
   claim every each in @tallies {
-    has_at_most(result, each.halves, each.full_need, each.half_need)
+    has_at_most(result, each.penalty, each.full_need, each.half_need)
   }
 
   leanest =
-    @tallies.min_by(each => (each.full_need, each.halves)) else panic("every room has a layout")
-  @tallies.filter(each => each.halves <= leanest.halves or each.half_need < leanest.half_need)
+    @tallies.min_by(each => (each.full_need, each.penalty)) else panic("every room has a layout")
+  @tallies.filter(each => each.penalty <= leanest.penalty or each.half_need < leanest.half_need)
 }
 
-// Returns the cheapest total, and of those the one with the fewest halves, if the later rooms need
+// Returns the cheapest total, and of those the one with the lowest penalty, if the later rooms need
 // this many full mats and no halves.
 fn best_of(totals: [Tally], later_need: Int, spare: Spare, prices: Prices) -> Tally {
   proved require not totals.is_empty() and are_within(totals, max_squares)
@@ -123,16 +113,16 @@ fn best_of(totals: [Tally], later_need: Int, spare: Spare, prices: Prices) -> Ta
   claim never panics
   claim totals.has(result)
   claim every each in totals {
-    (exact_cost(result.full_need + later_need, result.half_need, spare, prices), result.halves)
-      <= (exact_cost(each.full_need + later_need, each.half_need, spare, prices), each.halves)
+    (exact_cost(result.full_need + later_need, result.half_need, spare, prices), result.penalty)
+      <= (exact_cost(each.full_need + later_need, each.half_need, spare, prices), each.penalty)
   }
 
   totals.min_by(
-    each => (cost_of(each.full_need + later_need, each.half_need, spare, prices), each.halves)
+    each => (cost_of(each.full_need + later_need, each.half_need, spare, prices), each.penalty)
   ) else panic("every room has a layout")
 }
 
-// Of totals with as many halves, one is left out if another needs no more of either size.
+// Of totals with the same penalty, one is left out if another needs no more of either size.
 fn enter(edit rivals: List<Tally>, total: Tally) {
   claim never panics
   claim every each in rivals { each == total or (old rivals).has(each) }
@@ -155,52 +145,52 @@ fn add_room(earlier: [Tally], tallies: [Tally]) -> List<Tally> {
     every tally in tallies { has_at_most_sum(result, before, tally) }
   }
 
-  var by_halves = Map<Int, List<Tally>>()
-  by_halves.reserve(earlier.size + tallies.size)
+  var by_penalty = Map<Int, List<Tally>>()
+  by_penalty.reserve(earlier.size + tallies.size)
 
   // Most sums come again soon, and this finds them more quickly than the map does.
   var recent = List<Tally?>.filled(recent_sums, none)
   for i, before in earlier {
-    invariant recent.size == recent_sums and are_filed(recent, by_halves)
-    invariant every halves, rivals in by_halves {
+    invariant recent.size == recent_sums and are_filed(recent, by_penalty)
+    invariant every penalty, rivals in by_penalty {
       every total in rivals {
-        total.halves == halves and comes_from(total, earlier, tallies)
+        total.penalty == penalty and comes_from(total, earlier, tallies)
       }
     }
 
     invariant every k in 0..i {
-      every tally in tallies { is_filed(by_halves, earlier[k], tally) }
+      every tally in tallies { is_filed(by_penalty, earlier[k], tally) }
     }
 
     for j, tally in tallies {
-      invariant recent.size == recent_sums and are_filed(recent, by_halves)
-      invariant every halves, rivals in by_halves {
+      invariant recent.size == recent_sums and are_filed(recent, by_penalty)
+      invariant every penalty, rivals in by_penalty {
         every total in rivals {
-          total.halves == halves and comes_from(total, earlier, tallies)
+          total.penalty == penalty and comes_from(total, earlier, tallies)
         }
       }
 
       invariant every k in 0..i {
-        every each in tallies { is_filed(by_halves, earlier[k], each) }
+        every each in tallies { is_filed(by_penalty, earlier[k], each) }
       }
 
-      invariant every k in 0..j { is_filed(by_halves, before, tallies[k]) }
+      invariant every k in 0..j { is_filed(by_penalty, before, tallies[k]) }
 
       total = before.plus(tally)
       prove is_sum(total, before, tally) and comes_from(total, earlier, tallies)
-      edit seen = recent[total.halves % recent_sums]
+      edit seen = recent[total.penalty % recent_sums]
       if seen == total { continue }
       seen = total
-      enter(edit by_halves.get_or_insert(total.halves, []), total)
+      enter(edit by_penalty.get_or_insert(total.penalty, []), total)
     }
   }
 
   var totals = List<Tally>()
-  totals.reserve(by_halves.size)
-  for _, rivals in by_halves {
+  totals.reserve(by_penalty.size)
+  for _, rivals in by_penalty {
     invariant every total in totals { comes_from(total, earlier, tallies) }
-    invariant every halves, filed in by_halves {
-      if not _rest.has(halves) {
+    invariant every penalty, filed in by_penalty {
+      if not _rest.has(penalty) {
         every total in filed { totals.has(total) }
       }
     }
@@ -211,7 +201,7 @@ fn add_room(earlier: [Tally], tallies: [Tally]) -> List<Tally> {
   prove every before in earlier {
     every tally in tallies { has_at_most_sum(totals, before, tally) }
   } by {
-    prove is_filed(by_halves, before, tally)
+    prove is_filed(by_penalty, before, tally)
   }
 
   totals
@@ -225,11 +215,11 @@ fn short_of_best(totals: [Tally], later_need: Int, spare: Spare, prices: Prices)
   claim never panics
   claim not result.is_empty() and every each in result { totals.has(each) }
   claim every each in totals {
-    has_as_good(result, each.halves, each.full_need, each.half_need, later_need, spare, prices)
+    has_as_good(result, each.penalty, each.full_need, each.half_need, later_need, spare, prices)
   }
 
   best = best_of(totals, later_need, spare, prices)
-  totals.filter(each => each.halves <= best.halves or each.half_need < best.half_need)
+  totals.filter(each => each.penalty <= best.penalty or each.half_need < best.half_need)
 }
 
 // Returns the totals that could still win, once this room is added to the earlier ones.
@@ -287,13 +277,13 @@ fn reachable_totals(offers: [Offer], spare: Spare, prices: Prices) -> List<List<
 fn shares_of(total: Tally, reachable: [List<Tally>], offers: [Offer]) -> List<Tally> {
   proved require are_totals_for(reachable, offers) and reachable[offers.size].has(total)
   claim never panics
-  claim is_choice(result, offers) and halves_of(result) == total.halves
+  claim is_choice(result, offers) and penalty_of(result) == total.penalty
   claim full_need_of(result) == total.full_need and half_need_of(result) == total.half_need
 
   var shares = List<Tally>(), left = total
   for i in reverse 0..offers.size {
     invariant reachable[i].has(left) and shares.size == offers.size - i
-    invariant halves_of(shares) + left.halves == total.halves
+    invariant penalty_of(shares) + left.penalty == total.penalty
     invariant full_need_of(shares) + left.full_need == total.full_need
     invariant half_need_of(shares) + left.half_need == total.half_need
 
@@ -313,11 +303,11 @@ pub fn cheapest(offers: [Offer], spare: Spare, prices: Prices) -> List<Tally> {
   claim never panics
   claim is_choice(result, offers)
 
-  // No other choice is cheaper, or as cheap with fewer halves.
+  // No other choice is cheaper, or as cheap with a lower penalty.
   claim every picks: List<Tally> {
     if is_choice(picks, offers) {
-      (bill(result, spare, prices), halves_of(result))
-        <= (bill(picks, spare, prices), halves_of(picks))
+      (bill(result, spare, prices), penalty_of(result))
+        <= (bill(picks, spare, prices), penalty_of(picks))
     }
   }
 
@@ -325,63 +315,12 @@ pub fn cheapest(offers: [Offer], spare: Spare, prices: Prices) -> List<Tally> {
   best = best_of(reachable[offers.size], 0, spare, prices)
   prove every picks: List<Tally> {
     if is_choice(picks, offers) {
-      (exact_cost(best.full_need, best.half_need, spare, prices), best.halves)
-        <= (bill(picks, spare, prices), halves_of(picks))
+      (exact_cost(best.full_need, best.half_need, spare, prices), best.penalty)
+        <= (bill(picks, spare, prices), penalty_of(picks))
     }
   } by {
     choice_is_matched(picks, reachable, offers, offers.size, spare, prices)
   }
 
   shares_of(best, reachable, offers)
-}
-
-// Returns a cheapest choice, in which each departure from `wanted` saves something.
-pub fn cheapest_near(
-  wanted: [Tally],
-  offers: [Offer],
-  spare: Spare,
-  prices: Prices,
-) -> List<Tally> {
-  proved require are_offers(offers) and is_choice(wanted, offers)
-  claim never panics
-  claim terminates
-  claim is_choice(result, offers)
-  claim result == wanted or bill(result, spare, prices) < bill(wanted, spare, prices)
-  claim every other: List<Tally> {
-    if is_choice(other, offers) { bill(result, spare, prices) <= bill(other, spare, prices) }
-  }
-
-  var picks = cheapest(offers, spare, prices)
-  proof choice_fits(wanted, offers)
-  proof choice_fits(picks, offers)
-  var total = total_of(picks)
-  least = total.cost(spare, prices)
-  if total_of(wanted).cost(spare, prices) == least { return copy wanted }
-
-  // Undoing one departure can make an earlier one needless. Each pass but the last undoes some.
-  for _ in wanted {
-    invariant is_choice(picks, offers)
-      and is_total(total, picks)
-      and bill(picks, spare, prices) <= least
-
-    var is_done = true
-    for i, first in wanted {
-      invariant is_choice(picks, offers)
-        and is_total(total, picks)
-        and bill(picks, spare, prices) <= least
-
-      proof choice_fits(picks, offers)
-      proof choice_fits(picks.with_item_at(i, first), offers)
-      undone = total.minus(picks[i]).plus(first)
-      if picks[i] != first and undone.cost(spare, prices) <= least {
-        picks[i] = first
-        total = undone
-        is_done = false
-      }
-    }
-
-    if is_done { break }
-  }
-
-  picks
 }

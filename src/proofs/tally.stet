@@ -6,7 +6,7 @@ spec fn area_of(offers: [Offer]) -> Int { offers.sum(offer => offer.area) }
 spec fn later_need_of(offers: [Offer]) -> Int { offers.sum(offer => offer.most_full_need()) }
 
 spec fn is_sum(total: Tally, before: Tally, tally: Tally) -> Bool {
-  total.halves == before.halves + tally.halves
+  total.penalty == before.penalty + tally.penalty
     and total.full_need == before.full_need + tally.full_need
     and total.half_need == before.half_need + tally.half_need
 }
@@ -18,16 +18,16 @@ spec fn comes_from(total: Tally, earlier: [Tally], tallies: [Tally]) -> Bool {
 }
 
 // Some tally is at most these three numbers.
-spec fn has_at_most(tallies: [Tally], halves: Int, full_need: Int, half_need: Int) -> Bool {
+spec fn has_at_most(tallies: [Tally], penalty: Int, full_need: Int, half_need: Int) -> Bool {
   any each in tallies {
-    each.halves <= halves and each.full_need <= full_need and each.half_need <= half_need
+    each.penalty <= penalty and each.full_need <= full_need and each.half_need <= half_need
   }
 }
 
 spec fn has_at_most_sum(totals: [Tally], before: Tally, tally: Tally) -> Bool {
   has_at_most(
     totals,
-    before.halves + tally.halves,
+    before.penalty + tally.penalty,
     before.full_need + tally.full_need,
     before.half_need + tally.half_need,
   )
@@ -37,8 +37,8 @@ spec fn has_need_within(totals: [Tally], full_need: Int, half_need: Int) -> Bool
   any each in totals { each.full_need <= full_need and each.half_need <= half_need }
 }
 
-spec fn is_filed(by_halves: Map<Int, List<Tally>>, before: Tally, tally: Tally) -> Bool {
-  by_halves.get(before.halves + tally.halves) is some(totals)
+spec fn is_filed(by_penalty: Map<Int, List<Tally>>, before: Tally, tally: Tally) -> Bool {
+  by_penalty.get(before.penalty + tally.penalty) is some(totals)
     and has_need_within(
       totals,
       before.full_need + tally.full_need,
@@ -46,16 +46,16 @@ spec fn is_filed(by_halves: Map<Int, List<Tally>>, before: Tally, tally: Tally) 
     )
 }
 
-spec fn are_filed(recent: [Tally?], by_halves: Map<Int, List<Tally>>) -> Bool {
+spec fn are_filed(recent: [Tally?], by_penalty: Map<Int, List<Tally>>) -> Bool {
   every seen in recent {
-    if seen is some(total) { is_filed(by_halves, total, Tally {}) }
+    if seen is some(total) { is_filed(by_penalty, total, Tally {}) }
   }
 }
 
 // Some total is as good as these three numbers, if the later rooms need this many full mats.
 spec fn has_as_good(
   totals: [Tally],
-  halves: Int,
+  penalty: Int,
   full_need: Int,
   half_need: Int,
   later_need: Int,
@@ -63,7 +63,7 @@ spec fn has_as_good(
   prices: Prices,
 ) -> Bool {
   any each in totals {
-    each.halves <= halves
+    each.penalty <= penalty
       and each.half_need <= half_need
       and exact_cost(each.full_need + later_need, each.half_need, spare, prices)
         <= exact_cost(full_need + later_need, half_need, spare, prices)
@@ -82,7 +82,7 @@ spec fn misses_nothing(
     every tally in tallies {
       has_as_good(
         totals,
-        before.halves + tally.halves,
+        before.penalty + tally.penalty,
         before.full_need + tally.full_need,
         before.half_need + tally.half_need,
         later_need,
@@ -121,9 +121,9 @@ spec fn keeps_best(
   }
 }
 
-// With these other rooms, the total is no dearer than the choice, and has no more halves.
+// With these other rooms, the total is no dearer than the choice, and its penalty is no higher.
 spec fn matches(total: Tally, rest: [Tally], picks: [Tally], spare: Spare, prices: Prices) -> Bool {
-  total.halves + halves_of(rest) <= halves_of(picks)
+  total.penalty + penalty_of(rest) <= penalty_of(picks)
     and exact_cost(
       total.full_need + full_need_of(rest),
       total.half_need + half_need_of(rest),
@@ -158,7 +158,7 @@ proof fn as_good_as_any(
   prices: Prices,
 ) {
   require every each in totals {
-    has_as_good(kept, each.halves, each.full_need, each.half_need, later_need, spare, prices)
+    has_as_good(kept, each.penalty, each.full_need, each.half_need, later_need, spare, prices)
   }
 
   claim every before: Tally {
@@ -166,7 +166,7 @@ proof fn as_good_as_any(
       if has_at_most_sum(totals, before, tally) {
         has_as_good(
           kept,
-          before.halves + tally.halves,
+          before.penalty + tally.penalty,
           before.full_need + tally.full_need,
           before.half_need + tally.half_need,
           later_need,
@@ -211,12 +211,12 @@ proof fn choice_is_matched(
     later_need_is_most(picks, offers, rooms)
     if reachable[last].first_where(total => matches(total, picks[last..], picks, spare, prices))
         is some(before) {
-      halves = before.halves + picks[last].halves
+      penalty = before.penalty + picks[last].penalty
       (full, half) =
         (before.full_need + picks[last].full_need, before.half_need + picks[last].half_need)
-      prove has_as_good(reachable[rooms], halves, full, half, later_need, spare, prices)
+      prove has_as_good(reachable[rooms], penalty, full, half, later_need, spare, prices)
       prove every kept in reachable[rooms] {
-        if kept.halves <= halves
+        if kept.penalty <= penalty
             and kept.half_need <= half
             and exact_cost(kept.full_need + later_need, kept.half_need, spare, prices)
               <= exact_cost(full + later_need, half, spare, prices) {
@@ -235,28 +235,5 @@ proof fn choice_is_matched(
         )
       }
     }
-  }
-}
-
-spec fn is_total(total: Tally, picks: [Tally]) -> Bool {
-  total.halves == halves_of(picks)
-    and total.full_need == full_need_of(picks)
-    and total.half_need == half_need_of(picks)
-}
-
-spec fn add_up_within(picks: [Tally], area: Int) -> Bool {
-  are_within(picks, area)
-    and 0 <= halves_of(picks) <= area
-    and 0 <= full_need_of(picks) <= area
-    and 0 <= half_need_of(picks) <= area
-}
-
-proof fn choice_fits(picks: [Tally], offers: [Offer]) {
-  require is_choice(picks, offers)
-    and every offer in offers { are_within(offer.tallies, offer.area) }
-  claim add_up_within(picks, area_of(offers))
-
-  if picks.size > 0 {
-    choice_fits(picks[..picks.size - 1], offers[..picks.size - 1])
   }
 }
