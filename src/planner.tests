@@ -306,7 +306,7 @@ test "a room that saves nothing by pointing doesn't point along with one that do
   }
 
   result = compare_with_own(grids, existing, usual, plenty)
-  expect result.accepted.layouts == ["<>", "oo", "oo"].map(sketch => mats_of(sketch))
+  expect result.accepted.layouts == ["oo", "<>", "oo"].map(sketch => mats_of(sketch))
   expect result.accepted.order.cost == 0
 }
 
@@ -383,4 +383,14 @@ test "rooms that could save by pointing get the model's best, in any order" (see
     expect score_of(compare_with_own(moved, moved_mats, prices, steps), moved)
       == score_of(compare_with_own(grids, existing, prices, steps), grids)
   }
+}
+
+test "so do 100 such rooms, with a stock that's nearly enough or far from it" {
+  set_time_limit(120s)
+  var rng = random.new(each(1, 2))
+  (grids, drawn) = awkward_inn(100, edit rng)
+  existing = Inventory { ..drawn, stock: stock_of(each(0, 110, 400), each(9, 70, 400)) }
+  prices: Prices = BySize { full: 100, half: each(30, 70) }
+  best = best_with_own(grids, existing, prices, grid => row_model.half_counts(grid))
+  expect_cheapest(compare_with_own(grids, existing, prices, plenty), grids, best)
 }

@@ -3,7 +3,7 @@
 // The rooms are added up one at a time, and only the totals that could still win are kept.
 part proofs/tally
 
-import ./layout { max_squares }
+import ./layout { MatSize, max_squares }
 import ./plan { BySize, Prices }
 
 // Of two choices that cost the same, the one with the lower penalty wins. Each half mat adds 1,
@@ -80,14 +80,46 @@ pub fn cost_of(full_need: Int, half_need: Int, spare: Spare, prices: Prices) -> 
   max(full_need - spare.full, 0) * prices.full + max(half_need - spare.half, 0) * prices.half
 }
 
-fn Offer.most_full_need(self) -> Int {
-  claim never panics
-  claim every each in @tallies { each.full_need <= result }
-  claim result >= 0 and if are_within(@tallies, @area) { result <= @area }
+// The least and the most that some rooms may need, of each size.
+data Needs { least: BySize<Int>, most: BySize<Int> }
 
-  var most = 0
-  for each in @tallies { most = max(most, each.full_need) }
-  most
+fn Offer.needs(self) -> Needs {
+  claim never panics
+  claim every each in @tallies { allows(result, each.full_need, each.half_need) }
+  claim if not @tallies.is_empty() and are_within(@tallies, @area) { are_needs(result, @area) }
+
+  var least = BySize<Int> { full: @area, half: @area }, most = BySize<Int> { full: 0, half: 0 }
+  for each in @tallies {
+    least = BySize { full: min(least.full, each.full_need), half: min(least.half, each.half_need) }
+    most = BySize { full: max(most.full, each.full_need), half: max(most.half, each.half_need) }
+  }
+
+  Needs { least, most }
+}
+
+fn needs_of(offers: [Offer]) -> Needs {
+  proved require are_offers(offers)
+  claim never panics
+  claim are_needs_of(result, offers)
+
+  proof needs_fit(offers)
+  Needs {
+    least: BySize {
+      full: offers.sum(offer => offer.needs().least.full),
+      half: offers.sum(offer => offer.needs().least.half),
+    },
+    most: BySize {
+      full: offers.sum(offer => offer.needs().most.full),
+      half: offers.sum(offer => offer.needs().most.half),
+    },
+  }
+}
+
+fn Needs.minus(self, other: Needs) -> Needs {
+  Needs {
+    least: BySize { full: @least.full - other.least.full, half: @least.half - other.least.half },
+    most: BySize { full: @most.full - other.most.full, half: @most.half - other.most.half },
+  }
 }
 
 // Once a room's own full mats are enough, more halves are no use. Their sums would be hard to tell
@@ -209,42 +241,105 @@ fn add_room(earlier: [Tally], tallies: [Tally]) -> List<Tally> {
 
 // More halves pay best if the later rooms want the most full mats and no halves. A total that has
 // gone past the best one even then can never win.
-fn short_of_best(totals: [Tally], later_need: Int, spare: Spare, prices: Prices) -> List<Tally> {
+fn short_of_best(totals: [Tally], later: Needs, spare: Spare, prices: Prices) -> List<Tally> {
   proved require not totals.is_empty() and are_within(totals, max_squares)
-  proved require 0 <= later_need <= max_squares
+  proved require are_needs(later, max_squares)
   claim never panics
   claim not result.is_empty() and every each in result { totals.has(each) }
-  claim every each in totals {
-    has_as_good(result, each.penalty, each.full_need, each.half_need, later_need, spare, prices)
-  }
+  claim loses_nothing(result, totals, later, spare, prices)
 
-  best = best_of(totals, later_need, spare, prices)
+  best = best_of(totals, later.most.full, spare, prices)
   totals.filter(each => each.penalty <= best.penalty or each.half_need < best.half_need)
 }
+
+// What a total comes to if the later rooms need the least, and how many more mats are bought if
+// they need the most.
+data Outlook { total: Tally, cost: Int, at_risk: BySize<Int> }
+
+fn outlook_of(total: Tally, later: Needs, spare: Spare, prices: Prices) -> Outlook {
+  (full, half) = (total.full_need, total.half_need)
+  (least, most) = (later.least, later.most)
+  Outlook {
+    total,
+    cost: cost_of(full + least.full, half + least.half, spare, prices),
+    at_risk: BySize {
+      full: max(full + most.full - spare.full, 0) - max(full + least.full - spare.full, 0),
+      half: max(half + most.half - spare.half, 0) - max(half + least.half - spare.half, 0),
+    },
+  }
+}
+
+// Whether it does at least as well, whatever the later rooms need.
+fn Outlook.beats(self, other: Outlook) -> Bool {
+  @at_risk.full <= other.at_risk.full
+    and @at_risk.half <= other.at_risk.half
+    and (@cost, @total.penalty) <= (other.cost, other.total.penalty)
+}
+
+// Leaves out each outlook that the one beside it beats.
+fn thinned(outlooks: [Outlook]) -> List<Outlook> {
+  claim never panics
+  claim is_thinning_of(result, outlooks)
+
+  var kept = List<Outlook>()
+  for at, each in outlooks {
+    invariant is_thinning_of(kept, outlooks[..at])
+
+    if kept.last() is some(last) {
+      if last.beats(each) { continue }
+      if each.beats(last) { _ = kept.pop() }
+    }
+
+    kept.push(each)
+  }
+
+  kept
+}
+
+// Totals in which different rooms point seldom have the same penalty, so `enter` leaves far too
+// many. This compares those that risk as many full mats, and then those that risk as many halves.
+fn unbeaten(totals: [Tally], later: Needs, spare: Spare, prices: Prices) -> List<Tally> {
+  proved require not totals.is_empty() and are_within(totals, max_squares)
+  proved require are_needs(later, max_squares)
+  claim never panics
+  claim not result.is_empty() and every each in result { totals.has(each) }
+  claim loses_nothing(result, totals, later, spare, prices)
+
+  var outlooks = totals.map(total => outlook_of(total, later, spare, prices))
+  outlooks.sort_by_int(each => each.at_risk.half)
+  for size in MatSize.all {
+    outlooks.sort_by_int(each => each.at_risk.of(size))
+    outlooks = thinned(outlooks)
+  }
+
+  outlooks.map(each => each.total)
+}
+
+fn Tally.rooms_pointing(self) -> Int { @penalty / pointing_penalty }
 
 // Returns the totals that could still win, once this room is added to the earlier ones.
 fn next_totals(
   earlier: [Tally],
   offer: Offer,
-  later_need: Int,
+  later: Needs,
   spare: Spare,
   prices: Prices,
   earlier_area: ProofOnly<Int>,
 ) -> List<Tally> {
   proved require not earlier.is_empty() and are_within(earlier, earlier_area)
   proved require not offer.tallies.is_empty() and are_within(offer.tallies, offer.area)
-  proved require earlier_area + offer.area <= max_squares and 0 <= later_need <= max_squares
+  proved require earlier_area + offer.area <= max_squares and are_needs(later, max_squares)
   claim never panics
   claim not result.is_empty() and are_within(result, earlier_area + offer.area)
   claim every total in result { comes_from(total, earlier, offer.tallies) }
-  claim misses_nothing(result, earlier, offer.tallies, later_need, spare, prices)
+  claim misses_nothing(result, earlier, offer.tallies, later, spare, prices)
 
-  tallies = offer.worth_trying()
-  totals = add_room(earlier, tallies)
-  kept = short_of_best(totals, later_need, spare, prices)
+  totals = add_room(earlier, offer.worth_trying())
+  kept = short_of_best(totals, later, spare, prices)
 
-  proof as_good_as_any(kept, totals, later_need, spare, prices)
-  kept
+  // The order of the totals settles ties, and a plan with no alcove has to keep its layout.
+  if kept.all(each => each.rooms_pointing() == kept[0].rooms_pointing()) { return kept }
+  unbeaten(kept, later, spare, prices)
 }
 
 // For each number of rooms, lists the totals of those first rooms that could still win.
@@ -253,20 +348,18 @@ fn reachable_totals(offers: [Offer], spare: Spare, prices: Prices) -> List<List<
   claim never panics
   claim are_totals_for(result, offers) and keeps_best(result, offers, offers.size, spare, prices)
 
-  proof later_need_fits(offers)
   var reachable: List<List<Tally>> = [[Tally {}]]
-  var later_need = offers.sum(offer => offer.most_full_need())
+  var later = needs_of(offers)
   for i, offer in offers {
-    invariant later_need == later_need_of(offers[i..]) <= max_squares
+    invariant are_needs_of(later, offers[i..]) and are_needs(later, max_squares)
     invariant are_totals_for(reachable, offers[..i])
       and are_within(reachable[i], area_of(offers[..i]))
     invariant keeps_best(reachable, offers, i, spare, prices)
 
-    later_need -= offer.most_full_need()
-    prove later_need == later_need_of(offers[i + 1..]) >= 0
+    later = later.minus(offer.needs())
     prove area_of(offers[..i]) + offer.area == area_of(offers[..i + 1]) <= area_of(offers)
     reachable.push(
-      next_totals(reachable[i], offer, later_need, spare, prices, proof_only(area_of(offers[..i])))
+      next_totals(reachable[i], offer, later, spare, prices, proof_only(area_of(offers[..i])))
     )
   }
 

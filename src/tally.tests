@@ -1,12 +1,12 @@
 type Few = Int where 0 <= it <= 9
 
 // The numbers are unrelated, which is harder than any real room.
-data Drawn { penalty: Few, full_need: Few, half_need: Few }
+data Drawn { points: Bool, halves: Few, full_need: Few, half_need: Few }
 data DrawnOffer { first: Drawn, others: List<Drawn> }
 
 fn DrawnOffer.offer(self) -> Offer {
   tallies = ([@first] + @others.first_items(3)).map(each => Tally {
-    penalty: each.penalty,
+    penalty: each.halves + if each.points { pointing_penalty } else { 0 },
     full_need: each.full_need,
     half_need: each.half_need,
   })

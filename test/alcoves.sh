@@ -17,8 +17,8 @@ landings() {
   }'
 }
 
-# The owner's limit is five seconds for 100 rooms. The 1,000 take under a second, but minutes if
-# every total of halves is kept apart while choosing which old layouts to keep.
+# The owner's limit is five seconds for 100 rooms. The 1,000 take under a second, but far longer if
+# totals with different penalties are never compared.
 for half in 0 6000 8000 13000; do
   for rooms in 100 1000; do
     landings "$rooms" "$half" > inn.plan
@@ -27,6 +27,17 @@ for half in 0 6000 8000 13000; do
     grep -qE '^The new layout (saves|costs the same)' out
     # Free halves leave nothing to save by pointing.
     test "$half" != 0 || test "$(grep -c 'New layout (' out)" = 0
+  done
+done
+
+# The choice is hardest when the stock of both sizes is nearly enough.
+for fulls in 100 250 400; do
+  for halves in 100 300 500; do
+    landings 100 8000 > inn.plan
+    echo "stock full $(seq -f 'S%g' -s ' ' "$fulls")" >> inn.plan
+    echo "stock half $(seq -f 'y%g' -s ' ' "$halves")" >> inn.plan
+    timeout 5 "$PROGRAM" inn.plan > out
+    grep -qx 'No valid layout that respects the alcoves is cheaper.' out
   done
 done
 

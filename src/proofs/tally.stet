@@ -3,7 +3,21 @@ part of tally
 
 spec fn area_of(offers: [Offer]) -> Int { offers.sum(offer => offer.area) }
 
-spec fn later_need_of(offers: [Offer]) -> Int { offers.sum(offer => offer.most_full_need()) }
+spec fn allows(needs: Needs, full: Int, half: Int) -> Bool {
+  needs.least.full <= full <= needs.most.full and needs.least.half <= half <= needs.most.half
+}
+
+spec fn are_needs(needs: Needs, area: Int) -> Bool {
+  0 <= needs.least.full <= needs.most.full <= area
+    and 0 <= needs.least.half <= needs.most.half <= area
+}
+
+spec fn are_needs_of(needs: Needs, offers: [Offer]) -> Bool {
+  needs.least.full == offers.sum(offer => offer.needs().least.full)
+    and needs.least.half == offers.sum(offer => offer.needs().least.half)
+    and needs.most.full == offers.sum(offer => offer.needs().most.full)
+    and needs.most.half == offers.sum(offer => offer.needs().most.half)
+}
 
 spec fn is_sum(total: Tally, before: Tally, tally: Tally) -> Bool {
   total.penalty == before.penalty + tally.penalty
@@ -52,21 +66,59 @@ spec fn are_filed(recent: [Tally?], by_penalty: Map<Int, List<Tally>>) -> Bool {
   }
 }
 
-// Some total is as good as these three numbers, if the later rooms need this many full mats.
-spec fn has_as_good(
-  totals: [Tally],
+// The total does as well as these three numbers, if the later rooms need this many more mats.
+spec fn does_as_well(
+  total: Tally,
   penalty: Int,
-  full_need: Int,
-  half_need: Int,
-  later_need: Int,
+  full: Int,
+  half: Int,
+  more_full: Int,
+  more_half: Int,
   spare: Spare,
   prices: Prices,
 ) -> Bool {
-  any each in totals {
-    each.penalty <= penalty
-      and each.half_need <= half_need
-      and exact_cost(each.full_need + later_need, each.half_need, spare, prices)
-        <= exact_cost(full_need + later_need, half_need, spare, prices)
+  (
+    exact_cost(total.full_need + more_full, total.half_need + more_half, spare, prices),
+    total.penalty,
+  ) <= (exact_cost(full + more_full, half + more_half, spare, prices), penalty)
+}
+
+// Whatever the later rooms need, some total that's kept does as well as any of the others.
+spec fn loses_nothing(
+  kept: [Tally],
+  totals: [Tally],
+  later: Needs,
+  spare: Spare,
+  prices: Prices,
+) -> Bool {
+  every each in totals {
+    any total in kept {
+      stands_in(total, each.penalty, each.full_need, each.half_need, later, spare, prices)
+    }
+  }
+}
+
+spec fn stands_in(
+  total: Tally,
+  penalty: Int,
+  full: Int,
+  half: Int,
+  later: Needs,
+  spare: Spare,
+  prices: Prices,
+) -> Bool {
+  every more_full: Int {
+    every more_half: Int {
+      if allows(later, more_full, more_half) {
+        does_as_well(total, penalty, full, half, more_full, more_half, spare, prices)
+      }
+    }
+  }
+}
+
+spec fn is_thinning_of(kept: [Outlook], outlooks: [Outlook]) -> Bool {
+  (every each in kept { outlooks.has(each) }) and every other in outlooks {
+    any each in kept { each.beats(other) }
   }
 }
 
@@ -74,21 +126,23 @@ spec fn misses_nothing(
   totals: [Tally],
   earlier: [Tally],
   tallies: [Tally],
-  later_need: Int,
+  later: Needs,
   spare: Spare,
   prices: Prices,
 ) -> Bool {
   every before in earlier {
     every tally in tallies {
-      has_as_good(
-        totals,
-        before.penalty + tally.penalty,
-        before.full_need + tally.full_need,
-        before.half_need + tally.half_need,
-        later_need,
-        spare,
-        prices,
-      )
+      any total in totals {
+        stands_in(
+          total,
+          before.penalty + tally.penalty,
+          before.full_need + tally.full_need,
+          before.half_need + tally.half_need,
+          later,
+          spare,
+          prices,
+        )
+      }
     }
   }
 }
@@ -110,86 +164,31 @@ spec fn keeps_best(
   prices: Prices,
 ) -> Bool {
   0 <= rooms <= offers.size and rooms < reachable.size and every i in 0..rooms {
-    misses_nothing(
-      reachable[i + 1],
-      reachable[i],
-      offers[i].tallies,
-      later_need_of(offers[i + 1..]),
-      spare,
-      prices,
-    )
-  }
-}
-
-// With these other rooms, the total is no dearer than the choice, and its penalty is no higher.
-spec fn matches(total: Tally, rest: [Tally], picks: [Tally], spare: Spare, prices: Prices) -> Bool {
-  total.penalty + penalty_of(rest) <= penalty_of(picks)
-    and exact_cost(
-      total.full_need + full_need_of(rest),
-      total.half_need + half_need_of(rest),
-      spare,
-      prices,
-    ) <= bill(picks, spare, prices)
-}
-
-// A total with fewer halves only gains if the later rooms need fewer full mats, or more halves.
-proof fn stays_cheaper(
-  kept: Tally,
-  full: Int,
-  half: Int,
-  later_need: Int,
-  rest_full: Int,
-  rest_half: Int,
-  spare: Spare,
-  prices: Prices,
-) {
-  require kept.half_need <= half and rest_full <= later_need and rest_half >= 0
-  require exact_cost(kept.full_need + later_need, kept.half_need, spare, prices)
-    <= exact_cost(full + later_need, half, spare, prices)
-  claim exact_cost(kept.full_need + rest_full, kept.half_need + rest_half, spare, prices)
-    <= exact_cost(full + rest_full, half + rest_half, spare, prices)
-}
-
-proof fn as_good_as_any(
-  kept: [Tally],
-  totals: [Tally],
-  later_need: Int,
-  spare: Spare,
-  prices: Prices,
-) {
-  require every each in totals {
-    has_as_good(kept, each.penalty, each.full_need, each.half_need, later_need, spare, prices)
-  }
-
-  claim every before: Tally {
-    every tally: Tally {
-      if has_at_most_sum(totals, before, tally) {
-        has_as_good(
-          kept,
-          before.penalty + tally.penalty,
-          before.full_need + tally.full_need,
-          before.half_need + tally.half_need,
-          later_need,
-          spare,
-          prices,
-        )
-      }
+    any later: Needs {
+      are_needs_of(later, offers[i + 1..])
+        and misses_nothing(reachable[i + 1], reachable[i], offers[i].tallies, later, spare, prices)
     }
   }
 }
 
-proof fn later_need_fits(offers: [Offer]) {
-  require are_offers(offers)
-  claim 0 <= later_need_of(offers) <= max_squares
+// With these other rooms, the total does as well as the choice.
+spec fn matches(total: Tally, rest: [Tally], picks: [Tally], spare: Spare, prices: Prices) -> Bool {
+  (
+    exact_cost(
+      total.full_need + full_need_of(rest),
+      total.half_need + half_need_of(rest),
+      spare,
+      prices,
+    ),
+    total.penalty + penalty_of(rest),
+  ) <= (bill(picks, spare, prices), penalty_of(picks))
 }
 
-proof fn later_need_is_most(picks: [Tally], offers: [Offer], from: Int) {
-  require are_offers(offers) and is_choice(picks, offers) and 0 <= from <= offers.size
-  claim full_need_of(picks[from..]) <= later_need_of(offers[from..])
-    and half_need_of(picks[from..]) >= 0
-  decreases offers.size - from
-
-  if from < offers.size { later_need_is_most(picks, offers, from + 1) }
+proof fn needs_fit(offers: [Offer]) {
+  require are_offers(offers)
+  claim every needs: Needs {
+    if are_needs_of(needs, offers) { are_needs(needs, max_squares) }
+  }
 }
 
 proof fn choice_is_matched(
@@ -205,35 +204,6 @@ proof fn choice_is_matched(
   claim any total in reachable[rooms] { matches(total, picks[rooms..], picks, spare, prices) }
 
   if rooms > 0 {
-    last = rooms - 1
-    (rest, later_need) = (picks[rooms..], later_need_of(offers[rooms..]))
-    choice_is_matched(picks, reachable, offers, last, spare, prices)
-    later_need_is_most(picks, offers, rooms)
-    if reachable[last].first_where(total => matches(total, picks[last..], picks, spare, prices))
-        is some(before) {
-      penalty = before.penalty + picks[last].penalty
-      (full, half) =
-        (before.full_need + picks[last].full_need, before.half_need + picks[last].half_need)
-      prove has_as_good(reachable[rooms], penalty, full, half, later_need, spare, prices)
-      prove every kept in reachable[rooms] {
-        if kept.penalty <= penalty
-            and kept.half_need <= half
-            and exact_cost(kept.full_need + later_need, kept.half_need, spare, prices)
-              <= exact_cost(full + later_need, half, spare, prices) {
-          matches(kept, rest, picks, spare, prices)
-        }
-      } by {
-        stays_cheaper(
-          kept,
-          full,
-          half,
-          later_need,
-          full_need_of(rest),
-          half_need_of(rest),
-          spare,
-          prices,
-        )
-      }
-    }
+    choice_is_matched(picks, reachable, offers, rooms - 1, spare, prices)
   }
 }
