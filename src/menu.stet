@@ -13,7 +13,7 @@ import ./search { Search }
 pub data Menu {
   by_halves: Map<Size, List<Mat>>,
   is_complete: Bool,       // False if the search ran out of steps, and so may have missed a layout.
-  respects_alcoves: Bool,  // False if every layout that was found has a mat that points at one.
+  respects_alcoves: Bool,  // If true, none of its layouts has a mat that points at one.
 }
 
 // There's something to choose, and every choice is a valid layout of this room.
@@ -28,6 +28,11 @@ spec fn has_valid_layouts(menu: Menu, grid: Grid) -> Bool {
       and mats.size <= grid.squares.size
       and if menu.respects_alcoves { follows_custom(grid, mats) }
   }
+}
+
+// Either none of its layouts points at an alcove, or they all do.
+pub spec fn is_by_custom(menu: Menu, grid: Grid) -> Bool {
+  every _, mats in menu.by_halves { follows_custom(grid, mats) == menu.respects_alcoves }
 }
 
 type FullShape = Shape where it != :half
@@ -114,11 +119,30 @@ fn searched(take start: Menu, grid: Grid, ideal: Int, max_steps: Size) -> Menu {
   menu
 }
 
+// A search that ignores the custom may still come upon a layout that follows it. The room can do
+// without the others then.
+fn by_custom(take menu: Menu, grid: Grid) -> Menu {
+  proved require is_menu_for(menu, grid)
+  claim never panics
+  claim is_menu_for(result, grid) and is_by_custom(result, grid)
+  claim every halves, mats in menu.by_halves {
+    if follows_custom(grid, mats) { result.by_halves.get(halves) == mats }
+  }
+
+  var kept = menu
+  kept.respects_alcoves = kept.by_halves.any((_, mats) => layout.respects_alcoves(grid, mats))
+  if kept.respects_alcoves {
+    kept.by_halves.retain((_, mats) => layout.respects_alcoves(grid, mats))
+  }
+
+  kept
+}
+
 // Every room gets a layout, so the custom gives way if there's none that follows it.
 pub fn menu_for(grid: Grid, ideal: Int, max_steps: Size) -> Menu {
   claim never panics
   claim terminates
-  claim is_menu_for(result, grid)
+  claim is_menu_for(result, grid) and is_by_custom(result, grid)
 
   var menu = menu_of_bricks(grid, true)
   if not menu.by_halves.is_empty() { return searched(menu, grid, ideal, max_steps) }
@@ -127,10 +151,12 @@ pub fn menu_for(grid: Grid, ideal: Int, max_steps: Size) -> Menu {
   repaired = repair.find(grid, max_steps / 10)
   if repaired is not :impossible { menu = searched(menu, grid, ideal, max_steps) }
   if repaired is :found(mats) and not menu.is_complete { menu = with_layout(menu, grid, mats) }
-  if not menu.by_halves.is_empty() { return menu }
+  if menu.by_halves.is_empty() {
+    pointing = searched(menu_of_bricks(grid, false), grid, ideal, max_steps)
+    menu = Menu { ..pointing, is_complete: pointing.is_complete and menu.is_complete }
+  }
 
-  pointing = searched(menu_of_bricks(grid, false), grid, ideal, max_steps)
-  Menu { ..pointing, is_complete: pointing.is_complete and menu.is_complete }
+  by_custom(menu, grid)
 }
 
 // Adds a layout that the search didn't find, if it's valid and has a new number of halves.
@@ -139,7 +165,12 @@ pub fn with_layout(take menu: Menu, grid: Grid, mats: [Mat]) -> Menu {
   claim never panics
   claim has_valid_layouts(result, grid) and if is_menu_for(menu, grid) { is_menu_for(result, grid) }
   claim if follows_rules(grid, mats) { result.by_halves.has(halves_in(mats)) }
-  claim if follows_custom(grid, mats) { result.respects_alcoves == menu.respects_alcoves }
+  claim if follows_custom(grid, mats) or not menu.respects_alcoves {
+    result.respects_alcoves == menu.respects_alcoves
+  }
+
+  claim every halves, each in menu.by_halves { result.by_halves.get(halves) == each }
+  claim every halves, each in result.by_halves { menu.by_halves.has(halves) or each == mats }
 
   var offered = menu
   halves = count_halves(mats)
@@ -154,9 +185,9 @@ pub fn with_layout(take menu: Menu, grid: Grid, mats: [Mat]) -> Menu {
 
 // Like with_layout, but a layout that respects the alcoves always wins over one that doesn't.
 pub fn with_layout_by_custom(take menu: Menu, grid: Grid, mats: [Mat]) -> Menu {
-  proved require is_menu_for(menu, grid)
+  proved require is_menu_for(menu, grid) and is_by_custom(menu, grid)
   claim never panics
-  claim is_menu_for(result, grid)
+  claim is_menu_for(result, grid) and is_by_custom(result, grid)
   claim if menu.respects_alcoves { result.respects_alcoves }
   claim if follows_rules(grid, mats) and follows_custom(grid, mats) {
     result.respects_alcoves and result.by_halves.has(halves_in(mats))

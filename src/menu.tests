@@ -68,3 +68,13 @@ test "an old layout that respects the alcoves replaces a hurried menu that doesn
   expect menu.by_halves.values() == [mats_of("^^/vv")] and not menu.is_complete
   expect with_layout_by_custom(hurried, grid, mats_of("oo/oo")) == hurried
 }
+
+test "a layout that respects the alcoves by chance replaces those that don't" {
+  grid = grid_of("..A")
+  pointing = Menu { ..menu_of(mats_of("<>"), grid), is_complete: false }
+  expect by_custom(pointing, grid) == pointing
+
+  menu = by_custom(with_layout(pointing, grid, mats_of("oo")), grid)
+  expect menu.by_halves.values() == [mats_of("oo")]
+  expect menu.respects_alcoves and not menu.is_complete
+}
