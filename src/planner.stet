@@ -2,7 +2,7 @@
 part proofs/planner
 
 import ./layout { Grid, Mat, count_halves, follows_custom, follows_rules, halves_in, max_squares }
-import ./menu { Menu, is_menu_for }
+import ./menu { Menu, is_by_custom, is_menu_for }
 import ./plan { BySize, Inventory, Prices, Stock }
 import ./purchases { Order, is_order_for, need, price_of, total_need }
 import ./tally { Offer, Spare, Tally, pointing_penalty }
@@ -141,15 +141,24 @@ fn choose(menus: [Menu], grids: [Grid], existing: Inventory, prices: Prices) -> 
   proved require are_menus_for(menus, grids) and existing.own.size == grids.size
   proved require squares_in(grids) <= max_squares
   claim never panics
-  claim is_on_menus(result, menus, grids) and result.sum(mats => mats.size) <= max_squares
-  claim every i, mats in result { menus[i].by_halves.get(halves_in(mats)) == mats }
-  claim every other: List<List<Mat>> {
-    if is_on_menus(other, menus, grids) { is_as_good(result, other, grids, existing, prices) }
+  claim is_on_menus(result, menus) and every other: List<List<Mat>> {
+    if is_on_menus(other, menus) { is_as_good(result, other, grids, existing, prices) }
   }
 
+  prove every grid in grids { grid.squares.size <= squares_in(grids) }
   offers = List.filled_by(menus.size, i => offer_of(menus[i], grids[i], existing.own[i]))
   picks = tally.cheapest(offers, sizes_of(existing.stock), prices)
-  List.filled_by(menus.size, i => menus[i].by_halves[picks[i].penalty % pointing_penalty])
+  layouts = List.filled_by(menus.size, i => menus[i].by_halves[picks[i].penalty % pointing_penalty])
+  proof tallies_settle_choice(picks, layouts, grids, existing, prices)
+  prove every other: List<List<Mat>> {
+    if is_on_menus(other, menus) { is_as_good(layouts, other, grids, existing, prices) }
+  } by {
+    others = List.filled_by(other.size, i => tally_of(other[i], grids[i], existing.own[i]))
+    prove tally.is_choice(others, offers)
+    tallies_settle_choice(others, other, grids, existing, prices)
+  }
+
+  layouts
 }
 
 // Each room has its accepted layout, or has gone back to its old one, which is valid.
@@ -184,6 +193,8 @@ spec fn rooms_pointing(layouts: [List<Mat>], grids: [Grid], rooms: Int) -> Int {
     + Int(not follows_custom(grids[rooms - 1], layouts[rooms - 1]))
 }
 
+spec fn all_halves(layouts: [List<Mat>]) -> Int { layouts.sum(mats => halves_in(mats)) }
+
 // The owner wants the least cost, then the fewest rooms that point, and then the fewest halves.
 spec fn is_as_good(
   ours: [List<Mat>],
@@ -192,19 +203,15 @@ spec fn is_as_good(
   existing: Inventory,
   prices: Prices,
 ) -> Bool {
-  (
-    price_of(ours, existing, prices),
-    rooms_pointing(ours, grids, grids.size),
-    ours.sum(mats => halves_in(mats)),
-  )
+  (price_of(ours, existing, prices), rooms_pointing(ours, grids, grids.size), all_halves(ours))
     <= (
       price_of(other, existing, prices),
       rooms_pointing(other, grids, grids.size),
-      other.sum(mats => halves_in(mats)),
+      all_halves(other),
     )
 }
 
-// Keeping the valid old layouts of some of the rooms wouldn't save anything.
+// Keeping the valid old layouts of some of the rooms wouldn't be any better.
 spec fn beats_mixes(
   layouts: [List<Mat>],
   grids: [Grid],
@@ -214,7 +221,7 @@ spec fn beats_mixes(
 ) -> Bool {
   every mix: List<List<Mat>> {
     if is_mix(mix, grids, layouts, old_layouts) {
-      price_of(layouts, existing, prices) <= price_of(mix, existing, prices)
+      is_as_good(layouts, mix, grids, existing, prices)
     }
   }
 }
@@ -230,12 +237,7 @@ fn accept(
 ) -> List<List<Mat>> {
   proved require are_menus_for(menus, grids) and squares_in(grids) <= max_squares
   proved require old_layouts.size == grids.size and existing.own.size == grids.size
-  proved require every i, grid in grids {
-    if follows_rules(grid, old_layouts[i]) and follows_custom(grid, old_layouts[i]) {
-      menus[i].by_halves.has(halves_in(old_layouts[i]))
-    }
-  }
-
+  proved require are_menus_by_custom(menus, grids, old_layouts)
   claim never panics
   claim all_follow_rules(grids, result)
     and beats_mixes(result, grids, old_layouts, existing, prices)
@@ -252,7 +254,7 @@ fn accept(
   claim every i, mats in result {
     if menus[i].respects_alcoves and not follows_custom(grids[i], mats) {
       mats == old_layouts[i] and every other: List<List<Mat>> {
-        if is_on_menus(other, menus, grids) {
+        if is_on_menus(other, menus) {
           price_of(result, existing, prices) < price_of(other, existing, prices)
         }
       }
@@ -260,7 +262,37 @@ fn accept(
   }
 
   offered = List.filled_by(grids.size, i => menu.with_layout(menus[i], grids[i], old_layouts[i]))
-  choose(offered, grids, existing, prices)
+  layouts = choose(offered, grids, existing, prices)
+  prove is_allowed(layouts, menus, grids, old_layouts) and all_follow_rules(grids, layouts)
+  prove every other: List<List<Mat>> {
+    if is_allowed(other, menus, grids, old_layouts) {
+      is_as_good(layouts, other, grids, existing, prices)
+    }
+  } by {
+    prove all_follow_rules(grids, other)
+    prove every i, mats in other { has_match(offered[i], mats, grids[i]) }
+    alike = List.filled_by(other.size, i => offered[i].by_halves[halves_in(other[i])])
+    match_is_as_good(alike, other, offered, grids, existing, prices)
+  }
+
+  prove every mix: List<List<Mat>> {
+    if is_mix(mix, grids, layouts, old_layouts) { is_allowed(mix, menus, grids, old_layouts) }
+  }
+
+  prove every other: List<List<Mat>> {
+    if is_on_menus(other, menus) {
+      every i, mats in layouts {
+        if menus[i].respects_alcoves and not follows_custom(grids[i], mats) {
+          price_of(layouts, existing, prices) < price_of(other, existing, prices)
+        }
+      }
+    }
+  } by {
+    prove is_allowed(other, menus, grids, old_layouts)
+    menus_point_least(other, layouts, menus, grids, old_layouts)
+  }
+
+  layouts
 }
 
 // `max_steps` limits the search in each room.
@@ -288,10 +320,11 @@ pub fn compare(
   claim result.is_old_valid == all_follow_rules(grids, old_layouts)
   claim if result.is_old_valid { result.accepted.order.cost <= result.by_rows.order.cost }
 
-  // Keeping the valid old layouts of some of the rooms wouldn't save anything either.
+  // Keeping the valid old layouts of some of the rooms wouldn't be any better either.
   claim every mix: List<List<Mat>> {
     if is_mix(mix, grids, result.accepted.layouts, old_layouts) {
       result.accepted.order.cost <= price_of(mix, existing, prices)
+        and is_as_good(result.accepted.layouts, mix, grids, existing, prices)
     }
   }
 

@@ -100,7 +100,7 @@ fn Offer.needs(self) -> Needs {
 fn needs_of(offers: [Offer]) -> Needs {
   proved require are_offers(offers)
   claim never panics
-  claim are_needs_of(result, offers)
+  claim are_needs_of(result, offers) and are_needs(result, max_squares)
 
   proof needs_fit(offers)
   Needs {
@@ -249,6 +249,17 @@ fn short_of_best(totals: [Tally], later: Needs, spare: Spare, prices: Prices) ->
   claim loses_nothing(result, totals, later, spare, prices)
 
   best = best_of(totals, later.most.full, spare, prices)
+  prove every each in totals {
+    stands_in_for(each, each, later, spare, prices)
+      and if each.penalty > best.penalty and each.half_need >= best.half_need {
+        stands_in_for(best, each, later, spare, prices)
+      }
+  } by {
+    if each.penalty > best.penalty and each.half_need >= best.half_need {
+      best_stands_in(best, each, later, spare, prices)
+    }
+  }
+
   totals.filter(each => each.penalty <= best.penalty or each.half_need < best.half_need)
 }
 
@@ -257,6 +268,8 @@ fn short_of_best(totals: [Tally], later: Needs, spare: Spare, prices: Prices) ->
 data Outlook { total: Tally, cost: Int, at_risk: BySize<Int> }
 
 fn outlook_of(total: Tally, later: Needs, spare: Spare, prices: Prices) -> Outlook {
+  claim result.total == total and is_outlook(result, later, spare, prices)
+
   (full, half) = (total.full_need, total.half_need)
   (least, most) = (later.least, later.most)
   Outlook {
@@ -306,13 +319,35 @@ fn unbeaten(totals: [Tally], later: Needs, spare: Spare, prices: Prices) -> List
   claim loses_nothing(result, totals, later, spare, prices)
 
   var outlooks = totals.map(total => outlook_of(total, later, spare, prices))
+  spec all = outlooks
   outlooks.sort_by_int(each => each.at_risk.half)
   for size in MatSize.all {
+    invariant is_thinning_of(outlooks, all)
+
     outlooks.sort_by_int(each => each.at_risk.of(size))
+    prove is_thinning_of(outlooks, all)
     outlooks = thinned(outlooks)
   }
 
-  outlooks.map(each => each.total)
+  prove every each in all {
+    totals.has(each.total) and is_outlook(each, later, spare, prices)
+  }
+
+  prove every a in outlooks {
+    every b in all {
+      if a.beats(b) { stands_in_for(a.total, b.total, later, spare, prices) }
+    }
+  } by {
+    winner_stands_in(a, b, later, spare, prices)
+  }
+
+  prove every i, total in totals {
+    all[i].total == total and any a in outlooks { a.beats(all[i]) }
+  }
+
+  kept = outlooks.map(each => each.total)
+  prove every each in outlooks { kept.has(each.total) }
+  kept
 }
 
 fn Tally.rooms_pointing(self) -> Int { @penalty / pointing_penalty }
@@ -335,11 +370,17 @@ fn next_totals(
   claim misses_nothing(result, earlier, offer.tallies, later, spare, prices)
 
   totals = add_room(earlier, offer.worth_trying())
-  kept = short_of_best(totals, later, spare, prices)
+  var kept = short_of_best(totals, later, spare, prices)
 
   // The order of the totals settles ties, and a plan with no alcove has to keep its layout.
-  if kept.all(each => each.rooms_pointing() == kept[0].rooms_pointing()) { return kept }
-  unbeaten(kept, later, spare, prices)
+  if kept.any(each => each.rooms_pointing() != kept[0].rooms_pointing()) {
+    spec before = kept
+    kept = unbeaten(kept, later, spare, prices)
+    proof loses_nothing_twice(kept, before, totals, later, spare, prices)
+  }
+
+  proof as_good_as_any(kept, totals, earlier, offer.tallies, later, spare, prices)
+  kept
 }
 
 // For each number of rooms, lists the totals of those first rooms that could still win.
@@ -357,6 +398,8 @@ fn reachable_totals(offers: [Offer], spare: Spare, prices: Prices) -> List<List<
     invariant keeps_best(reachable, offers, i, spare, prices)
 
     later = later.minus(offer.needs())
+    proof needs_fit(offers[i + 1..])
+    prove are_needs_of(later, offers[i + 1..]) and area_of(offers[i + 1..]) <= area_of(offers)
     prove area_of(offers[..i]) + offer.area == area_of(offers[..i + 1]) <= area_of(offers)
     reachable.push(
       next_totals(reachable[i], offer, later, spare, prices, proof_only(area_of(offers[..i])))

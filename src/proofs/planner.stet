@@ -7,17 +7,30 @@ spec fn are_menus_for(menus: [Menu], grids: [Grid]) -> Bool {
   menus.size == grids.size and every i in 0..grids.size { is_menu_for(menus[i], grids[i]) }
 }
 
-// Each room's layout is valid, and has as many halves as one on its menu.
-spec fn is_on_menus(layouts: [List<Mat>], menus: [Menu], grids: [Grid]) -> Bool {
-  all_follow_rules(grids, layouts)
-    and menus.size == grids.size
-    and every i, menu in menus { menu.by_halves.has(halves_in(layouts[i])) }
+// A menu's layouts point just if none was found that doesn't, counting the room's old one.
+spec fn are_menus_by_custom(menus: [Menu], grids: [Grid], old_layouts: [List<Mat>]) -> Bool {
+  menus.size == grids.size == old_layouts.size and every i, grid in grids {
+    is_by_custom(menus[i], grid)
+      and if follows_rules(grid, old_layouts[i]) and follows_custom(grid, old_layouts[i]) {
+        menus[i].respects_alcoves
+      }
+  }
+}
+
+spec fn is_on_menus(layouts: [List<Mat>], menus: [Menu]) -> Bool {
+  layouts.size == menus.size
+    and every i, mats in layouts { menus[i].by_halves.get(halves_in(mats)) == mats }
 }
 
 spec fn is_tally_of(each: Tally, mats: [Mat], grid: Grid, own: Stock) -> Bool {
   each.penalty == halves_in(mats) + (if follows_custom(grid, mats) { 0 } else { pointing_penalty })
     and each.full_need == need(mats, own, :full)
     and each.half_need == need(mats, own, :half)
+}
+
+spec fn are_tallies_of(picks: [Tally], layouts: [List<Mat>], grids: [Grid], own: [Stock]) -> Bool {
+  picks.size == layouts.size == grids.size == own.size
+    and every i, pick in picks { is_tally_of(pick, layouts[i], grids[i], own[i]) }
 }
 
 spec fn is_offer_of(offer: Offer, menu: Menu, grid: Grid, own: Stock) -> Bool {
@@ -43,4 +56,136 @@ proof fn layouts_fit(layouts: [List<Mat>], grids: [Grid]) {
   prove every i, grid in grids { layouts[i].size <= grid.squares.size } by {
     layout.mats_fill_area(grid, layouts[i])
   }
+}
+
+proof fn tallies_add_up(
+  picks: [Tally],
+  layouts: [List<Mat>],
+  grids: [Grid],
+  own: [Stock],
+  rooms: Int,
+) {
+  require are_tallies_of(picks, layouts, grids, own) and 0 <= rooms <= picks.size
+  claim tally.full_need_of(picks[..rooms]) == total_need(layouts, own, :full, rooms)
+  claim tally.half_need_of(picks[..rooms]) == total_need(layouts, own, :half, rooms)
+  claim tally.penalty_of(picks[..rooms])
+    == rooms_pointing(layouts, grids, rooms) * pointing_penalty + all_halves(layouts[..rooms])
+
+  if rooms > 0 { tallies_add_up(picks, layouts, grids, own, rooms - 1) }
+}
+
+proof fn tallies_settle_choice(
+  picks: [Tally],
+  layouts: [List<Mat>],
+  grids: [Grid],
+  existing: Inventory,
+  prices: Prices,
+) {
+  require are_tallies_of(picks, layouts, grids, existing.own)
+  require all_follow_rules(grids, layouts) and squares_in(grids) <= max_squares
+  claim tally.bill(picks, sizes_of(existing.stock), prices) == price_of(layouts, existing, prices)
+  claim tally.penalty_of(picks)
+    == rooms_pointing(layouts, grids, grids.size) * pointing_penalty + all_halves(layouts)
+  claim 0 <= all_halves(layouts) < pointing_penalty
+
+  tallies_add_up(picks, layouts, grids, existing.own, picks.size)
+  layouts_fit(layouts, grids)
+  sum_le(layouts, mats => halves_in(mats), mats => mats.size)
+}
+
+// Each room of `ours` points only if it does in `other` too.
+spec fn points_no_more(ours: [List<Mat>], other: [List<Mat>], grids: [Grid]) -> Bool {
+  ours.size == other.size == grids.size and every i, grid in grids {
+    if follows_custom(grid, other[i]) { follows_custom(grid, ours[i]) }
+  }
+}
+
+proof fn fewer_point(ours: [List<Mat>], other: [List<Mat>], grids: [Grid], rooms: Int) {
+  require points_no_more(ours, other, grids) and 0 <= rooms <= grids.size
+  claim rooms_pointing(ours, grids, rooms) <= rooms_pointing(other, grids, rooms)
+  claim every i in 0..rooms {
+    if follows_custom(grids[i], ours[i]) and not follows_custom(grids[i], other[i]) {
+      rooms_pointing(ours, grids, rooms) < rooms_pointing(other, grids, rooms)
+    }
+  }
+
+  if rooms > 0 { fewer_point(ours, other, grids, rooms - 1) }
+}
+
+// Two valid layouts of a room that have as many halves also have as many full mats.
+proof fn halves_settle_needs(
+  ours: [List<Mat>],
+  other: [List<Mat>],
+  grids: [Grid],
+  own: [Stock],
+  rooms: Int,
+) {
+  require all_follow_rules(grids, ours)
+    and all_follow_rules(grids, other)
+    and own.size == grids.size
+  require 0 <= rooms <= grids.size
+    and every i, mats in ours { halves_in(mats) == halves_in(other[i]) }
+  claim total_need(ours, own, :full, rooms) == total_need(other, own, :full, rooms)
+  claim total_need(ours, own, :half, rooms) == total_need(other, own, :half, rooms)
+  claim all_halves(ours[..rooms]) == all_halves(other[..rooms])
+
+  if rooms > 0 {
+    halves_settle_needs(ours, other, grids, own, rooms - 1)
+    layout.mats_fill_area(grids[rooms - 1], ours[rooms - 1])
+    layout.mats_fill_area(grids[rooms - 1], other[rooms - 1])
+  }
+}
+
+// The menu has a layout with as many halves, which points only if this one does.
+spec fn has_match(menu: Menu, mats: [Mat], grid: Grid) -> Bool {
+  menu.by_halves.get(halves_in(mats)) is some(listed)
+    and if follows_custom(grid, mats) { follows_custom(grid, listed) }
+}
+
+proof fn match_is_as_good(
+  alike: [List<Mat>],
+  other: [List<Mat>],
+  menus: [Menu],
+  grids: [Grid],
+  existing: Inventory,
+  prices: Prices,
+) {
+  require are_menus_for(menus, grids) and all_follow_rules(grids, other)
+  require alike.size == existing.own.size == grids.size
+  require every i, mats in other {
+    has_match(menus[i], mats, grids[i]) and menus[i].by_halves.get(halves_in(mats)) == alike[i]
+  }
+
+  claim is_on_menus(alike, menus) and is_as_good(alike, other, grids, existing, prices)
+
+  prove every i, mats in alike {
+    follows_rules(grids[i], mats) and halves_in(mats) == halves_in(other[i])
+  }
+
+  halves_settle_needs(alike, other, grids, existing.own, grids.size)
+  fewer_point(alike, other, grids, grids.size)
+}
+
+// A choice from the menus points only in the rooms that have to.
+proof fn menus_point_least(
+  listed: [List<Mat>],
+  other: [List<Mat>],
+  menus: [Menu],
+  grids: [Grid],
+  old_layouts: [List<Mat>],
+) {
+  require are_menus_by_custom(menus, grids, old_layouts)
+  require is_on_menus(listed, menus) and is_allowed(other, menus, grids, old_layouts)
+  claim every i, mats in other {
+    if menus[i].respects_alcoves and not follows_custom(grids[i], mats) {
+      rooms_pointing(listed, grids, grids.size) < rooms_pointing(other, grids, grids.size)
+    }
+  }
+
+  prove every i, mats in listed { follows_custom(grids[i], mats) == menus[i].respects_alcoves }
+  prove every i, mats in other {
+    if follows_custom(grids[i], mats) { menus[i].respects_alcoves }
+  }
+
+  fewer_point(listed, other, grids, grids.size)
 }

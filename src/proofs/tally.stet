@@ -66,38 +66,7 @@ spec fn are_filed(recent: [Tally?], by_penalty: Map<Int, List<Tally>>) -> Bool {
   }
 }
 
-// The total does as well as these three numbers, if the later rooms need this many more mats.
-spec fn does_as_well(
-  total: Tally,
-  penalty: Int,
-  full: Int,
-  half: Int,
-  more_full: Int,
-  more_half: Int,
-  spare: Spare,
-  prices: Prices,
-) -> Bool {
-  (
-    exact_cost(total.full_need + more_full, total.half_need + more_half, spare, prices),
-    total.penalty,
-  ) <= (exact_cost(full + more_full, half + more_half, spare, prices), penalty)
-}
-
-// Whatever the later rooms need, some total that's kept does as well as any of the others.
-spec fn loses_nothing(
-  kept: [Tally],
-  totals: [Tally],
-  later: Needs,
-  spare: Spare,
-  prices: Prices,
-) -> Bool {
-  every each in totals {
-    any total in kept {
-      stands_in(total, each.penalty, each.full_need, each.half_need, later, spare, prices)
-    }
-  }
-}
-
+// The total does as well as these three numbers, whatever the later rooms need.
 spec fn stands_in(
   total: Tally,
   penalty: Int,
@@ -107,12 +76,31 @@ spec fn stands_in(
   spare: Spare,
   prices: Prices,
 ) -> Bool {
+  opaque
   every more_full: Int {
     every more_half: Int {
       if allows(later, more_full, more_half) {
-        does_as_well(total, penalty, full, half, more_full, more_half, spare, prices)
+        cost = exact_cost(total.full_need + more_full, total.half_need + more_half, spare, prices)
+        (cost, total.penalty)
+          <= (exact_cost(full + more_full, half + more_half, spare, prices), penalty)
       }
     }
+  }
+}
+
+spec fn stands_in_for(a: Tally, b: Tally, later: Needs, spare: Spare, prices: Prices) -> Bool {
+  stands_in(a, b.penalty, b.full_need, b.half_need, later, spare, prices)
+}
+
+spec fn loses_nothing(
+  kept: [Tally],
+  totals: [Tally],
+  later: Needs,
+  spare: Spare,
+  prices: Prices,
+) -> Bool {
+  every each in totals {
+    any total in kept { stands_in_for(total, each, later, spare, prices) }
   }
 }
 
@@ -184,11 +172,212 @@ spec fn matches(total: Tally, rest: [Tally], picks: [Tally], spare: Spare, price
   ) <= (bill(picks, spare, prices), penalty_of(picks))
 }
 
-proof fn needs_fit(offers: [Offer]) {
-  require are_offers(offers)
-  claim every needs: Needs {
-    if are_needs_of(needs, offers) { are_needs(needs, max_squares) }
+// A total with fewer halves only gains if the later rooms need fewer full mats, or more halves.
+proof fn stays_cheaper(
+  kept: Tally,
+  other: Tally,
+  later_need: Int,
+  rest_full: Int,
+  rest_half: Int,
+  spare: Spare,
+  prices: Prices,
+) {
+  require kept.half_need <= other.half_need and rest_full <= later_need and rest_half >= 0
+  require exact_cost(kept.full_need + later_need, kept.half_need, spare, prices)
+    <= exact_cost(other.full_need + later_need, other.half_need, spare, prices)
+  claim exact_cost(kept.full_need + rest_full, kept.half_need + rest_half, spare, prices)
+    <= exact_cost(other.full_need + rest_full, other.half_need + rest_half, spare, prices)
+}
+
+proof fn best_stands_in(best: Tally, other: Tally, later: Needs, spare: Spare, prices: Prices) {
+  require best.penalty <= other.penalty
+    and best.half_need <= other.half_need
+    and later.least.half >= 0
+  require exact_cost(best.full_need + later.most.full, best.half_need, spare, prices)
+    <= exact_cost(other.full_need + later.most.full, other.half_need, spare, prices)
+  claim stands_in_for(best, other, later, spare, prices)
+
+  prove every full: Int {
+    every half: Int {
+      if allows(later, full, half) {
+        exact_cost(best.full_need + full, best.half_need + half, spare, prices)
+          <= exact_cost(other.full_need + full, other.half_need + half, spare, prices)
+      }
+    }
+  } by {
+    stays_cheaper(best, other, later.most.full, full, half, spare, prices)
   }
+}
+
+spec fn is_outlook(each: Outlook, later: Needs, spare: Spare, prices: Prices) -> Bool {
+  (full, half) = (each.total.full_need, each.total.half_need)
+  each.cost == exact_cost(full + later.least.full, half + later.least.half, spare, prices)
+    and each.at_risk.full
+      == max(full + later.most.full - spare.full, 0) - max(full + later.least.full - spare.full, 0)
+    and each.at_risk.half
+      == max(half + later.most.half - spare.half, 0) - max(half + later.least.half - spare.half, 0)
+}
+
+// Of two totals, the one with less at risk never pays more for what the later rooms add.
+proof fn adds_no_more(a: Int, b: Int, least: Int, more: Int, most: Int, spare: Int, price: Int) {
+  require least <= more <= most and price >= 0
+  require max(a + most - spare, 0) - max(a + least - spare, 0)
+    <= max(b + most - spare, 0) - max(b + least - spare, 0)
+  claim max(a + more - spare, 0) * price - max(a + least - spare, 0) * price
+    <= max(b + more - spare, 0) * price - max(b + least - spare, 0) * price
+
+  prove max(a + more - spare, 0) - max(a + least - spare, 0)
+    <= max(b + more - spare, 0) - max(b + least - spare, 0)
+}
+
+proof fn winner_stands_in(a: Outlook, b: Outlook, later: Needs, spare: Spare, prices: Prices) {
+  require is_outlook(a, later, spare, prices) and is_outlook(b, later, spare, prices) and a.beats(b)
+  claim stands_in_for(a.total, b.total, later, spare, prices)
+
+  (x, y) = (a.total, b.total)
+  prove every full: Int {
+    every half: Int {
+      if allows(later, full, half) {
+        exact_cost(x.full_need + full, x.half_need + half, spare, prices) - a.cost
+          <= exact_cost(y.full_need + full, y.half_need + half, spare, prices) - b.cost
+      }
+    }
+  } by {
+    adds_no_more(
+      x.full_need, y.full_need, later.least.full, full, later.most.full, spare.full, prices.full,
+    )
+    adds_no_more(
+      x.half_need, y.half_need, later.least.half, half, later.most.half, spare.half, prices.half,
+    )
+  }
+}
+
+proof fn stands_in_twice(a: Tally, b: Tally, c: Tally, later: Needs, spare: Spare, prices: Prices) {
+  claim if stands_in_for(a, b, later, spare, prices) and stands_in_for(b, c, later, spare, prices) {
+    stands_in_for(a, c, later, spare, prices)
+  }
+}
+
+proof fn loses_nothing_twice(
+  last: [Tally],
+  kept: [Tally],
+  totals: [Tally],
+  later: Needs,
+  spare: Spare,
+  prices: Prices,
+) {
+  require loses_nothing(last, kept, later, spare, prices)
+    and loses_nothing(kept, totals, later, spare, prices)
+  claim loses_nothing(last, totals, later, spare, prices)
+
+  prove every a in last {
+    every b in kept {
+      every c in totals {
+        if stands_in_for(a, b, later, spare, prices) and stands_in_for(b, c, later, spare, prices) {
+          stands_in_for(a, c, later, spare, prices)
+        }
+      }
+    }
+  } by {
+    stands_in_twice(a, b, c, later, spare, prices)
+  }
+}
+
+proof fn stands_in_for_more(
+  a: Tally,
+  b: Tally,
+  penalty: Int,
+  full: Int,
+  half: Int,
+  later: Needs,
+  spare: Spare,
+  prices: Prices,
+) {
+  require stands_in_for(a, b, later, spare, prices)
+  require b.penalty <= penalty and b.full_need <= full and b.half_need <= half
+  claim stands_in(a, penalty, full, half, later, spare, prices)
+
+  prove every more_full: Int {
+    every more_half: Int {
+      exact_cost(b.full_need + more_full, b.half_need + more_half, spare, prices)
+        <= exact_cost(full + more_full, half + more_half, spare, prices)
+    }
+  }
+}
+
+proof fn as_good_as_any(
+  kept: [Tally],
+  totals: [Tally],
+  earlier: [Tally],
+  tallies: [Tally],
+  later: Needs,
+  spare: Spare,
+  prices: Prices,
+) {
+  require loses_nothing(kept, totals, later, spare, prices)
+  require every before in earlier {
+    every tally in tallies { has_at_most_sum(totals, before, tally) }
+  }
+
+  claim misses_nothing(kept, earlier, tallies, later, spare, prices)
+
+  prove every before in earlier {
+    every tally in tallies {
+      any total in kept {
+        stands_in(
+          total,
+          before.penalty + tally.penalty,
+          before.full_need + tally.full_need,
+          before.half_need + tally.half_need,
+          later,
+          spare,
+          prices,
+        )
+      }
+    }
+  } by {
+    (penalty, full, half) = (
+      before.penalty + tally.penalty,
+      before.full_need + tally.full_need,
+      before.half_need + tally.half_need,
+    )
+    prove has_at_most_sum(totals, before, tally)
+    if totals.first_where(b => b.penalty <= penalty and b.full_need <= full and b.half_need <= half)
+          is some(b)
+        and kept.first_where(a => stands_in_for(a, b, later, spare, prices)) is some(a) {
+      stands_in_for_more(a, b, penalty, full, half, later, spare, prices)
+    }
+  }
+}
+
+proof fn needs_fit(offers: [Offer]) {
+  require every offer in offers {
+    not offer.tallies.is_empty() and are_within(offer.tallies, offer.area)
+  }
+
+  claim 0
+    <= offers.sum(offer => offer.needs().least.full)
+    <= offers.sum(offer => offer.needs().most.full)
+    <= area_of(offers)
+  claim 0
+    <= offers.sum(offer => offer.needs().least.half)
+    <= offers.sum(offer => offer.needs().most.half)
+    <= area_of(offers)
+
+  if offers.size > 0 { needs_fit(offers[..offers.size - 1]) }
+}
+
+proof fn later_needs_allow(picks: [Tally], offers: [Offer], from: Int) {
+  require is_choice(picks, offers) and 0 <= from <= offers.size
+  claim offers[from..].sum(offer => offer.needs().least.full)
+    <= full_need_of(picks[from..])
+    <= offers[from..].sum(offer => offer.needs().most.full)
+  claim offers[from..].sum(offer => offer.needs().least.half)
+    <= half_need_of(picks[from..])
+    <= offers[from..].sum(offer => offer.needs().most.half)
+  decreases offers.size - from
+
+  if from < offers.size { later_needs_allow(picks, offers, from + 1) }
 }
 
 proof fn choice_is_matched(
@@ -204,6 +393,35 @@ proof fn choice_is_matched(
   claim any total in reachable[rooms] { matches(total, picks[rooms..], picks, spare, prices) }
 
   if rooms > 0 {
-    choice_is_matched(picks, reachable, offers, rooms - 1, spare, prices)
+    last = rooms - 1
+    rest = picks[rooms..]
+    choice_is_matched(picks, reachable, offers, last, spare, prices)
+    later_needs_allow(picks, offers, rooms)
+    if reachable[last].first_where(total => matches(total, picks[last..], picks, spare, prices))
+        is some(before) {
+      penalty = before.penalty + picks[last].penalty
+      (full, half) =
+        (before.full_need + picks[last].full_need, before.half_need + picks[last].half_need)
+      prove any later: Needs {
+        allows(later, full_need_of(rest), half_need_of(rest)) and any kept in reachable[rooms] {
+          stands_in(kept, penalty, full, half, later, spare, prices)
+        }
+      }
+
+      prove (
+        exact_cost(full + full_need_of(rest), half + half_need_of(rest), spare, prices),
+        penalty + penalty_of(rest),
+      ) <= (bill(picks, spare, prices), penalty_of(picks))
+      prove every later: Needs {
+        every kept in reachable[rooms] {
+          if allows(later, full_need_of(rest), half_need_of(rest))
+              and stands_in(kept, penalty, full, half, later, spare, prices) {
+            matches(kept, rest, picks, spare, prices)
+          }
+        }
+      } by {
+        unfold stands_in(kept, penalty, full, half, later, spare, prices)
+      }
+    }
   }
 }
