@@ -991,3 +991,34 @@ test "the same rooms in another order get the same bill" with scenarios {
 
     """)
 }
+
+test "two sizes on one line are refused" with scenarios {
+  input = "{inn_prices}stock full A1 half h1\nroom Passage\nfloor 0 0 6 1\n"
+  with_tool(() => {
+    expect run_command("", input)
+      == refusal(1, "line 3: a mat can't be named half, and each size needs its own line")
+  })
+}
+
+test "a longer name, or a room's, may have a size in it" with scenarios {
+  input = """
+    price full 12000
+    price half 8000
+    stock full half1 Full-A
+    room Half
+    own full ｶﾞ1 カ゛1
+    floor 0 0 8 1
+
+    """
+  expect_order(input, """
+    Half: buy 0 full and 0 half, ¥0
+      0 0 across own ｶﾞ1
+      2 0 across own カ゛1
+      4 0 across stock half1
+      6 0 across stock Full-A
+
+    In all: buy 0 full and 0 half, ¥0
+    No valid layout is cheaper.
+
+    """)
+}
