@@ -52,6 +52,15 @@ spec fn has_distinct_keys(existing: Inventory) -> Bool {
   }
 }
 
+// A size among a line's names means that the mats after it would be counted as the wrong size.
+spec fn has_no_size_as_name(existing: Inventory) -> Bool {
+  every name: Text {
+    if times_listed(existing, name) > 0 {
+      every size: MatSize { key_of(name) != size.name }
+    }
+  }
+}
+
 spec fn words_on(line: Str) -> [Text] {
   if line.size > Size.max_items() { return [] }  // Only a proof can have a text that long.
   unicode.words(before_comment(line))
@@ -139,6 +148,7 @@ type Draft {
 }
   claim has_distinct_names(@existing) and @existing.own.size == @rooms.size
   claim has_distinct_keys(@existing)
+  claim has_no_size_as_name(@existing)
   claim every name: Text {
     if times_listed(@existing, name) > 0 { @mat_names.has(key_of(name)) }
   }
@@ -369,6 +379,7 @@ pub fn parse(text: Str) -> Plan {
     is_listed_by(result.existing, text.trim_prefix("\u{feff}").lines())
   }
 
+  claim if succeeds { has_no_size_as_name(result.existing) }
   claim if succeeds { result.existing.own.size == result.rooms.size }
 
   lines = text.trim_prefix("\u{feff}").lines()

@@ -527,3 +527,29 @@ test "an own line is read, or refused, just as a stock line is" (keys: List<u8>)
     expect parse(as_own).existing == Inventory { own: [parse(as_stock).existing.stock] }
   }
 }
+
+// Types each letter in either case and either width, with something invisible after it.
+fn typed_as(word: Str, keys: [Keystroke]) -> Text {
+  var text = ""
+  for i, letter in word.char_list() {
+    // From a to A, to the wide a and to the wide A.
+    shift = [0, -0x20, 0xfee0, 0xfec0][Int(keys[i].spelling) % 4]
+    text.push_char(Char.of(u32(Int(letter) + shift)) else panic("each is a letter"))
+    text.add(blanks[Int(keys[i].blank) % blanks.size])
+  }
+
+  text
+}
+
+test "a size is no mat's name, however it's typed and wherever it is on the line" (
+  keys: [Keystroke; 4],
+  sizes: (MatSize, MatSize),
+  gap: Gap,
+) {
+  name = typed_as(sizes.1.name, keys)
+  start = "{prices}room {name}\nfloor 0 0 1 1\n{each("stock", "own")} {sizes.0.name} "
+  (before, after) = (each("", "A1{gap.text}"), each("", "{gap.text}h1"))
+  expect complaint("{start}{before}{name}{after}")
+    == "line 5: a mat can't be named {name}, and each size needs its own line"
+  expect complaint("{start}{before}{name}1 x{name}{after} # {name}") == "accepted"
+}
