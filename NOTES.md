@@ -31,7 +31,7 @@ None.
 - If an old layout isn't valid, it's still drawn and priced, but the new one may cost more. The other rooms' valid old layouts are still among the choices.
 - In both layouts, a room's places of each size are filled in reading order: by its own mats as listed, then by the stock as listed, room by room, and then by new mats.
 - With the default steps, an inn of 100 rooms of up to 12 mats gets its cheapest layout within five seconds, whatever its own mats, stock and prices.
-- Names of mats, and of rooms, have to differ by more than case, width (`A1` and `Ａ１`) or characters that don't print, such as a zero-width space. Case follows Unicode's default rules, so the Turkish `ı` and `I` differ, as do `i` and `İ`. No existing mat may be named `new`, in any of those spellings.
+- Names of mats, and of rooms, have to differ by more than case, width (`A1` and `Ａ１`) or characters that don't print, such as a zero-width space. Case follows Unicode's default rules, so the Turkish `ı` and `I` differ, as do `i` and `İ`. No existing mat may be named `new`, `full` or `half`, in any of those spellings.
 - A mat's name has to be visible, and can't have the lines or the shading that rooms are drawn with.
 - A blank is any Unicode space, such as a tab or a Japanese space. A comma or a zero-width space isn't one beside a comment's mark, so `stock full A1,# note` is refused, as is `## note` on such a line.
 - Commas separate only the names of a stock or own line, so `stock full, A1` is refused, and `stock full 1,000` is two mats. Such a line with commas and no name is refused.

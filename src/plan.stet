@@ -206,10 +206,13 @@ fn key_of(name: Str) -> Text {
   unicode.name_key(plain)
 }
 
-// The floor is laid from the drawing, so a name mustn't look like anything else there.
+// The floor is laid from the drawing, so a name mustn't look like anything else there. Nor may it
+// be a size, as in `stock full A1 half h1`.
 fn check_mat_name(name: Str) {
-  if name == new_mat or key_of(name) == new_mat {
-    fail mistake("an existing mat can't be named {new_mat}")
+  key = key_of(name)
+  if name == new_mat or key == new_mat { fail mistake("an existing mat can't be named {new_mat}") }
+  if MatSize.from_name(key) is not none {
+    fail mistake("a mat can't be named {name}, and each size needs its own line")
   }
 
   if unicode.display_width(as_seen(name)) == 0 { fail mistake("a mat's name has to be visible") }
