@@ -343,6 +343,9 @@ test "a line that could be misread gets its number, exit code 1 and no report" w
     ("stock full S1\nroom Pine\nown half p1\nown full P1 P2 P3", "line 6: mat P1 is listed twice"),
     ("room East\nown half e1\nstock full S1\nstock half s1", "line 6: mat s1 is listed twice"),
     ("stock full S1\nstock half s1\nroom Tea room\nown full T1", "line 4: mat s1 is listed twice"),
+    ("stock full ﾡ1 ㄱ1\nroom Passage", "line 3: mat ㄱ1 is listed twice"),
+    ("stock full A￣ A¯\nroom Passage", "line 3: mat A¯ is listed twice"),
+    ("room ﾡ\nfloor 0 0 4 1\nroom ㄱ", "line 5: room ㄱ is listed twice"),
     ("stock full Tea#1 Tea#2 Tea#3\nroom Passage", "line 3: {comment}"),
     ("room Room #3", "line 3: {comment}"),
     ("stock full 12\nroom Passage", "line 3: 12 {count}"),
