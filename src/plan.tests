@@ -553,3 +553,54 @@ test "a size is no mat's name, however it's typed and wherever it is on the line
     == "line 5: a mat can't be named {name}, and each size needs its own line"
   expect complaint("{start}{before}{name}1 x{name}{after} # {name}") == "accepted"
 }
+
+// Unicode's wide and narrow forms after those of ASCII, each followed by the character that it's a
+// form of. They're from the <wide> and <narrow> entries in UnicodeData.txt.
+const other_widths: List<Text> = [
+  "｟⦅ ｠⦆ ｡。 ｢「 ｣」 ､、 ･・ ｦヲ ｧァ ｨィ ｩゥ ｪェ ｫォ ｬャ",
+  "ｭュ ｮョ ｯッ ｰー ｱア ｲイ ｳウ ｴエ ｵオ ｶカ ｷキ ｸク ｹケ ｺコ",
+  "ｻサ ｼシ ｽス ｾセ ｿソ ﾀタ ﾁチ ﾂツ ﾃテ ﾄト ﾅナ ﾆニ ﾇヌ ﾈネ",
+  "ﾉノ ﾊハ ﾋヒ ﾌフ ﾍヘ ﾎホ ﾏマ ﾐミ ﾑム ﾒメ ﾓモ ﾔヤ ﾕユ ﾖヨ",
+  "ﾗラ ﾘリ ﾙル ﾚレ ﾛロ ﾜワ ﾝン ﾞ\u{3099} ﾟ\u{309a} \u{ffa0}\u{3164} ﾡㄱ ﾢㄲ ﾣㄳ ﾤㄴ",
+  "ﾥㄵ ﾦㄶ ﾧㄷ ﾨㄸ ﾩㄹ ﾪㄺ ﾫㄻ ﾬㄼ ﾭㄽ ﾮㄾ ﾯㄿ ﾰㅀ ﾱㅁ ﾲㅂ",
+  "ﾳㅃ ﾴㅄ ﾵㅅ ﾶㅆ ﾷㅇ ﾸㅈ ﾹㅉ ﾺㅊ ﾻㅋ ﾼㅌ ﾽㅍ ﾾㅎ ￂㅏ ￃㅐ",
+  "ￄㅑ ￅㅒ ￆㅓ ￇㅔ ￊㅕ ￋㅖ ￌㅗ ￍㅘ ￎㅙ ￏㅚ ￒㅛ ￓㅜ ￔㅝ ￕㅞ",
+  "ￖㅟ ￗㅠ ￚㅡ ￛㅢ ￜㅣ ￠¢ ￡£ ￢¬ ￣¯ ￤¦ ￥¥ ￦₩ ￨│ ￩←",
+  "￪↑ ￫→ ￬↓ ￭■ ￮○",
+]
+
+// Maps each form to its usual character. The Japanese space is left out, since it's a blank.
+fn usual_widths() -> Map<Char, Char> {
+  var usual = Map<Char, Char>()
+  for at in 0..94 {
+    usual[Char.of(u32(0xff01 + at)) else panic("it's a wide form")] = Char(u8(0x21 + at))
+  }
+
+  for pair in other_widths.join(" ").words() { usual[pair.char_list()[0]] = pair.char_list()[1] }
+  usual
+}
+
+test "names that differ only by width are one mat, or one room" {
+  expect usual_widths().size == 225
+  for form, usual in usual_widths() {
+    if usual == '#' { continue }
+    (a, b) = each(("A{form}", "a{usual}"), ("{usual}A", "{form}A"))
+    expect complaint("room {a}\nroom {b}") == "line 2: room {b} is listed twice"
+    if separates_names(usual) or is_refused_in_name(usual) { continue }
+    expect complaint("room A\nstock full {a}\nown half {b}") == "line 3: mat {b} is listed twice"
+  }
+}
+
+// NFKC pairs far more than widths, such as ① with 1, and ㄱ with the ᄀ that starts a syllable.
+test "a name is two mats with any other lookalike that Unicode lists" {
+  widths = usual_widths()
+  for code in 0..=0x1ffff {
+    c = Char.of(u32(code)) else continue
+    (usual, lookalike) = (widths.get(c) else c, unicode.nfkc("{c}"))
+    if unicode.name_key("A{lookalike}A") == unicode.name_key("A{usual}A") { continue }
+    if unicode.is_default_ignorable(c) or c.is_space() { continue }
+    expect key_of("A{c}A") != key_of("A{lookalike}A")
+  }
+
+  expect full_mats("stock full ｶﾞ1 カ゛1 ① 1 ﾡￂ 가").size == 6
+}
