@@ -17,7 +17,7 @@ None.
 11. No mat that I'm told to lay points at an alcove, unless its room keeps its valid old layout, or no layout that respects the room's alcoves was found. Such a room isn't refused, and may get any valid layout.
 12. A valid layout's title says that it points at the alcove just when one of its mats does.
 13. A plan with no alcove gets the layout that it got before there was a rule on alcoves, as quickly.
-14. Two names that differ only by case are never taken for two mats.
+14. Two names that differ only by case or width are never taken for two mats.
 15. No mix of layouts that respect the alcoves and valid old layouts is cheaper than mine, or as cheap with fewer rooms that point, unless the search was cut short. If it was, the same holds among the layouts that were found.
 16. Listing my rooms in another order never changes the total cost, or how many rooms point.
 

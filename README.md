@@ -75,7 +75,7 @@ Lengths are in squares the size of a half mat, with X to the right and Y downwar
 | `alcove X Y WIDTH DEPTH` | Gets no mats. It may be cut out of the floor, or stand beside it. |
 | `hearth X Y WIDTH DEPTH` | Gets no mats. It has to be on the floor. |
 
-A stock or own line whose only name is all digits, in either width, is refused, since `stock full 12` may be meant as a count. `stock full 11 12` is two mats. Each size needs its own line, so no mat may be named `full` or `half`, and `stock full A1 half h1` is refused. Nothing else is guessed about a mat's name. `A1-A12`, `A1;A2` and `12枚` are one mat each, and lookalikes from different alphabets, such as a Latin `A1` and a Cyrillic `А1`, are different mats. Names that differ only by case are one mat listed twice, whatever their sizes and wherever they're listed.
+A stock or own line whose only name is all digits, in either width, is refused, since `stock full 12` may be meant as a count. `stock full 11 12` is two mats. Each size needs its own line, so no mat may be named `full` or `half`, and `stock full A1 half h1` is refused. Nothing else is guessed about a mat's name. `A1-A12`, `A1;A2` and `12枚` are one mat each, and lookalikes from different alphabets, such as a Latin `A1` and a Cyrillic `А1`, are different mats. Names that differ only by case or width are one mat listed twice, whatever their sizes and wherever they're listed. Two characters differ by width just when Unicode lists one as the wide or narrow form of the other. So `ｶﾞ1` and `ガ1` are one mat, while `ｶﾞ1` and `カ゛1` are two, as are `①` and `1`.
 
 The exit code is 1 for a mistake in the plan or one that's too large, 2 for a wrong option or a file that can't be read, and 3 if output was lost, or 141 if that was because a pipe closed.
 

@@ -195,12 +195,21 @@ fn as_seen(name: Str) -> Text {
   seen
 }
 
+// NFKC turns most wide and narrow forms into their usual characters, but goes further with these.
+const overshot_forms = "￣ﾡﾢﾣﾤﾥﾦﾧﾨﾩﾪﾫﾬﾭﾮﾯﾰﾱﾲﾳﾴﾵﾶﾷﾸﾹﾺﾻﾼﾽﾾￂￃￄￅￆￇￊￋￌￍￎￏￒￓￔￕￖￗￚￛￜ".char_list()
+const usual_forms = "¯ㄱㄲㄳㄴㄵㄶㄷㄸㄹㄺㄻㄼㄽㄾㄿㅀㅁㅂㅃㅄㅅㅆㅇㅈㅉㅊㅋㅌㅍㅎㅏㅐㅑㅒㅓㅔㅕㅖㅗㅘㅙㅚㅛㅜㅝㅞㅟㅠㅡㅢㅣ".char_list()
+
+// Takes a wide or narrow form, and returns the character that Unicode lists it as a form of.
+fn usual_width(form: Char) -> Text {
+  if overshot_forms.find(form) is some(at) { "{usual_forms[at]}" } else { unicode.nfkc("{form}") }
+}
+
 // Is the same for all the ways to type a name. A Japanese keyboard has two widths of each letter.
 // Only those are normalized, since the rest of NFKC would also make ① the same as 1.
 fn key_of(name: Str) -> Text {
   var plain = ""
   for c in as_seen(name).chars {
-    if c is '\u{ff01}'..='\u{ffee}' { plain.add(unicode.nfkc("{c}")) } else { plain.push_char(c) }
+    if c is '\u{ff01}'..='\u{ffee}' { plain.add(usual_width(c)) } else { plain.push_char(c) }
   }
 
   unicode.name_key(plain)

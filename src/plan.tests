@@ -582,9 +582,10 @@ fn usual_widths() -> Map<Char, Char> {
 
 test "names that differ only by width are one mat, or one room" {
   expect usual_widths().size == 225
+  is_form_first = each(true, false)
   for form, usual in usual_widths() {
     if usual == '#' { continue }
-    (a, b) = each(("A{form}", "a{usual}"), ("{usual}A", "{form}A"))
+    (a, b) = if is_form_first { ("A{form}", "a{usual}") } else { ("{usual}A", "{form}A") }
     expect complaint("room {a}\nroom {b}") == "line 2: room {b} is listed twice"
     if separates_names(usual) or is_refused_in_name(usual) { continue }
     expect complaint("room A\nstock full {a}\nown half {b}") == "line 3: mat {b} is listed twice"
