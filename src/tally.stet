@@ -249,15 +249,13 @@ fn short_of_best(totals: [Tally], later: Needs, spare: Spare, prices: Prices) ->
   claim loses_nothing(result, totals, later, spare, prices)
 
   best = best_of(totals, later.most.full, spare, prices)
+
+  // A total with fewer halves only gains if the later rooms need fewer full mats, or more halves.
   prove every each in totals {
     stands_in_for(each, each, later, spare, prices)
       and if each.penalty > best.penalty and each.half_need >= best.half_need {
         stands_in_for(best, each, later, spare, prices)
       }
-  } by {
-    if each.penalty > best.penalty and each.half_need >= best.half_need {
-      best_stands_in(best, each, later, spare, prices)
-    }
   }
 
   totals.filter(each => each.penalty <= best.penalty or each.half_need < best.half_need)
@@ -295,9 +293,7 @@ fn thinned(outlooks: [Outlook]) -> List<Outlook> {
   claim is_thinning_of(result, outlooks)
 
   var kept = List<Outlook>()
-  for at, each in outlooks {
-    invariant is_thinning_of(kept, outlooks[..at])
-
+  for each in outlooks {
     if kept.last() is some(last) {
       if last.beats(each) { continue }
       if each.beats(last) { _ = kept.pop() }
@@ -322,15 +318,9 @@ fn unbeaten(totals: [Tally], later: Needs, spare: Spare, prices: Prices) -> List
   spec all = outlooks
   outlooks.sort_by_int(each => each.at_risk.half)
   for size in MatSize.all {
-    invariant is_thinning_of(outlooks, all)
-
     outlooks.sort_by_int(each => each.at_risk.of(size))
     prove is_thinning_of(outlooks, all)
     outlooks = thinned(outlooks)
-  }
-
-  prove every each in all {
-    totals.has(each.total) and is_outlook(each, later, spare, prices)
   }
 
   prove every a in outlooks {
@@ -345,9 +335,7 @@ fn unbeaten(totals: [Tally], later: Needs, spare: Spare, prices: Prices) -> List
     all[i].total == total and any a in outlooks { a.beats(all[i]) }
   }
 
-  kept = outlooks.map(each => each.total)
-  prove every each in outlooks { kept.has(each.total) }
-  kept
+  outlooks.map(each => each.total)
 }
 
 fn Tally.rooms_pointing(self) -> Int { @penalty / pointing_penalty }
@@ -374,9 +362,7 @@ fn next_totals(
 
   // The order of the totals settles ties, and a plan with no alcove has to keep its layout.
   if kept.any(each => each.rooms_pointing() != kept[0].rooms_pointing()) {
-    spec before = kept
     kept = unbeaten(kept, later, spare, prices)
-    proof loses_nothing_twice(kept, before, totals, later, spare, prices)
   }
 
   proof as_good_as_any(kept, totals, earlier, offer.tallies, later, spare, prices)

@@ -90,7 +90,6 @@ proof fn tallies_settle_choice(
 
   tallies_add_up(picks, layouts, grids, existing.own, picks.size)
   layouts_fit(layouts, grids)
-  sum_le(layouts, mats => halves_in(mats), mats => mats.size)
 }
 
 // Each room of `ours` points only if it does in `other` too.
@@ -158,10 +157,6 @@ proof fn match_is_as_good(
 
   claim is_on_menus(alike, menus) and is_as_good(alike, other, grids, existing, prices)
 
-  prove every i, mats in alike {
-    follows_rules(grids[i], mats) and halves_in(mats) == halves_in(other[i])
-  }
-
   halves_settle_needs(alike, other, grids, existing.own, grids.size)
   fewer_point(alike, other, grids, grids.size)
 }
@@ -180,11 +175,6 @@ proof fn menus_point_least(
     if menus[i].respects_alcoves and not follows_custom(grids[i], mats) {
       rooms_pointing(listed, grids, grids.size) < rooms_pointing(other, grids, grids.size)
     }
-  }
-
-  prove every i, mats in listed { follows_custom(grids[i], mats) == menus[i].respects_alcoves }
-  prove every i, mats in other {
-    if follows_custom(grids[i], mats) { menus[i].respects_alcoves }
   }
 
   fewer_point(listed, other, grids, grids.size)

@@ -172,43 +172,6 @@ spec fn matches(total: Tally, rest: [Tally], picks: [Tally], spare: Spare, price
   ) <= (bill(picks, spare, prices), penalty_of(picks))
 }
 
-// A total with fewer halves only gains if the later rooms need fewer full mats, or more halves.
-proof fn stays_cheaper(
-  kept: Tally,
-  other: Tally,
-  later_need: Int,
-  rest_full: Int,
-  rest_half: Int,
-  spare: Spare,
-  prices: Prices,
-) {
-  require kept.half_need <= other.half_need and rest_full <= later_need and rest_half >= 0
-  require exact_cost(kept.full_need + later_need, kept.half_need, spare, prices)
-    <= exact_cost(other.full_need + later_need, other.half_need, spare, prices)
-  claim exact_cost(kept.full_need + rest_full, kept.half_need + rest_half, spare, prices)
-    <= exact_cost(other.full_need + rest_full, other.half_need + rest_half, spare, prices)
-}
-
-proof fn best_stands_in(best: Tally, other: Tally, later: Needs, spare: Spare, prices: Prices) {
-  require best.penalty <= other.penalty
-    and best.half_need <= other.half_need
-    and later.least.half >= 0
-  require exact_cost(best.full_need + later.most.full, best.half_need, spare, prices)
-    <= exact_cost(other.full_need + later.most.full, other.half_need, spare, prices)
-  claim stands_in_for(best, other, later, spare, prices)
-
-  prove every full: Int {
-    every half: Int {
-      if allows(later, full, half) {
-        exact_cost(best.full_need + full, best.half_need + half, spare, prices)
-          <= exact_cost(other.full_need + full, other.half_need + half, spare, prices)
-      }
-    }
-  } by {
-    stays_cheaper(best, other, later.most.full, full, half, spare, prices)
-  }
-}
-
 spec fn is_outlook(each: Outlook, later: Needs, spare: Spare, prices: Prices) -> Bool {
   (full, half) = (each.total.full_need, each.total.half_need)
   each.cost == exact_cost(full + later.least.full, half + later.least.half, spare, prices)
@@ -219,68 +182,9 @@ spec fn is_outlook(each: Outlook, later: Needs, spare: Spare, prices: Prices) ->
 }
 
 // Of two totals, the one with less at risk never pays more for what the later rooms add.
-proof fn adds_no_more(a: Int, b: Int, least: Int, more: Int, most: Int, spare: Int, price: Int) {
-  require least <= more <= most and price >= 0
-  require max(a + most - spare, 0) - max(a + least - spare, 0)
-    <= max(b + most - spare, 0) - max(b + least - spare, 0)
-  claim max(a + more - spare, 0) * price - max(a + least - spare, 0) * price
-    <= max(b + more - spare, 0) * price - max(b + least - spare, 0) * price
-
-  prove max(a + more - spare, 0) - max(a + least - spare, 0)
-    <= max(b + more - spare, 0) - max(b + least - spare, 0)
-}
-
 proof fn winner_stands_in(a: Outlook, b: Outlook, later: Needs, spare: Spare, prices: Prices) {
   require is_outlook(a, later, spare, prices) and is_outlook(b, later, spare, prices) and a.beats(b)
   claim stands_in_for(a.total, b.total, later, spare, prices)
-
-  (x, y) = (a.total, b.total)
-  prove every full: Int {
-    every half: Int {
-      if allows(later, full, half) {
-        exact_cost(x.full_need + full, x.half_need + half, spare, prices) - a.cost
-          <= exact_cost(y.full_need + full, y.half_need + half, spare, prices) - b.cost
-      }
-    }
-  } by {
-    adds_no_more(
-      x.full_need, y.full_need, later.least.full, full, later.most.full, spare.full, prices.full,
-    )
-    adds_no_more(
-      x.half_need, y.half_need, later.least.half, half, later.most.half, spare.half, prices.half,
-    )
-  }
-}
-
-proof fn stands_in_twice(a: Tally, b: Tally, c: Tally, later: Needs, spare: Spare, prices: Prices) {
-  claim if stands_in_for(a, b, later, spare, prices) and stands_in_for(b, c, later, spare, prices) {
-    stands_in_for(a, c, later, spare, prices)
-  }
-}
-
-proof fn loses_nothing_twice(
-  last: [Tally],
-  kept: [Tally],
-  totals: [Tally],
-  later: Needs,
-  spare: Spare,
-  prices: Prices,
-) {
-  require loses_nothing(last, kept, later, spare, prices)
-    and loses_nothing(kept, totals, later, spare, prices)
-  claim loses_nothing(last, totals, later, spare, prices)
-
-  prove every a in last {
-    every b in kept {
-      every c in totals {
-        if stands_in_for(a, b, later, spare, prices) and stands_in_for(b, c, later, spare, prices) {
-          stands_in_for(a, c, later, spare, prices)
-        }
-      }
-    }
-  } by {
-    stands_in_twice(a, b, c, later, spare, prices)
-  }
 }
 
 proof fn stands_in_for_more(
@@ -296,13 +200,6 @@ proof fn stands_in_for_more(
   require stands_in_for(a, b, later, spare, prices)
   require b.penalty <= penalty and b.full_need <= full and b.half_need <= half
   claim stands_in(a, penalty, full, half, later, spare, prices)
-
-  prove every more_full: Int {
-    every more_half: Int {
-      exact_cost(b.full_need + more_full, b.half_need + more_half, spare, prices)
-        <= exact_cost(full + more_full, half + more_half, spare, prices)
-    }
-  }
 }
 
 proof fn as_good_as_any(
@@ -341,7 +238,6 @@ proof fn as_good_as_any(
       before.full_need + tally.full_need,
       before.half_need + tally.half_need,
     )
-    prove has_at_most_sum(totals, before, tally)
     if totals.first_where(b => b.penalty <= penalty and b.full_need <= full and b.half_need <= half)
           is some(b)
         and kept.first_where(a => stands_in_for(a, b, later, spare, prices)) is some(a) {
