@@ -26,7 +26,7 @@ None.
 - If a search was cut short and any new layout points, the last line says that it was cut short, even if nothing could be cheaper.
 - A recess that should be matted is written as more floor, since an alcove gets no mats.
 - A full mat is never cut into halves.
-- Of the cheapest layouts with the fewest rooms that point, one with the fewest half mats is chosen, even if that leaves existing halves unused. Any tie after that, such as which of two like rooms points, may go by the order of the rooms.
+- The fewest half mats win a tie even if that leaves existing halves unused. Any tie after that, such as which of two like rooms points, may go by the order of the rooms.
 - A room that points counts once, however many of its mats do.
 - If an old layout isn't valid, it's still drawn and priced, but the new one may cost more. The other rooms' valid old layouts are still among the choices.
 - In both layouts, a room's places of each size are filled in reading order: by its own mats as listed, then by the stock as listed, room by room, and then by new mats.

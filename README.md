@@ -54,11 +54,9 @@ With `--order`, it prints the new layout as a list for the mat maker, in place o
 Each mat's line has its top left square in the plan's own numbers, how it lies, and `own NAME`, `stock NAME` or `new`. In both the report and the order, a room's unused own mats are listed under that room, and unused stock at the end.
 
 ## Alcoves
-A full mat *points at* an alcove if the square just beyond either of its short ends is alcove in the same room. The new layout is the inn's cheapest in which no mat points, and of those the one with the fewest halves. A layout that points is still valid, and its title says `(points at the alcove)`.
+A full mat *points at* an alcove if the square just beyond either of its short ends is alcove in the same room. A layout that points is still valid, and its title says `(points at the alcove)`.
 
-A room's new layout points in just two cases, which NOTES.md puts to the owner:
-- Keeping its valid old layout saves money.
-- All of its valid layouts point, or the search was cut short before it found one that doesn't.
+Each room gets a valid layout in which no mat points, or keeps its old layout if that's valid. A room that has no layout of the first kind may get any valid one. Of all those choices, the new layout is the cheapest for the whole inn, then the one with the fewest rooms that point, and then the one with the fewest halves. So an old layout that points is kept just when it saves money, counting what's saved by laying the other rooms afresh. If a search is cut short, the same rule chooses among the layouts that were found.
 
 The order has no titles, so `--order` names each such room on standard error.
 
@@ -89,7 +87,9 @@ An inn of 100 rooms of up to 12 mats usually takes under a tenth of a second, an
 ## How large a plan can be
 The rooms' bounding rectangles may have ten million squares in all, or fewer if a mat's name is wider than five columns. Past that, the empty space between a room's parts is closed up, and a plan that's still too large is refused. One room of that size takes 15 to 45 seconds, or about a minute if an alcove is in the way, and 2 to 5 GB.
 
-That limit doesn't bound what the search keeps when very many half mats are wanted, as when a half costs less than half of a full mat. Then 5,000 small rooms take about 1 GB and 10,000 take 3 GB or more, and each corridor of 10,000 squares adds hundreds of megabytes, or less with a lower `--steps`. But with own mats, cutting the search short in hundreds of rooms leaves many more totals to compare. At `--steps 0`, 300 corridors of 12 mats take 25 seconds and 1.5 GB, where the default takes 0.05 seconds. If memory runs out, the exit code is 102 and nothing is printed.
+That limit doesn't bound what the search keeps when very many half mats are wanted, as when a half costs less than half of a full mat. Then 5,000 small rooms take about 1 GB and 10,000 take 3 GB or more, and each corridor of 10,000 squares adds hundreds of megabytes, or less with a lower `--steps`. But with own mats, cutting the search short in hundreds of rooms leaves many more totals to compare. At `--steps 0`, 300 corridors of 12 mats take 25 seconds and 1.5 GB, where the default takes 0.05 seconds.
+
+Choosing which rooms point takes longest when most of them could save by it, and the stock has nearly enough of both sizes. The worst such inns that were tried took a quarter of a second with 100 rooms, but 8 seconds with 300, and one of 1,000 took 16 seconds and 1 GB. An inn of 5,000 rectangular rooms with an alcove each takes about a second. If memory runs out, the exit code is 102 and nothing is printed.
 
 ## How sure it is
 **Proved:**
@@ -101,23 +101,23 @@ That limit doesn't bound what the search keeps when very many half mats are want
 - With own mats or without, the new layout never costs more than keeping the old one would, in any or all of the rooms where the old one is valid.
 - A room whose old layout is valid and doesn't point at an alcove never gets one that does.
 - Once a layout that respects a room's alcoves is found, the room can point only by keeping its old layout. Finding one is only tested.
-- If any such rooms keep their old layouts, the whole inn costs less than the cheapest that was found with none of them pointing. That doesn't mean that each of those rooms saves money, or that any had to point: REVIEWS.md has plans where one points needlessly.
+- No mix of the layouts that the search offers and the valid old ones is cheaper than the new layout, or as cheap with fewer rooms that point, or then with fewer halves. So a room keeps an old layout that points, when it was offered one that doesn't, only if the inn then costs less than with any mix of those offered. That the search offers every layout that could win is only tested.
 - A drawing's title is given `(points at the alcove)` just when the layout is valid and one of its mats points, and `(not valid)` just when it isn't valid.
-- A plan is refused if two of its mats' names count as the same. That names count as the same when they differ only by case is only tested.
+- A plan is refused if two of its mats' names count as the same, or if one counts as `full` or `half`. Which names count as the same is only tested.
 
 The proofs about layouts start from the C module's grid, and take its word for where the floor, hearths and alcoves are. They end at the labeled mats, before any text is written. They compare names byte for byte, and assume that the standard library does as it says.
 
 **Checked on every run:** that the grids, and the old module's mats, are within the limit of ten million, that there's a grid for each room's list of own mats, and that no int overflows in the C module. Only a fault in measuring the plan or in the C module could break that, and the program would panic. The layout from the shorter search around alcoves is checked too, and is used only if it's valid.
 
 **Only tested:**
-- That the layout is the cheapest that respects the alcoves when the report says so. Rooms of up to 6 by 6 are compared with a model that lists every layout. A second model covers odd rooms of up to 100 mats, three plain halls of about 200, an inn of 30 rooms, and inns of up to 100 rooms with own mats. The same tests check that it has the fewest halves. Which plain rooms of up to 200 mats need no halves is compared with a published rule.
+- That no layout which the search didn't offer is cheaper, or as cheap with fewer rooms that point, unless the report says that it was cut short. Rooms of up to 6 by 6 are compared with a model that lists every layout. A second model covers odd rooms of up to 100 mats, three plain halls of about 200, an inn of 30 rooms, and inns of up to 100 rooms with own mats, or in which most rooms could save by pointing. The same tests check that it has the fewest halves. Which plain rooms of up to 200 mats need no halves is compared with a published rule.
 - That a layout that respects the alcoves is found if there is one. Rooms of up to 100 mats are compared with those models, and a script tries a floor of a million squares.
-- That old layouts that point are kept only in rooms where they save money. A few examples test this, and it fails on the first two plans in REVIEWS.md.
+- That the order of the rooms never changes the cost or how many point, even if the search is cut short. Generated inns are shuffled.
 - The drawings and the wording of the report. Generated reports are read back, to see that each picture has the accepted mats and the plan's hearths, that each name comes once and in its turn, and that the table, the left-over lines, the titles and the verdict agree with the pictures.
 - The text of the order, which is compared with those same pictures, and finding the plan's numbers for a room that was closed up.
 - The five seconds for 100 rooms, by a script.
 - Splitting a stock or own line into names. Generated lines of up to 600 names are read back, with each kind of comma and comment. Which characters separate names, and which make a count, is tried for each one up to U+FFFF.
-- The rest of reading the plan, and which plans are refused. That includes a mark that touches a name, a lone number, stray line breaks, and names that differ only in case, in width or in characters that don't print. Case is tried for each letter up to U+1FFFF, but for the Turkish dotless `ı`.
+- The rest of reading the plan, and which plans are refused. That includes a mark that touches a name, a lone number, stray line breaks, and names that differ only in case, in width or in characters that don't print. Case is tried for each letter up to U+1FFFF, but for the Turkish dotless `ı`. Width is tried for each pair that Unicode lists and that a name may have.
 - The C module's grid, and looking up a square in it.
 - Measuring a plan, and closing up a room. A script runs the largest plan, and its memory was measured by hand.
 
