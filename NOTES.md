@@ -4,22 +4,15 @@
 None.
 
 ## Rules that must always hold
-1. Every square of my floor is covered by exactly one mat.
-2. No mat covers a hearth or an alcove, or sticks out of the room.
-3. No layout that I'm told to lay has a point where four mats' corners meet.
-4. None of my existing mats is counted on twice, and I never buy a mat while one of its size that may go in that room is left over.
-5. With own mats or without, I never pay more than I would by keeping the old layout, in any or all of the rooms where it's valid.
-6. Every room gets a layout, however odd its shape.
-7. If my plan is accepted, its existing mats are exactly those that I listed, each once, in my order.
-8. Nothing in a comment ever becomes a mat, whichever width of mark I typed.
-9. A room's own mat is never laid in another room.
-10. The order has exactly the mats of the report's new layout, and its rooms' costs add up to that layout's cost.
-11. No mat that I'm told to lay points at an alcove, unless its room keeps its valid old layout, or no layout that respects the room's alcoves was found. Such a room isn't refused, and may get any valid layout.
-12. A valid layout's title says that it points at the alcove just when one of its mats does.
-13. A plan with no alcove gets the layout that it got before there was a rule on alcoves, as quickly.
-14. Two names that differ only by case or width are never taken for two mats.
-15. No mix of layouts that respect the alcoves and valid old layouts is cheaper than mine, or as cheap with fewer rooms that point, unless the search was cut short. If it was, the same holds among the layouts that were found.
-16. Listing my rooms in another order never changes the total cost, or how many rooms point.
+1. Every room gets a layout, however odd its shape. It covers each square of my floor with exactly one mat, and no mat covers a hearth or an alcove, or sticks out of the room.
+2. No layout that I'm told to lay has a point where four mats' corners meet.
+3. If my plan is accepted, its existing mats are exactly those that I listed, each once, in my order. Nothing in a comment becomes a mat, whichever width of mark I typed, and two names that differ only by case or width are never taken for two mats.
+4. None of my existing mats is counted on twice, and a room's own mat is never laid in another room. I never buy a mat while one of its size that may go in that room is left over.
+5. No way of giving each room a layout that respects its alcoves, or its valid old one, is cheaper than mine, or as cheap with fewer rooms that point. If the search was cut short, that holds among the layouts that were found and all the valid old ones. So with own mats or without, I never pay more than I would by keeping the old layout in any or all of the rooms where it's valid.
+6. No mat that I'm told to lay points at an alcove, unless its room keeps its valid old layout, or no layout that respects the room's alcoves was found. Such a room isn't refused, and may get any valid layout.
+7. Listing my rooms in another order never changes the total cost, or how many rooms point.
+8. A valid layout's title says that it points at the alcove just when one of its mats does.
+9. The order has exactly the mats of the report's new layout, and its rooms' costs add up to that layout's cost.
 
 ## Other rules
 - Only mats' corners count toward the four, so three mats may meet at the corner of a hearth or an alcove.
