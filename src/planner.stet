@@ -1,8 +1,9 @@
 // Chooses a layout for every room, so that the inn as a whole buys as little as it can.
 part proofs/planner
 
+import ./candidates { ByHalves, Candidates, are_choices }
 import ./layout { Grid, Mat, count_halves, follows_custom, follows_rules, halves_in, max_squares }
-import ./menu { Menu, is_by_custom, is_menu_for }
+import ./menu { Menu, has_match, has_to_point, is_menu_for, may_get }
 import ./plan { BySize, Inventory, Prices, Stock }
 import ./purchases { Order, is_order_for, need, price_of, total_need }
 import ./tally { Offer, Spare, Tally, pointing_penalty }
@@ -127,18 +128,18 @@ fn tally_of(mats: [Mat], grid: Grid, own: Stock) -> Tally {
 }
 
 fn offer_of(menu: Menu, grid: Grid, own: Stock) -> Offer {
-  proved require is_menu_for(menu, grid) and grid.squares.size <= max_squares
+  proved require are_choices(menu, grid) and grid.squares.size <= max_squares
   claim never panics
   claim is_offer_of(result, menu, grid, own) and result.area == grid.squares.size
   claim not result.tallies.is_empty() and tally.are_within(result.tallies, result.area)
 
-  tallies = menu.by_halves.map((_, mats) => tally_of(mats, grid, own))
+  tallies = menu.map((_, mats) => tally_of(mats, grid, own))
   Offer { area: grid.squares.size, tallies }
 }
 
 // Returns a layout from each menu. The rooms share the stock, so one's best depends on the others'.
 fn choose(menus: [Menu], grids: [Grid], existing: Inventory, prices: Prices) -> List<List<Mat>> {
-  proved require are_menus_for(menus, grids) and existing.own.size == grids.size
+  proved require have_choices(menus, grids) and existing.own.size == grids.size
   proved require squares_in(grids) <= max_squares
   claim never panics
   claim is_on_menus(result, menus) and every other: List<List<Mat>> {
@@ -148,7 +149,7 @@ fn choose(menus: [Menu], grids: [Grid], existing: Inventory, prices: Prices) -> 
   prove every grid in grids { grid.squares.size <= squares_in(grids) }
   offers = List.filled_by(menus.size, i => offer_of(menus[i], grids[i], existing.own[i]))
   picks = tally.cheapest(offers, sizes_of(existing.stock), prices)
-  layouts = List.filled_by(menus.size, i => menus[i].by_halves[picks[i].penalty % pointing_penalty])
+  layouts = List.filled_by(menus.size, i => menus[i][picks[i].penalty % pointing_penalty])
   proof tallies_settle_choice(picks, layouts, grids, existing, prices)
   prove every other: List<List<Mat>> {
     if is_on_menus(other, menus) { is_as_good(layouts, other, grids, existing, prices) }
@@ -173,16 +174,26 @@ spec fn is_mix(
   }
 }
 
-// Each room has a layout from its menu, or its old one, which is valid.
+// Each room has a layout that it may get.
 spec fn is_allowed(
   layouts: [List<Mat>],
-  menus: [Menu],
   grids: [Grid],
+  found: [Candidates],
   old_layouts: [List<Mat>],
 ) -> Bool {
-  layouts.size == menus.size == grids.size and every i, mats in layouts {
-    menus[i].by_halves.get(halves_in(mats)) == mats
-      or (old_layouts.get(i) == mats and follows_rules(grids[i], mats))
+  layouts.size == grids.size == found.size == old_layouts.size
+    and every i, mats in layouts { may_get(mats, grids[i], found[i].by_halves, old_layouts[i]) }
+}
+
+// The layouts are allowed, and only the rooms that have to point at an alcove do.
+spec fn is_by_custom(
+  layouts: [List<Mat>],
+  grids: [Grid],
+  found: [Candidates],
+  old_layouts: [List<Mat>],
+) -> Bool {
+  is_allowed(layouts, grids, found, old_layouts) and every i, mats in layouts {
+    follows_custom(grids[i], mats) or has_to_point(grids[i], found[i].by_halves, old_layouts[i])
   }
 }
 
@@ -226,70 +237,86 @@ spec fn beats_mixes(
   }
 }
 
-// A valid old layout is always a choice, even if it points at an alcove. One from the menu that has
-// as many halves costs the same, so the old one is only added if there's none.
+fn menus_for(grids: [Grid], take found: List<Candidates>, old_layouts: [List<Mat>]) -> List<Menu> {
+  proved require are_found_in(found, grids) and old_layouts.size == grids.size
+  claim never panics
+  claim are_menus_for(result, grids, found, old_layouts)
+
+  var menus = List<Menu>()
+  for i, each in take found {
+    invariant menus.size == i and every k, listed in menus {
+      is_menu_for(listed, grids[k], (old found)[k].by_halves, old_layouts[k])
+    }
+
+    menus.push(menu.menu_for(grids[i], each.by_halves, old_layouts[i]))
+  }
+
+  menus
+}
+
 fn accept(
-  menus: [Menu],
   grids: [Grid],
+  take found: List<Candidates>,
   old_layouts: [List<Mat>],
   existing: Inventory,
   prices: Prices,
 ) -> List<List<Mat>> {
-  proved require are_menus_for(menus, grids) and squares_in(grids) <= max_squares
+  proved require are_found_in(found, grids) and squares_in(grids) <= max_squares
   proved require old_layouts.size == grids.size and existing.own.size == grids.size
-  proved require are_menus_by_custom(menus, grids, old_layouts)
   claim never panics
   claim all_follow_rules(grids, result)
     and beats_mixes(result, grids, old_layouts, existing, prices)
 
   // No other choice is cheaper, or as cheap with fewer rooms that point, or then with fewer halves.
-  claim is_allowed(result, menus, grids, old_layouts) and every other: List<List<Mat>> {
-    if is_allowed(other, menus, grids, old_layouts) {
+  claim is_allowed(result, grids, found, old_layouts) and every other: List<List<Mat>> {
+    if is_allowed(other, grids, found, old_layouts) {
       is_as_good(result, other, grids, existing, prices)
     }
   }
 
-  // If a room needn't point but does, it has its old layout, and no choice from the menus is as
+  // If a room needn't point but does, it has its old layout, and no choice by the custom is as
   // cheap.
   claim every i, mats in result {
-    if menus[i].respects_alcoves and not follows_custom(grids[i], mats) {
+    if not follows_custom(grids[i], mats)
+        and not has_to_point(grids[i], found[i].by_halves, old_layouts[i]) {
       mats == old_layouts[i] and every other: List<List<Mat>> {
-        if is_on_menus(other, menus) {
+        if is_by_custom(other, grids, found, old_layouts) {
           price_of(result, existing, prices) < price_of(other, existing, prices)
         }
       }
     }
   }
 
-  offered = List.filled_by(grids.size, i => menu.with_layout(menus[i], grids[i], old_layouts[i]))
-  layouts = choose(offered, grids, existing, prices)
-  prove is_allowed(layouts, menus, grids, old_layouts) and all_follow_rules(grids, layouts)
+  spec known = found
+  menus = menus_for(grids, found, old_layouts)
+  layouts = choose(menus, grids, existing, prices)
+  prove is_allowed(layouts, grids, known, old_layouts) and all_follow_rules(grids, layouts)
   prove every other: List<List<Mat>> {
-    if is_allowed(other, menus, grids, old_layouts) {
+    if is_allowed(other, grids, known, old_layouts) {
       is_as_good(layouts, other, grids, existing, prices)
     }
   } by {
     prove all_follow_rules(grids, other)
-    prove every i, mats in other { has_match(offered[i], mats, grids[i]) }
-    alike = List.filled_by(other.size, i => offered[i].by_halves[halves_in(other[i])])
-    match_is_as_good(alike, other, offered, grids, existing, prices)
+    prove every i, mats in other { has_match(menus[i], mats, grids[i]) }
+    alike = List.filled_by(other.size, i => menus[i][halves_in(other[i])])
+    match_is_as_good(alike, other, menus, grids, existing, prices)
   }
 
   prove every mix: List<List<Mat>> {
-    if is_mix(mix, grids, layouts, old_layouts) { is_allowed(mix, menus, grids, old_layouts) }
+    if is_mix(mix, grids, layouts, old_layouts) { is_allowed(mix, grids, known, old_layouts) }
   }
 
   prove every other: List<List<Mat>> {
-    if is_on_menus(other, menus) {
+    if is_by_custom(other, grids, known, old_layouts) {
       every i, mats in layouts {
-        if menus[i].respects_alcoves and not follows_custom(grids[i], mats) {
+        if not follows_custom(grids[i], mats)
+            and not has_to_point(grids[i], known[i].by_halves, old_layouts[i]) {
           price_of(layouts, existing, prices) < price_of(other, existing, prices)
         }
       }
     }
   } by {
-    prove is_allowed(other, menus, grids, old_layouts)
-    menus_point_least(other, layouts, menus, grids, old_layouts)
+    custom_points_least(other, layouts, grids, known, old_layouts)
   }
 
   layouts
@@ -338,20 +365,15 @@ pub fn compare(
   by_rows = propose(copy old_layouts, existing, prices)
   is_old_valid = are_all_valid(grids, old_layouts)
   ideal = ideal_for(grids, existing, prices)
-
-  // A search that's cut short can miss a layout as good as the old one, so that's offered too.
-  menus = List.filled_by(grids.size, i => {
-    found = menu.menu_for(grids[i], ideal.halves[i], max_steps)
-    menu.with_layout_by_custom(found, grids[i], old_layouts[i])
-  })
-
-  layouts = accept(menus, grids, old_layouts, existing, prices)
+  found = List.filled_by(grids.size, i => candidates.find(grids[i], ideal.halves[i], max_steps))
+  is_complete = found.all(each => each.is_complete)
+  layouts = accept(grids, found, old_layouts, existing, prices)
   if not are_all_valid(grids, layouts) { panic("the search only finds valid layouts") }
   proof layouts_fit(layouts, grids)
   accepted = propose(layouts, existing, prices)
 
   // A layout that points could be bettered at the same cost, so more steps would still be of use.
   is_ideal = accepted.order.cost == ideal.cost and all_respect_alcoves(grids, accepted.layouts)
-  is_cheapest = is_ideal or menus.all(each => each.is_complete)
+  is_cheapest = is_ideal or is_complete
   Comparison { by_rows, is_old_valid, accepted, is_cheapest }
 }

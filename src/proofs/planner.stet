@@ -3,23 +3,27 @@ part of planner
 
 spec fn squares_in(grids: [Grid]) -> Int { grids.sum(grid => grid.squares.size) }
 
-spec fn are_menus_for(menus: [Menu], grids: [Grid]) -> Bool {
-  menus.size == grids.size and every i in 0..grids.size { is_menu_for(menus[i], grids[i]) }
+spec fn are_found_in(found: [Candidates], grids: [Grid]) -> Bool {
+  found.size == grids.size and every i, grid in grids { are_choices(found[i].by_halves, grid) }
 }
 
-// A menu's layouts point just if none was found that doesn't, counting the room's old one.
-spec fn are_menus_by_custom(menus: [Menu], grids: [Grid], old_layouts: [List<Mat>]) -> Bool {
-  menus.size == grids.size == old_layouts.size and every i, grid in grids {
-    is_by_custom(menus[i], grid)
-      and if follows_rules(grid, old_layouts[i]) and follows_custom(grid, old_layouts[i]) {
-        menus[i].respects_alcoves
-      }
+spec fn have_choices(menus: [Menu], grids: [Grid]) -> Bool {
+  menus.size == grids.size and every i in 0..grids.size { are_choices(menus[i], grids[i]) }
+}
+
+spec fn are_menus_for(
+  menus: [Menu],
+  grids: [Grid],
+  found: [Candidates],
+  old_layouts: [List<Mat>],
+) -> Bool {
+  menus.size == grids.size == found.size == old_layouts.size and every i, grid in grids {
+    is_menu_for(menus[i], grid, found[i].by_halves, old_layouts[i])
   }
 }
 
 spec fn is_on_menus(layouts: [List<Mat>], menus: [Menu]) -> Bool {
-  layouts.size == menus.size
-    and every i, mats in layouts { menus[i].by_halves.get(halves_in(mats)) == mats }
+  layouts.size == menus.size and every i, mats in layouts { menus[i].get(halves_in(mats)) == mats }
 }
 
 spec fn is_tally_of(each: Tally, mats: [Mat], grid: Grid, own: Stock) -> Bool {
@@ -36,9 +40,9 @@ spec fn are_tallies_of(picks: [Tally], layouts: [List<Mat>], grids: [Grid], own:
 spec fn is_offer_of(offer: Offer, menu: Menu, grid: Grid, own: Stock) -> Bool {
   (every each in offer.tallies {
     each.penalty >= 0
-      and menu.by_halves.get(each.penalty % pointing_penalty) is some(mats)
+      and menu.get(each.penalty % pointing_penalty) is some(mats)
       and is_tally_of(each, mats, grid, own)
-  }) and every _, mats in menu.by_halves { offer.tallies.has(tally_of(mats, grid, own)) }
+  }) and every _, mats in menu { offer.tallies.has(tally_of(mats, grid, own)) }
 }
 
 proof fn floor_fits(areas: [Size], grids: [Grid]) {
@@ -135,12 +139,6 @@ proof fn halves_settle_needs(
   }
 }
 
-// The menu has a layout with as many halves, which points only if this one does.
-spec fn has_match(menu: Menu, mats: [Mat], grid: Grid) -> Bool {
-  menu.by_halves.get(halves_in(mats)) is some(listed)
-    and if follows_custom(grid, mats) { follows_custom(grid, listed) }
-}
-
 proof fn match_is_as_good(
   alike: [List<Mat>],
   other: [List<Mat>],
@@ -149,10 +147,10 @@ proof fn match_is_as_good(
   existing: Inventory,
   prices: Prices,
 ) {
-  require are_menus_for(menus, grids) and all_follow_rules(grids, other)
+  require have_choices(menus, grids) and all_follow_rules(grids, other)
   require alike.size == existing.own.size == grids.size
   require every i, mats in other {
-    has_match(menus[i], mats, grids[i]) and menus[i].by_halves.get(halves_in(mats)) == alike[i]
+    has_match(menus[i], mats, grids[i]) and menus[i].get(halves_in(mats)) == alike[i]
   }
 
   claim is_on_menus(alike, menus) and is_as_good(alike, other, grids, existing, prices)
@@ -161,21 +159,22 @@ proof fn match_is_as_good(
   fewer_point(alike, other, grids, grids.size)
 }
 
-// A choice from the menus points only in the rooms that have to.
-proof fn menus_point_least(
-  listed: [List<Mat>],
+// A choice by the custom has fewer rooms that point than any in which a room needn't but does.
+proof fn custom_points_least(
+  ours: [List<Mat>],
   other: [List<Mat>],
-  menus: [Menu],
   grids: [Grid],
+  found: [Candidates],
   old_layouts: [List<Mat>],
 ) {
-  require are_menus_by_custom(menus, grids, old_layouts)
-  require is_on_menus(listed, menus) and is_allowed(other, menus, grids, old_layouts)
+  require is_by_custom(ours, grids, found, old_layouts)
+  require is_allowed(other, grids, found, old_layouts)
   claim every i, mats in other {
-    if menus[i].respects_alcoves and not follows_custom(grids[i], mats) {
-      rooms_pointing(listed, grids, grids.size) < rooms_pointing(other, grids, grids.size)
+    if not follows_custom(grids[i], mats)
+        and not has_to_point(grids[i], found[i].by_halves, old_layouts[i]) {
+      rooms_pointing(ours, grids, grids.size) < rooms_pointing(other, grids, grids.size)
     }
   }
 
-  fewer_point(listed, other, grids, grids.size)
+  fewer_point(ours, other, grids, grids.size)
 }
