@@ -6,7 +6,7 @@ import ./layout { Grid, Mat, count_halves, follows_custom, follows_rules, halves
 import ./menu { Menu, has_match, has_to_point, is_menu_for, may_get }
 import ./plan { BySize, Inventory, Prices, Stock }
 import ./purchases { Order, is_order_for, need, price_of, total_need }
-import ./tally { Offer, Spare, Tally, pointing_penalty }
+import ./tally { Offer, Spare, Tally }
 
 // A layout for each room, and one order that has all of their mats.
 pub data Proposal { layouts: List<List<Mat>>, order: Order }
@@ -116,14 +116,16 @@ fn ideal_for(grids: [Grid], existing: Inventory, prices: Prices) -> Ideal {
 fn sizes_of(stock: Stock) -> Spare { BySize { full: stock.full.size, half: stock.half.size } }
 
 fn tally_of(mats: [Mat], grid: Grid, own: Stock) -> Tally {
+  proved require mats.size <= max_squares
   claim never panics
   claim is_tally_of(result, mats, grid, own)
 
   halves = count_halves(mats)
   Tally {
-    penalty: halves + if layout.respects_alcoves(grid, mats) { 0 } else { pointing_penalty },
-    full_need: max(mats.size - halves - own.full.size, 0),
-    half_need: max(halves - own.half.size, 0),
+    rooms_pointing: if layout.respects_alcoves(grid, mats) { 0 } else { 1 },
+    halves: i32(halves),
+    full_need: i32(max(mats.size - halves - own.full.size, 0)),
+    half_need: i32(max(halves - own.half.size, 0)),
   }
 }
 
@@ -149,7 +151,7 @@ fn choose(menus: [Menu], grids: [Grid], existing: Inventory, prices: Prices) -> 
   prove every grid in grids { grid.squares.size <= squares_in(grids) }
   offers = List.filled_by(menus.size, i => offer_of(menus[i], grids[i], existing.own[i]))
   picks = tally.cheapest(offers, sizes_of(existing.stock), prices)
-  layouts = List.filled_by(menus.size, i => menus[i][picks[i].penalty % pointing_penalty])
+  layouts = List.filled_by(menus.size, i => menus[i][picks[i].halves])
   proof tallies_settle_choice(picks, layouts, grids, existing, prices)
   prove every other: List<List<Mat>> {
     if is_on_menus(other, menus) { is_as_good(layouts, other, grids, existing, prices) }

@@ -6,16 +6,20 @@ part proofs/tally
 import ./layout { MatSize, max_squares }
 import ./plan { BySize, Prices }
 
-// Of two choices that cost the same, the one with the lower penalty wins. Each half mat adds 1,
-// wherever it comes from, and a room that points at an alcove adds more than all the halves could.
-pub const pointing_penalty = max_squares + 1
-
-// All that matters about the layouts of one room or of several.
+// All that matters about the layouts of one room or of several. Millions of these may be kept, so
+// the numbers are no wider than they need to be.
 pub data Tally {
-  penalty: Int = 0,
-  full_need: Int = 0,  // The places that the rooms' own mats can't fill.
-  half_need: Int = 0,
+  rooms_pointing: i32 = 0,
+  halves: i32 = 0,     // Every half mat counts, wherever it comes from.
+  full_need: i32 = 0,  // The places that the rooms' own mats can't fill.
+  half_need: i32 = 0,
 }
+
+// Of two choices that cost the same, the one with the lower penalty wins. That's the one in which
+// fewer rooms point at an alcove, or else the one with fewer halves.
+type Penalty = (i32, i32)
+
+fn Tally.penalty(self) -> Penalty { (@rooms_pointing, @halves) }
 
 // The tallies of a room's layouts.
 pub data Offer { area: Size, tallies: List<Tally> }
@@ -25,7 +29,8 @@ pub type Spare = BySize<Size>
 
 pub spec fn are_within(tallies: [Tally], area: Int) -> Bool {
   every each in tallies {
-    0 <= each.penalty <= area * (pointing_penalty + 1)
+    0 <= each.rooms_pointing <= area
+      and 0 <= each.halves <= area
       and 0 <= each.full_need <= area
       and 0 <= each.half_need <= area
   }
@@ -41,7 +46,8 @@ pub spec fn is_choice(picks: [Tally], offers: [Offer]) -> Bool {
   picks.size == offers.size and every i, offer in offers { offer.tallies.has(picks[i]) }
 }
 
-pub spec fn penalty_of(picks: [Tally]) -> Int { picks.sum(each => each.penalty) }
+pub spec fn pointing_of(picks: [Tally]) -> Int { picks.sum(each => each.rooms_pointing) }
+pub spec fn halves_of(picks: [Tally]) -> Int { picks.sum(each => each.halves) }
 pub spec fn full_need_of(picks: [Tally]) -> Int { picks.sum(each => each.full_need) }
 pub spec fn half_need_of(picks: [Tally]) -> Int { picks.sum(each => each.half_need) }
 
@@ -50,13 +56,16 @@ pub spec fn exact_cost(full_need: Int, half_need: Int, spare: Spare, prices: Pri
   max(full_need - spare.full, 0) * prices.full + max(half_need - spare.half, 0) * prices.half
 }
 
-pub spec fn bill(picks: [Tally], spare: Spare, prices: Prices) -> Int {
-  exact_cost(full_need_of(picks), half_need_of(picks), spare, prices)
+// Choices are ranked by their cost, then by the rooms that point, and then by their halves.
+pub spec fn score_of(picks: [Tally], spare: Spare, prices: Prices) -> (Int, Int, Int) {
+  cost = exact_cost(full_need_of(picks), half_need_of(picks), spare, prices)
+  (cost, pointing_of(picks), halves_of(picks))
 }
 
 fn Tally.plus(self, other: Tally) -> Tally {
   Tally {
-    penalty: @penalty + other.penalty,
+    rooms_pointing: @rooms_pointing + other.rooms_pointing,
+    halves: @halves + other.halves,
     full_need: @full_need + other.full_need,
     half_need: @half_need + other.half_need,
   }
@@ -64,7 +73,8 @@ fn Tally.plus(self, other: Tally) -> Tally {
 
 fn Tally.minus(self, other: Tally) -> Tally {
   Tally {
-    penalty: @penalty - other.penalty,
+    rooms_pointing: @rooms_pointing - other.rooms_pointing,
+    halves: @halves - other.halves,
     full_need: @full_need - other.full_need,
     half_need: @half_need - other.half_need,
   }
@@ -128,13 +138,11 @@ fn Offer.worth_trying(self) -> List<Tally> {
   proved require not @tallies.is_empty()
   claim never panics
   claim not result.is_empty() and every each in result { @tallies.has(each) }
-  claim every each in @tallies {
-    has_at_most(result, each.penalty, each.full_need, each.half_need)
-  }
+  claim every each in @tallies { has_at_most(result, each) }
 
   leanest =
-    @tallies.min_by(each => (each.full_need, each.penalty)) else panic("every room has a layout")
-  @tallies.filter(each => each.penalty <= leanest.penalty or each.half_need < leanest.half_need)
+    @tallies.min_by(each => (each.full_need, each.penalty())) else panic("every room has a layout")
+  @tallies.filter(each => each.penalty() <= leanest.penalty() or each.half_need < leanest.half_need)
 }
 
 // Returns the cheapest total, and of those the one with the lowest penalty, if the later rooms need
@@ -145,12 +153,12 @@ fn best_of(totals: [Tally], later_need: Int, spare: Spare, prices: Prices) -> Ta
   claim never panics
   claim totals.has(result)
   claim every each in totals {
-    (exact_cost(result.full_need + later_need, result.half_need, spare, prices), result.penalty)
-      <= (exact_cost(each.full_need + later_need, each.half_need, spare, prices), each.penalty)
+    (exact_cost(result.full_need + later_need, result.half_need, spare, prices), result.penalty())
+      <= (exact_cost(each.full_need + later_need, each.half_need, spare, prices), each.penalty())
   }
 
   totals.min_by(
-    each => (cost_of(each.full_need + later_need, each.half_need, spare, prices), each.penalty)
+    each => (cost_of(each.full_need + later_need, each.half_need, spare, prices), each.penalty())
   ) else panic("every room has a layout")
 }
 
@@ -158,8 +166,8 @@ fn best_of(totals: [Tally], later_need: Int, spare: Spare, prices: Prices) -> Ta
 fn enter(edit rivals: List<Tally>, total: Tally) {
   claim never panics
   claim every each in rivals { each == total or (old rivals).has(each) }
-  claim has_need_within(rivals, total.full_need, total.half_need)
-  claim every each in old rivals { has_need_within(rivals, each.full_need, each.half_need) }
+  claim has_need_within(rivals, total)
+  claim every each in old rivals { has_need_within(rivals, each) }
 
   if rivals.any(each => each.needs_no_more_than(total)) { return }
   rivals.retain(each => not total.needs_no_more_than(each))
@@ -174,10 +182,10 @@ fn add_room(earlier: [Tally], tallies: [Tally]) -> List<Tally> {
   claim never panics
   claim every total in result { comes_from(total, earlier, tallies) }
   claim every before in earlier {
-    every tally in tallies { has_at_most_sum(result, before, tally) }
+    every tally in tallies { has_at_most(result, before.plus(tally)) }
   }
 
-  var by_penalty = Map<Int, List<Tally>>()
+  var by_penalty = Map<Penalty, List<Tally>>()
   by_penalty.reserve(earlier.size + tallies.size)
 
   // Most sums come again soon, and this finds them more quickly than the map does.
@@ -186,34 +194,34 @@ fn add_room(earlier: [Tally], tallies: [Tally]) -> List<Tally> {
     invariant recent.size == recent_sums and are_filed(recent, by_penalty)
     invariant every penalty, rivals in by_penalty {
       every total in rivals {
-        total.penalty == penalty and comes_from(total, earlier, tallies)
+        total.penalty() == penalty and comes_from(total, earlier, tallies)
       }
     }
 
     invariant every k in 0..i {
-      every tally in tallies { is_filed(by_penalty, earlier[k], tally) }
+      every tally in tallies { is_filed(by_penalty, earlier[k].plus(tally)) }
     }
 
     for j, tally in tallies {
       invariant recent.size == recent_sums and are_filed(recent, by_penalty)
       invariant every penalty, rivals in by_penalty {
         every total in rivals {
-          total.penalty == penalty and comes_from(total, earlier, tallies)
+          total.penalty() == penalty and comes_from(total, earlier, tallies)
         }
       }
 
       invariant every k in 0..i {
-        every each in tallies { is_filed(by_penalty, earlier[k], each) }
+        every each in tallies { is_filed(by_penalty, earlier[k].plus(each)) }
       }
 
-      invariant every k in 0..j { is_filed(by_penalty, before, tallies[k]) }
+      invariant every k in 0..j { is_filed(by_penalty, before.plus(tallies[k])) }
 
       total = before.plus(tally)
       prove is_sum(total, before, tally) and comes_from(total, earlier, tallies)
-      edit seen = recent[total.penalty % recent_sums]
+      edit seen = recent[(total.rooms_pointing + total.halves) % recent_sums]
       if seen == total { continue }
       seen = total
-      enter(edit by_penalty.get_or_insert(total.penalty, []), total)
+      enter(edit by_penalty.get_or_insert(total.penalty(), []), total)
     }
   }
 
@@ -231,9 +239,9 @@ fn add_room(earlier: [Tally], tallies: [Tally]) -> List<Tally> {
   }
 
   prove every before in earlier {
-    every tally in tallies { has_at_most_sum(totals, before, tally) }
+    every tally in tallies { has_at_most(totals, before.plus(tally)) }
   } by {
-    prove is_filed(by_penalty, before, tally)
+    prove is_filed(by_penalty, before.plus(tally))
   }
 
   totals
@@ -252,13 +260,13 @@ fn short_of_best(totals: [Tally], later: Needs, spare: Spare, prices: Prices) ->
 
   // A total with fewer halves only gains if the later rooms need fewer full mats, or more halves.
   prove every each in totals {
-    stands_in_for(each, each, later, spare, prices)
-      and if each.penalty > best.penalty and each.half_need >= best.half_need {
-        stands_in_for(best, each, later, spare, prices)
+    stands_in(each, each, later, spare, prices)
+      and if each.penalty() > best.penalty() and each.half_need >= best.half_need {
+        stands_in(best, each, later, spare, prices)
       }
   }
 
-  totals.filter(each => each.penalty <= best.penalty or each.half_need < best.half_need)
+  totals.filter(each => each.penalty() <= best.penalty() or each.half_need < best.half_need)
 }
 
 // What a total comes to if the later rooms need the least, and how many more mats are bought if
@@ -284,7 +292,7 @@ fn outlook_of(total: Tally, later: Needs, spare: Spare, prices: Prices) -> Outlo
 fn Outlook.beats(self, other: Outlook) -> Bool {
   @at_risk.full <= other.at_risk.full
     and @at_risk.half <= other.at_risk.half
-    and (@cost, @total.penalty) <= (other.cost, other.total.penalty)
+    and (@cost, @total.penalty()) <= (other.cost, other.total.penalty())
 }
 
 // Leaves out each outlook that the one beside it beats.
@@ -325,7 +333,7 @@ fn unbeaten(totals: [Tally], later: Needs, spare: Spare, prices: Prices) -> List
 
   prove every a in outlooks {
     every b in all {
-      if a.beats(b) { stands_in_for(a.total, b.total, later, spare, prices) }
+      if a.beats(b) { stands_in(a.total, b.total, later, spare, prices) }
     }
   } by {
     winner_stands_in(a, b, later, spare, prices)
@@ -337,8 +345,6 @@ fn unbeaten(totals: [Tally], later: Needs, spare: Spare, prices: Prices) -> List
 
   outlooks.map(each => each.total)
 }
-
-fn Tally.rooms_pointing(self) -> Int { @penalty / pointing_penalty }
 
 // Returns the totals that could still win, once this room is added to the earlier ones.
 fn next_totals(
@@ -361,7 +367,7 @@ fn next_totals(
   var kept = short_of_best(totals, later, spare, prices)
 
   // The order of the totals settles ties, and a plan with no alcove has to keep its layout.
-  if kept.any(each => each.rooms_pointing() != kept[0].rooms_pointing()) {
+  if kept.any(each => each.rooms_pointing != kept[0].rooms_pointing) {
     kept = unbeaten(kept, later, spare, prices)
   }
 
@@ -399,13 +405,15 @@ fn reachable_totals(offers: [Offer], spare: Spare, prices: Prices) -> List<List<
 fn shares_of(total: Tally, reachable: [List<Tally>], offers: [Offer]) -> List<Tally> {
   proved require are_totals_for(reachable, offers) and reachable[offers.size].has(total)
   claim never panics
-  claim is_choice(result, offers) and penalty_of(result) == total.penalty
+  claim is_choice(result, offers)
+  claim pointing_of(result) == total.rooms_pointing and halves_of(result) == total.halves
   claim full_need_of(result) == total.full_need and half_need_of(result) == total.half_need
 
   var shares = List<Tally>(), left = total
   for i in reverse 0..offers.size {
     invariant reachable[i].has(left) and shares.size == offers.size - i
-    invariant penalty_of(shares) + left.penalty == total.penalty
+    invariant pointing_of(shares) + left.rooms_pointing == total.rooms_pointing
+    invariant halves_of(shares) + left.halves == total.halves
     invariant full_need_of(shares) + left.full_need == total.full_need
     invariant half_need_of(shares) + left.half_need == total.half_need
 
@@ -428,8 +436,7 @@ pub fn cheapest(offers: [Offer], spare: Spare, prices: Prices) -> List<Tally> {
   // No other choice is cheaper, or as cheap with a lower penalty.
   claim every picks: List<Tally> {
     if is_choice(picks, offers) {
-      (bill(result, spare, prices), penalty_of(result))
-        <= (bill(picks, spare, prices), penalty_of(picks))
+      score_of(result, spare, prices) <= score_of(picks, spare, prices)
     }
   }
 
@@ -437,8 +444,8 @@ pub fn cheapest(offers: [Offer], spare: Spare, prices: Prices) -> List<Tally> {
   best = best_of(reachable[offers.size], 0, spare, prices)
   prove every picks: List<Tally> {
     if is_choice(picks, offers) {
-      (exact_cost(best.full_need, best.half_need, spare, prices), best.penalty)
-        <= (bill(picks, spare, prices), penalty_of(picks))
+      (exact_cost(best.full_need, best.half_need, spare, prices), best.rooms_pointing, best.halves)
+        <= score_of(picks, spare, prices)
     }
   } by {
     choice_is_matched(picks, reachable, offers, offers.size, spare, prices)

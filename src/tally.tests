@@ -6,22 +6,24 @@ data DrawnOffer { first: Drawn, others: List<Drawn> }
 
 fn DrawnOffer.offer(self) -> Offer {
   tallies = ([@first] + @others.first_items(3)).map(each => Tally {
-    penalty: each.halves + if each.points { pointing_penalty } else { 0 },
-    full_need: each.full_need,
-    half_need: each.half_need,
+    rooms_pointing: if each.points { 1 } else { 0 },
+    halves: i32(each.halves),
+    full_need: i32(each.full_need),
+    half_need: i32(each.half_need),
   })
 
   Offer { area: 9, tallies }
 }
 
-// Returns the (cost, penalty) of a choice.
-fn score(picks: [Tally], spare: Spare, prices: Prices) -> (Int, Int) {
+// Returns the (cost, rooms that point, halves) of a choice.
+fn score(picks: [Tally], spare: Spare, prices: Prices) -> (Int, Int, Int) {
   fulls_to_buy = max(picks.sum(each => each.full_need) - spare.full, 0)
   halves_to_buy = max(picks.sum(each => each.half_need) - spare.half, 0)
-  (fulls_to_buy * prices.full + halves_to_buy * prices.half, picks.sum(each => each.penalty))
+  cost = fulls_to_buy * prices.full + halves_to_buy * prices.half
+  (cost, picks.sum(each => each.rooms_pointing), picks.sum(each => each.halves))
 }
 
-test "no choice is cheaper, or as cheap with a lower penalty" (
+test "no choice is cheaper, or as cheap with fewer rooms that point, or then fewer halves" (
   drawn: List<DrawnOffer>,
   stock: BySize<Few>,
   market: BySize<Few>,
@@ -41,11 +43,11 @@ test "no choice is cheaper, or as cheap with a lower penalty" (
 
 test "of two totals with the same penalty, the one that suits the stock wins" {
   (own_fulls, own_halves) = (
-    [Tally { full_need: 1 }, Tally { penalty: 4, half_need: 4 }],
-    [Tally { full_need: 3 }, Tally { penalty: 4, full_need: 1, half_need: 5 }],
+    [Tally { full_need: 1 }, Tally { halves: 4, half_need: 4 }],
+    [Tally { full_need: 3 }, Tally { halves: 4, full_need: 1, half_need: 5 }],
   )
   offers = [Offer { area: 9, tallies: own_fulls }, Offer { area: 9, tallies: own_halves }]
   prices: Prices = BySize { full: 100, half: 70 }
-  expect cheapest(offers, BySize { full: 3, half: 4 }, prices).map(each => each.penalty) == [4, 0]
-  expect cheapest(offers, BySize { full: 2, half: 5 }, prices).map(each => each.penalty) == [0, 4]
+  expect cheapest(offers, BySize { full: 3, half: 4 }, prices).map(each => each.halves) == [4, 0]
+  expect cheapest(offers, BySize { full: 2, half: 5 }, prices).map(each => each.halves) == [0, 4]
 }

@@ -27,7 +27,8 @@ spec fn is_on_menus(layouts: [List<Mat>], menus: [Menu]) -> Bool {
 }
 
 spec fn is_tally_of(each: Tally, mats: [Mat], grid: Grid, own: Stock) -> Bool {
-  each.penalty == halves_in(mats) + (if follows_custom(grid, mats) { 0 } else { pointing_penalty })
+  each.rooms_pointing == Int(not follows_custom(grid, mats))
+    and each.halves == halves_in(mats)
     and each.full_need == need(mats, own, :full)
     and each.half_need == need(mats, own, :half)
 }
@@ -39,9 +40,7 @@ spec fn are_tallies_of(picks: [Tally], layouts: [List<Mat>], grids: [Grid], own:
 
 spec fn is_offer_of(offer: Offer, menu: Menu, grid: Grid, own: Stock) -> Bool {
   (every each in offer.tallies {
-    each.penalty >= 0
-      and menu.get(each.penalty % pointing_penalty) is some(mats)
-      and is_tally_of(each, mats, grid, own)
+    each.halves >= 0 and menu.get(each.halves) is some(mats) and is_tally_of(each, mats, grid, own)
   }) and every _, mats in menu { offer.tallies.has(tally_of(mats, grid, own)) }
 }
 
@@ -72,8 +71,8 @@ proof fn tallies_add_up(
   require are_tallies_of(picks, layouts, grids, own) and 0 <= rooms <= picks.size
   claim tally.full_need_of(picks[..rooms]) == total_need(layouts, own, :full, rooms)
   claim tally.half_need_of(picks[..rooms]) == total_need(layouts, own, :half, rooms)
-  claim tally.penalty_of(picks[..rooms])
-    == rooms_pointing(layouts, grids, rooms) * pointing_penalty + all_halves(layouts[..rooms])
+  claim tally.pointing_of(picks[..rooms]) == rooms_pointing(layouts, grids, rooms)
+  claim tally.halves_of(picks[..rooms]) == all_halves(layouts[..rooms])
 
   if rooms > 0 { tallies_add_up(picks, layouts, grids, own, rooms - 1) }
 }
@@ -86,14 +85,14 @@ proof fn tallies_settle_choice(
   prices: Prices,
 ) {
   require are_tallies_of(picks, layouts, grids, existing.own)
-  require all_follow_rules(grids, layouts) and squares_in(grids) <= max_squares
-  claim tally.bill(picks, sizes_of(existing.stock), prices) == price_of(layouts, existing, prices)
-  claim tally.penalty_of(picks)
-    == rooms_pointing(layouts, grids, grids.size) * pointing_penalty + all_halves(layouts)
-  claim 0 <= all_halves(layouts) < pointing_penalty
+  claim tally.score_of(picks, sizes_of(existing.stock), prices)
+    == (
+      price_of(layouts, existing, prices),
+      rooms_pointing(layouts, grids, grids.size),
+      all_halves(layouts),
+    )
 
   tallies_add_up(picks, layouts, grids, existing.own, picks.size)
-  layouts_fit(layouts, grids)
 }
 
 // Each room of `ours` points only if it does in `other` too.

@@ -20,7 +20,8 @@ spec fn are_needs_of(needs: Needs, offers: [Offer]) -> Bool {
 }
 
 spec fn is_sum(total: Tally, before: Tally, tally: Tally) -> Bool {
-  total.penalty == before.penalty + tally.penalty
+  total.rooms_pointing == before.rooms_pointing + tally.rooms_pointing
+    and total.halves == before.halves + tally.halves
     and total.full_need == before.full_need + tally.full_need
     and total.half_need == before.half_need + tally.half_need
 }
@@ -31,65 +32,39 @@ spec fn comes_from(total: Tally, earlier: [Tally], tallies: [Tally]) -> Bool {
   }
 }
 
-// Some tally is at most these three numbers.
-spec fn has_at_most(tallies: [Tally], penalty: Int, full_need: Int, half_need: Int) -> Bool {
-  any each in tallies {
-    each.penalty <= penalty and each.full_need <= full_need and each.half_need <= half_need
-  }
+spec fn is_at_most(a: Tally, b: Tally) -> Bool {
+  a.penalty() <= b.penalty() and a.needs_no_more_than(b)
 }
 
-spec fn has_at_most_sum(totals: [Tally], before: Tally, tally: Tally) -> Bool {
-  has_at_most(
-    totals,
-    before.penalty + tally.penalty,
-    before.full_need + tally.full_need,
-    before.half_need + tally.half_need,
-  )
+spec fn has_at_most(tallies: [Tally], limit: Tally) -> Bool {
+  any each in tallies { is_at_most(each, limit) }
 }
 
-spec fn has_need_within(totals: [Tally], full_need: Int, half_need: Int) -> Bool {
-  any each in totals { each.full_need <= full_need and each.half_need <= half_need }
+spec fn has_need_within(totals: [Tally], limit: Tally) -> Bool {
+  any each in totals { each.needs_no_more_than(limit) }
 }
 
-spec fn is_filed(by_penalty: Map<Int, List<Tally>>, before: Tally, tally: Tally) -> Bool {
-  by_penalty.get(before.penalty + tally.penalty) is some(totals)
-    and has_need_within(
-      totals,
-      before.full_need + tally.full_need,
-      before.half_need + tally.half_need,
-    )
+spec fn is_filed(by_penalty: Map<Penalty, List<Tally>>, total: Tally) -> Bool {
+  by_penalty.get(total.penalty()) is some(rivals) and has_need_within(rivals, total)
 }
 
-spec fn are_filed(recent: [Tally?], by_penalty: Map<Int, List<Tally>>) -> Bool {
+spec fn are_filed(recent: [Tally?], by_penalty: Map<Penalty, List<Tally>>) -> Bool {
   every seen in recent {
-    if seen is some(total) { is_filed(by_penalty, total, Tally {}) }
+    if seen is some(total) { is_filed(by_penalty, total) }
   }
 }
 
-// The total does as well as these three numbers, whatever the later rooms need.
-spec fn stands_in(
-  total: Tally,
-  penalty: Int,
-  full: Int,
-  half: Int,
-  later: Needs,
-  spare: Spare,
-  prices: Prices,
-) -> Bool {
+// `a` does as well as `b`, whatever the later rooms need.
+spec fn stands_in(a: Tally, b: Tally, later: Needs, spare: Spare, prices: Prices) -> Bool {
   opaque
-  every more_full: Int {
-    every more_half: Int {
-      if allows(later, more_full, more_half) {
-        cost = exact_cost(total.full_need + more_full, total.half_need + more_half, spare, prices)
-        (cost, total.penalty)
-          <= (exact_cost(full + more_full, half + more_half, spare, prices), penalty)
+  every full: Int {
+    every half: Int {
+      if allows(later, full, half) {
+        (exact_cost(a.full_need + full, a.half_need + half, spare, prices), a.penalty())
+          <= (exact_cost(b.full_need + full, b.half_need + half, spare, prices), b.penalty())
       }
     }
   }
-}
-
-spec fn stands_in_for(a: Tally, b: Tally, later: Needs, spare: Spare, prices: Prices) -> Bool {
-  stands_in(a, b.penalty, b.full_need, b.half_need, later, spare, prices)
 }
 
 spec fn loses_nothing(
@@ -100,7 +75,7 @@ spec fn loses_nothing(
   prices: Prices,
 ) -> Bool {
   every each in totals {
-    any total in kept { stands_in_for(total, each, later, spare, prices) }
+    any total in kept { stands_in(total, each, later, spare, prices) }
   }
 }
 
@@ -120,17 +95,7 @@ spec fn misses_nothing(
 ) -> Bool {
   every before in earlier {
     every tally in tallies {
-      any total in totals {
-        stands_in(
-          total,
-          before.penalty + tally.penalty,
-          before.full_need + tally.full_need,
-          before.half_need + tally.half_need,
-          later,
-          spare,
-          prices,
-        )
-      }
+      any total in totals { stands_in(total, before.plus(tally), later, spare, prices) }
     }
   }
 }
@@ -168,8 +133,9 @@ spec fn matches(total: Tally, rest: [Tally], picks: [Tally], spare: Spare, price
       spare,
       prices,
     ),
-    total.penalty + penalty_of(rest),
-  ) <= (bill(picks, spare, prices), penalty_of(picks))
+    total.rooms_pointing + pointing_of(rest),
+    total.halves + halves_of(rest),
+  ) <= score_of(picks, spare, prices)
 }
 
 spec fn is_outlook(each: Outlook, later: Needs, spare: Spare, prices: Prices) -> Bool {
@@ -184,22 +150,19 @@ spec fn is_outlook(each: Outlook, later: Needs, spare: Spare, prices: Prices) ->
 // Of two totals, the one with less at risk never pays more for what the later rooms add.
 proof fn winner_stands_in(a: Outlook, b: Outlook, later: Needs, spare: Spare, prices: Prices) {
   require is_outlook(a, later, spare, prices) and is_outlook(b, later, spare, prices) and a.beats(b)
-  claim stands_in_for(a.total, b.total, later, spare, prices)
+  claim stands_in(a.total, b.total, later, spare, prices)
 }
 
 proof fn stands_in_for_more(
   a: Tally,
   b: Tally,
-  penalty: Int,
-  full: Int,
-  half: Int,
+  more: Tally,
   later: Needs,
   spare: Spare,
   prices: Prices,
 ) {
-  require stands_in_for(a, b, later, spare, prices)
-  require b.penalty <= penalty and b.full_need <= full and b.half_need <= half
-  claim stands_in(a, penalty, full, half, later, spare, prices)
+  require stands_in(a, b, later, spare, prices) and is_at_most(b, more)
+  claim stands_in(a, more, later, spare, prices)
 }
 
 proof fn as_good_as_any(
@@ -211,37 +174,23 @@ proof fn as_good_as_any(
   spare: Spare,
   prices: Prices,
 ) {
+  require are_within(earlier, max_squares) and are_within(tallies, max_squares)
   require loses_nothing(kept, totals, later, spare, prices)
   require every before in earlier {
-    every tally in tallies { has_at_most_sum(totals, before, tally) }
+    every tally in tallies { has_at_most(totals, before.plus(tally)) }
   }
 
   claim misses_nothing(kept, earlier, tallies, later, spare, prices)
 
   prove every before in earlier {
     every tally in tallies {
-      any total in kept {
-        stands_in(
-          total,
-          before.penalty + tally.penalty,
-          before.full_need + tally.full_need,
-          before.half_need + tally.half_need,
-          later,
-          spare,
-          prices,
-        )
-      }
+      any total in kept { stands_in(total, before.plus(tally), later, spare, prices) }
     }
   } by {
-    (penalty, full, half) = (
-      before.penalty + tally.penalty,
-      before.full_need + tally.full_need,
-      before.half_need + tally.half_need,
-    )
-    if totals.first_where(b => b.penalty <= penalty and b.full_need <= full and b.half_need <= half)
-          is some(b)
-        and kept.first_where(a => stands_in_for(a, b, later, spare, prices)) is some(a) {
-      stands_in_for_more(a, b, penalty, full, half, later, spare, prices)
+    sum = before.plus(tally)
+    if totals.first_where(b => is_at_most(b, sum)) is some(b)
+        and kept.first_where(a => stands_in(a, b, later, spare, prices)) is some(a) {
+      stands_in_for_more(a, b, sum, later, spare, prices)
     }
   }
 }
@@ -285,7 +234,8 @@ proof fn choice_is_matched(
   prices: Prices,
 ) {
   require are_offers(offers) and is_choice(picks, offers) and 0 <= rooms <= offers.size
-  require keeps_best(reachable, offers, offers.size, spare, prices) and reachable[0] == [Tally {}]
+  require are_totals_for(reachable, offers)
+  require keeps_best(reachable, offers, offers.size, spare, prices)
   claim any total in reachable[rooms] { matches(total, picks[rooms..], picks, spare, prices) }
 
   if rooms > 0 {
@@ -295,28 +245,24 @@ proof fn choice_is_matched(
     later_needs_allow(picks, offers, rooms)
     if reachable[last].first_where(total => matches(total, picks[last..], picks, spare, prices))
         is some(before) {
-      penalty = before.penalty + picks[last].penalty
-      (full, half) =
-        (before.full_need + picks[last].full_need, before.half_need + picks[last].half_need)
+      prove offers[last].area <= area_of(offers)
+      prove are_within([before, picks[last]], max_squares)
+      sum = before.plus(picks[last])
       prove any later: Needs {
-        allows(later, full_need_of(rest), half_need_of(rest)) and any kept in reachable[rooms] {
-          stands_in(kept, penalty, full, half, later, spare, prices)
-        }
+        allows(later, full_need_of(rest), half_need_of(rest))
+          and any kept in reachable[rooms] { stands_in(kept, sum, later, spare, prices) }
       }
 
-      prove (
-        exact_cost(full + full_need_of(rest), half + half_need_of(rest), spare, prices),
-        penalty + penalty_of(rest),
-      ) <= (bill(picks, spare, prices), penalty_of(picks))
+      prove matches(sum, rest, picks, spare, prices)
       prove every later: Needs {
         every kept in reachable[rooms] {
           if allows(later, full_need_of(rest), half_need_of(rest))
-              and stands_in(kept, penalty, full, half, later, spare, prices) {
+              and stands_in(kept, sum, later, spare, prices) {
             matches(kept, rest, picks, spare, prices)
           }
         }
       } by {
-        unfold stands_in(kept, penalty, full, half, later, spare, prices)
+        unfold stands_in(kept, sum, later, spare, prices)
       }
     }
   }
