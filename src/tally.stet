@@ -1,7 +1,8 @@
 // Chooses one of each room's layouts, from their numbers of mats alone.
 //
 // The rooms are added up one at a time, and only the totals that could still win are kept.
-part proofs/tally
+// pruning.stet says how the others are dropped.
+part pruning, proofs/tally
 
 import ./layout { MatSize, max_squares }
 import ./plan { BySize, Prices }
@@ -132,19 +133,6 @@ fn Needs.minus(self, other: Needs) -> Needs {
   }
 }
 
-// Once a room's own full mats are enough, more halves are no use. Their sums would be hard to tell
-// from useful ones, and would multiply the totals.
-fn Offer.worth_trying(self) -> List<Tally> {
-  proved require not @tallies.is_empty()
-  claim never panics
-  claim not result.is_empty() and every each in result { @tallies.has(each) }
-  claim every each in @tallies { has_at_most(result, each) }
-
-  leanest =
-    @tallies.min_by(each => (each.full_need, each.penalty())) else panic("every room has a layout")
-  @tallies.filter(each => each.penalty() <= leanest.penalty() or each.half_need < leanest.half_need)
-}
-
 // Returns the cheapest total, and of those the one with the lowest penalty, if the later rooms need
 // this many full mats and no halves.
 fn best_of(totals: [Tally], later_need: Int, spare: Spare, prices: Prices) -> Tally {
@@ -162,21 +150,10 @@ fn best_of(totals: [Tally], later_need: Int, spare: Spare, prices: Prices) -> Ta
   ) else panic("every room has a layout")
 }
 
-// Of totals with the same penalty, one is left out if another needs no more of either size.
-fn enter(edit rivals: List<Tally>, total: Tally) {
-  claim never panics
-  claim every each in rivals { each == total or (old rivals).has(each) }
-  claim has_need_within(rivals, total)
-  claim every each in old rivals { has_need_within(rivals, each) }
-
-  if rivals.any(each => each.needs_no_more_than(total)) { return }
-  rivals.retain(each => not total.needs_no_more_than(each))
-  rivals.push(total)
-}
-
 const recent_sums = 64
 
-// Returns the sums of an earlier total and one of the room's tallies.
+// Returns the sums of an earlier total and one of the room's tallies, less those that `enter`
+// drops.
 fn add_room(earlier: [Tally], tallies: [Tally]) -> List<Tally> {
   proved require are_within(earlier, max_squares) and are_within(tallies, max_squares)
   claim never panics
@@ -247,105 +224,6 @@ fn add_room(earlier: [Tally], tallies: [Tally]) -> List<Tally> {
   totals
 }
 
-// More halves pay best if the later rooms want the most full mats and no halves. A total that has
-// gone past the best one even then can never win.
-fn short_of_best(totals: [Tally], later: Needs, spare: Spare, prices: Prices) -> List<Tally> {
-  proved require not totals.is_empty() and are_within(totals, max_squares)
-  proved require are_needs(later, max_squares)
-  claim never panics
-  claim not result.is_empty() and every each in result { totals.has(each) }
-  claim loses_nothing(result, totals, later, spare, prices)
-
-  best = best_of(totals, later.most.full, spare, prices)
-
-  // A total with fewer halves only gains if the later rooms need fewer full mats, or more halves.
-  prove every each in totals {
-    stands_in(each, each, later, spare, prices)
-      and if each.penalty() > best.penalty() and each.half_need >= best.half_need {
-        stands_in(best, each, later, spare, prices)
-      }
-  }
-
-  totals.filter(each => each.penalty() <= best.penalty() or each.half_need < best.half_need)
-}
-
-// What a total comes to if the later rooms need the least, and how many more mats are bought if
-// they need the most.
-data Outlook { total: Tally, cost: Int, at_risk: BySize<Int> }
-
-fn outlook_of(total: Tally, later: Needs, spare: Spare, prices: Prices) -> Outlook {
-  claim result.total == total and is_outlook(result, later, spare, prices)
-
-  (full, half) = (total.full_need, total.half_need)
-  (least, most) = (later.least, later.most)
-  Outlook {
-    total,
-    cost: cost_of(full + least.full, half + least.half, spare, prices),
-    at_risk: BySize {
-      full: max(full + most.full - spare.full, 0) - max(full + least.full - spare.full, 0),
-      half: max(half + most.half - spare.half, 0) - max(half + least.half - spare.half, 0),
-    },
-  }
-}
-
-// Whether it does at least as well, whatever the later rooms need.
-fn Outlook.beats(self, other: Outlook) -> Bool {
-  @at_risk.full <= other.at_risk.full
-    and @at_risk.half <= other.at_risk.half
-    and (@cost, @total.penalty()) <= (other.cost, other.total.penalty())
-}
-
-// Leaves out each outlook that the one beside it beats.
-fn thinned(outlooks: [Outlook]) -> List<Outlook> {
-  claim never panics
-  claim is_thinning_of(result, outlooks)
-
-  var kept = List<Outlook>()
-  for each in outlooks {
-    if kept.last() is some(last) {
-      if last.beats(each) { continue }
-      if each.beats(last) { _ = kept.pop() }
-    }
-
-    kept.push(each)
-  }
-
-  kept
-}
-
-// Totals in which different rooms point seldom have the same penalty, so `enter` leaves far too
-// many. This compares those that risk as many full mats, and then those that risk as many halves.
-fn unbeaten(totals: [Tally], later: Needs, spare: Spare, prices: Prices) -> List<Tally> {
-  proved require not totals.is_empty() and are_within(totals, max_squares)
-  proved require are_needs(later, max_squares)
-  claim never panics
-  claim not result.is_empty() and every each in result { totals.has(each) }
-  claim loses_nothing(result, totals, later, spare, prices)
-
-  var outlooks = totals.map(total => outlook_of(total, later, spare, prices))
-  spec all = outlooks
-  outlooks.sort_by_int(each => each.at_risk.half)
-  for size in MatSize.all {
-    outlooks.sort_by_int(each => each.at_risk.of(size))
-    prove is_thinning_of(outlooks, all)
-    outlooks = thinned(outlooks)
-  }
-
-  prove every a in outlooks {
-    every b in all {
-      if a.beats(b) { stands_in(a.total, b.total, later, spare, prices) }
-    }
-  } by {
-    winner_stands_in(a, b, later, spare, prices)
-  }
-
-  prove every i, total in totals {
-    all[i].total == total and any a in outlooks { a.beats(all[i]) }
-  }
-
-  outlooks.map(each => each.total)
-}
-
 // Returns the totals that could still win, once this room is added to the earlier ones.
 fn next_totals(
   earlier: [Tally],
@@ -364,9 +242,10 @@ fn next_totals(
   claim misses_nothing(result, earlier, offer.tallies, later, spare, prices)
 
   totals = add_room(earlier, offer.worth_trying())
-  var kept = short_of_best(totals, later, spare, prices)
+  var kept = able_to_beat_best(totals, later, spare, prices)
 
-  // The order of the totals settles ties, and a plan with no alcove has to keep its layout.
+  // If as many rooms point in every total, there are few enough already. They mustn't be sorted
+  // then, as `unbeaten` would do, since their order decides which of two equal choices is laid.
   if kept.any(each => each.rooms_pointing != kept[0].rooms_pointing) {
     kept = unbeaten(kept, later, spare, prices)
   }
