@@ -28,6 +28,8 @@ pub fn Grid.is_alcove(self, x: Int, y: Int) -> Bool { @at(x, y) == :alcove }
 
 pub fn Grid.floor_area(self) -> Size { @squares.count(square => square == :floor) }
 
+pub spec fn squares_in(grids: [Grid]) -> Int { grids.sum(grid => grid.squares.size) }
+
 pub spec fn is_read_before(a: Point, b: Point) -> Bool { a.y < b.y or (a.y == b.y and a.x < b.x) }
 
 // Row by row.

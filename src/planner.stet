@@ -2,11 +2,14 @@
 part proofs/planner
 
 import ./candidates { ByHalves, Candidates, are_choices }
-import ./layout { Grid, Mat, count_halves, follows_custom, follows_rules, halves_in, max_squares }
+import ./ideal { ideal_for }
+import ./layout {
+  Grid, Mat, count_halves, follows_custom, follows_rules, halves_in, max_squares, squares_in,
+}
 import ./menu { Menu, has_match, has_to_point, is_menu_for, may_get }
-import ./plan { BySize, Inventory, Prices, Stock }
+import ./plan { Inventory, Prices, Stock }
 import ./purchases { Order, is_order_for, need, price_of, total_need }
-import ./tally { Offer, Spare, Tally }
+import ./tally { Offer, Tally, sizes_of }
 
 // A layout for each room, and one order that has all of their mats.
 pub data Proposal { layouts: List<List<Mat>>, order: Order }
@@ -48,72 +51,6 @@ fn all_respect_alcoves(grids: [Grid], layouts: [List<Mat>]) -> Bool {
 
   true
 }
-
-// What it costs to cover `area` squares, if `halves` of them are under half mats and the spare mats
-// may go anywhere.
-fn cost_with(halves: Int, area: Int, spare: Spare, prices: Prices) -> Int {
-  tally.cost_of((area - halves) / 2, halves, spare, prices)
-}
-
-// The fewest halves that give the lowest cost, if the rooms' shapes were no obstacle. It stops
-// early if it gets to `enough`.
-fn ideal_halves(area: Size, enough: Size, spare: Spare, prices: Prices) -> Int {
-  proved require enough <= area <= max_squares
-  claim never panics
-  claim 0 <= result <= area + 1
-
-  var halves = area % 2
-  while halves < enough
-      and cost_with(halves + 2, area, spare, prices) < cost_with(halves, area, spare, prices) {
-    halves += 2
-  }
-
-  halves
-}
-
-// The own mats that a room has space for, if its full ones are laid first.
-fn usable(own: Stock, area: Size) -> Spare {
-  claim never panics
-  claim 2 * result.full + result.half <= area
-
-  full = min(own.full.size, area / 2)
-  BySize { full, half: min(own.half.size, area - 2 * full) }
-}
-
-// The most halves that are worth a search in each room, and a cost that no layout is below. Both
-// come from an easier problem, in which own mats may move to other rooms.
-data Ideal { halves: List<Int>, cost: Int }
-
-fn ideal_for(grids: [Grid], existing: Inventory, prices: Prices) -> Ideal {
-  proved require squares_in(grids) <= max_squares and existing.own.size == grids.size
-  claim never panics
-  claim result.halves.size == grids.size
-
-  areas = grids.map(grid => grid.floor_area())
-  own = List.filled_by(areas.size, i => usable(existing.own[i], areas[i]))
-  proof floor_fits(areas, grids)
-  area = areas.sum()
-  var pooled = sizes_of(existing.stock)
-  for i, each in own {
-    invariant pooled.full <= existing.stock.full.size + areas[..i].sum()
-    invariant pooled.half <= existing.stock.half.size + areas[..i].sum()
-
-    prove areas[..i + 1].sum() <= area
-    pooled.full += each.full
-    pooled.half += each.half
-  }
-
-  // Other rooms' halves are no reason to search further, and nor is a place for an own full mat.
-  halves = List.filled_by(areas.size, i => {
-    spare = BySize { ..pooled, half: existing.stock.half.size + own[i].half }
-    open = areas[i] - 2 * own[i].full
-    min(ideal_halves(area, open, spare, prices), open)
-  })
-
-  Ideal { halves, cost: cost_with(ideal_halves(area, area, pooled, prices), area, pooled, prices) }
-}
-
-fn sizes_of(stock: Stock) -> Spare { BySize { full: stock.full.size, half: stock.half.size } }
 
 fn tally_of(mats: [Mat], grid: Grid, own: Stock) -> Tally {
   proved require mats.size <= max_squares

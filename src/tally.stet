@@ -5,7 +5,7 @@
 part pruning, proofs/tally
 
 import ./layout { MatSize, max_squares }
-import ./plan { BySize, Prices }
+import ./plan { BySize, Prices, Stock }
 
 // All that matters about the layouts of one room or of several. Millions of these may be kept, so
 // the numbers are no wider than they need to be.
@@ -27,6 +27,8 @@ pub data Offer { area: Size, tallies: List<Tally> }
 
 // How many mats of each size the stock has.
 pub type Spare = BySize<Size>
+
+pub fn sizes_of(stock: Stock) -> Spare { BySize { full: stock.full.size, half: stock.half.size } }
 
 pub spec fn are_within(tallies: [Tally], area: Int) -> Bool {
   every each in tallies {

@@ -1,8 +1,6 @@
 // Why the cheapest choice of tallies is the cheapest choice of layouts.
 part of planner
 
-spec fn squares_in(grids: [Grid]) -> Int { grids.sum(grid => grid.squares.size) }
-
 spec fn are_found_in(found: [Candidates], grids: [Grid]) -> Bool {
   found.size == grids.size and every i, grid in grids { are_choices(found[i].by_halves, grid) }
 }
@@ -42,13 +40,6 @@ spec fn is_offer_of(offer: Offer, menu: Menu, grid: Grid, own: Stock) -> Bool {
   (every each in offer.tallies {
     each.halves >= 0 and menu.get(each.halves) is some(mats) and is_tally_of(each, mats, grid, own)
   }) and every _, mats in menu { offer.tallies.has(tally_of(mats, grid, own)) }
-}
-
-proof fn floor_fits(areas: [Size], grids: [Grid]) {
-  require areas.size == grids.size and every i, grid in grids { areas[i] <= grid.squares.size }
-  claim areas.sum() <= squares_in(grids) and every area in areas { area <= areas.sum() }
-
-  if grids.size > 0 { floor_fits(areas[..grids.size - 1], grids[..grids.size - 1]) }
 }
 
 proof fn layouts_fit(layouts: [List<Mat>], grids: [Grid]) {
