@@ -119,6 +119,10 @@ pub spec fn follows_rules(grid: Grid, mats: [Mat]) -> Bool {
   is_exact_cover(grid, mats) and has_no_four_corners(mats)
 }
 
+pub spec fn all_follow_rules(grids: [Grid], layouts: [List<Mat>]) -> Bool {
+  layouts.size == grids.size and every i in 0..grids.size { follows_rules(grids[i], layouts[i]) }
+}
+
 pub fn covers_floor(grid: Grid, mats: [Mat]) -> Bool {
   claim result == is_exact_cover(grid, mats)
 
@@ -255,4 +259,14 @@ pub proof fn mats_fill_area(grid: Grid, mats: [Mat]) {
     mat => if mat.shape == :half { 1 } else { 2 },
     _ => 1,
   )
+}
+
+pub proof fn layouts_fit(layouts: [List<Mat>], grids: [Grid]) {
+  require all_follow_rules(grids, layouts)
+  claim every i, grid in grids { layouts[i].size <= grid.squares.size }
+  claim layouts.sum(mats => mats.size) <= squares_in(grids)
+
+  prove every i, grid in grids { layouts[i].size <= grid.squares.size } by {
+    mats_fill_area(grid, layouts[i])
+  }
 }

@@ -1,7 +1,8 @@
 import random
+import ./layout { count_halves }
 import ./model
 import ./old_module { OldModule }
-import ./plan { BySize }
+import ./plan { BySize, Stock }
 import ./row_model
 import ./sketches { LargeRoom, SmallRoom, grid_of, mats_of, rectangle, turned }
 

@@ -1,9 +1,5 @@
-// Why the cheapest choice of tallies is the cheapest choice of layouts.
-part of planner
-
-spec fn are_found_in(found: [Candidates], grids: [Grid]) -> Bool {
-  found.size == grids.size and every i, grid in grids { are_choices(found[i].by_halves, grid) }
-}
+// Why the cheapest choice of tallies is the best choice of layouts, by the owner's rule.
+part of choice
 
 spec fn have_choices(menus: [Menu], grids: [Grid]) -> Bool {
   menus.size == grids.size and every i in 0..grids.size { are_choices(menus[i], grids[i]) }
@@ -24,6 +20,18 @@ spec fn is_on_menus(layouts: [List<Mat>], menus: [Menu]) -> Bool {
   layouts.size == menus.size and every i, mats in layouts { menus[i].get(halves_in(mats)) == mats }
 }
 
+spec fn is_best_on_menus(
+  layouts: [List<Mat>],
+  menus: [Menu],
+  grids: [Grid],
+  existing: Inventory,
+  prices: Prices,
+) -> Bool {
+  is_on_menus(layouts, menus) and every other: List<List<Mat>> {
+    if is_on_menus(other, menus) { is_as_good(layouts, other, grids, existing, prices) }
+  }
+}
+
 spec fn is_tally_of(each: Tally, mats: [Mat], grid: Grid, own: Stock) -> Bool {
   each.rooms_pointing == Int(not follows_custom(grid, mats))
     and each.halves == halves_in(mats)
@@ -40,16 +48,6 @@ spec fn is_offer_of(offer: Offer, menu: Menu, grid: Grid, own: Stock) -> Bool {
   (every each in offer.tallies {
     each.halves >= 0 and menu.get(each.halves) is some(mats) and is_tally_of(each, mats, grid, own)
   }) and every _, mats in menu { offer.tallies.has(tally_of(mats, grid, own)) }
-}
-
-proof fn layouts_fit(layouts: [List<Mat>], grids: [Grid]) {
-  require all_follow_rules(grids, layouts)
-  claim every i, grid in grids { layouts[i].size <= grid.squares.size }
-  claim layouts.sum(mats => mats.size) <= squares_in(grids)
-
-  prove every i, grid in grids { layouts[i].size <= grid.squares.size } by {
-    layout.mats_fill_area(grid, layouts[i])
-  }
 }
 
 proof fn tallies_add_up(
@@ -167,4 +165,52 @@ proof fn custom_points_least(
   }
 
   fewer_point(ours, other, grids, grids.size)
+}
+
+// Whatever is best on the menus meets the owner's rule.
+proof fn best_on_menus_is_best(
+  layouts: [List<Mat>],
+  menus: [Menu],
+  grids: [Grid],
+  found: [Candidates],
+  old_layouts: [List<Mat>],
+  existing: Inventory,
+  prices: Prices,
+) {
+  require are_found_in(found, grids)
+  require are_menus_for(menus, grids, found, old_layouts) and existing.own.size == grids.size
+  require is_best_on_menus(layouts, menus, grids, existing, prices)
+  claim all_follow_rules(grids, layouts)
+  claim is_best(layouts, grids, found, old_layouts, existing, prices)
+  claim beats_mixes(layouts, grids, old_layouts, existing, prices)
+  claim points_only_to_save(layouts, grids, found, old_layouts, existing, prices)
+
+  prove is_allowed(layouts, grids, found, old_layouts) and all_follow_rules(grids, layouts)
+  prove every other: List<List<Mat>> {
+    if is_allowed(other, grids, found, old_layouts) {
+      is_as_good(layouts, other, grids, existing, prices)
+    }
+  } by {
+    prove all_follow_rules(grids, other)
+    prove every i, mats in other { has_match(menus[i], mats, grids[i]) }
+    alike = List.filled_by(other.size, i => menus[i][halves_in(other[i])])
+    match_is_as_good(alike, other, menus, grids, existing, prices)
+  }
+
+  prove every mix: List<List<Mat>> {
+    if is_mix(mix, grids, layouts, old_layouts) { is_allowed(mix, grids, found, old_layouts) }
+  }
+
+  prove every other: List<List<Mat>> {
+    if is_by_custom(other, grids, found, old_layouts) {
+      every i, mats in layouts {
+        if not follows_custom(grids[i], mats)
+            and not has_to_point(grids[i], found[i].by_halves, old_layouts[i]) {
+          price_of(layouts, existing, prices) < price_of(other, existing, prices)
+        }
+      }
+    }
+  } by {
+    custom_points_least(other, layouts, grids, found, old_layouts)
+  }
 }
