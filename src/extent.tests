@@ -1,7 +1,8 @@
 import ./layout { Grid, Square }
 import ./old_module { OldModule }
+import ./parser
 
-fn plan_of(lines: Str) -> Plan { plan.parse("price full 1\nprice half 1\n{lines}") }
+fn plan_of(lines: Str) -> Plan { parser.parse("price full 1\nprice half 1\n{lines}") }
 
 fn complaint(lines: Str) -> Text {
   _ = fit(plan_of(lines)) catch e { return e.message }

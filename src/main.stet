@@ -8,6 +8,7 @@ import system
 import ./extent { Placement }
 import ./layout { Grid, Mat }
 import ./old_module { OldModule }
+import ./parser
 import ./plan { Mistake, Room }
 import ./planner
 import ./report
@@ -41,7 +42,7 @@ fn warn_of_pointing(rooms: [Room], grids: [Grid], layouts: [List<Mat>]) {
 }
 
 fn relay(input: [u8], max_steps: Size, wants_order: Bool = false) -> Text {
-  var inn = plan.parse(input.utf8() else fail Mistake { message: "the plan isn't UTF-8 text" })
+  var inn = parser.parse(input.utf8() else fail Mistake { message: "the plan isn't UTF-8 text" })
   rooms = extent.fit(inn)
   grids = rooms.map(room => grid_room(room))
   old_layouts = grids.map(grid => OldModule.fill_rows(grid))

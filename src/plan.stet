@@ -1,6 +1,4 @@
-// Reads the owner's plan: what new mats cost, which mats there are already, and the rooms.
-import unicode
-import ./drawing
+// What the owner's plan holds: what new mats cost, which mats there are already, and the rooms.
 import ./layout { MatSize, Measure }
 
 pub type Yen = u32
@@ -41,87 +39,6 @@ pub spec fn has_distinct_names(existing: Inventory) -> Bool {
   times_listed(existing, new_mat) == 0 and every name: Text { times_listed(existing, name) <= 1 }
 }
 
-// No two mats' names are two ways to type one name, as P1 and p1 are.
-spec fn has_distinct_keys(existing: Inventory) -> Bool {
-  every a: Text {
-    every b: Text {
-      if times_listed(existing, a) > 0 and times_listed(existing, b) > 0 {
-        a == b or key_of(a) != key_of(b)
-      }
-    }
-  }
-}
-
-// A size among a line's names means that the mats after it would be counted as the wrong size.
-spec fn has_no_size_as_name(existing: Inventory) -> Bool {
-  every name: Text {
-    if times_listed(existing, name) > 0 {
-      every size: MatSize { key_of(name) != size.name }
-    }
-  }
-}
-
-spec fn words_on(line: Str) -> [Text] {
-  if line.size > Size.max_items() { return [] }  // Only a proof can have a text that long.
-  unicode.words(before_comment(line))
-}
-
-// The mats of one size that a stock or own line lists, in the order that they're written.
-spec fn listed_on(line: Str, keyword: Str, size: MatSize) -> [Text] {
-  opaque
-  words = words_on(line)
-  if words.size < 2 or words[0] != keyword or words[1] != size.name { return [] }
-  words[2..].flat_map(word => names_in(word))
-}
-
-spec fn starts_room(line: Str) -> Bool {
-  opaque
-  words_on(line).size > 0 and words_on(line)[0] == "room"
-}
-
-spec fn stock_in(lines: [Str], size: MatSize) -> [Text] {
-  lines.flat_map(line => listed_on(line, "stock", size))
-}
-
-// The mats on the own lines that come after this room's line, and before the next room's.
-spec fn own_in(lines: [Str], room: Int, size: MatSize) -> [Text] {
-  claim if room >= lines.count(each => starts_room(each)) { result.size == 0 }
-
-  line = lines.last() else return []
-  before = lines[..lines.size - 1]
-  is_in_room = before.count(each => starts_room(each)) == room + 1
-  own_in(before, room, size) + if is_in_room { listed_on(line, "own", size) } else { [] }
-}
-
-// What a line of mats starts with.
-type Keyword = stock | own
-
-// An own line's mats go to the last room so far.
-fn Inventory.for_line(self, keyword: Keyword) -> edit Stock {
-  match keyword {
-    :stock => @stock
-    :own => @own[@own.size - 1]
-  }
-}
-
-// `after` has the mats of `before`, then `names` where such a line puts them, and no others.
-spec fn gains(
-  before: Inventory,
-  after: Inventory,
-  keyword: Keyword,
-  size: MatSize,
-  names: [Text],
-) -> Bool {
-  after.own.size == before.own.size and every each: MatSize {
-    added = if each == size { names } else { [] }
-    after.stock.of(each) == before.stock.of(each) + (if keyword == :stock { added } else { [] })
-      and every i, own in before.own {
-        after.own[i].of(each)
-          == own.of(each) + if keyword == :own and i == before.own.size - 1 { added } else { [] }
-      }
-  }
-}
-
 pub type Side = Measure where it > 0
 pub data Rectangle { x: Measure, y: Measure, width: Side, depth: Side }
 
@@ -137,270 +54,3 @@ pub data Room {
 pub data Plan { prices: Prices, existing: Inventory, rooms: List<Room> }
 
 pub data Mistake { message: Text }
-
-// The part of a plan that's been read so far.
-type Draft {
-  prices: BySize<Yen?> = BySize { full: none, half: none },
-  existing: Inventory = Inventory {},
-  rooms: List<Room> = [],
-  mat_names: Set<Text> = Set(),
-  room_names: Set<Text> = Set(),
-}
-  claim has_distinct_names(@existing) and @existing.own.size == @rooms.size
-  claim has_distinct_keys(@existing)
-  claim has_no_size_as_name(@existing)
-  claim every name: Text {
-    if times_listed(@existing, name) > 0 { @mat_names.has(key_of(name)) }
-  }
-
-fn mistake(take message: Text) -> Mistake { Mistake { message } }
-
-fn parse_size(word: Str) -> MatSize {
-  MatSize.from_name(word) else fail mistake("a mat is full or half, and not {word}")
-}
-
-fn parse_number(word: Str, low: Int, high: Int) -> Int {
-  claim if succeeds { low <= result <= high }
-
-  if word.to_int() is some(number) and low <= number <= high { return number }
-  fail mistake("expected a whole number from {low} to {high.with_commas()}, and not {word}")
-}
-
-fn parse_rectangle(words: [Str]) -> Rectangle {
-  [x, y, width, depth] = words else fail mistake("expected four numbers: X Y WIDTH DEPTH")
-  Rectangle {
-    x: parse_number(x, 0, layout.max_measure),
-    y: parse_number(y, 0, layout.max_measure),
-    width: parse_number(width, 1, layout.max_measure),
-    depth: parse_number(depth, 1, layout.max_measure),
-  }
-}
-
-fn Draft.set_price(edit self, words: [Str]) {
-  [size, amount] = words else fail mistake("expected a size and a price, as in: price full 12000")
-  edit price = @prices.of(parse_size(size))
-  if price is not none { fail mistake("a {size} mat already has a price") }
-  price = u32(parse_number(amount, 0, u32.max_value()))
-}
-
-const blank_braille = '\u{2800}'
-
-// Leaves out the characters that don't print, such as a zero-width space that was pasted in.
-fn as_seen(name: Str) -> Text {
-  var seen = ""
-  for c in name.chars {
-    if not unicode.is_default_ignorable(c) and c != blank_braille { seen.push_char(c) }
-  }
-
-  seen
-}
-
-// NFKC turns most wide and narrow forms into their usual characters, but goes further with these.
-const overshot_forms = "￣ﾡﾢﾣﾤﾥﾦﾧﾨﾩﾪﾫﾬﾭﾮﾯﾰﾱﾲﾳﾴﾵﾶﾷﾸﾹﾺﾻﾼﾽﾾￂￃￄￅￆￇￊￋￌￍￎￏￒￓￔￕￖￗￚￛￜ".char_list()
-const usual_forms = "¯ㄱㄲㄳㄴㄵㄶㄷㄸㄹㄺㄻㄼㄽㄾㄿㅀㅁㅂㅃㅄㅅㅆㅇㅈㅉㅊㅋㅌㅍㅎㅏㅐㅑㅒㅓㅔㅕㅖㅗㅘㅙㅚㅛㅜㅝㅞㅟㅠㅡㅢㅣ".char_list()
-
-// Takes a wide or narrow form, and returns the character that Unicode lists it as a form of.
-fn usual_width(form: Char) -> Text {
-  if overshot_forms.find(form) is some(at) { "{usual_forms[at]}" } else { unicode.nfkc("{form}") }
-}
-
-// Is the same for all the ways to type a name. A Japanese keyboard has two widths of each letter.
-// Only those are normalized, since the rest of NFKC would also make ① the same as 1.
-fn key_of(name: Str) -> Text {
-  var plain = ""
-  for c in as_seen(name).chars {
-    if c is '\u{ff01}'..='\u{ffee}' { plain.add(usual_width(c)) } else { plain.push_char(c) }
-  }
-
-  unicode.name_key(plain)
-}
-
-// The floor is laid from the drawing, so a name mustn't look like anything else there. Nor may it
-// be a size, as in `stock full A1 half h1`.
-fn check_mat_name(name: Str) {
-  key = key_of(name)
-  if name == new_mat or key == new_mat { fail mistake("an existing mat can't be named {new_mat}") }
-  if MatSize.from_name(key) is not none {
-    fail mistake("a mat can't be named {name}, and each size needs its own line")
-  }
-
-  if unicode.display_width(as_seen(name)) == 0 { fail mistake("a mat's name has to be visible") }
-  if name.chars.any(c => drawing.is_part_of_room(c)) {
-    fail mistake("mat {name} has a character that rooms are drawn with")
-  }
-}
-
-// A mat that was listed twice could be reused twice, so each needs a name of its own.
-fn Draft.add_mat(edit self, keyword: Keyword, size: MatSize, name: Str) {
-  proved require keyword == :stock or not @rooms.is_empty()
-  claim if succeeds { gains(old @existing, @existing, keyword, size, [name]) }
-
-  check_mat_name(name)
-  if not @mat_names.add(key_of(name)) { fail mistake("mat {name} is listed twice") }
-  prove times_listed(@existing, name) == 0
-  @existing.for_line(keyword).of(size).push(name)
-}
-
-// Commas separate names as blanks do, so a word may hold several, or none.
-fn names_in(word: Str) -> List<Str> {
-  claim never panics
-
-  unicode.split_where(word, c => c is ',' | '，' | '、' | '､').filter(name => not name.is_empty())
-}
-
-fn is_all_digits(name: Str) -> Bool { name.chars.all(c => c is '0'..='9' | '０'..='９') }
-
-fn Draft.add_mats(edit self, keyword: Keyword, words: [Str]) {
-  proved require keyword == :stock or not @rooms.is_empty()
-  claim if succeeds {
-    words.size >= 2
-      and MatSize.from_name(words[0]) is some(size)
-      and gains(
-        old @existing,
-        @existing,
-        keyword,
-        size,
-        words[1..].flat_map(word => names_in(word)),
-      )
-  }
-
-  example = "{keyword.name} full A1 A2"
-  names: List<Str> = if words.is_empty() { [] } else { words[1..].flat_map(word => names_in(word)) }
-  if names.is_empty() { fail mistake("expected a size and names, as in: {example}") }
-
-  size = parse_size(words[0])
-  if names.size == 1 and is_all_digits(names[0]) {
-    fail mistake("{names[0]} looks like a count, but each mat needs its own name, as in: {example}")
-  }
-
-  for at, name in names {
-    invariant gains(old @existing, @existing, keyword, size, names[..at])
-
-    @add_mat(keyword, size, name)
-  }
-}
-
-fn Draft.add_room(edit self, words: [Str]) {
-  if words.is_empty() { fail mistake("a room needs a name") }
-  name = words.join(" ")
-  if not @room_names.add(key_of(name)) { fail mistake("room {name} is listed twice") }
-  @rooms.push(Room { name })
-  @existing.own.push(BySize { full: [], half: [] })
-}
-
-fn is_line_break(c: Char) -> Bool { c is '\n'..='\r' | '\u{85}' | '\u{2028}' | '\u{2029}' }
-
-// A Japanese keyboard types the wide mark.
-fn before_comment(line: Str) -> Str {
-  claim never panics
-  claim not result.contains("#") and not result.contains("＃")
-  claim result == line or line.starts_with(result + "#") or line.starts_with(result + "＃")
-
-  line.cut('#').0.cut_text("＃").0
-}
-
-// A mark that touches a word may be meant as part of a name, as in Tea#1 or Room #3.
-fn check_mark_stands_alone(line: Str) {
-  chars = line.char_list()
-  at = before_comment(line).char_count()
-  if at == chars.size { return }
-
-  has_blank_before = at > 0 and chars[at - 1].is_space()
-  has_blank_after = at + 1 == chars.size or chars[at + 1].is_space()
-  if not (has_blank_before and has_blank_after) {
-    fail mistake("a comment's mark needs a blank on each side, and can't be part of a name")
-  }
-}
-
-// The existing mats are just those that these lines list, in the order and the rooms that they do.
-spec fn is_listed_by(existing: Inventory, lines: [Str]) -> Bool {
-  existing.own.size == lines.count(line => starts_room(line)) and every size: MatSize {
-    existing.stock.of(size) == stock_in(lines, size)
-      and every i, own in existing.own { own.of(size) == own_in(lines, i, size) }
-  }
-}
-
-// `after` has the rooms and mats of `before`, and then those of this line.
-spec fn follows(before: Inventory, after: Inventory, line: Str) -> Bool {
-  after.own.size == before.own.size + Int(starts_room(line)) and every size: MatSize {
-    after.stock.of(size) == before.stock.of(size) + listed_on(line, "stock", size)
-      and (if starts_room(line) { after.own[before.own.size].of(size).is_empty() })
-      and every i, own in before.own {
-        after.own[i].of(size)
-          == own.of(size) + if i == before.own.size - 1 { listed_on(line, "own", size) } else { [] }
-      }
-  }
-}
-
-fn Draft.add_line(edit self, line: Str) {
-  claim if succeeds { follows(old @existing, @existing, line) }
-
-  // Editors disagree on whether these end a line, so what follows one may or may not be a comment.
-  if unicode.trim(line).chars.any(c => is_line_break(c)) {
-    fail mistake("the line has a line break in it that isn't LF or CR LF")
-  }
-
-  words = unicode.words(before_comment(line))
-  keyword = words.first() else return
-  if words.any(word => word.chars.any(c => c.is_unsafe_to_print())) {
-    fail mistake("the line has a control character")
-  }
-
-  if keyword is "stock" | "own" | "room" { check_mark_stands_alone(line) }
-
-  match keyword {
-    "price" => @set_price(words[1..])
-    "stock" => @add_mats(:stock, words[1..])
-    "own" => {
-      if @rooms.is_empty() { fail mistake("a room has to come before its own mats") }
-      @add_mats(:own, words[1..])
-    }
-    "room" => @add_room(words[1..])
-    "floor" | "alcove" | "hearth" => {
-      edit room = @rooms.last() else fail mistake("a room has to come before its {keyword}")
-      edit rectangles = match keyword {
-        "floor" => room.floors
-        "alcove" => room.alcoves
-        else => room.hearths
-      }
-
-      rectangles.push(parse_rectangle(words[1..]))
-    }
-    else =>
-      fail mistake("expected price, stock, room, own, floor, alcove or hearth, and not {keyword}")
-  }
-}
-
-fn Draft.finish(take self) -> Plan {
-  full = @prices.full else fail mistake("there's no price for a full mat")
-  half = @prices.half else fail mistake("there's no price for a half mat")
-  if @rooms.is_empty() { fail mistake("there are no rooms") }
-  if @rooms.first_where(room => room.floors.is_empty()) is some(room) {
-    fail mistake("room {room.name} has no floor")
-  }
-
-  Plan { prices: BySize { full, half }, existing: @existing, rooms: @rooms }
-}
-
-pub fn parse(text: Str) -> Plan {
-  claim if succeeds {
-    has_distinct_names(result.existing) and has_distinct_keys(result.existing)
-  }
-
-  claim if succeeds {
-    is_listed_by(result.existing, text.trim_prefix("\u{feff}").lines())
-  }
-
-  claim if succeeds { has_no_size_as_name(result.existing) }
-  claim if succeeds { result.existing.own.size == result.rooms.size }
-
-  lines = text.trim_prefix("\u{feff}").lines()
-  var draft = Draft {}
-  for index, line in lines {
-    invariant is_listed_by(draft.existing, lines[..index])
-
-    draft.add_line(line) catch e { fail mistake("line {index + 1}: {e.message}") }
-  }
-
-  draft.finish()
-}

@@ -1,8 +1,9 @@
+import ./parser
 import ./sketches { grid_of, mats_of }
 
 // The plan's own floor isn't used, since the room is given as a sketch.
 fn report_for(stock_line: Str, room: Str, old_mats: Str) -> Text {
-  inn = plan.parse("price full 100\nprice half 70\n{stock_line}\nroom A\nfloor 0 0 1 1")
+  inn = parser.parse("price full 100\nprice half 70\n{stock_line}\nroom A\nfloor 0 0 1 1")
   grids = [grid_of(room)]
   write(inn, grids, planner.compare(grids, [mats_of(old_mats)], inn.existing, inn.prices, 1_000))
 }
@@ -34,7 +35,7 @@ test "a room with no floor left is still drawn" {
 }
 
 test "a room's own mats that aren't needed are listed under its drawings, and not with the stock" {
-  inn = plan.parse(
+  inn = parser.parse(
     "price full 100\nprice half 70\nstock full S\nroom A\nown half g h\nown full F\nfloor 0 0 1 1"
   )
   grids = [grid_of(".")]

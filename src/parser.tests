@@ -6,7 +6,7 @@ fn complaint(text: Str) -> Text {
 }
 
 test "every kind of line is read" {
-  plan = parse("""
+  inn = parse("""
     # The east wing
     price half 7000
     price full 12000
@@ -19,9 +19,9 @@ test "every kind of line is read" {
       alcove 3 0 1 2
       hearth 1 1 1 1
     """)
-  expect plan.prices == BySize { full: 12000, half: 7000 }
-  expect plan.existing.stock == BySize { full: ["A1", "A2", "A3"], half: ["h1"] }
-  expect plan.rooms == [
+  expect inn.prices == BySize { full: 12000, half: 7000 }
+  expect inn.existing.stock == BySize { full: ["A1", "A2", "A3"], half: ["h1"] }
+  expect inn.rooms == [
     Room {
       name: "Tea room",
       floors: [Rectangle { x: 0, y: 0, width: 3, depth: 3 }],
@@ -32,8 +32,8 @@ test "every kind of line is read" {
 }
 
 test "a byte-order mark, CR LF, tabs and Japanese spaces are understood" {
-  plan = parse("\u{feff}price full 1\r\nprice\thalf 1\r\nroom\u{3000}松の間\r\nfloor 0 0 1 1\r\n")
-  expect plan.rooms[0].name == "松の間"
+  inn = parse("\u{feff}price full 1\r\nprice\thalf 1\r\nroom\u{3000}松の間\r\nfloor 0 0 1 1\r\n")
+  expect inn.rooms[0].name == "松の間"
 }
 
 test "a mat can't be listed twice" {
