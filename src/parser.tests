@@ -1,9 +1,16 @@
-const prices = "price full 12000\nprice half 7000\n"
+import ./drawing
 
-fn complaint(text: Str) -> Text {
+pub const prices = "price full 12000\nprice half 7000\n"
+const one_room = "room A\nfloor 0 0 1 1\n"
+
+pub fn complaint(text: Str) -> Text {
   _ = parse(text) catch e { return e.message }
   "accepted"
 }
+
+pub fn full_mats(lines: Str) -> List<Text> { parse(prices + one_room + lines).existing.stock.full }
+
+// Whole plans
 
 test "every kind of line is read" {
   inn = parse("""
@@ -29,91 +36,6 @@ test "every kind of line is read" {
       hearths: [Rectangle { x: 1, y: 1, width: 1, depth: 1 }],
     },
   ]
-}
-
-test "a byte-order mark, CR LF, tabs and Japanese spaces are understood" {
-  inn = parse("\u{feff}price full 1\r\nprice\thalf 1\r\nroom\u{3000}松の間\r\nfloor 0 0 1 1\r\n")
-  expect inn.rooms[0].name == "松の間"
-}
-
-test "a mat can't be listed twice" {
-  expect complaint("stock full A1 A1") == "line 1: mat A1 is listed twice"
-  expect complaint("stock full A1\nstock half a1") == "line 2: mat a1 is listed twice"
-}
-
-test "a mat's name can't look like another, or like part of the drawing" {
-  expect complaint("stock full A1 A1\u{200b}") == "line 1: mat A1\u{200b} is listed twice"
-  expect complaint("stock full ne\u{ad}w") == "line 1: an existing mat can't be named new"
-  expect complaint("stock half {each("\u{200b}", "\u{301}", "\u{3164}")}")
-    == "line 1: a mat's name has to be visible"
-
-  name = each("a│b", "─", "▓▓▓▓▓", "░")
-  expect complaint("stock full {name}")
-    == "line 1: mat {name} has a character that rooms are drawn with"
-}
-
-test "one name can't be counted twice by typing it another way" {
-  expect complaint("stock full A1 Ａ１") == "line 1: mat Ａ１ is listed twice"
-  expect complaint("stock full A1 A1\u{2800}") == "line 1: mat A1\u{2800} is listed twice"
-  expect complaint("stock full \u{2800}") == "line 1: a mat's name has to be visible"
-  expect complaint("stock full {each("New", "ｎｅｗ")}")
-    == "line 1: an existing mat can't be named new"
-  expect complaint("room A\nroom A\u{200b}") == "line 2: room A\u{200b} is listed twice"
-}
-
-// Each row has the ways to type one character, and no two rows could be mistaken for each other.
-const spellings: List<List<Text>> = [
-  ["n", "N", "ｎ", "Ｎ"],
-  ["e", "E", "ｅ", "Ｅ"],
-  ["w", "W", "ｗ", "Ｗ"],
-  ["é", "É", "e\u{301}", "Ｅ\u{301}"],
-  ["1", "１"],
-  ["①"],
-  ["-", "－"],
-  ["カ", "ｶ"],
-  ["ガ", "カ\u{3099}", "ｶﾞ"],
-  ["葛", "葛\u{e0100}"],
-]
-
-const blanks: List<Text> = [
-  "",
-  "\u{200b}",
-  "\u{ad}",
-  "\u{feff}",
-  "\u{3164}",
-  "\u{ffa0}",
-  "\u{2800}",
-]
-
-data Keystroke { spelling: u8, blank: u8 }
-data Typing { keys: [Keystroke; 3] }
-
-// `rows` are positions in spellings.
-fn Typing.of(self, rows: [Int]) -> Text {
-  var name = ""
-  for i, row in rows {
-    name.add(spellings[row][Int(@keys[i].spelling) % spellings[row].size])
-    name.add(blanks[Int(@keys[i].blank) % blanks.size])
-  }
-
-  name
-}
-
-test "names clash just when they have the same characters" (first: Typing, second: Typing) {
-  (last, other_last) = (each(0..spellings.size), each(0..spellings.size))
-  (name, other) = (first.of([1, last]), second.of([1, other_last]))
-  for lines in ["stock full {name}\nstock half {other}", "room {name}\nroom {other}"] {
-    expect complaint(lines).ends_with("is listed twice") == (last == other_last)
-  }
-
-  expect (complaint("stock full {first.of([0, 1, last])}")
-      == "line 1: an existing mat can't be named new")
-    == (last == 2)
-}
-
-test "names that can be told apart are kept as they're written" {
-  inn = parse(prices + "stock full e e\u{301} X new2 a|b ルー一\nroom A\nfloor 0 0 1 1")
-  expect inn.existing.stock.full == ["e", "e\u{301}", "X", "new2", "a|b", "ルー一"]
 }
 
 test "a wrong line is refused with its number" {
@@ -160,6 +82,13 @@ test "any jumble of words is read or refused, without a panic" (words: List<Word
   _ = complaint(words.map(word => word.text).join(" "))
 }
 
+// Line ends
+
+test "a byte-order mark, CR LF, tabs and Japanese spaces are understood" {
+  inn = parse("\u{feff}price full 1\r\nprice\thalf 1\r\nroom\u{3000}松の間\r\nfloor 0 0 1 1\r\n")
+  expect inn.rooms[0].name == "松の間"
+}
+
 test "a line break that isn't LF can't hide a hearth, or turn words into mats" {
   problem = "has a line break in it that isn't LF or CR LF"
   expect complaint(prices + "room A\nfloor 0 0 3 3  # by the fire\rhearth 1 1 1 1")
@@ -200,10 +129,10 @@ test "a plan means what its lines look like, or is refused" (lines: List<Written
   }
 }
 
-const one_room = "room A\nfloor 0 0 1 1\n"
+// Stock lines
 
 // What the owner may type between two names, or at either end of them.
-table Gap         | text: Str {
+pub table Gap     | text: Str {
   space           | " "
   spaces          | "   "
   tab             | "\t"
@@ -289,25 +218,6 @@ test "no mat is lost or invented on the longest lines, or among many lines" {
   }))
 }
 
-fn full_mats(lines: Str) -> List<Text> { parse(prices + one_room + lines).existing.stock.full }
-
-test "a note after a wide ＃ isn't counted as mats" {
-  expect full_mats("stock full A1 ＃ from the shed") == ["A1"]
-}
-
-test "a comment on any line changes nothing, whichever its mark" (note: Text) {
-  lines =
-    (prices + "\nstock full A1\nroom A\nfloor 0 0 3 3\nalcove 0 0 1 1\nhearth 1 1 1 1").lines()
-  (at, mark) = (each(0..lines.size), each("#", "＃"))
-  free_text = unicode.words(note).join(" ")
-  var noted = ""
-  for i, line in lines {
-    noted.add(if i == at { "{line} {mark} {free_text}\n" } else { "{line}\n" })
-  }
-
-  expect parse(noted) == parse(lines.join("\n"))
-}
-
 test "a comma neither joins mats nor hides one that's listed twice" {
   expect complaint("stock full A1, A2\nstock full A1") == "line 2: mat A1 is listed twice"
   expect full_mats(each("stock full A1,A2,A3", "stock full A1、A2、A3")) == ["A1", "A2", "A3"]
@@ -316,9 +226,9 @@ test "a comma neither joins mats nor hides one that's listed twice" {
 // Up to here are the scripts in everyday use, and the wide and narrow forms.
 const last_code = 0xffff
 
-fn separates_names(c: Char) -> Bool { c.is_space() or ",，、､".chars.has(c) }
+pub fn separates_names(c: Char) -> Bool { c.is_space() or ",，、､".chars.has(c) }
 
-fn is_refused_in_name(c: Char) -> Bool {
+pub fn is_refused_in_name(c: Char) -> Bool {
   c is '#' | '＃' or c.is_unsafe_to_print() or drawing.is_part_of_room(c)
 }
 
@@ -344,52 +254,7 @@ test "commas are no mats, and separate nothing but a stock line's names" {
     == "Passage{comma} east"
 }
 
-const touching = "a comment's mark needs a blank on each side, and can't be part of a name"
-
-test "a mark inside a name doesn't cut it short" {
-  expect complaint("stock full Tea#1 Tea#2 Tea#3") == "line 1: {touching}"
-  expect complaint("room Room #3") == "line 1: {touching}"
-}
-
-test "on a line with names, the comment's mark has to stand alone, and elsewhere it needn't" {
-  set_apart: List<Text> = [" ", "\t", "\u{3000}", "\u{a0}"]
-  line = each(
-    "stock full A1 A2",
-    "  room 松の間",
-    "price half 1",
-    "floor 0 0 2 2",
-    "alcove 0 0 1 1",
-    "hearth 0 0 1 1",
-    "",
-  )
-  has_names = line.starts_with("stock") or line.starts_with("  room")
-  (start, end) = (
-    "price full 1\n{one_room}",
-    "\nfloor 0 0 1 1" + if line.starts_with("price") { "" } else { "\nprice half 1" },
-  )
-  for mark in ["#", "＃"] {
-    for before in set_apart + [""] {
-      for after in set_apart + ["", "3", "#", "＃", ",", "、", "\u{200b}"] {
-        // A later mark is free text, so it neither spoils the first nor makes up for it.
-        for rest in ["", " x#y", " # y"] {
-          text = "{start}{line}{before}{mark}{after}{rest}{end}"
-          stands_alone = set_apart.has(before) and (after == "" or set_apart.has(after))
-          if has_names and not stands_alone {
-            expect complaint(text) == "line 4: {touching}"
-          } else {
-            expect parse(text) == parse("{start}{line}{end}")
-          }
-        }
-      }
-    }
-  }
-}
-
-test "a comma or a keyword doesn't set a mark apart" {
-  expect complaint(
-    each("stock full A1,# x", "stock full A1、＃", "stock full#", "room# A", "room #3")
-  ) == "line 1: {touching}"
-}
+// Numbers that may be meant as counts
 
 fn like_a_count(name: Str) -> Text {
   "{name} looks like a count, but each mat needs its own name, as in: stock full A1 A2"
@@ -440,6 +305,8 @@ test "a lone name with anything but the digits 0 to 9 is one mat" {
   }
 }
 
+// Own lines
+
 test "an own line's mats belong to the last room, and a stock line's to none" {
   inn = parse(
     prices + """
@@ -461,41 +328,9 @@ test "an own line's mats belong to the last room, and a stock line's to none" {
   expect inn.existing.own.map(own => own.half) == [["h1"], [], []]
 }
 
-test "names that differ only by case are one mat, whatever their sizes and wherever they are" {
-  kinds = ["stock full", "stock half", "own full", "own half"]
-  (first, second) = (kinds[each(0..4)], kinds[each(0..4)])
-  (between, end) = (each("", "room B"), each("", "own full B1"))
-  for name in ["p1", "P1", "ｐ1", "p1\u{200b}"] {
-    expect complaint("room A\n{first} P1\n{between}\n{second} {name}\n{end}")
-      == "line 4: mat {name} is listed twice"
-  }
-}
-
-// In Turkish alone, I is the capital of this letter. Elsewhere it belongs to i.
-const dotless_i = 'ı'
-
-test "so are those in any other alphabet" {
-  for code in 0..=0x1ffff {
-    c = Char.of(u32(code)) else continue
-    name = "1{c}"
-    for other in [unicode.upper(name), unicode.lower(name)] {
-      if other == name or c == dotless_i { continue }
-      expect complaint("stock full {name}\nstock half {other}")
-        == "line 2: mat {other} is listed twice"
-    }
-  }
-}
-
 test "an own line needs a room before it" {
   expect complaint("{each("own full P1 P2", "own full 6", "own")}\n{one_room}")
     == "line 1: a room has to come before its own mats"
-}
-
-test "names have to differ across all the own and stock lines" {
-  (first, second) = (each("stock full", "own full"), each("stock half", "own full", "own half"))
-  between = each("", "room B")
-  expect complaint("room A\n{first} P2\n{between}\n{second} ｐ２")
-    == "line 4: mat ｐ２ is listed twice"
 }
 
 const pieces: List<Text> = [
@@ -528,80 +363,68 @@ test "an own line is read, or refused, just as a stock line is" (keys: List<u8>)
   }
 }
 
-// Types each letter in either case and either width, with something invisible after it.
-fn typed_as(word: Str, keys: [Keystroke]) -> Text {
-  var text = ""
-  for i, letter in word.char_list() {
-    // From a to A, to the wide a and to the wide A.
-    shift = [0, -0x20, 0xfee0, 0xfec0][Int(keys[i].spelling) % 4]
-    text.push_char(Char.of(u32(Int(letter) + shift)) else panic("each is a letter"))
-    text.add(blanks[Int(keys[i].blank) % blanks.size])
+// Comments
+
+test "a note after a wide ＃ isn't counted as mats" {
+  expect full_mats("stock full A1 ＃ from the shed") == ["A1"]
+}
+
+test "a comment on any line changes nothing, whichever its mark" (note: Text) {
+  lines =
+    (prices + "\nstock full A1\nroom A\nfloor 0 0 3 3\nalcove 0 0 1 1\nhearth 1 1 1 1").lines()
+  (at, mark) = (each(0..lines.size), each("#", "＃"))
+  free_text = unicode.words(note).join(" ")
+  var noted = ""
+  for i, line in lines {
+    noted.add(if i == at { "{line} {mark} {free_text}\n" } else { "{line}\n" })
   }
 
-  text
+  expect parse(noted) == parse(lines.join("\n"))
 }
 
-test "a size is no mat's name, however it's typed and wherever it is on the line" (
-  keys: [Keystroke; 4],
-  sizes: (MatSize, MatSize),
-  gap: Gap,
-) {
-  name = typed_as(sizes.1.name, keys)
-  start = "{prices}room {name}\nfloor 0 0 1 1\n{each("stock", "own")} {sizes.0.name} "
-  (before, after) = (each("", "A1{gap.text}"), each("", "{gap.text}h1"))
-  expect complaint("{start}{before}{name}{after}")
-    == "line 5: a mat can't be named {name}, and each size needs its own line"
-  expect complaint("{start}{before}{name}1 x{name}{after} # {name}") == "accepted"
+const touching = "a comment's mark needs a blank on each side, and can't be part of a name"
+
+test "a mark inside a name doesn't cut it short" {
+  expect complaint("stock full Tea#1 Tea#2 Tea#3") == "line 1: {touching}"
+  expect complaint("room Room #3") == "line 1: {touching}"
 }
 
-// Unicode's wide and narrow forms after those of ASCII, each followed by the character that it's a
-// form of. They're from the <wide> and <narrow> entries in UnicodeData.txt.
-const other_widths: List<Text> = [
-  "｟⦅ ｠⦆ ｡。 ｢「 ｣」 ､、 ･・ ｦヲ ｧァ ｨィ ｩゥ ｪェ ｫォ ｬャ",
-  "ｭュ ｮョ ｯッ ｰー ｱア ｲイ ｳウ ｴエ ｵオ ｶカ ｷキ ｸク ｹケ ｺコ",
-  "ｻサ ｼシ ｽス ｾセ ｿソ ﾀタ ﾁチ ﾂツ ﾃテ ﾄト ﾅナ ﾆニ ﾇヌ ﾈネ",
-  "ﾉノ ﾊハ ﾋヒ ﾌフ ﾍヘ ﾎホ ﾏマ ﾐミ ﾑム ﾒメ ﾓモ ﾔヤ ﾕユ ﾖヨ",
-  "ﾗラ ﾘリ ﾙル ﾚレ ﾛロ ﾜワ ﾝン ﾞ\u{3099} ﾟ\u{309a} \u{ffa0}\u{3164} ﾡㄱ ﾢㄲ ﾣㄳ ﾤㄴ",
-  "ﾥㄵ ﾦㄶ ﾧㄷ ﾨㄸ ﾩㄹ ﾪㄺ ﾫㄻ ﾬㄼ ﾭㄽ ﾮㄾ ﾯㄿ ﾰㅀ ﾱㅁ ﾲㅂ",
-  "ﾳㅃ ﾴㅄ ﾵㅅ ﾶㅆ ﾷㅇ ﾸㅈ ﾹㅉ ﾺㅊ ﾻㅋ ﾼㅌ ﾽㅍ ﾾㅎ ￂㅏ ￃㅐ",
-  "ￄㅑ ￅㅒ ￆㅓ ￇㅔ ￊㅕ ￋㅖ ￌㅗ ￍㅘ ￎㅙ ￏㅚ ￒㅛ ￓㅜ ￔㅝ ￕㅞ",
-  "ￖㅟ ￗㅠ ￚㅡ ￛㅢ ￜㅣ ￠¢ ￡£ ￢¬ ￣¯ ￤¦ ￥¥ ￦₩ ￨│ ￩←",
-  "￪↑ ￫→ ￬↓ ￭■ ￮○",
-]
-
-// Maps each form to its usual character. The Japanese space is left out, since it's a blank.
-fn usual_widths() -> Map<Char, Char> {
-  var usual = Map<Char, Char>()
-  for at in 0..94 {
-    usual[Char.of(u32(0xff01 + at)) else panic("it's a wide form")] = Char(u8(0x21 + at))
-  }
-
-  for pair in other_widths.join(" ").words() { usual[pair.char_list()[0]] = pair.char_list()[1] }
-  usual
-}
-
-test "names that differ only by width are one mat, or one room" {
-  expect usual_widths().size == 225
-  is_form_first = each(true, false)
-  for form, usual in usual_widths() {
-    if usual == '#' { continue }
-    (a, b) = if is_form_first { ("A{form}", "a{usual}") } else { ("{usual}A", "{form}A") }
-    expect complaint("room {a}\nroom {b}") == "line 2: room {b} is listed twice"
-    if separates_names(usual) or is_refused_in_name(usual) { continue }
-    expect complaint("room A\nstock full {a}\nown half {b}") == "line 3: mat {b} is listed twice"
+test "on a line with names, the comment's mark has to stand alone, and elsewhere it needn't" {
+  set_apart: List<Text> = [" ", "\t", "\u{3000}", "\u{a0}"]
+  line = each(
+    "stock full A1 A2",
+    "  room 松の間",
+    "price half 1",
+    "floor 0 0 2 2",
+    "alcove 0 0 1 1",
+    "hearth 0 0 1 1",
+    "",
+  )
+  has_names = line.starts_with("stock") or line.starts_with("  room")
+  (start, end) = (
+    "price full 1\n{one_room}",
+    "\nfloor 0 0 1 1" + if line.starts_with("price") { "" } else { "\nprice half 1" },
+  )
+  for mark in ["#", "＃"] {
+    for before in set_apart + [""] {
+      for after in set_apart + ["", "3", "#", "＃", ",", "、", "\u{200b}"] {
+        // A later mark is free text, so it neither spoils the first nor makes up for it.
+        for rest in ["", " x#y", " # y"] {
+          text = "{start}{line}{before}{mark}{after}{rest}{end}"
+          stands_alone = set_apart.has(before) and (after == "" or set_apart.has(after))
+          if has_names and not stands_alone {
+            expect complaint(text) == "line 4: {touching}"
+          } else {
+            expect parse(text) == parse("{start}{line}{end}")
+          }
+        }
+      }
+    }
   }
 }
 
-// NFKC pairs far more than widths, such as ① with 1, and ㄱ with the ᄀ that starts a syllable.
-test "a name is two mats with any other lookalike that Unicode lists" {
-  widths = usual_widths()
-  for code in 0..=0x1ffff {
-    c = Char.of(u32(code)) else continue
-    (usual, lookalike) = (widths.get(c) else c, unicode.nfkc("{c}"))
-    if unicode.name_key("A{lookalike}A") == unicode.name_key("A{usual}A") { continue }
-    if unicode.is_default_ignorable(c) or c.is_space() { continue }
-    expect key_of("A{c}A") != key_of("A{lookalike}A")
-  }
-
-  expect full_mats("stock full ｶﾞ1 カ゛1 ① 1 ﾡￂ 가").size == 6
+test "a comma or a keyword doesn't set a mark apart" {
+  expect complaint(
+    each("stock full A1,# x", "stock full A1、＃", "stock full#", "room# A", "room #3")
+  ) == "line 1: {touching}"
 }
