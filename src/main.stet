@@ -5,8 +5,8 @@
 import cli
 import io
 import system
-import ./extent { Placement }
-import ./layout { Grid, Mat }
+import ./extent
+import ./layout { Grid }
 import ./old_module { OldModule }
 import ./parser
 import ./plan { Mistake, Room }
@@ -33,28 +33,23 @@ fn grid_room(room: Room) -> Grid {
   }
 }
 
-// The order has no titles to say this in.
-fn warn_of_pointing(rooms: [Room], grids: [Grid], layouts: [List<Mat>]) {
-  for i, room in rooms {
-    if layout.respects_alcoves(grids[i], layouts[i]) { continue }
-    Log.line("relay: in room {system.unquoted_line(room.name)}, a mat points at the alcove")
-  }
-}
+// The text for standard output, and the lines for standard error.
+data Output { text: Text, warnings: List<Text> = [] }
 
-fn relay(input: [u8], max_steps: Size, wants_order: Bool = false) -> Text {
-  var inn = parser.parse(input.utf8() else fail Mistake { message: "the plan isn't UTF-8 text" })
-  rooms = extent.fit(inn)
-  grids = rooms.map(room => grid_room(room))
+fn relay(input: [u8], max_steps: Size, wants_order: Bool = false) -> Output {
+  inn = parser.parse(input.utf8() else fail Mistake { message: "the plan isn't UTF-8 text" })
+  fitted = extent.fit(inn)
+  grids = fitted.map(room => grid_room(room))
   old_layouts = grids.map(grid => OldModule.fill_rows(grid))
   comparison = planner.compare(grids, old_layouts, inn.existing, inn.prices, max_steps)
   if wants_order {
-    warn_of_pointing(rooms, grids, comparison.accepted.layouts)
-    placements = List.filled_by(rooms.size, i => Placement(inn.rooms[i], rooms[i]))
-    return report.write_order(inn, placements, comparison)
+    Output {
+      text: report.write_order(inn, fitted, comparison),
+      warnings: report.order_warnings(inn, grids, comparison),
+    }
+  } else {
+    Output { text: report.write(inn, fitted, grids, comparison) }
   }
-
-  inn.rooms = rooms
-  report.write(inn, grids, comparison)
 }
 
 fn main() -> u8 {
@@ -63,11 +58,12 @@ fn main() -> u8 {
     return io.report(2, "relay: {e}")
   }
 
-  text = relay(input, options.steps, options.order) catch e {
+  output = relay(input, options.steps, options.order) catch e {
     return io.report(1, "relay: {system.unquoted_line(e.message)}")
   }
 
-  io.with_stdout(add => add(text)) catch e {
+  for warning in output.warnings { Log.line("relay: {system.unquoted_line(warning)}") }
+  io.with_stdout(add => add(output.text)) catch e {
     return io.report(3, "relay: the output is incomplete: {e}")
   }
 

@@ -18,7 +18,7 @@ fn refusal(exit_code: u8, message: Str) -> CommandResult {
 
 // Returns what the old layout costs, and the new one.
 fn costs_of(rooms: Str) -> List<Int> {
-  reader.read_row(relay(prices + rooms, 10_000).lines(), "Cost")
+  reader.read_row(relay(prices + rooms, 10_000).text.lines(), "Cost")
 }
 
 test "the example, from a file or standard input" with scenarios {
@@ -54,7 +54,7 @@ test "each failure has its message and exit code" with scenarios {
 }
 
 test "a room whose parts are far apart gets a layout" {
-  text = relay(prices + "room A\nfloor 0 0 2 2\nalcove 40000 40000 1 1", 1_000)
+  text = relay(prices + "room A\nfloor 0 0 2 2\nalcove 40000 40000 1 1", 1_000).text
   expect text.starts_with("A: 2-mat floor (the gaps between its parts aren't to scale)\n")
   expect text.contains("¥200")
     and text.ends_with("No valid layout that respects the alcoves is cheaper.\n")
@@ -195,7 +195,7 @@ fn expect_report_reads_back(inn: OddInn, steps: Size) {
     steps,
   )
 
-  text = relay(inn.text(), steps)
+  text = relay(inn.text(), steps).text
   lines = text.lines()
   var at = 0, old_pictures = List<Picture>(), new_pictures = List<Picture>()
   for i, grid in grids {
@@ -238,7 +238,7 @@ fn expect_report_reads_back(inn: OddInn, steps: Size) {
   cheapest =
     "No valid layout {if has_alcove { "that respects the alcoves " } else { "" }}is cheaper."
   expect (summary.last() == cheapest) == chosen.is_cheapest
-  expect relay(inn.text(), steps, wants_order: true) == order_for(inn, new_pictures, summary)
+  expect relay(inn.text(), steps, wants_order: true).text == order_for(inn, new_pictures, summary)
 }
 
 test "a report, read back, shows the accepted mats, each name once, and their bill" (inn: OddInn) {
@@ -252,8 +252,10 @@ const inn_prices = "price full 12000\nprice half 8000\n"
 test "a long stock line fills a passage, with nothing to buy" {
   count = each(42, 500)
   names = List.filled_by(count, i => "A{i + 1}")
-  text =
-    relay(inn_prices + "stock full {names.join(" ")}\nroom Passage\nfloor 0 0 {2 * count} 1", 0)
+  text = relay(
+    inn_prices + "stock full {names.join(" ")}\nroom Passage\nfloor 0 0 {2 * count} 1",
+    0,
+  ).text
   lines = text.lines()
   (room, _) = reader.read_room(lines, 2 * count, 1)
   for picture in [room.by_rows, room.accepted] {
@@ -779,7 +781,7 @@ test "an alcove is respected in a room that isn't drawn to scale, and a far one 
 test "a hall that's too large to search still respects alcoves that all bricks point at" {
   alcoves =
     each("alcove 20 1 3 2", "alcove 0 9 1 4\nalcove 9 0 4 1", "alcove 1 1 2 2\nalcove 61 20 1 3")
-  text = relay("{prices}room Hall\nfloor 1 1 60 40\n{alcoves}", each(0, 10_000))
+  text = relay("{prices}room Hall\nfloor 1 1 60 40\n{alcoves}", each(0, 10_000)).text
   expect text.lines().has("New layout") and text.ends_with("Try a larger --steps.\n")
 }
 

@@ -112,7 +112,8 @@ fn verdict(inn: Plan, comparison: Comparison) -> List<Text> {
   lines
 }
 
-pub fn write(inn: Plan, grids: [Grid], comparison: Comparison) -> Text {
+// `inn` is the plan as it was written, and `fitted` has its rooms as they were gridded.
+pub fn write(inn: Plan, fitted: [Room], grids: [Grid], comparison: Comparison) -> Text {
   proved require has_distinct_names(inn.existing)
   proved require is_order_for(comparison.by_rows.order, comparison.by_rows.layouts, inn.existing)
   proved require is_order_for(comparison.accepted.order, comparison.accepted.layouts, inn.existing)
@@ -121,7 +122,7 @@ pub fn write(inn: Plan, grids: [Grid], comparison: Comparison) -> Text {
   old_pictures = pictures("Old layout", comparison.by_rows, grids, inn.existing)
   new_pictures = pictures("New layout", comparison.accepted, grids, inn.existing)
   var lines = List<Text>()
-  for i, room in inn.rooms {
+  for i, room in fitted {
     lines.push(room_heading(room, grids[i]))
     lines.append(drawing.pair_up(old_pictures[i], new_pictures[i]))
     lines.append(left_over("in this room", inn.existing.own[i], laid))
@@ -149,7 +150,8 @@ fn order_line(each: Labeled, source: Source, placement: Placement) -> Text {
   "  {at.x} {at.y} {each.mat.shape.name} {origin}{each.label}"
 }
 
-pub fn write_order(inn: Plan, placements: [Placement], comparison: Comparison) -> Text {
+// `inn` and `fitted` are as for `write`. The mats are placed by the numbers that were written.
+pub fn write_order(inn: Plan, fitted: [Room], comparison: Comparison) -> Text {
   proved require has_distinct_names(inn.existing)
   proved require is_order_for(comparison.accepted.order, comparison.accepted.layouts, inn.existing)
 
@@ -159,8 +161,9 @@ pub fn write_order(inn: Plan, placements: [Placement], comparison: Comparison) -
   var lines = List<Text>()
   for i, room in order.rooms {
     lines.push("{inn.rooms[i].name}: {purchase(room.bought, room.cost)}")
+    placement = Placement(inn.rooms[i], fitted[i])
     for at, each in new_labels[i] {
-      lines.push(order_line(each, room.mats[at].source, placements[i]))
+      lines.push(order_line(each, room.mats[at].source, placement))
     }
 
     lines.append(left_over("in this room", inn.existing.own[i], laid))
@@ -171,4 +174,15 @@ pub fn write_order(inn: Plan, placements: [Placement], comparison: Comparison) -
   lines.append(left_over("from the new layout", inn.existing.stock, laid))
   lines.push(last_line(inn, comparison))
   lines.join("\n") + "\n"
+}
+
+// The order has no titles to say which rooms point, so these lines go beside it.
+pub fn order_warnings(inn: Plan, grids: [Grid], comparison: Comparison) -> List<Text> {
+  var warnings = List<Text>()
+  for i, room in inn.rooms {
+    if layout.respects_alcoves(grids[i], comparison.accepted.layouts[i]) { continue }
+    warnings.push("in room {room.name}, a mat points at the alcove")
+  }
+
+  warnings
 }

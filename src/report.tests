@@ -5,7 +5,12 @@ import ./sketches { grid_of, mats_of }
 fn report_for(stock_line: Str, room: Str, old_mats: Str) -> Text {
   inn = parser.parse("price full 100\nprice half 70\n{stock_line}\nroom A\nfloor 0 0 1 1")
   grids = [grid_of(room)]
-  write(inn, grids, planner.compare(grids, [mats_of(old_mats)], inn.existing, inn.prices, 1_000))
+  write(
+    inn,
+    inn.rooms,
+    grids,
+    planner.compare(grids, [mats_of(old_mats)], inn.existing, inn.prices, 1_000),
+  )
 }
 
 test "mats that aren't needed are listed" {
@@ -39,7 +44,12 @@ test "a room's own mats that aren't needed are listed under its drawings, and no
     "price full 100\nprice half 70\nstock full S\nroom A\nown half g h\nown full F\nfloor 0 0 1 1"
   )
   grids = [grid_of(".")]
-  text = write(inn, grids, planner.compare(grids, [mats_of("o")], inn.existing, inn.prices, 1_000))
+  text = write(
+    inn,
+    inn.rooms,
+    grids,
+    planner.compare(grids, [mats_of("o")], inn.existing, inn.prices, 1_000),
+  )
   expect text.contains(
     "│  g  │       │  g  │\n└─────┘       └─────┘\nLeft over in this room: F h\n\n"
   )
