@@ -44,7 +44,7 @@ test "a long name lowers the limit" {
       + "which is the most that can be drawn with mats' names that long"
 }
 
-test "so does a long name of any room's own mat" {
+test "a long name of any room's own mat lowers the limit" {
   step = "room Step\nfloor 0 0 2 1\nown {each("full", "half")} 松の間の畳\n"
   expect complaint(step + "room A\nfloor 0 0 4999998 1") == "accepted"
   expect complaint(step + "room A\nfloor 0 0 4999999 1").ends_with("with mats' names that long")

@@ -1,5 +1,5 @@
 import random
-import ./layout { count_halves }
+import ./inn_model { Score }
 import ./model
 import ./old_module { OldModule }
 import ./plan { BySize, Stock }
@@ -7,61 +7,142 @@ import ./row_model
 import ./sketches { LargeRoom, SmallRoom, grid_of, mats_of, rectangle, turned }
 
 const plenty = 10_000_000
+const default_steps = 100_000_000
 const usual: Prices = BySize { full: 100, half: 70 }
 
 fn stock_of(fulls: Size, halves: Size) -> Stock {
   BySize { full: List.filled_by(fulls, i => "F{i}"), half: List.filled_by(halves, i => "h{i}") }
 }
 
-fn only_stock(rooms: Size, stock: Stock) -> Inventory {
-  Inventory { stock, own: List.filled(rooms, stock_of(0, 0)) }
+// The rooms have no mats of their own.
+fn only_stock(rooms: Size, fulls: Size, halves: Size) -> Inventory {
+  Inventory { stock: stock_of(fulls, halves), own: List.filled(rooms, stock_of(0, 0)) }
 }
 
-fn halves_of(result: Comparison) -> Int {
-  result.accepted.layouts.sum(mats => mats.count(mat => mat.shape == :half))
+// The old layouts come from the C module.
+fn compare_with_c(grids: [Grid], existing: Inventory, prices: Prices, steps: Size) -> Comparison {
+  compare(grids, grids.map(grid => OldModule.fill_rows(grid)), existing, prices, steps)
 }
 
-fn compare_with_c(grids: [Grid], stock: Stock, prices: Prices, max_steps: Size) -> Comparison {
-  compare_with_own(grids, only_stock(grids.size, stock), prices, max_steps)
-}
+// The cheapest layout
 
 test "full mats replace the old module's extra halves" {
-  result = compare_with_c([grid_of(".../.H./...")], stock_of(0, 0), usual, plenty)
+  result = compare_with_c([grid_of(".../.H./...")], only_stock(1, 0, 0), usual, plenty)
   expect result.by_rows.order.cost == 480 and result.is_old_valid
   expect result.accepted.order.cost == 400 and result.is_cheapest
 }
 
 test "existing halves are worked in, across several rooms" {
   six_mats = grid_of("..../..../....")
-  result = compare_with_c([six_mats, six_mats], stock_of(9, 6), usual, plenty)
+  result = compare_with_c([six_mats, six_mats], only_stock(2, 9, 6), usual, plenty)
   expect result.accepted.order.cost == 0
 }
 
 test "of two layouts that cost the same, the one with fewer halves wins" {
-  result = compare_with_c([grid_of("..../..../....")], stock_of(9, 9), usual, plenty)
+  result = compare_with_c([grid_of("..../..../....")], only_stock(1, 9, 9), usual, plenty)
   expect result.accepted.layouts[0].size == 6
 }
 
+test "a room lays its own halves to free a stock mat for another" {
+  existing = Inventory { stock: stock_of(1, 0), own: [stock_of(0, 2), stock_of(0, 0)] }
+  result = compare_with_c([grid_of(".."), grid_of("..")], existing, usual, plenty)
+  expect result.accepted.layouts == [mats_of("oo"), mats_of("<>")]
+  expect result.accepted.order.cost == 0 and result.by_rows.order.cost == 100
+}
+
+// Rooms that point at an alcove
+
+test "a dearer layout is chosen over one that points, if the old one is no cheaper" {
+  result = compare_with_c([grid_of("A/././A")], only_stock(1, 1, 0), usual, plenty)
+  expect result.accepted.layouts == [mats_of("A/o/o")] and result.accepted.order.cost == 140
+}
+
+test "a valid old layout that points is kept just when that saves money" {
+  half = each(49, 50, 51)
+  result = compare_with_c(
+    [grid_of("..A")],
+    only_stock(1, 0, 0),
+    BySize { full: 100, half: u32(half) },
+    plenty,
+  )
+  expect result.accepted.layouts == [mats_of(if half > 50 { "<>" } else { "oo" })]
+}
+
+test "a room in which every valid layout points gets the cheapest of them" {
+  result = compare_with_c([grid_of("..A/..A/AA_")], only_stock(1, 1, 2), usual, plenty)
+  expect result.accepted.order.cost == 0 and result.is_cheapest
+}
+
+test "a room that saves nothing by pointing doesn't point along with one that does" {
+  // The stock's halves are enough for one of the first two rooms, and the third has its own.
+  grids = List.filled(3, grid_of("..A"))
+  existing = Inventory {
+    stock: stock_of(0, 2),
+    own: [stock_of(1, 0), stock_of(1, 0), stock_of(1, 2)],
+  }
+
+  result = compare_with_c(grids, existing, usual, plenty)
+  expect result.accepted.layouts == ["oo", "<>", "oo"].map(sketch => mats_of(sketch))
+  expect result.accepted.order.cost == 0
+}
+
+test "an old layout that points is kept if that frees the halves that another room can use" {
+  existing = Inventory { stock: stock_of(0, 2), own: [stock_of(1, 0), stock_of(0, 0)] }
+  result = compare_with_c([grid_of("..A"), grid_of("..")], existing, usual, plenty)
+  expect result.accepted.layouts == [mats_of("<>"), mats_of("oo")]
+  expect result.accepted.order.cost == 0 and result.by_rows.order.cost == 100
+}
+
+test "the stock that a kept old layout sets free is laid in another room" {
+  existing = Inventory { stock: stock_of(0, 1), own: [stock_of(1, 0), stock_of(0, 0)] }
+  result = compare_with_c([grid_of("..A"), grid_of("..")], existing, usual, plenty)
+  expect result.accepted.layouts == [mats_of("<>"), mats_of("oo")]
+  expect result.accepted.order.cost == 70
+}
+
+// A search that's cut short
+
 test "a cheaper old layout stands if the search is cut short, but only if it's valid" {
   pinwheel = mats_of("<>^/^Hv/v<>")
-  kept = compare([grid_of(".../.H./...")], [pinwheel], only_stock(1, stock_of(0, 0)), usual, 0)
+  kept = compare([grid_of(".../.H./...")], [pinwheel], only_stock(1, 0, 0), usual, 0)
   expect kept.accepted.layouts == [pinwheel] and kept.is_cheapest  // It has no halves to save.
 
   // With a half in stock, a layout that the search hasn't seen might be cheaper.
-  unsure = compare([grid_of(".../.H./...")], [pinwheel], only_stock(1, stock_of(0, 1)), usual, 0)
+  unsure = compare([grid_of(".../.H./...")], [pinwheel], only_stock(1, 0, 1), usual, 0)
   expect unsure.accepted.layouts == [pinwheel] and not unsure.is_cheapest
 
-  crossed =
-    compare([grid_of("../..")], [mats_of("oo/oo")], only_stock(1, stock_of(0, 4)), usual, plenty)
+  crossed = compare([grid_of("../..")], [mats_of("oo/oo")], only_stock(1, 0, 4), usual, plenty)
   expect crossed.by_rows.order.cost == 0 and not crossed.is_old_valid
   expect crossed.accepted.order.cost == 100 and crossed.is_cheapest
 }
 
+test "own mats that a room has no space for don't make a hurried search seem cut short" {
+  existing = Inventory { stock: stock_of(0, 0), own: [stock_of(5, 5), stock_of(0, 0)] }
+  hurried = compare_with_c([grid_of(".."), grid_of("....")], existing, usual, 0)
+  expect hurried.accepted.order.cost == 200 and hurried.is_cheapest
+}
+
+test "a hurried search that leaves a mat pointing says that it was cut short" {
+  (grids, existing) = ([grid_of("...A/.H._/..._")], only_stock(1, 0, 0))
+  old_layouts = [mats_of("^<>/vH^/<>v")]
+  hurried = compare(grids, old_layouts, existing, usual, 0)
+  expect hurried.accepted.layouts == old_layouts and not hurried.is_cheapest
+
+  patient = compare(grids, old_layouts, existing, usual, plenty)
+  expect patient.accepted.layouts == [mats_of("<>^/^Hv/v<>")] and patient.is_cheapest
+}
+
+// Comparing with the model
+
 type Few = Int where 0 <= it <= 15
+
 data Market { fulls: Few, halves: Few, full_price: Few, half_price: Few }
 
-// The owner wants the least cost, then the fewest rooms that point, and then the fewest halves.
-type Score = (Int, Int, Int)
+fn Market.prices(self) -> Prices { BySize { full: u32(@full_price), half: u32(@half_price) } }
+
+fn halves_of(result: Comparison) -> Int {
+  result.accepted.layouts.sum(mats => mats.count(mat => mat.shape == :half))
+}
 
 fn score_of(result: Comparison, grids: [Grid]) -> Score {
   pointing = List
@@ -69,85 +150,6 @@ fn score_of(result: Comparison, grids: [Grid]) -> Score {
     .count(respects => not respects)
   (result.accepted.order.cost, pointing, halves_of(result))
 }
-
-// Lists (rooms that point, halves) for each layout that the room may get.
-fn choices_by_model(grid: Grid, half_counts: fn(Grid) -> Set<Size>) -> List<(Int, Int)> {
-  var choices: List<(Int, Int)> = half_counts(grid).map(n => (0, n))
-  if choices.is_empty() {
-    return half_counts(sketches.without_alcoves(grid)).map(n => (1, n))
-  }
-
-  by_rows = OldModule.fill_rows(grid)
-  if layout.is_valid(grid, by_rows) and not layout.respects_alcoves(grid, by_rows) {
-    choices.push((1, count_halves(by_rows)))
-  }
-
-  choices
-}
-
-// Tries every combination of the rooms' layouts. Each room first covers what it can with its own
-// mats.
-fn best_with_own(
-  grids: [Grid],
-  existing: Inventory,
-  prices: Prices,
-  half_counts: fn(Grid) -> Set<Size>,
-) -> Score {
-  // Maps the full and half places that are still to fill to the fewest (rooms that point, halves).
-  var fewest: Map<(Int, Int), (Int, Int)> = Map.of_pairs([((0, 0), (0, 0))])
-  for i, grid in grids {
-    area = grid.squares.count(square => square == :floor)
-    var next = Map<(Int, Int), (Int, Int)>()
-    for (points, n) in choices_by_model(grid, half_counts) {
-      more_fulls = max((area - n) / 2 - existing.own[i].full.size, 0)
-      more_halves = max(n - existing.own[i].half.size, 0)
-      for (fulls, halves), (pointing, total) in fewest {
-        sum = (pointing + points, total + n)
-        edit least = next.get_or_insert((fulls + more_fulls, halves + more_halves), sum)
-        if sum < least { least = sum }
-      }
-    }
-
-    fewest = next
-  }
-
-  fewest
-      .map(((fulls, halves), (pointing, total)) => {
-        for_fulls = max(fulls - existing.stock.full.size, 0) * prices.full
-        (for_fulls + max(halves - existing.stock.half.size, 0) * prices.half, pointing, total)
-      })
-      .min()
-    else panic("every room has a layout")
-}
-
-fn best_by_model(
-  grids: [Grid],
-  stock: Stock,
-  prices: Prices,
-  half_counts: fn(Grid) -> Set<Size>,
-) -> Score {
-  best_with_own(grids, only_stock(grids.size, stock), prices, half_counts)
-}
-
-test "the accepted layout is the model's cheapest, unless it says that it may not be" (
-  rooms: List<SmallRoom>,
-  market: Market,
-  few_steps: u8?,
-) {
-  grids = rooms.first_items(3).map(room => room.grid())
-  prices: Prices = BySize { full: u32(market.full_price), half: u32(market.half_price) }
-  steps = if few_steps is some(few) { Int(few) } else { plenty }
-  stock = stock_of(market.fulls, market.halves)
-  result = compare_with_c(grids, stock, prices, steps)
-  best = best_by_model(grids, stock, prices, grid => model.half_counts(grid))
-  if few_steps is none {
-    expect_cheapest(result, grids, best)
-  } else {
-    expect_honest(result, grids, best)
-  }
-}
-
-const default_steps = 100_000_000
 
 // The rooms whose new layout points at an alcove, though they have one that doesn't.
 fn pointing_by_choice(result: Comparison, grids: [Grid]) -> List<Int> {
@@ -175,15 +177,33 @@ fn expect_honest(result: Comparison, grids: [Grid], best: Score) {
   if result.is_cheapest { expect (cost, pointing) == (best.0, best.1) }
 }
 
+test "the accepted layout is the model's cheapest, unless it says that it may not be" (
+  rooms: List<SmallRoom>,
+  market: Market,
+  few_steps: u8?,
+) {
+  grids = rooms.first_items(3).map(room => room.grid())
+  prices = market.prices()
+  steps = if few_steps is some(few) { Int(few) } else { plenty }
+  existing = only_stock(grids.size, market.fulls, market.halves)
+  result = compare_with_c(grids, existing, prices, steps)
+  best = inn_model.best_score(grids, existing, prices, grid => model.half_counts(grid))
+  if few_steps is none {
+    expect_cheapest(result, grids, best)
+  } else {
+    expect_honest(result, grids, best)
+  }
+}
+
 // The stock only sways the choice if it nearly covers the floor, so `market.fulls` is how many full
 // mats it's short by.
 fn expect_same_as_row_model(grids: [Grid], market: Market) {
   area = grids.sum(grid => grid.floor_area())
-  stock = stock_of(max(area / 2 - market.fulls, 0), 2 * market.halves)
-  prices: Prices = BySize { full: u32(market.full_price), half: u32(market.half_price) }
-  best = best_by_model(grids, stock, prices, grid => row_model.half_counts(grid))
-  expect_cheapest(compare_with_c(grids, stock, prices, default_steps), grids, best)
-  expect_honest(compare_with_c(grids, stock, prices, 5_000), grids, best)
+  existing = only_stock(grids.size, max(area / 2 - market.fulls, 0), 2 * market.halves)
+  prices = market.prices()
+  best = inn_model.best_score(grids, existing, prices, grid => row_model.half_counts(grid))
+  expect_cheapest(compare_with_c(grids, existing, prices, default_steps), grids, best)
+  expect_honest(compare_with_c(grids, existing, prices, 5_000), grids, best)
 }
 
 test "rooms of up to 100 mats get the row model's cheapest" (
@@ -197,48 +217,36 @@ test "rooms of up to 100 mats get the row model's cheapest" (
   expect_same_as_row_model(grids, market)
 }
 
-test "so does an inn of several small rooms" (rooms: List<SmallRoom>, market: Market) {
+test "an inn of several small rooms gets the row model's cheapest" (
+  rooms: List<SmallRoom>,
+  market: Market,
+) {
   expect_same_as_row_model(rooms.first_items(30).map(room => room.grid()), market)
 }
 
 // Generated inns seldom want this many.
-test "so does an inn of 30 rooms that wants dozens of halves, or all that it can take" {
+test "30 rooms that want dozens of halves, or all that they can take, get the row model's cheapest" {
   grids = List.filled_by(30, i => rectangle(2 + i % 5, 3 + i % 7))
-  stock = stock_of(each(0, 250), each(0, 47, 100, 1_000))
+  existing = only_stock(grids.size, each(0, 250), each(0, 47, 100, 1_000))
   prices: Prices = BySize { full: 100, half: each(10, 50, 70) }
-  best = best_by_model(grids, stock, prices, grid => row_model.half_counts(grid))
-  expect_cheapest(compare_with_c(grids, stock, prices, default_steps), grids, best)
+  best = inn_model.best_score(grids, existing, prices, grid => row_model.half_counts(grid))
+  expect_cheapest(compare_with_c(grids, existing, prices, default_steps), grids, best)
 }
 
-test "so does a hall of 200 mats, either way round, when few halves are wanted" {
+test "a hall of 200 mats that wants few halves gets the row model's cheapest, either way round" {
   set_time_limit(120s)
   hall = each(rectangle(10, 40), rectangle(13, 31), rectangle(16, 25))
   possible = row_model.half_counts(hall)
   for halves in [0, 3, 8] {
-    stock = stock_of(150, halves)
-    best = best_by_model([hall], stock, usual, _ => possible)
+    existing = only_stock(1, 150, halves)
+    best = inn_model.best_score([hall], existing, usual, _ => possible)
     for grid in [hall, turned(hall)] {
-      expect_cheapest(compare_with_c([grid], stock, usual, default_steps), [grid], best)
+      expect_cheapest(compare_with_c([grid], existing, usual, default_steps), [grid], best)
     }
   }
 }
 
-fn compare_with_own(grids: [Grid], existing: Inventory, prices: Prices, steps: Size) -> Comparison {
-  compare(grids, grids.map(grid => OldModule.fill_rows(grid)), existing, prices, steps)
-}
-
-test "a room lays its own halves to free a stock mat for another" {
-  existing = Inventory { stock: stock_of(1, 0), own: [stock_of(0, 2), stock_of(0, 0)] }
-  result = compare_with_own([grid_of(".."), grid_of("..")], existing, usual, plenty)
-  expect result.accepted.layouts == [mats_of("oo"), mats_of("<>")]
-  expect result.accepted.order.cost == 0 and result.by_rows.order.cost == 100
-}
-
-test "own mats that a room has no space for don't make a hurried search seem cut short" {
-  existing = Inventory { stock: stock_of(0, 0), own: [stock_of(5, 5), stock_of(0, 0)] }
-  hurried = compare_with_own([grid_of(".."), grid_of("....")], existing, usual, 0)
-  expect hurried.accepted.order.cost == 200 and hurried.is_cheapest
-}
+// Comparing with the model, when rooms have their own mats
 
 // Own mats only sway the choice if they nearly cover the floor, so `short_by` counts down from one
 // full mat too many.
@@ -255,85 +263,33 @@ test "with own mats, the layout is the model's cheapest, unless it says that it 
 ) {
   rooms = drawn.first_items(8)
   grids = rooms.map(each => each.room.grid())
-  prices: Prices = BySize { full: u32(market.full_price), half: u32(market.half_price) }
+  prices = market.prices()
   existing = Inventory {
     stock: stock_of(market.fulls, market.halves),
     own: rooms.map(each => each.own()),
   }
 
-  best = best_with_own(grids, existing, prices, grid => row_model.half_counts(grid))
-  expect_cheapest(compare_with_own(grids, existing, prices, plenty), grids, best)
+  best = inn_model.best_score(grids, existing, prices, grid => row_model.half_counts(grid))
+  expect_cheapest(compare_with_c(grids, existing, prices, plenty), grids, best)
 
-  hurried = compare_with_own(grids, existing, prices, few_steps)
+  hurried = compare_with_c(grids, existing, prices, few_steps)
   expect_honest(hurried, grids, best)
   if hurried.is_old_valid {
     expect hurried.accepted.order.cost <= hurried.by_rows.order.cost
   }
 }
 
-test "so is that of 100 rooms of up to 12 mats, whatever the prices" {
+test "100 rooms of up to 12 mats with own mats get the row model's cheapest, whatever the prices" {
   set_time_limit(120s)
   grids = List.filled_by(100, i => rectangle(1 + i % 4, 2 + i % 5))
   own = List.filled_by(100, i => stock_of(i * 7 % 9 / 2, i * 5 % 11 / 3))
   existing = Inventory { stock: stock_of(each(0, 150), 31), own }
   prices: Prices = BySize { full: 100, half: each(0, 10, 50, 70, 130) }
-  best = best_with_own(grids, existing, prices, grid => row_model.half_counts(grid))
-  expect_cheapest(compare_with_own(grids, existing, prices, default_steps), grids, best)
+  best = inn_model.best_score(grids, existing, prices, grid => row_model.half_counts(grid))
+  expect_cheapest(compare_with_c(grids, existing, prices, default_steps), grids, best)
 }
 
-test "a dearer layout is chosen over one that points, if the old one is no cheaper" {
-  result = compare_with_c([grid_of("A/././A")], stock_of(1, 0), usual, plenty)
-  expect result.accepted.layouts == [mats_of("A/o/o")] and result.accepted.order.cost == 140
-}
-
-test "a valid old layout that points is kept just when that saves money" {
-  half = each(49, 50, 51)
-  result =
-    compare_with_c([grid_of("..A")], stock_of(0, 0), BySize { full: 100, half: u32(half) }, plenty)
-  expect result.accepted.layouts == [mats_of(if half > 50 { "<>" } else { "oo" })]
-}
-
-test "a room in which every valid layout points gets the cheapest of them" {
-  result = compare_with_c([grid_of("..A/..A/AA_")], stock_of(1, 2), usual, plenty)
-  expect result.accepted.order.cost == 0 and result.is_cheapest
-}
-
-test "a room that saves nothing by pointing doesn't point along with one that does" {
-  // The stock's halves are enough for one of the first two rooms, and the third has its own.
-  grids = List.filled(3, grid_of("..A"))
-  existing = Inventory {
-    stock: stock_of(0, 2),
-    own: [stock_of(1, 0), stock_of(1, 0), stock_of(1, 2)],
-  }
-
-  result = compare_with_own(grids, existing, usual, plenty)
-  expect result.accepted.layouts == ["oo", "<>", "oo"].map(sketch => mats_of(sketch))
-  expect result.accepted.order.cost == 0
-}
-
-test "an old layout that points is kept if that frees the halves that another room can use" {
-  existing = Inventory { stock: stock_of(0, 2), own: [stock_of(1, 0), stock_of(0, 0)] }
-  result = compare_with_own([grid_of("..A"), grid_of("..")], existing, usual, plenty)
-  expect result.accepted.layouts == [mats_of("<>"), mats_of("oo")]
-  expect result.accepted.order.cost == 0 and result.by_rows.order.cost == 100
-}
-
-test "the stock that a kept old layout sets free is laid in another room" {
-  existing = Inventory { stock: stock_of(0, 1), own: [stock_of(1, 0), stock_of(0, 0)] }
-  result = compare_with_own([grid_of("..A"), grid_of("..")], existing, usual, plenty)
-  expect result.accepted.layouts == [mats_of("<>"), mats_of("oo")]
-  expect result.accepted.order.cost == 70
-}
-
-test "a hurried search that leaves a mat pointing says that it was cut short" {
-  (grids, existing) = ([grid_of("...A/.H._/..._")], only_stock(1, stock_of(0, 0)))
-  old_layouts = [mats_of("^<>/vH^/<>v")]
-  hurried = compare(grids, old_layouts, existing, usual, 0)
-  expect hurried.accepted.layouts == old_layouts and not hurried.is_cheapest
-
-  patient = compare(grids, old_layouts, existing, usual, plenty)
-  expect patient.accepted.layouts == [mats_of("<>^/^Hv/v<>")] and patient.is_cheapest
-}
+// Comparing with the model, when rooms could save by pointing
 
 // Most of these have a valid old layout that points, with fewer halves or more than the others.
 const awkward: List<Text> = [
@@ -372,8 +328,8 @@ test "rooms that could save by pointing get the model's best, in any order" (see
   var rng = random.new(seed)
   (grids, existing) = awkward_inn(each(2, 3, 5, 12), edit rng)
   prices: Prices = BySize { full: 100, half: half_prices[rng.below(half_prices.size)] }
-  best = best_with_own(grids, existing, prices, grid => model.half_counts(grid))
-  expect_cheapest(compare_with_own(grids, existing, prices, plenty), grids, best)
+  best = inn_model.best_score(grids, existing, prices, grid => model.half_counts(grid))
+  expect_cheapest(compare_with_c(grids, existing, prices, plenty), grids, best)
 
   // The order mustn't matter even if the search is cut short.
   var order = List.filled_by(grids.size, i => i)
@@ -381,17 +337,17 @@ test "rooms that could save by pointing get the model's best, in any order" (see
   moved = order.map(i => grids[i])
   moved_mats = Inventory { stock: existing.stock, own: order.map(i => existing.own[i]) }
   for steps in [0, 40, plenty] {
-    expect score_of(compare_with_own(moved, moved_mats, prices, steps), moved)
-      == score_of(compare_with_own(grids, existing, prices, steps), grids)
+    expect score_of(compare_with_c(moved, moved_mats, prices, steps), moved)
+      == score_of(compare_with_c(grids, existing, prices, steps), grids)
   }
 }
 
-test "so do 100 such rooms, with a stock that's nearly enough or far from it" {
+test "100 rooms that could save by pointing get the row model's best, with much stock or little" {
   set_time_limit(120s)
   var rng = random.new(each(1, 2))
   (grids, drawn) = awkward_inn(100, edit rng)
   existing = Inventory { ..drawn, stock: stock_of(each(0, 110, 400), each(9, 70, 400)) }
   prices: Prices = BySize { full: 100, half: each(30, 70) }
-  best = best_with_own(grids, existing, prices, grid => row_model.half_counts(grid))
-  expect_cheapest(compare_with_own(grids, existing, prices, plenty), grids, best)
+  best = inn_model.best_score(grids, existing, prices, grid => row_model.half_counts(grid))
+  expect_cheapest(compare_with_c(grids, existing, prices, plenty), grids, best)
 }

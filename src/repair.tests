@@ -27,11 +27,13 @@ test "every room within 4 by 3 gets a layout just if the model has one" {
   }
 }
 
-test "so does a generated room" (room: SmallRoom) {
+test "a generated room gets a layout just if the model has one" (room: SmallRoom) {
   expect_outcome(room.grid(), not model.half_counts(room.grid()).is_empty())
 }
 
-test "so does one of up to 100 mats, either way round" (room: LargeRoom) {
+test "a room of up to 100 mats gets a layout just if the row model has one, either way round" (
+  room: LargeRoom,
+) {
   set_time_limit(120s)
   is_possible = not row_model.half_counts(room.grid()).is_empty()
   for grid in [room.grid(), turned(room.grid())] { expect_outcome(grid, is_possible) }
