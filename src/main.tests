@@ -1,10 +1,11 @@
 // These tests run the real main, and the real C module, on a simulated machine. Those here are
 // about the command line and the exit codes. The ones in cases/ use the same helpers for whole
 // plans.
-import server/scenarios { CommandResult, run_command, start_command }
+import server/scenarios { CommandResult, run_command, start_command, write_file }
 
 const example: [u8] = embed "../examples/inn.plan"
 const example_report: [u8] = embed "../examples/inn.report"
+const tea_plan: [u8] = embed "../examples/tea.plan"
 pub const prices = "price full 100\nprice half 70\n"
 
 // The prices in the owner's own plans.
@@ -40,6 +41,39 @@ test "the example, from a file or standard input" with scenarios {
   })
 }
 
+test "the README's example, even with a byte-order mark and CR LF" with scenarios {
+  text = tea_plan.utf8_lossy()
+  saved = each(text, "\u{feff}" + text.replace("\n", "\r\n"))
+  stdout = """
+    Tea room: 4-mat floor
+    Old layout                   New layout
+    ┌───────────┬─────┬─────┐    ┌───────────┬─────┬─────┐
+    │    A1     │ new │░░░░░│    │    A1     │     │░░░░░│
+    ├─────┬─────┼─────┤░░░░░│    ├─────┬─────┤ A2  │░░░░░│
+    │ new │▓▓▓▓▓│ new │░░░░░│    │     │▓▓▓▓▓│     │░░░░░│
+    ├─────┴─────┼─────┼─────┘    │ A3  ├─────┴─────┼─────┘
+    │    A2     │ new │          │     │    new    │
+    └───────────┴─────┘          └─────┴───────────┘
+
+    ▓ hearth   ░ alcove   X four corners meet   new: a mat to buy
+
+                      Old layout  New layout
+    Full mats reused           2           3
+    Half mats reused           0           0
+    Full mats to buy           0           1
+    Half mats to buy           4           0
+    Cost                 ¥32,000     ¥12,000
+
+    The new layout saves ¥20,000.
+    No valid layout that respects the alcoves is cheaper.
+
+    """
+  with_tool(() => {
+    write_file("plans/tea.plan", saved)
+    expect run_command("plans/tea.plan") == CommandResult { stdout }
+  })
+}
+
 test "--steps cuts the search short" with scenarios {
   with_tool(() => {
     expect run_command("inn.plan --steps 0").stdout.ends_with("may exist. Try a larger --steps.\n")
@@ -53,11 +87,14 @@ test "each failure has its message and exit code" with scenarios {
       == refusal(1, "line 1: expected a size and a price, as in: price full 12000")
     expect run_command("", input: prices + "room A\nfloor 0 0 2 2\nhearth 2 2 1 1")
       == refusal(1, "room A has a hearth that isn't all on its floor")
+    expect run_command("", input: inn_prices + "room Tea room\nfloor 0 0 3 3\nhearth 2 2 2 1\n")
+      == refusal(1, "room Tea room has a hearth that isn't all on its floor")
     expect run_command("", input: prices + "room A\nfloor 0 0 {side} {side}") == refusal(
       1,
       "room A takes the plan past 10,000,000 squares, which is the most that can be drawn",
     )
     expect run_command("x") == refusal(2, "\"x\": no such file or folder")
+    expect run_command("gone.plan") == refusal(2, "\"gone.plan\": no such file or folder")
     expect run_command("inn.plan --steps -1").exit_code == 2
   })
 

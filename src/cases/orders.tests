@@ -123,3 +123,10 @@ test "the order is refused just as the report is, and says if it was cut short" 
     expect run_command("inn.plan --order --steps 0").stdout.ends_with("Try a larger --steps.\n")
   })
 }
+
+test "the order has the same limit on squares as the report, though it draws nothing"
+    with scenarios {
+  input = "{inn_prices}room Field\nfloor 0 0 4000 2500\nroom Step\nfloor 0 0 1 1\n"
+  message = "room Step takes the plan past 10,000,000 squares, which is the most that can be drawn"
+  with_tool(() => { expect run_command("--order", input) == refusal(1, message) })
+}

@@ -19,6 +19,46 @@ test "a new layout that has to point says so, in its title or beside the order" 
   })
 }
 
+test "a room in which every layout points is laid afresh if that's cheaper" with scenarios {
+  input = """
+    price full 12000
+    price half 8000
+    stock half h1 h2 h3 h4
+    room Nook
+    floor 1 1 2 3
+    alcove 1 0 2 1
+    alcove 0 3 1 1
+    alcove 3 1 1 2
+
+    """
+  expect_prints("", input, """
+    Nook: 3-mat floor
+    Old layout (points at the alcove)    New layout (points at the alcove)
+          ┌───────────┐                        ┌───────────┐
+          │░░░░░░░░░░░│                        │░░░░░░░░░░░│
+          ├───────────┼─────┐                  ├─────┬─────┼─────┐
+          │    new    │░░░░░│                  │ h1  │ h2  │░░░░░│
+          ├───────────┤░░░░░│                  ├─────┴─────┤░░░░░│
+          │    new    │░░░░░│                  │    new    │░░░░░│
+    ┌─────┼───────────┼─────┘            ┌─────┼─────┬─────┼─────┘
+    │░░░░░│    new    │                  │░░░░░│ h3  │ h4  │
+    └─────┴───────────┘                  └─────┴─────┴─────┘
+
+    ▓ hearth   ░ alcove   X four corners meet   new: a mat to buy
+
+                      Old layout  New layout
+    Full mats reused           0           0
+    Half mats reused           0           4
+    Full mats to buy           3           1
+    Half mats to buy           0           0
+    Cost                 ¥36,000     ¥12,000
+
+    The new layout saves ¥24,000.
+    No valid layout that respects the alcoves is cheaper.
+
+    """)
+}
+
 test "a room doesn't point at its alcove for a higher bill" with scenarios {
   input = """
     price full 12000

@@ -47,6 +47,37 @@ test "own mats are drawn in their rooms, and the rest of them listed under each"
     """)
 }
 
+test "a wide name of an own mat widens the squares of both drawings" with scenarios {
+  input = """
+    price full 12000
+    price half 8000
+    room Pine
+    own full 松の間1
+    floor 0 0 4 1
+
+    """
+  expect_prints("", input, """
+    Pine: 2-mat floor
+    Old layout                           New layout
+    ┌───────────────┬───────────────┐    ┌───────────────┬───────────────┐
+    │    松の間1    │      new      │    │    松の間1    │      new      │
+    └───────────────┴───────────────┘    └───────────────┴───────────────┘
+
+    ▓ hearth   ░ alcove   X four corners meet   new: a mat to buy
+
+                      Old layout  New layout
+    Full mats reused           1           1
+    Half mats reused           0           0
+    Full mats to buy           1           1
+    Half mats to buy           0           0
+    Cost                 ¥12,000     ¥12,000
+
+    The new layout costs the same.
+    No valid layout is cheaper.
+
+    """)
+}
+
 test "a room's own half frees a stock mat for another room" with scenarios {
   input = """
     price full 12000
@@ -136,6 +167,49 @@ test "a title that says not valid says only that" with scenarios {
     """)
 }
 
+test "the new layout may cost more than an old one that isn't valid" with scenarios {
+  input = """
+    price full 12000
+    price half 8000
+    stock full A1 A2 A3 A4 A5
+    stock half h1 h2 h3 h4 h5
+    room Annex
+    floor 0 0 6 3
+    alcove 0 0 2 1
+    alcove 5 2 2 1
+    alcove 2 3 2 1
+
+    """
+  expect_prints("", input, """
+    Annex: 7.5-mat floor
+    Old layout (not valid)                         New layout
+    ┌───────────┬───────────┬───────────┐          ┌───────────┬─────┬─────┬───────────┐
+    │░░░░░░░░░░░│    A1     │    A2     │          │░░░░░░░░░░░│ h1  │     │    A2     │
+    ├───────────┼─────┬─────┴─────┬─────┤          ├─────┬─────┴─────┤ A1  ├─────┬─────┤
+    │    A3     │ h1  │    A4     │ h2  │          │ h2  │    A3     │     │     │ h3  │
+    ├─────┬─────X─────┴─────┬─────┼─────┴─────┐    ├─────┴─────┬─────┴─────┤ A4  ├─────┴─────┐
+    │ h3  │ h4  │    A5     │ h5  │░░░░░░░░░░░│    │    A5     │    new    │     │░░░░░░░░░░░│
+    └─────┴─────┼───────────┼─────┴───────────┘    └───────────┼───────────┼─────┴───────────┘
+                │░░░░░░░░░░░│                                  │░░░░░░░░░░░│
+                └───────────┘                                  └───────────┘
+
+    ▓ hearth   ░ alcove   X four corners meet   new: a mat to buy
+
+                      Old layout  New layout
+    Full mats reused           5           5
+    Half mats reused           5           3
+    Full mats to buy           0           1
+    Half mats to buy           0           0
+    Cost                      ¥0     ¥12,000
+
+    Left over from the new layout: h4 h5
+    The old layout isn't valid, so it can't be laid.
+    The new layout costs ¥12,000 more.
+    No valid layout that respects the alcoves is cheaper.
+
+    """)
+}
+
 // Returns what the old layout costs, and the new one.
 fn costs_of(rooms: Str) -> List<Int> {
   reader.read_row(report_for(prices + rooms, 10_000).lines(), "Cost")
@@ -154,4 +228,42 @@ test "a room whose parts are far apart gets a layout" {
   expect text.starts_with("A: 2-mat floor (the gaps between its parts aren't to scale)\n")
   expect text.contains("¥200")
     and text.ends_with("No valid layout that respects the alcoves is cheaper.\n")
+}
+
+test "a room that's closed up is drawn with one empty square between its parts" with scenarios {
+  input = """
+    price full 12000
+    price half 8000
+    stock full A1
+    room Two landings
+    floor 100 200 2 1
+    floor 9000 7000 1 2
+
+    """
+  expect_prints("", input, """
+    Two landings: 2-mat floor (the gaps between its parts aren't to scale)
+    Old layout                   New layout
+    ┌───────────┐                ┌───────────┐
+    │    A1     │                │    A1     │
+    └───────────┘                └───────────┘
+    {" ".repeat(29)}
+                      ┌─────┐                      ┌─────┐
+                      │ new │                      │     │
+                      ├─────┤                      │ new │
+                      │ new │                      │     │
+                      └─────┘                      └─────┘
+
+    ▓ hearth   ░ alcove   X four corners meet   new: a mat to buy
+
+                      Old layout  New layout
+    Full mats reused           1           1
+    Half mats reused           0           0
+    Full mats to buy           0           1
+    Half mats to buy           2           0
+    Cost                 ¥16,000     ¥12,000
+
+    The new layout saves ¥4,000.
+    No valid layout is cheaper.
+
+    """)
 }
