@@ -186,6 +186,8 @@ proof fn best_on_menus_is_best(
   claim points_only_to_save(layouts, grids, found, old_layouts, existing, prices)
 
   prove is_allowed(layouts, grids, found, old_layouts) and all_follow_rules(grids, layouts)
+
+  // Any other choice that's allowed has its match on the menus, which is no worse.
   prove every other: List<List<Mat>> {
     if is_allowed(other, grids, found, old_layouts) {
       is_as_good(layouts, other, grids, existing, prices)
@@ -197,10 +199,12 @@ proof fn best_on_menus_is_best(
     match_is_as_good(alike, other, menus, grids, existing, prices)
   }
 
+  // A room may always go back to its valid old layout, so a mix is one of those other choices.
   prove every mix: List<List<Mat>> {
     if is_mix(mix, grids, layouts, old_layouts) { is_allowed(mix, grids, found, old_layouts) }
   }
 
+  // A choice by the custom has fewer rooms that point, so it would have won at the same cost.
   prove every other: List<List<Mat>> {
     if is_by_custom(other, grids, found, old_layouts) {
       every i, mats in layouts {
