@@ -152,7 +152,7 @@ fn best_of(totals: [Tally], later_need: Int, spare: Spare, prices: Prices) -> Ta
   ) else panic("every room has a layout")
 }
 
-const recent_sums = 64
+const recent_sums = 64  // A power of two, so that a mask finds a sum's slot.
 
 // Returns the sums of an earlier total and one of the room's tallies, less those that `enter`
 // drops.
@@ -197,7 +197,7 @@ fn add_room(earlier: [Tally], tallies: [Tally]) -> List<Tally> {
 
       total = before.plus(tally)
       prove is_sum(total, before, tally) and comes_from(total, earlier, tallies)
-      edit seen = recent[(total.rooms_pointing + total.halves) % recent_sums]
+      edit seen = recent[(Int(total.rooms_pointing) + total.halves) & (recent_sums - 1)]
       if seen == total { continue }
       seen = total
       enter(edit by_penalty.get_or_insert(total.penalty(), []), total)
