@@ -16,22 +16,18 @@ None.
 
 ## Other rules
 - Only mats' corners count toward the four, so three mats may meet at the corner of a hearth or an alcove.
-- If a search was cut short and any new layout points, the last line says that it was cut short, even if nothing could be cheaper.
 - A recess that should be matted is written as more floor, since an alcove gets no mats.
 - A full mat is never cut into halves.
 - The fewest half mats win a tie even if that leaves existing halves unused. Any tie after that, such as which of two like rooms points, may go by the order of the rooms.
 - A room that points counts once, however many of its mats do.
 - If an old layout isn't valid, it's still drawn and priced, but the new one may cost more. The other rooms' valid old layouts are still among the choices.
 - In both layouts, a room's places of each size are filled in reading order: by its own mats as listed, then by the stock as listed, room by room, and then by new mats.
-- With the default steps, an inn of 100 rooms of up to 12 mats gets its cheapest layout within five seconds, whatever its own mats, stock and prices.
-- Names of mats, and of rooms, have to differ by more than case, width (`A1` and `Ａ１`) or characters that don't print, such as a zero-width space. Case follows Unicode's default rules, so the Turkish `ı` and `I` differ, as do `i` and `İ`. No existing mat may be named `new`, `full` or `half`, in any of those spellings.
-- A mat's name has to be visible, and can't have the lines or the shading that rooms are drawn with.
+- Characters that don't print, such as a zero-width space, don't make two names differ. Rooms' names have to differ from each other just as mats' names do.
+- Case follows Unicode's default rules, so the Turkish `ı` and `I` differ, as do `i` and `İ`. Two characters differ by width just when Unicode lists one as the wide or narrow form of the other. So `ｶﾞ1` and `ガ1` are one mat, while `ｶﾞ1` and `カ゛1` are two, as are `①` and `1`, or a Latin `A1` and a Cyrillic `А1`.
+- No existing mat may be named `new`, `full` or `half`, in any spelling that counts as the same. Its name has to be visible, and can't have the lines or the shading that rooms are drawn with.
 - A blank is any Unicode space, such as a tab or a Japanese space. A comma or a zero-width space isn't one beside a comment's mark, so `stock full A1,# note` is refused, as is `## note` on such a line.
 - Commas separate only the names of a stock or own line, so `stock full, A1` is refused, and `stock full 1,000` is two mats. Such a line with commas and no name is refused.
 - A lone name is taken for a count only if it has nothing but digits, so `十二`, `⑫` and `12` with a zero-width space are one mat each.
 - Lines end with LF or CR LF. Any other line break in the middle of a line is refused, even in a comment.
-- Prices are whole yen, from 0 to 4,294,967,295.
-- The rooms' bounding rectangles may have 10,000,000 squares in all. If they have more, each empty strip that crosses a whole room is narrowed to one square, and that room's heading says that it isn't to scale. A plan that's still too large is refused.
-- If any stock or own mat's name is wider than 5 columns, that limit falls in proportion, since every square is drawn that wide. Both limits apply to `--order` too, though it draws nothing.
 - A room that's all hearth and alcove is allowed, and gets no mats.
 - A room's two drawings are side by side if they fit in 100 columns, and otherwise the old one is above the new.

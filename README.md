@@ -1,11 +1,18 @@
 # Relaying the Inn's Mats
 
-`relay` lays tatami in irregular rooms so that four corners never meet, keeps mats from pointing at alcoves, reuses the inn's existing mats, and buys as little as it can. It draws each layout beside the one from the old C module, which fills a room row by row, and compares the mats to be bought.
+`relay` is for an inn that is renewing its tatami floors. You give it a plan that lists your rooms, the mats that you already have and the prices of new ones. It works out how to lay each room so that the inn spends as little as it can, and tells you which mats to buy.
 
-    stet build -o tmp/relay        # needs a C compiler; keep tmp/relay.foreign beside it
-    tmp/relay examples/tea.plan    # or examples/inn.plan, which has three rooms
+A half mat covers one square, and a full mat covers two. A layout is *valid* if it covers each square of the floor once, leaves hearths and alcoves bare, and has no point where the corners of four mats meet.
 
-That plan is:
+The inn used to rely on a C module that fills a room row by row. `relay` still runs that module, and draws its *old layout* beside the *new layout* so that you can compare them.
+
+## Running it
+You need Stet and a C compiler. These commands build the program and run it on an example:
+
+    stet build -o tmp/relay
+    tmp/relay examples/tea.plan
+
+The build also writes tmp/relay.foreign, which has to stay beside the program. The example's plan has one room, and three full mats that can be used again:
 
     price full 12000
     price half 8000
@@ -16,7 +23,7 @@ That plan is:
       hearth 1 1 1 1
       alcove 3 0 1 2
 
-and it prints:
+The program prints this report:
 
     Tea room: 4-mat floor
     Old layout                   New layout
@@ -40,7 +47,11 @@ and it prints:
     The new layout saves ¥20,000.
     No valid layout that respects the alcoves is cheaper.
 
-With `--order`, it prints the new layout as a list for the mat maker, in place of that report:
+To get the new layout as a list for the mat maker, ask for the order:
+
+    tmp/relay --order examples/tea.plan
+
+It prints this in place of the report:
 
     Tea room: buy 1 full and 0 half, ¥12,000
       0 0 across stock A1
@@ -51,82 +62,91 @@ With `--order`, it prints the new layout as a list for the mat maker, in place o
     In all: buy 1 full and 0 half, ¥12,000
     No valid layout that respects the alcoves is cheaper.
 
-Each mat's line has its top left square in the plan's own numbers, how it lies, and `own NAME`, `stock NAME` or `new`. In both the report and the order, a room's unused own mats are listed under that room, and unused stock at the end.
+Each mat's line gives its top left square in the plan's own numbers, how it lies, and where it comes from, which is `own NAME`, `stock NAME` or `new`. Both the report and the order list a room's unused own mats under that room, and unused stock at the end.
 
-## Alcoves
-A full mat *points at* an alcove if the square just beyond either of its short ends is alcove in the same room. A layout that points is still valid, and its title says `(points at the alcove)`.
+examples/inn.plan is a larger example, with three rooms. If you name no file, the plan is read from standard input.
 
-Each room gets a valid layout in which no mat points, or keeps its old layout if that's valid. A room that has no layout of the first kind may get any valid one. Of all those choices, the new layout is the cheapest for the whole inn, then the one with the fewest rooms that point, and then the one with the fewest halves. So an old layout that points is kept just when it saves money, counting what's saved by laying the other rooms afresh. If a search is cut short, the same rule chooses among the layouts that were found.
+The exit code is 1 if the plan has a mistake or is too large, and 2 if an option is wrong or the file can't be read. It's 3 if the output couldn't be written, or 141 if that was because a pipe closed.
 
-The order has no titles, so `--order` names each such room on standard error.
-
-## The plan
-Lengths are in squares the size of a half mat, with X to the right and Y downward. `#` or `＃` starts a comment. On a `stock`, `own` or `room` line that mark has to stand alone, with a blank before it and a blank or the line's end after it, so `Tea#1` and `Room #3` are refused. On other lines it may touch a word. With no file, the plan is read from standard input.
+## Writing a plan
+Lengths are counted in squares, with X running to the right and Y downward.
 
 | Line | Meaning |
 |-|-|
-| `price full YEN`, `price half YEN` | What a new mat costs. Both are needed. |
-| `stock full NAME...`, `stock half NAME...` | Existing mats, which may go in any room. Blanks or commas (`,` `，` `、` `､`) separate the names. |
-| `room NAME` | Starts a room. |
-| `own full NAME...`, `own half NAME...` | Existing mats that may go only in this room, which lays them before any of the stock. They're typed as on a stock line. |
-| `floor X Y WIDTH DEPTH` | A rectangle of the room. Several make an irregular one, and they may overlap. |
-| `alcove X Y WIDTH DEPTH` | Gets no mats. It may be cut out of the floor, or stand beside it. |
-| `hearth X Y WIDTH DEPTH` | Gets no mats. It has to be on the floor. |
+| `price full YEN`, `price half YEN` | These say what a new mat costs. Both are needed. |
+| `stock full NAME...`, `stock half NAME...` | These list existing mats that may go in any room. Blanks or commas (`,` `，` `、` `､`) separate the names. |
+| `room NAME` | This starts a room. |
+| `own full NAME...`, `own half NAME...` | These list existing mats that may go only in this room, which lays them before any of the stock. They're typed as on a stock line. |
+| `floor X Y WIDTH DEPTH` | This adds a rectangle to the room. Several make an irregular room, and they may overlap. |
+| `alcove X Y WIDTH DEPTH` | An alcove gets no mats. It may be cut out of the floor, or stand beside it. |
+| `hearth X Y WIDTH DEPTH` | A hearth gets no mats. It has to be on the floor. |
 
-A stock or own line whose only name is all digits, in either width, is refused, since `stock full 12` may be meant as a count. `stock full 11 12` is two mats. Each size needs its own line, so no mat may be named `full` or `half`, and `stock full A1 half h1` is refused. Nothing else is guessed about a mat's name. `A1-A12`, `A1;A2` and `12枚` are one mat each, and lookalikes from different alphabets, such as a Latin `A1` and a Cyrillic `А1`, are different mats. Names that differ only by case or width are one mat listed twice, whatever their sizes and wherever they're listed. Two characters differ by width just when Unicode lists one as the wide or narrow form of the other. So `ｶﾞ1` and `ガ1` are one mat, while `ｶﾞ1` and `カ゛1` are two, as are `①` and `1`.
+`#` or `＃` starts a comment. On a `stock`, `own` or `room` line that mark has to stand alone, with a blank before it and a blank or the line's end after it, so `Tea#1` and `Room #3` are refused. On other lines it may touch a word.
 
-The exit code is 1 for a mistake in the plan or one that's too large, 2 for a wrong option or a file that can't be read, and 3 if output was lost, or 141 if that was because a pipe closed.
+Each existing mat needs a name of its own. Names that differ only by case or width, such as `A1`, `a1` and `Ａ１`, count as one mat listed twice, and the plan is refused. That holds whatever their sizes and wherever they're listed. Each size needs its own line, so `stock full A1 half h1` is refused. A line whose only name is all digits, in either width, is refused too, since `stock full 12` may be meant as a count, but `stock full 11 12` is two mats. Nothing else is guessed about a name, so `A1-A12`, `A1;A2` and `12枚` are one mat each.
 
-## How far it searches
-The search takes at most 100 million steps in each room, which is about two seconds, and `--steps N` changes that. That's enough to find the cheapest layout for most rooms of 100 mats, and of 200 when few halves are wanted. An odd shape can need more: about one in twenty at 100 mats when many halves are wanted, and a staircase of only 42 mats that climbs to the right. Such a room, or a larger one, still gets a valid layout, and the last line says if a cheaper one may exist. More steps take more memory, up to about 200 MB for each 100 million in the halls that were tried.
+## How it chooses a layout
+By custom, a mat shouldn't point at an alcove. A full mat *points* at one if the square just beyond either of its short ends is an alcove of the same room. A layout *respects the alcoves* if none of its mats points. One that points is still valid, and its title says `(points at the alcove)`. The order has no titles, so `--order` names each such room on standard error.
 
-Where an alcove is in the way, a shorter search first looks for any layout that respects it, even at `--steps 0`. In 1,200 random rooms of up to 70,000 mats, with the default steps, it found one for every room with one alcove. It gave up on 1 in 150 of those with two, 1 in 50 with three, and 1 in 7 with five. If neither search finds one, the room is searched again without the custom, for as many steps again.
+Each room gets a valid layout that respects its alcoves, or keeps its old layout if that's valid. A room that has no layout of the first kind may get any valid one. Of all those choices, the program takes the cheapest for the whole inn, then the one with the fewest rooms that point, and then the one with the fewest half mats. So an old layout that points is kept just when it saves money, counting what's saved by laying the other rooms afresh.
 
-An inn of 100 rooms of up to 12 mats usually takes under a tenth of a second, and about two seconds if they're all the slowest shape that was found.
+## Limits
+The times here are rough, and depend on your machine.
 
-## How large a plan can be
-The rooms' bounding rectangles may have ten million squares in all, or fewer if a mat's name is wider than five columns. Past that, the empty space between a room's parts is closed up, and a plan that's still too large is refused. One room of that size takes 15 to 45 seconds, or about a minute if an alcove is in the way, and 2 to 5 GB.
+**The search can be cut short.** It takes at most 100 million steps in each room, which is about two seconds, and `--steps N` changes that. More steps also take more memory, up to about 200 MB for each 100 million. The default is enough for most rooms of 100 mats, and of 200 when few halves are wanted, but an odd shape such as a long staircase can run out at about 40 mats. Every room still gets a valid layout, chosen by the same rule from those that were found. It may not be the best, in three ways:
+- A cheaper layout may exist. The last line then says that the search was cut short.
+- A mat may point at an alcove when it needn't, and the last line then says the same, even if nothing could be cheaper. A shorter search for any layout that respects the alcoves runs even at `--steps 0`, but it sometimes gives up on a large room with several alcoves. If neither search finds one, the room is searched for as many steps again, without the custom.
+- The layout may not have the fewest halves. If nothing could be cheaper and no mat points, the last line doesn't mention that the search was cut short. With prices of ¥12,000 and ¥6,000, `floor 0 0 28 20` gets 18 halves, and 6 with `--steps 2000000000`, at the same cost.
 
-That limit doesn't bound what the search keeps when very many half mats are wanted, as when a half costs less than half of a full mat. Then 5,000 small rooms take about 1 GB and 10,000 take 3 GB or more, and each corridor of 10,000 squares adds hundreds of megabytes, or less with a lower `--steps`. But with own mats, cutting the search short in hundreds of rooms leaves many more totals to compare. At `--steps 0`, 300 corridors of 12 mats take 25 seconds and 1.5 GB, where the default takes 0.05 seconds.
+**A plan may have ten million squares,** counting the smallest rectangle around each room. If a mat's name is wider than five columns, that limit falls in proportion, since every square is drawn that wide. In a larger plan, each empty strip that crosses a whole room is narrowed to one square, and that room's heading says that it isn't to scale. A plan that's still too large is refused, even with `--order`. One room of the largest size takes up to about a minute, and 2 to 5 GB of memory.
 
-Choosing which rooms point takes longest when most of them could save by it, and the stock has nearly enough of both sizes. The worst such inns that were tried took a quarter of a second with 100 rooms, but 8 seconds with 300, and one of 1,000 took 16 seconds and 1 GB. An inn of 5,000 rectangular rooms with an alcove each takes about a second. If memory runs out, the exit code is 102 and nothing is printed.
+**Numbers are whole, and have a range.** A price is from 0 to 4,294,967,295 yen. A rectangle's numbers go up to 2,147,483,647, from 0 for X and Y, and from 1 for its width and depth.
 
-## How sure it is
-**Proved:**
-- If a plan is accepted, its stock and each room's own mats are just those that were listed for them, each once and in the order listed. Nothing after a `#` or `＃` becomes a mat. Splitting a line into names at blanks and commas is only tested.
-- Once the rooms are gridded, each gets a valid layout, whatever its shape and however few the steps. Choosing the layouts always ends and can't panic, unless memory runs out.
-- The check of a layout is exact. It passes if and only if each floor square is under one mat, no other square (such as a hearth) is under any, and four mats' corners never meet.
+**A very large inn can be slow, or run out of memory.** With the default steps, an inn of 100 rooms of up to 12 mats gets its cheapest layout within five seconds, whatever its own mats, stock and prices. Thousands of ordinary rooms take about a second. These cases take much more:
+- Very many half mats are wanted, as when a half costs less than half of a full mat. Then 10,000 small rooms take about 3 GB, and a single corridor of 6,000 squares can take over 1 GB, or less with a lower `--steps`.
+- Hundreds of rooms have their own mats, and `--steps` is so low that their searches are cut short. At `--steps 0`, 300 corridors can take 20 seconds and 1 GB.
+- Most rooms could save money by pointing, and the stock has nearly enough of both sizes. Then 300 rooms can take 8 seconds, 1,000 can take 16 seconds and 1 GB or more, and several thousand may take far longer.
+
+If memory runs out, the exit code is 102 and nothing is printed.
+
+## What is proved, and what is only tested
+Stet's prover has checked the statements in the first list for every input. `stet prove --thorough` checks them again, and `stet test --thorough --scripts` runs the tests.
+
+### Proved
+- If a plan is accepted, its stock and each room's own mats are just those that were listed for them, each once and in the order listed. Nothing after a `#` or `＃` becomes a mat.
+- A plan is refused if two of its mats' names count as the same, or if one counts as `full` or `half`.
+- Every room gets a valid layout, whatever its shape and however few the steps. Searching and choosing always end, and can't crash unless memory runs out.
+- The program calls a layout valid exactly when it is. A title is given `(not valid)` just when its layout isn't valid, and `(points at the alcove)` just when it's valid and one of its mats points.
 - No existing mat is reused twice, and a room buys a mat only when all its own and all the stock of that size are laid. A room's cost is the price of those that it buys, and the rooms' costs add up to the layout's.
-- Each mat in a drawing or the order is labeled `new`, or with the name of a mat of its size from the stock or that room's own. No name is on two mats of the inn's layout, and as many of a room's mats say `new` as its bill has.
-- With own mats or without, the new layout never costs more than keeping the old one would, in any or all of the rooms where the old one is valid.
-- A room whose old layout is valid and doesn't point at an alcove never gets one that does.
-- Once a layout that respects a room's alcoves is found, the room can point only by keeping its old layout. Finding one is only tested.
-- No mix of the layouts that the search offers and the valid old ones is cheaper than the new layout, or as cheap with fewer rooms that point, or then with fewer halves. So a room keeps an old layout that points, when it was offered one that doesn't, only if the inn then costs less than with any mix of those offered. That the search offers every layout that could win is only tested.
-- A drawing's title is given `(points at the alcove)` just when the layout is valid and one of its mats points, and `(not valid)` just when it isn't valid.
-- A plan is refused if two of its mats' names count as the same, or if one counts as `full` or `half`. Which names count as the same is only tested.
+- Each mat is labeled `new`, or with the name of a mat of its size from the stock or that room's own. No name is on two mats of the inn's layout, and as many of a room's mats say `new` as its bill has.
+- The new layout never costs more than keeping the old one would, in any or all of the rooms where the old one is valid.
+- A room whose old layout is valid and respects its alcoves never gets one that points. If the search returns a layout that respects them, the room can point only by keeping its old layout, and only if the inn then pays less than with any choice in which no such room points.
+- Among the layouts that the search returns and the valid old ones, the program makes the best choice by the rule in "How it chooses a layout". None that the rule allows is cheaper, or as cheap with fewer rooms that point, or equal in both with fewer halves.
 
-The proofs about layouts start from the C module's grid, and take its word for where the floor, hearths and alcoves are. They end at the labeled mats, before any text is written. They compare names byte for byte, and assume that the standard library does as it says.
+The C module turns each room's rectangles into a map of squares, and the proofs about layouts take its word for where the floor, hearths and alcoves are. They end when each mat has its label, before any text is written. They compare names byte for byte, and assume that Stet's standard library does as it says.
 
-**Checked on every run:** that the grids, and the old module's mats, are within the limit of ten million, that there's a grid for each room's list of own mats, and that no int overflows in the C module. Only a fault in measuring the plan or in the C module could break that, and the program would panic. The layout from the shorter search around alcoves is checked too, and is used only if it's valid.
+### Checked on every run
+The program checks that the C module's maps and mats are within the limit of ten million, that it has one map for each room, and that no number overflows in the C module. Only a bug could break that, and the program would then stop with an error. It also checks the layout from the shorter search around alcoves, and uses it only if it's valid.
 
-**Only tested:**
-- That no layout which the search didn't offer is cheaper, or as cheap with fewer rooms that point, unless the report says that it was cut short. Rooms of up to 6 by 6 are compared with a model that lists every layout. A second model covers odd rooms of up to 100 mats, three plain halls of about 200, an inn of 30 rooms, and inns of up to 100 rooms with own mats, or in which most rooms could save by pointing. The same tests check that it has the fewest halves. Which plain rooms of up to 200 mats need no halves is compared with a published rule.
-- That a layout that respects the alcoves is found if there is one. Rooms of up to 100 mats are compared with those models, and a script tries a floor of a million squares.
-- That the order of the rooms never changes the cost or how many point, even if the search is cut short. Generated inns are shuffled.
-- The drawings and the wording of the report. Generated reports are read back, to see that each picture has the accepted mats and the plan's hearths, that each name comes once and in its turn, and that the table, the left-over lines, the titles and the verdict agree with the pictures.
-- The text of the order, which is compared with those same pictures, and finding the plan's numbers for a room that was closed up.
-- The five seconds for 100 rooms, by a script.
-- Splitting a stock or own line into names. Generated lines of up to 600 names are read back, with each kind of comma and comment. Which characters separate names, and which make a count, is tried for each one up to U+FFFF.
-- The rest of reading the plan, and which plans are refused. That includes a mark that touches a name, a lone number, stray line breaks, and names that differ only in case, in width or in characters that don't print. Case is tried for each letter up to U+1FFFF, but for the Turkish dotless `ı`. Width is tried for each pair that Unicode lists and that a name may have.
-- The C module's grid, and looking up a square in it.
-- Measuring a plan, and closing up a room. A script runs the largest plan, and its memory was measured by hand.
+### Only tested
+- It's only tested that the search misses no better layout, unless it's cut short, and so that the last line is right to say that none is cheaper. The tests compare it with slow, separate programs that consider every layout, on odd rooms of up to 100 mats, three plain halls of about 200, and inns of up to 100 rooms. They also compare which plain rooms need no halves with a published rule.
+- The same comparisons test that a layout that respects the alcoves is found if there is one. A script also tries a floor of a million squares.
+- Generated inns are shuffled, to test that the order of the rooms never changes the cost or how many rooms point, even if the search is cut short.
+- The drawings and the wording are tested by reading generated reports back. Each picture has to show the chosen mats, and the table, the left-over lines, the titles, the last lines and the order all have to agree with the pictures.
+- Splitting a line into names is only tested, and so is which names count as the same. The tests try nearly every letter's cases, and each pair of widths that Unicode lists and that a name may have.
+- The rest of reading a plan is only tested, including which other plans are refused.
+- The C module's maps are only tested, and so is looking up a square in one.
+- Measuring a plan, narrowing its empty strips and finding the plan's own numbers again for the order are only tested. Scripts run the largest plan, and time the five seconds for 100 rooms. The other times, and the memory, were measured by hand.
 
 ## Where things are
-- legacy/ is the old C module, which still grids the rooms. src/old_module.stet calls it, in a sandbox.
-- src/plan.stet reads the plan.
-- src/extent.stet keeps a plan within the limit on its size, and leads back from a grid to the plan's numbers.
-- src/layout.stet has the rules, and src/pattern.stet reduces them to a condition on each square.
-- src/purchases.stet shares out the existing mats, and src/labels.stet puts their names on them.
-- src/search.stet backtracks over one floor, src/repair.stet finds a first layout that respects its alcoves, src/menu.stet collects a room's candidates, and src/planner.stet chooses among them for the whole inn, with src/tally.stet doing the sums.
-- src/report.stet writes the report and the order.
-- src/proofs/ has the lemmas about the choice and the labels.
+The program's modules are in src/, and main.stet takes a plan through them in this order:
+1. parser.stet reads the text into the types of plan.stet. names.stet has the rules on names, and listing.stet says what the parser is proved to read.
+2. extent.stet keeps the plan within the limit on its size.
+3. old_module.stet calls the C module in legacy/, in a sandbox, to map each room and lay its old layout.
+4. planner.stet runs the next three steps. layout.stet says what makes a layout valid, and pattern.stet reduces that to a condition on each square.
+5. candidates.stet collects each room's layouts, as far as ideal.stet says is worthwhile. search.stet backtracks over the floor, and repair.stet is the shorter search around alcoves.
+6. menu.stet says which layouts a room may get, and owners_rule.stet says which are best for the inn. choice.stet picks them, with tally.stet and pruning.stet doing the sums.
+7. purchases.stet shares out the existing mats, and works out what to buy.
+8. labels.stet puts the names on the mats, drawing.stet draws them, and report.stet writes the report and the order.
+
+The longer proofs are in src/proofs/. A module's tests are beside it, src/cases/ has whole plans with their output, and the scripts in test/ run the built program. NOTES.md has the rules that must always hold, and the finer ones that this page leaves out.
